@@ -1,0 +1,84 @@
+// What's in the can, and which scenes can be edited together from it.
+import ./hours { Span }
+import ./script { Scene, Shot }
+import ./sky { Light }
+
+pub type Stars = Int where 1 <= it <= 3
+
+pub table Mishap | label: Str {
+  fluffed        | "a fluffed line"
+  boom           | "the boom dipped in"
+  focus          | "the focus was soft"
+  gull           | "a gull stole the scene"
+  plane          | "a plane went over"
+  light_changed  | "the light changed mid-take"
+  out_of_time    | "it was cut short at finishing time"
+}
+
+pub type Outcome = usable(light: Light, stars: Stars) | spoiled(Mishap)
+
+pub data Take { shot: Shot, span: Span, outcome: Outcome }
+
+// A take as the editor sees it.
+pub data Clip { shot: Shot, light: Light, stars: Stars }
+
+pub data Footage { takes: List<Take> = [] }
+
+pub fn Take.is_usable_in(self, light: Light) -> Bool {
+  @outcome is :usable(taken_in, _) and taken_in == light
+}
+
+pub fn Footage.has(self, shot: Shot, light: Light) -> Bool {
+  @takes.any(it => it.shot == shot and it.is_usable_in(light))
+}
+
+pub fn Footage.take_count(self, shot: Shot) -> Int { @takes.count(it => it.shot == shot) }
+
+pub fn Footage.best(self, shot: Shot, light: Light) -> Clip? {
+  claim (result is not none) == @has(shot, light)
+  claim if result is some(clip) { clip.shot == shot and clip.light == light }
+
+  var best: Stars? = none
+  for it in @takes {
+    if it.shot == shot and it.outcome is :usable(taken_in, stars) and taken_in == light {
+      best = max(stars, best else stars)
+    }
+  }
+
+  Clip { shot, light, stars: try best }
+}
+
+// The light in which a scene can be edited together. The scene is complete if there is one.
+pub fn Footage.matching_light(self, scene: Scene) -> Light? {
+  claim if result is some(light) { scene.lights.has(light) and is_covered(self, scene, light) }
+  claim if result is none {
+    every light in scene.lights { not is_covered(self, scene, light) }
+  }
+
+  lights = scene.lights.filter(light => scene.essentials().all(shot => @has(shot, light)))
+  lights.max_by(light => scene.shots().count(shot => @has(shot, light)))
+}
+
+// The brief's rule, spelled out from the takes themselves.
+pub spec fn is_covered(footage: Footage, scene: Scene, light: Light) -> Bool {
+  every shot: Shot {
+    if shot.scene == scene and shot.need == :essential {
+      any it in footage.takes {
+        it.shot == shot and it.outcome is :usable(taken_in, _) and taken_in == light
+      }
+    }
+  }
+}
+
+// The scene as it would be edited, in the script's order. It's empty until the scene is complete.
+pub fn Footage.cut(self, scene: Scene) -> List<Clip> {
+  // The audience never sees the light jump in the middle of a scene.
+  claim every a in result {
+    every b in result { a.light == b.light }
+  }
+
+  light = @matching_light(scene) else return []
+  scene.shots().filter_map(shot => @best(shot, light))
+}
+
+pub fn Footage.film(self) -> List<Clip> { Scene.all.flat_map(scene => @cut(scene)) }

@@ -1,0 +1,50 @@
+import ./helpers { good }
+
+test "a scene is complete without its optional shots, but not without an essential one" {
+  var footage = Footage { takes: [good(:s1a, :sun), good(:s1b, :sun), good(:s1c, :sun)] }
+  expect footage.matching_light(:arrival) is none
+  footage.takes[0] = good(:s1d, :sun)
+  expect footage.matching_light(:arrival) == :sun
+}
+
+test "shots in different light don't make a scene until the odd one is shot again" {
+  var footage = Footage { takes: [good(:s1b, :cloud), good(:s1c, :sun), good(:s1d, :cloud)] }
+  expect footage.matching_light(:arrival) is none and footage.film().is_empty()
+  footage.takes.push(good(:s1c, :cloud))
+  expect footage.matching_light(:arrival) == :cloud
+}
+
+test "a spoiled take doesn't count" {
+  footage = Footage {
+    takes: [good(:s7a, :lamp), Take { ..good(:s7c, :lamp), outcome: :spoiled(:boom) }],
+  }
+
+  expect footage.matching_light(:watch) is none
+}
+
+test "the sunset scene can't be made at noon" {
+  footage = Footage { takes: Scene.handover.shots().map(shot => good(shot, :sun)) }
+  expect footage.matching_light(:handover) is none
+}
+
+test "the cut has the best matching takes in the script's order, and no optional shot that jars" {
+  footage = Footage {
+    takes: [
+      good(:s1d, :sun, stars: 1),
+      good(:s1d, :cloud, stars: 3),
+      good(:s1a, :cloud),
+      good(:s1c, :sun, stars: 3),
+      good(:s1c, :sun, stars: 1),
+      good(:s1b, :sun),
+    ],
+  }
+
+  expect footage.film().map(clip => "{clip.shot.slate()} {clip.stars}") == ["1B 2", "1C 3", "1D 1"]
+}
+
+test "a scene that was covered twice is cut in the light that has more of its shots" {
+  for light in [Light.sun, Light.cloud] {
+    twice = Scene.arrival.essentials().flat_map(shot => [good(shot, :sun), good(shot, :cloud)])
+    expect Footage { takes: twice + [good(:s1a, light)] }.matching_light(:arrival) == light
+  }
+}
