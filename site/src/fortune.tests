@@ -1,0 +1,41 @@
+type TimeOfDay = Int where crew_call <= it <= golden_hour
+
+test "the forecast is right about the light so far" (fortune: Fortune, now: TimeOfDay) {
+  (forecast, sky) = (fortune.forecast(now), fortune.sky())
+  for time in crew_call..=now {
+    expect forecast.spell_at(time)?.light == sky.spell_at(time)?.light
+  }
+}
+
+test "the forecast has every cloud, within a quarter of an hour" (
+  fortune: Fortune,
+  now: TimeOfDay,
+) {
+  (forecast, sky) = (fortune.forecast(now), fortune.sky())
+  expect forecast.spells.size == sky.spells.size
+  for i, spell in sky.spells {
+    expect (spell.span.to - forecast.spells[i].span.to).abs() <= 15
+  }
+}
+
+test "the clouds move as the day goes on" {
+  fortune = Fortune { weather: :changeable, seed: 1 }
+  expect fortune.forecast(crew_call) != fortune.forecast(crew_call + 60)
+  expect fortune.forecast(golden_hour) == fortune.sky()
+}
+
+test "makeup owns up to a delay half an hour before the actor is due" (fortune: Fortune) {
+  due = Actor.voss.due
+  expect fortune.makeup_promise(:voss, due - 31) == due
+  expect fortune.makeup_promise(:voss, due - 30) == fortune.makeup_ends(:voss)
+  expect fortune.makeup_ends(:voss) <= due + 30
+}
+
+test "many takes run long, and later takes go better than first ones" {
+  fortunes = List.filled_by(500, seed => Fortune { weather: :fair, seed })
+  firsts = fortunes.map(fortune => fortune.luck(:s1b, 1))
+  thirds = fortunes.map(fortune => fortune.luck(:s1b, 3))
+  expect 175 < firsts.count(luck => luck.overrun > 0) < 275
+  expect firsts.count(luck => luck.mishap is none) < thirds.count(luck => luck.mishap is none)
+  expect firsts.count(luck => luck.stars == 3) < thirds.count(luck => luck.stars == 3)
+}
