@@ -1,5 +1,5 @@
 // The film that's being shot, "The Last Keeper": its cast, its scenes and its thirty shots.
-import ./hours { at }
+import ./hours { at, wrap }
 import ./sky { Light }
 
 // `due` is when the call sheet has an actor out of makeup, and `finish` is when they must leave.
@@ -89,6 +89,9 @@ pub fn Shot.is_essential(self) -> Bool { @need == :essential }
 
 // The time that a schedule sets aside for a shot, since many need a second take.
 pub fn Shot.allowance(self) -> Int { @minutes * 2 }
+
+// When the first of a shot's actors has to leave, or else the crew.
+pub fn Shot.finish(self) -> Int { min(wrap, @cast.map(actor => actor.finish).min() else wrap) }
 
 pub fn Scene.shots(self) -> List<Shot> { Shot.all.filter(shot => shot.scene == self) }
 
