@@ -1,0 +1,78 @@
+// What can be known at one moment of the day, and what can still be shot. Plans are made from this
+// and not from the Day, so they can't peek at the real sky or at how a take will go.
+import ./day { Day }
+import ./footage { Footage }
+import ./hours { Span, wrap }
+import ./script { Actor, Changeover, Scene, Setup, Shot, changeover }
+import ./sky { Light, Sky }
+
+pub data Outlook {
+  now: Int,
+  setup: Setup,
+  on_camera: Shot?,
+  footage: Footage,
+  dropped: List<Shot>,
+  // When each actor is promised from makeup. Anyone who's missing is expected on time.
+  promises: Map<Actor, Int>,
+  forecast: Sky,
+}
+
+pub fn Outlook.of(day: Day) -> Outlook {
+  claim every actor: Actor {
+    result.ready(actor) == day.fortune.makeup_promise(actor, day.now)
+  }
+
+  Outlook {
+    // An early wrap gives up whatever time was left.
+    now: if day.is_wrapped { wrap } else { day.now },
+    setup: day.setup,
+    on_camera: day.on_camera,
+    footage: day.footage,
+    dropped: day.dropped,
+    promises: Map.of(Actor.all, actor => (actor, day.fortune.makeup_promise(actor, day.now))),
+    forecast: day.fortune.forecast(day.now),
+  }
+}
+
+pub fn Outlook.ready(self, actor: Actor) -> Int { @promises.get(actor) else actor.due }
+
+// What the crew would have to do to shoot this next. It's none if they're already set.
+pub fn Outlook.changeover_to(self, shot: Shot) -> Changeover? {
+  if @on_camera == shot { none } else { changeover(@setup, shot.setup) }
+}
+
+// The rest of the day in which the camera and all of a shot's cast could be there.
+pub fn Outlook.hours_for(self, shot: Shot) -> Span {
+  claim every actor in shot.cast { @ready(actor) <= result.from and result.to <= actor.finish }
+
+  camera_ready = @now + (@changeover_to(shot)?.minutes else 0)
+  cast_ready = shot.cast.map(actor => @ready(actor)).max() else camera_ready
+  Span { from: max(camera_ready, cast_ready), to: shot.finish() }
+}
+
+// Whether one take could still be had in this light. It hopes for the best from the clouds, so
+// nothing is written off on the word of a forecast.
+pub fn Outlook.is_within_reach(self, shot: Shot, light: Light) -> Bool {
+  claim result == (not @dropped.has(shot) and any start: Int { can_roll(self, shot, light, start) })
+
+  chance = @hours_for(shot).overlap(light.hours)
+  prove can_roll(self, shot, light, chance.from) == (chance.from + shot.minutes <= chance.to)
+  not @dropped.has(shot) and chance.minutes() >= shot.minutes
+}
+
+spec fn can_roll(outlook: Outlook, shot: Shot, light: Light, start: Int) -> Bool {
+  end = start + shot.minutes
+  start >= outlook.now + (outlook.changeover_to(shot)?.minutes else 0)
+    and light.hours.from <= start
+    and end <= light.hours.to
+    and every actor in shot.cast { outlook.ready(actor) <= start and end <= actor.finish }
+}
+
+// The lights in which a scene is complete, or could still be completed.
+pub fn Outlook.open_lights(self, scene: Scene) -> List<Light> {
+  scene.lights.filter(light => {
+    scene.essentials().all(shot => @footage.has(shot, light) or @is_within_reach(shot, light))
+  })
+}
+
+pub fn Outlook.is_lost(self, scene: Scene) -> Bool { @open_lights(scene).is_empty() }
