@@ -1,0 +1,83 @@
+// A plan for the rest of the day. The planner may suggest any draft at all, and the proposal that's
+// made from it still keeps the brief's rules.
+import ./outlook { Outlook }
+import ./script { Scene, Shot }
+import ./sky { Light }
+import ./timetable { Job, Slot, leaves_time_to_relight, suits, timetable }
+
+// An order to try, and the scenes to play in cloud if there's still a choice. Shots that it leaves
+// out come last, in the script's order.
+pub data Draft { order: List<Shot> = [], in_cloud: List<Scene> = [] }
+
+pub type Proposal {
+  pub readonly outlook: Outlook,
+  pub readonly draft: Draft,
+  pub readonly slots: List<Slot>,
+  pub readonly drops: List<Job>,
+}
+  // No actor is used before their makeup ends, or after their finishing time.
+  claim every slot in @slots {
+    every actor in slot.job.shot.cast {
+      @outlook.ready(actor) <= slot.span.from and slot.span.to <= actor.finish
+    }
+  }
+  // If it would drop any essential shot, it keeps no optional one.
+  claim if any job in @drops { job.shot.need == :essential } {
+    every slot in @slots { slot.job.shot.need == :essential }
+  }
+  // Each shot has time for a take in steady light, by the forecast, and the crew has time between.
+  claim every slot in @slots { suits(slot.span, slot.job, @outlook.forecast) }
+  claim leaves_time_to_relight(@slots)
+  // A scene is never planned in two lights.
+  claim every slot in @slots {
+    @draft.light_for(slot.job.shot.scene, @outlook) == slot.job.light
+  }
+
+pub fn Proposal.new(outlook: Outlook, draft: Draft) -> Proposal {
+  // No shot is forgotten: each one that's wanted is either planned or proposed for dropping.
+  claim every shot: Shot {
+    if draft.job_for(shot, outlook) is some(job) {
+      result.drops.has(job) != (any slot in result.slots { slot.job.shot == shot })
+    }
+  }
+
+  jobs = draft.jobs(outlook)
+  var slots = timetable(outlook, jobs)
+  if left_out(jobs, slots).any(job => job.shot.is_essential()) {
+    slots = timetable(outlook, jobs.filter(job => job.shot.is_essential()))
+  }
+
+  Proposal { outlook, draft, drops: left_out(jobs, slots), slots }
+}
+
+fn left_out(jobs: [Job], slots: [Slot]) -> List<Job> {
+  jobs.filter(job => not slots.any(slot => slot.job.shot == job.shot))
+}
+
+// The light that a scene is to be finished in. It's none if the scene is lost.
+pub fn Draft.light_for(self, scene: Scene, outlook: Outlook) -> Light? {
+  if outlook.footage.matching_light(scene) is some(light) { return light }
+  open = outlook.open_lights(scene)
+  if @in_cloud.has(scene) and open.has(:cloud) { :cloud } else { open.first() }
+}
+
+// A shot is wanted if its scene isn't lost, lacks it in the scene's light, and could still get it.
+pub fn Draft.job_for(self, shot: Shot, outlook: Outlook) -> Job? {
+  light = try @light_for(shot.scene, outlook)
+  if outlook.footage.has(shot, light) or not outlook.is_within_reach(shot, light) { return none }
+  Job { shot, light, hours: outlook.hours_for(shot) }
+}
+
+pub fn Draft.jobs(self, outlook: Outlook) -> List<Job> {
+  claim every job in result { @job_for(job.shot, outlook) == job }
+  claim every shot: Shot {
+    if @job_for(shot, outlook) is some(job) { result.has(job) }
+  }
+
+  wanted = Shot.all.filter_map(shot => @job_for(shot, outlook))
+  wanted.sorted_by(job => @order.find(job.shot) else @order.size)
+}
+
+pub fn Proposal.slot_for(self, shot: Shot) -> Slot? {
+  @slots.first_where(slot => slot.job.shot == shot)
+}

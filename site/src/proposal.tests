@@ -1,0 +1,72 @@
+import ./helpers { good, outlook_at }
+import ./hours { at, clock }
+
+fn Proposal.lines(self) -> List<Text> {
+  @slots.map(slot => "{slot.job.shot.slate()} {clock(slot.span.from)}-{clock(slot.span.to)}")
+}
+
+fn Proposal.dropped(self) -> List<Text> { @drops.map(job => job.shot.slate()) }
+
+fn only(scenes: [Scene], outlook: Outlook) -> Outlook {
+  Outlook { ..outlook, dropped: Shot.all.filter(shot => not scenes.has(shot.scene)) }
+}
+
+test "a timetable allows for relighting, makeup and two takes" {
+  proposal = Proposal(only([:arrival], outlook_at(at(10, 0))), Draft { order: [:s1c] })
+  expect proposal.lines()
+    == ["1C 10:30-10:40", "1A 10:54-11:02", "1B 11:16-11:32", "1D 11:46-11:58"]
+}
+
+test "a scene waits for its light, and squeezes a take in before the light goes" {
+  outlook = only([:arrival], outlook_at(at(11, 0), changes: [at(11, 12), at(12, 0)]))
+  order: List<Shot> = [:s1b, :s1c]
+  expect Proposal(outlook, Draft { order }).lines()[..2] == ["1B 11:04-11:12", "1C 12:00-12:10"]
+  expect Proposal(outlook, Draft { order, in_cloud: [:arrival] }).lines()[0] == "1B 11:12-11:28"
+}
+
+test "the shot on camera needs no setting up" {
+  outlook = Outlook { ..outlook_at(at(11, 0)), on_camera: :s1c }
+  expect Proposal(outlook, Draft { order: [:s1c] }).lines()[0] == "1C 11:00-11:10"
+}
+
+test "a shot in the wrong light is planned again" {
+  outlook = only([:arrival], outlook_at(at(11, 0), takes: [good(:s1b, :sun), good(:s1c, :cloud)]))
+  expect Proposal(outlook, Draft {}).slots.map(slot => slot.job.shot) == [:s1a, :s1c, :s1d]
+}
+
+test "an optional shot gives way to the essential ones that it would push out" {
+  proposal = Proposal(only([:arrival], outlook_at(at(14, 0))), Draft {})
+  expect proposal.lines() == ["1B 14:04-14:20", "1C 14:24-14:30", "1D 14:44-14:56"]
+  expect proposal.dropped() == ["1A"]
+}
+
+test "if an essential shot has to go, so does every optional one, even in other scenes" {
+  proposal = Proposal(only([:arrival, :watch], outlook_at(at(14, 10))), Draft {})
+  expect proposal.dropped() == ["1A", "1C", "7B"]
+}
+
+test "a lost scene leaves the plan, and no longer holds back optional shots" {
+  proposal = Proposal(only([:arrival, :watch], outlook_at(at(14, 30))), Draft {})
+  expect proposal.slots.map(slot => slot.job.shot) == [:s7a, :s7b, :s7c]
+  expect proposal.drops.is_empty()
+}
+
+type TimeOfDay = Int where 600 <= it <= 1170
+
+test "any draft plans a shot once, and completes the scenes that it keeps" (
+  draft: Draft,
+  now: TimeOfDay,
+  shot_so_far: List<(Shot, Light)>,
+) {
+  takes = shot_so_far.map(((shot, light)) => good(shot, light))
+  outlook = outlook_at(now, takes: takes, changes: [at(12, 0), at(14, 0)])
+  proposal = Proposal(outlook, draft)
+  expect Set.of(proposal.slots.map(slot => slot.job.shot)).size == proposal.slots.size
+
+  var footage = copy outlook.footage
+  for slot in proposal.slots { footage.takes.push(good(slot.job.shot, slot.job.light)) }
+  for scene in Scene.all {
+    is_given_up = proposal.drops.any(job => job.shot.scene == scene and job.shot.is_essential())
+    expect (footage.matching_light(scene) is none) == (is_given_up or outlook.is_lost(scene))
+  }
+}

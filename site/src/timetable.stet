@@ -1,0 +1,63 @@
+// Puts times on a list of shots. It's handed the order, and only decides when each one fits.
+import ./hours { Span }
+import ./outlook { Outlook }
+import ./script { Changeover, Shot, changeover }
+import ./sky { Light, Sky }
+
+// A shot that's still wanted, the light that it has to match, and the hours that its cast allows.
+pub data Job { shot: Shot, light: Light, hours: Span }
+
+// The crew does `changeover` as soon as the slot before is over, and then waits for `span`.
+pub data Slot { job: Job, changeover: Changeover?, span: Span }
+
+// Each job gets the first time that suits it after the one before. One that has none is left out.
+pub fn timetable(outlook: Outlook, jobs: [Job]) -> List<Slot> {
+  claim every slot in result {
+    jobs.has(slot.job) and suits(slot.span, slot.job, outlook.forecast)
+  }
+
+  claim leaves_time_to_relight(result)
+
+  var slots = List<Slot>()
+  for job in jobs {
+    (free_at, work) = if slots.last() is some(last) {
+      (last.span.to, some(changeover(last.job.shot.setup, job.shot.setup)))
+    } else {
+      (outlook.now, outlook.changeover_to(job.shot))
+    }
+
+    span = first_fit(job, free_at + (work?.minutes else 0), outlook.forecast) else continue
+    slots.push(Slot { job, changeover: work, span })
+  }
+
+  slots
+}
+
+// A shot gets its full allowance if there's room, and is squeezed in if there's room for one take.
+fn first_fit(job: Job, earliest: Int, sky: Sky) -> Span? {
+  claim if result is some(span) { earliest <= span.from and suits(span, job, sky) }
+
+  for spell in sky.spells {
+    if spell.light != job.light { continue }
+    from = max(earliest, max(job.hours.from, spell.span.from))
+    limit = min(job.hours.to, spell.span.to)
+    if from + job.shot.minutes <= limit {
+      return Span { from, to: min(from + job.shot.allowance(), limit) }
+    }
+  }
+
+  none
+}
+
+pub spec fn suits(span: Span, job: Job, sky: Sky) -> Bool {
+  span.from + job.shot.minutes <= span.to
+    and job.hours.covers(span)
+    and any spell in sky.spells { spell.light == job.light and spell.span.covers(span) }
+}
+
+pub spec fn leaves_time_to_relight(slots: [Slot]) -> Bool {
+  every i in 1..slots.size {
+    work = changeover(slots[i - 1].job.shot.setup, slots[i].job.shot.setup)
+    slots[i - 1].span.to + work.minutes <= slots[i].span.from
+  }
+}
