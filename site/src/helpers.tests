@@ -1,7 +1,7 @@
 import ./footage { Footage, Stars, Take }
 import ./hours { Span }
 import ./outlook { Outlook }
-import ./script { Shot }
+import ./script { Scene, Shot }
 import ./sky { Light, Sky }
 
 pub fn good(shot: Shot, light: Light, stars: Stars = 2) -> Take {
@@ -19,4 +19,8 @@ pub fn outlook_at(now: Int, takes: List<Take> = [], changes: List<Int> = []) -> 
     promises: Map(),
     forecast: Sky(changes),
   }
+}
+
+pub fn only(scenes: [Scene], outlook: Outlook) -> Outlook {
+  Outlook { ..outlook, dropped: Shot.all.filter(shot => not scenes.has(shot.scene)) }
 }

@@ -1,4 +1,4 @@
-import ./helpers { good, outlook_at }
+import ./helpers { good, only, outlook_at }
 import ./hours { at, clock }
 
 fn Proposal.lines(self) -> List<Text> {
@@ -6,10 +6,6 @@ fn Proposal.lines(self) -> List<Text> {
 }
 
 fn Proposal.dropped(self) -> List<Text> { @drops.map(job => job.shot.slate()) }
-
-fn only(scenes: [Scene], outlook: Outlook) -> Outlook {
-  Outlook { ..outlook, dropped: Shot.all.filter(shot => not scenes.has(shot.scene)) }
-}
 
 test "a timetable allows for relighting, makeup and two takes" {
   proposal = Proposal(only([:arrival], outlook_at(at(10, 0))), Draft { order: [:s1c] })

@@ -1,0 +1,68 @@
+// How the planner weighs one order against another. A minute of the crew's time costs 1.
+import ./hours { Span }
+import ./outlook { Outlook }
+import ./script { Scene }
+import ./sky { Sky }
+import ./timetable { Job, Slot, timetable }
+
+pub const unfinished_scene = 20_000
+const dropped_essential = 2_000
+const dropped_optional = 100
+
+// Walking away from a shot that she has just had set up needs a good reason.
+const overruled_call = 400
+
+// An essential shot should have this many minutes of its light and its cast left after its slot.
+const safe_margin = 40
+const minute_of_margin = 4
+
+// These are for each minute by which a slot is shorter than its allowance.
+const squeezed_essential = 40
+const squeezed_optional = 8
+
+pub fn cost(outlook: Outlook, jobs: [Job]) -> Int {
+  slots = timetable(outlook, jobs)
+  minutes = (slots.last()?.span.to else outlook.now) - outlook.now
+  minutes
+    + slots.sum(slot => slot_cost(slot, outlook.forecast))
+    + dropping_cost(jobs, slots)
+    + if overrules(outlook, jobs, slots) { overruled_call } else { 0 }
+}
+
+fn slot_cost(slot: Slot, sky: Sky) -> Int {
+  rigging = slot.changeover?.minutes else 0
+  squeeze = slot.job.shot.allowance() - slot.span.minutes()
+  if not slot.job.shot.is_essential() { return rigging + squeeze * squeezed_optional }
+  shortfall = max(0, safe_margin - margin(slot, sky))
+  rigging + squeeze * squeezed_essential + shortfall * minute_of_margin
+}
+
+// The minutes in which a shot could still be picked up if it misses its slot.
+fn margin(slot: Slot, sky: Sky) -> Int {
+  later = Span { from: slot.span.to, to: slot.job.hours.to }
+  sky.spells.sum(spell => {
+    if spell.light == slot.job.light { max(0, spell.span.overlap(later).minutes()) } else { 0 }
+  })
+}
+
+// The slots are in the jobs' order, so one pass finds the jobs that were left out.
+fn dropping_cost(jobs: [Job], slots: [Slot]) -> Int {
+  var total = 0, next = 0, unfinished = List<Scene>()
+  for job in jobs {
+    if slots.get(next)?.job.shot == job.shot {
+      next += 1
+    } else if job.shot.is_essential() {
+      total += dropped_essential
+      if not unfinished.has(job.shot.scene) { unfinished.push(job.shot.scene) }
+    } else {
+      total += dropped_optional
+    }
+  }
+
+  total + unfinished.size * unfinished_scene
+}
+
+fn overrules(outlook: Outlook, jobs: [Job], slots: [Slot]) -> Bool {
+  called = outlook.on_camera else return false
+  slots.first()?.job.shot != called and jobs.any(job => job.shot == called)
+}
