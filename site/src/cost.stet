@@ -13,11 +13,11 @@ const dropped_optional = 100
 const overruled_call = 400
 
 // An essential shot should have this many minutes of its light and its cast left after its slot.
-const safe_margin = 40
-const minute_of_margin = 4
+const safe_margin = 60
+const minute_of_margin = 6
 
 // These are for each minute by which a slot is shorter than its allowance.
-const squeezed_essential = 40
+const squeezed_essential = 80
 const squeezed_optional = 8
 
 pub fn cost(outlook: Outlook, jobs: [Job]) -> Int {

@@ -32,10 +32,10 @@ pub fn propose(outlook: Outlook, previous: Draft) -> Proposal {
     cloudy: Draft { in_cloud: Scene.all }.jobs(outlook),
   }
 
-  standing = previous.jobs(outlook)
+  standing = search.rescue(previous.jobs(outlook))
   var best = search.improve(standing)
   if previous.order.is_empty() or cost(outlook, best) >= unfinished_scene {
-    best = cheapest(outlook, [best] + search.fresh_orders())
+    best = search.rescue(cheapest(outlook, [best] + search.fresh_orders()))
   }
 
   is_worthwhile = cost(outlook, best) + worthwhile_saving <= cost(outlook, standing)
@@ -78,6 +78,13 @@ fn light_choices(outlook: Outlook) -> List<List<Scene>> {
   }
 
   choices
+}
+
+// If optional shots crowd out an essential one, a Proposal drops them all. This moves them out of
+// its way first, so that those which do no harm are kept.
+fn Search.rescue(self, jobs: [Job]) -> List<Job> {
+  if cost(@outlook, jobs) < unfinished_scene { return jobs }
+  @with_optional_shots(jobs.filter(job => job.shot.is_essential()))
 }
 
 // Puts each optional shot wherever it costs least.

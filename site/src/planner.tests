@@ -56,3 +56,9 @@ test "a good order stands when nothing has changed" {
   first = propose(outlook, Draft {})
   expect propose(outlook, first.draft).shots() == first.shots()
 }
+
+test "optional shots that do no harm survive the rescue of an essential one" {
+  outlook = only([:arrival, :watch], outlook_at(at(14, 0)))
+  expect Proposal(outlook, Draft {}).drops.size == 2
+  expect propose(outlook, Draft { order: Shot.all }).drops.is_empty()
+}

@@ -1,0 +1,79 @@
+// What a proposal means for the next call, and for each scene.
+import ./day { Call }
+import ./footage { is_covered }
+import ./outlook { Outlook }
+import ./proposal { Proposal }
+import ./script { Actor, Scene, Shot }
+import ./sky { Light }
+import ./timetable { Slot, timetable }
+
+pub type Hold = for_makeup(Actor) | for_light(Light)
+
+pub type Standing =
+  | complete(Light)
+  | on_course(light: Light, done_at: Int)
+  | at_risk(List<Shot>)
+  | lost(List<Shot>)
+
+pub fn next_call(proposal: Proposal) -> Call {
+  slot = proposal.slots.first() else return :wrap
+  if slot.changeover is not none { return :set_up(slot.job.shot) }
+  if slot.span.from > proposal.outlook.now { :wait(slot.span.from) } else { :roll }
+}
+
+// The first planned shot other than the one on camera.
+pub fn shot_to_move_on_to(proposal: Proposal) -> Shot? {
+  proposal.slots.first_where(slot => proposal.outlook.on_camera != slot.job.shot)?.job.shot
+}
+
+// The shot on the other side of the door that could roll soonest. Ties go by the proposal's order.
+pub fn shot_through_the_door(proposal: Proposal) -> Shot? {
+  outlook = proposal.outlook
+  jobs = proposal.slots.map(slot => slot.job) + proposal.drops
+  beyond = jobs.filter(job => job.shot.setup.is_indoors != outlook.setup.is_indoors)
+  beyond.flat_map(job => timetable(outlook, [job])).min_by(slot => slot.span.from)?.job.shot
+}
+
+// What the crew is waiting for, if they're ready before this slot begins.
+pub fn hold_before(slot: Slot, outlook: Outlook) -> Hold {
+  match slot.job.shot.cast.first_where(actor => outlook.ready(actor) == slot.span.from) {
+    some(actor) => :for_makeup(actor)
+    none => :for_light(slot.job.light)
+  }
+}
+
+// How long the crew stands ready before the slot at `index`.
+pub fn idle_minutes(proposal: Proposal, index: Int) -> Int {
+  slot = proposal.slots[index]
+  free_at = if index == 0 { proposal.outlook.now } else { proposal.slots[index - 1].span.to }
+  slot.span.from - free_at - (slot.changeover?.minutes else 0)
+}
+
+// `:at_risk` has the essential shots that the proposal would drop, and `:lost` has those that are
+// out of reach.
+pub fn standing(scene: Scene, proposal: Proposal) -> Standing {
+  // A scene is called complete just when all its essential shots exist in one of its lights.
+  spec footage = proposal.outlook.footage
+  claim (result is :complete(_)) == any light in scene.lights { is_covered(footage, scene, light) }
+  claim if result is :complete(light) { is_covered(footage, scene, light) }
+
+  outlook = proposal.outlook
+  if outlook.footage.matching_light(scene) is some(light) { return :complete(light) }
+  if outlook.is_lost(scene) { return :lost(out_of_reach(scene, outlook)) }
+  left_out = scene.essentials().filter(shot => proposal.drops.any(job => job.shot == shot))
+  if not left_out.is_empty() { return :at_risk(left_out) }
+  last = proposal.slots.last_where(slot => scene.essentials().has(slot.job.shot))
+    else panic("an unfinished scene has no essential shot in the proposal")
+  :on_course(last.job.light, last.span.to)
+}
+
+// The missing shots, in whichever light the scene came closest to being complete.
+fn out_of_reach(scene: Scene, outlook: Outlook) -> List<Shot> {
+  gaps = scene.lights.map(light => {
+    scene.essentials().filter(shot => {
+      not outlook.footage.has(shot, light) and not outlook.is_within_reach(shot, light)
+    })
+  })
+
+  gaps.min_by(shots => shots.size) else []
+}

@@ -1,0 +1,41 @@
+import ./helpers { good, only, outlook_at }
+import ./hours { at }
+import ./proposal { Draft }
+
+test "the next call is to set up, then to wait for makeup, then to roll, and at last to wrap" {
+  draft = Draft { order: [:s1c] }
+  outlook = Outlook { ..outlook_at(at(10, 5)), on_camera: :s1c }
+  expect next_call(Proposal(Outlook { ..outlook, on_camera: none }, draft)) == :set_up(:s1c)
+  expect next_call(Proposal(outlook, draft)) == :wait(at(10, 30))
+  expect next_call(Proposal(Outlook { ..outlook, now: at(10, 30) }, draft)) == :roll
+  expect next_call(Proposal(only([], outlook), draft)) == :wrap
+}
+
+test "a wait is put down to makeup or to the light" {
+  outlook = only([:kite, :handover], outlook_at(at(11, 0)))
+  proposal = Proposal(outlook, Draft {})
+  expect hold_before(proposal.slots[0], outlook) == :for_makeup(:elias)
+  expect hold_before(proposal.slots[5], outlook) == :for_light(:golden)
+  expect idle_minutes(proposal, 0) == 36 and idle_minutes(proposal, 1) == 0
+}
+
+test "a retreat goes to an indoor shot whose cast is ready" {
+  proposal = Proposal(only([:arrival, :soup], outlook_at(at(10, 30))), Draft {})
+  expect shot_through_the_door(proposal) == :s3b
+  expect shot_through_the_door(Proposal(only([:arrival], proposal.outlook), Draft {})) is none
+}
+
+test "a scene is complete, on course, at risk or lost" {
+  takes = [good(:s7a, :lamp), good(:s7c, :lamp), good(:s1b, :cloud), good(:s1d, :cloud)]
+  outlook = only([:arrival, :kite, :watch], outlook_at(at(14, 10), takes: takes))
+  proposal = Proposal(outlook, Draft {})
+  expect standing(:watch, proposal) == :complete(:lamp)
+  expect standing(:arrival, proposal) == :at_risk([:s1c])
+  expect standing(:soup, proposal) == :lost([:s3a, :s3b, :s3d])
+
+  cloudy = only([:arrival], outlook_at(at(14, 10), takes: takes, changes: [at(14, 0)]))
+  in_cloud = Draft { in_cloud: [:arrival] }
+  expect standing(:arrival, Proposal(cloudy, in_cloud)) == :on_course(:cloud, at(14, 24))
+  late = Outlook { ..cloudy, now: at(14, 30) }
+  expect standing(:arrival, Proposal(late, in_cloud)) == :lost([:s1c])
+}

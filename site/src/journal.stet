@@ -1,0 +1,29 @@
+// The record of a day: its weather, and each call that was made. Everything else is worked out
+// from this, so it's all that has to be saved, and Undo only has to forget the last entry.
+import json { Json }
+import ./day { Call, Day }
+import ./fortune { Fortune }
+import ./outlook { Outlook }
+import ./planner { propose }
+import ./proposal { Draft, Proposal }
+
+// `draft` is the order that stood when the call was made, which the next proposal starts from.
+pub data Entry { call: Call, draft: Draft }
+
+pub data Journal { fortune: Fortune, entries: List<Entry> = [] }
+pub Journal is Json
+
+pub fn Journal.day(self) -> Day {
+  var day = Day(@fortune)
+  for entry in @entries { _ = day.make(entry.call) }
+  day
+}
+
+pub fn Journal.previous_draft(self) -> Draft { @entries.last()?.draft else Draft {} }
+
+pub fn Journal.proposal(self) -> Proposal { propose(Outlook.of(@day()), @previous_draft()) }
+
+// A call that the day refuses isn't recorded, so that Undo always undoes something.
+pub fn Journal.record(edit self, call: Call, draft: Draft) {
+  if @day().refusal(call) is none { @entries.push(Entry { call, draft }) }
+}

@@ -1,0 +1,57 @@
+import random
+import ./advice { next_call }
+import ./fortune { Weather }
+import ./script { Scene, Shot }
+
+fn Day.complete_scenes(self) -> Int {
+  Scene.all.count(scene => @footage.matching_light(scene) is not none)
+}
+
+// Makes the suggested call until the wrap. No suggestion may be refused.
+fn play(fortune: Fortune, plan: fn(Journal) -> Proposal) -> Day {
+  var journal = Journal { fortune }
+  while not journal.day().is_wrapped {
+    proposal = plan(journal)
+    expect journal.day().refusal(next_call(proposal)) is none
+    journal.record(next_call(proposal), proposal.draft)
+  }
+
+  journal.day()
+}
+
+test "following the proposals usually makes the day, and shooting in the script's order seldom does" {
+  set_time_limit(120s)
+  fortunes = Weather.all.flat_map(weather => List.filled_by(4, seed => Fortune { weather, seed }))
+  planned = fortunes.map(fortune => play(fortune, journal => journal.proposal()))
+  in_order = fortunes.map(fortune => {
+    play(fortune, journal => Proposal(Outlook.of(journal.day()), Draft {}))
+  })
+
+  expect planned.count(day => day.complete_scenes() == 7) >= 9
+  expect in_order.count(day => day.complete_scenes() == 7) <= 3
+}
+
+test "however oddly she calls it, suggestions are never refused, and a lost scene stays lost" {
+  set_time_limit(120s)
+  for seed in 0..40 {
+    var dice = random.new(seed), day = Day(Fortune { weather: :restless, seed })
+    while not day.is_wrapped {
+      before = Outlook.of(day)
+      suggested = next_call(Proposal(before, Draft {}))
+      expect day.refusal(suggested) is none
+      whims: List<Call> = [:roll, :wait(day.now + 7), :set_up(Shot.all[dice.below(30)])]
+      _ = day.make(if dice.chance(0.3) { whims[dice.below(3)] } else { suggested })
+      expect Scene.all.all(scene => Outlook.of(day).is_lost(scene) or not before.is_lost(scene))
+    }
+  }
+}
+
+test "a refused call leaves no entry" {
+  var journal = Journal { fortune: Fortune { weather: :fair, seed: 1 } }
+  journal.record(:roll, Draft {})
+  expect journal.entries.is_empty()
+}
+
+test "a journal reads back as it was saved" (journal: Journal) {
+  expect json.try_decode<Journal>(json.encode(journal)) == journal
+}
