@@ -59,6 +59,12 @@ pub fn Footage.matching_light(self, scene: Scene) -> Light? {
   lights.max_by(light => scene.shots().count(shot => @has(shot, light)))
 }
 
+pub fn Footage.is_complete(self, scene: Scene) -> Bool {
+  claim result == any light in scene.lights { is_covered(self, scene, light) }
+
+  @matching_light(scene) is not none
+}
+
 // The brief's rule, spelled out from the takes themselves.
 pub spec fn is_covered(footage: Footage, scene: Scene, light: Light) -> Bool {
   every shot: Shot {

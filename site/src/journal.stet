@@ -19,6 +19,10 @@ pub fn Journal.day(self) -> Day {
   day
 }
 
+pub fn Journal.day_before_last_call(self) -> Day {
+  Journal { fortune: @fortune, entries: @entries[..max(0, @entries.size - 1)] }.day()
+}
+
 pub fn Journal.previous_draft(self) -> Draft { @entries.last()?.draft else Draft {} }
 
 pub fn Journal.proposal(self) -> Proposal { propose(Outlook.of(@day()), @previous_draft()) }

@@ -1,0 +1,130 @@
+// How the page puts calls, refusals and news into words.
+import ./advice { Hold, hold_before, next_call }
+import ./day { Call, Day, Refusal }
+import ./footage { Outcome, Stars }
+import ./hours { clock, duration }
+import ./outlook { Outlook }
+import ./proposal { Proposal }
+import ./script { Actor, Changeover, Scene, Shot }
+
+pub data Wording { title: Text, detail: Text }
+
+pub fn slates(shots: [Shot]) -> Text {
+  names = shots.map(shot => shot.slate())
+  if names.size < 2 { return names.join("") }
+  "{names[..names.size - 1].join(", ")} and {names[names.size - 1]}"
+}
+
+pub fn stars(count: Stars) -> Text { "★".repeat(count) + "☆".repeat(3 - count) }
+
+pub fn work(changeover: Changeover) -> Text { "{changeover.label}, {changeover.minutes} min" }
+
+pub fn hold(reason: Hold) -> Text {
+  match reason {
+    :for_makeup(actor) => "for {actor.label}'s makeup"
+    :for_light(light) => "for {light.label}"
+  }
+}
+
+pub fn outcome(result: Outcome) -> Text {
+  match result {
+    :usable(light, count) => "{stars(count)} in {light.label}"
+    :spoiled(mishap) => "no good, {mishap.label}"
+  }
+}
+
+pub fn refusal(reason: Refusal) -> Text {
+  match reason {
+    :wrapped => "The day is over"
+    :no_shot => "No shot is set up"
+    :no_change => "That's already so"
+    :dropped => "The shot was dropped"
+    :in_makeup(actor) => "{actor.label} is in makeup"
+    :must_finish(actor) => "{actor.label} finishes at {clock(actor.finish)}"
+    :too_dark => "Not enough daylight"
+    :too_late => "Not enough of the day left"
+  }
+}
+
+pub fn suggestion(proposal: Proposal) -> Wording {
+  slot = proposal.slots.first()
+    else return Wording { title: "That's a wrap", detail: "Nothing more fits today" }
+  (shot, outlook) = (slot.job.shot, proposal.outlook)
+  if slot.changeover is some(changeover) {
+    return Wording { title: "Set up {shot.slate()}, {shot.title}", detail: work(changeover) }
+  }
+
+  if next_call(proposal) is :wait(until) {
+    title = "Hold {hold(hold_before(slot, outlook))}"
+    return Wording {
+      title,
+      detail: "Expected at {clock(until)}, in {duration(until - outlook.now)}",
+    }
+  }
+
+  title = "Roll {shot.slate()}, take {outlook.footage.take_count(shot) + 1}"
+  Wording { title, detail: "About {shot.minutes} min, in {slot.job.light.label}" }
+}
+
+// What came of a call, given the day before and after it.
+pub fn headline(call: Call, before: Day, after: Day) -> Text {
+  spent = duration(after.now - before.now)
+  match call {
+    :set_up(shot) => "Lit and ready for {shot.slate()}, after {spent}."
+    :roll => latest_take(after)
+    :wait(_) => "The crew stood by for {spent}."
+    :drop(shots) => "Dropped {slates(shots)}."
+    :restore(shot) => "Put {shot.slate()} back."
+    :wrap => "That's a wrap, at {clock(after.now)}."
+  }
+}
+
+fn latest_take(day: Day) -> Text {
+  latest = day.footage.takes.last() else return ""
+  overrun = latest.span.minutes() - latest.shot.minutes
+  "{latest.shot.slate()}, take {day.footage.take_count(latest.shot)}: {outcome(latest.outcome)}."
+    + if overrun > 0 { " It ran {overrun} min over." } else { "" }
+}
+
+pub type Tone = good | bad | plain
+pub data Bulletin { key text: Text, tone: Tone = :plain }
+
+// Whatever else happened on the set in the meantime.
+pub fn bulletins(before: Day, after: Day) -> List<Bulletin> {
+  if after.is_wrapped { return [] }
+  (was, current) = (Outlook.of(before), Outlook.of(after))
+  var news = Scene.all.filter_map(scene => scene_news(scene, was, current))
+  if sky_news(was, current) is some(text) { news.push(Bulletin { text }) }
+  news + Actor.all.filter_map(actor => cast_news(actor, was, current))
+}
+
+fn scene_news(scene: Scene, before: Outlook, after: Outlook) -> Bulletin? {
+  if after.footage.is_complete(scene) and not before.footage.is_complete(scene) {
+    return Bulletin { text: "Scene {scene.number} cuts together", tone: :good }
+  }
+
+  if after.is_lost(scene) and not before.is_lost(scene) {
+    return Bulletin { text: "Scene {scene.number} is lost", tone: :bad }
+  }
+
+  none
+}
+
+fn sky_news(before: Outlook, after: Outlook) -> Str? {
+  light = after.forecast.spell_at(after.now)?.light
+  if light == before.forecast.spell_at(before.now)?.light { return none }
+  match light {
+    some(:sun) => "The sun is out"
+    some(:cloud) => "Cloud has come over"
+    some(:golden) => "The golden hour has begun"
+    else => "The sun has set"
+  }
+}
+
+fn cast_news(actor: Actor, before: Outlook, after: Outlook) -> Bulletin? {
+  ready = after.ready(actor)
+  if before.now < actor.finish <= after.now { return Bulletin { text: "{actor.label} has left" } }
+  if before.now < ready <= after.now { return Bulletin { text: "{actor.label} is out of makeup" } }
+  if ready == before.ready(actor) { return none }
+  Bulletin { text: "{actor.label}'s makeup will run until {clock(ready)}", tone: :bad }
+}

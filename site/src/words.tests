@@ -1,0 +1,26 @@
+import ./fortune { Fortune }
+import ./hours { at }
+
+expect slates([]) == ""
+expect slates([:s1a]) == "1A"
+expect slates([:s1a, :s2b, :s7c]) == "1A, 2B and 7C"
+expect outcome(:usable(:golden, 2)) == "★★☆ in golden light"
+
+fn news_between(from: Int, to: Int, fortune: Fortune) -> List<Text> {
+  var before = Day(fortune), after = Day(fortune)
+  expect before.make(:wait(from)) and after.make(:wait(to))
+  bulletins(before, after).map(bulletin => bulletin.text)
+}
+
+test "the news tells of the sunset, and of who has left" (fortune: Fortune) {
+  expect news_between(at(18, 29), at(18, 45), fortune) == ["The sun has set", "Elias has left"]
+  expect news_between(at(18, 45), at(18, 46), fortune).is_empty()
+}
+
+test "the news tells of a makeup delay once, and of its end" (fortune: Fortune) {
+  ready = fortune.makeup_ends(:voss)
+  warning = "Voss's makeup will run until {clock(ready)}"
+  expect news_between(at(12, 29), at(12, 30), fortune).has(warning) == (ready > at(13, 0))
+  expect not news_between(at(12, 30), at(12, 31), fortune).has(warning)
+  expect news_between(ready - 1, ready, fortune).has("Voss is out of makeup")
+}
