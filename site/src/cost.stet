@@ -9,8 +9,11 @@ pub const unfinished_scene = 20_000
 const dropped_essential = 2_000
 const dropped_optional = 100
 
-// Walking away from a shot that she has just had set up needs a good reason.
-const overruled_call = 400
+// Walking away from the shot on camera needs a reason, and a very good one if she has only just had
+// it set up and it could roll within `short_hold` minutes.
+const abandoned_shot = 60
+const overruled_call = 1_500
+const short_hold = 10
 
 // An essential shot should have this many minutes of its light and its cast left after its slot.
 const safe_margin = 60
@@ -26,7 +29,7 @@ pub fn cost(outlook: Outlook, jobs: [Job]) -> Int {
   minutes
     + slots.sum(slot => slot_cost(slot, outlook.forecast))
     + dropping_cost(jobs, slots)
-    + if overrules(outlook, jobs, slots) { overruled_call } else { 0 }
+    + leaving_cost(outlook, jobs, slots)
 }
 
 fn slot_cost(slot: Slot, sky: Sky) -> Int {
@@ -62,7 +65,10 @@ fn dropping_cost(jobs: [Job], slots: [Slot]) -> Int {
   total + unfinished.size * unfinished_scene
 }
 
-fn overrules(outlook: Outlook, jobs: [Job], slots: [Slot]) -> Bool {
-  called = outlook.on_camera else return false
-  slots.first()?.job.shot != called and jobs.any(job => job.shot == called)
+fn leaving_cost(outlook: Outlook, jobs: [Job], slots: [Slot]) -> Int {
+  called = jobs.first_where(job => outlook.on_camera == job.shot) else return 0
+  if slots.first()?.job.shot == called.shot { return 0 }
+  is_new = outlook.footage.takes.last()?.shot != called.shot
+  is_prompt = timetable(outlook, [called]).any(slot => slot.span.from <= outlook.now + short_hold)
+  if is_new and is_prompt { overruled_call } else { abandoned_shot }
 }

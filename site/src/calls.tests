@@ -1,0 +1,46 @@
+import test_tabs { css, open_tab }
+import ./driver { keep_only, open_after, shown }
+import ./hours { at }
+
+with test_tabs
+
+test "a spoiled take is followed by another" {
+  tab = open_after([:set_up(:s4c)])
+  expect shown(tab, ".suggested strong") == ["Roll 4C, take 1"]
+  tab.click("First take")
+  expect shown(tab, ".headline") == ["4C, take 1: no good, a gull stole the scene."]
+  tab.click("Another take")
+  expect shown(tab, ".headline") == ["4C, take 2: ★★★ in sun."]
+  expect shown(tab, ".clock") == ["10:12"]
+}
+
+test "she can't roll on an actor who is in makeup, and is told to hold" {
+  tab = open_after([keep_only([:kite]), :drop([:s2c, :s2e]), :set_up(:s2a), :wait(at(11, 35))])
+  expect tab.is_disabled("First take") and tab.is_visible("Elias is in makeup")
+  expect shown(tab, ".suggested strong") == ["Hold for Elias's makeup"]
+  tab.click(css(".suggested"))
+  expect shown(tab, ".bulletin").has("Elias is out of makeup") and not tab.is_disabled("First take")
+}
+
+test "retreating indoors costs a move, and the proposal goes along with it" {
+  tab = open_tab("/")
+  tab.click("Retreat indoors")
+  expect shown(tab, ".clock") == ["10:18"]
+  expect shown(tab, ".suggested small")[0].ends_with("in lamplight")
+  tab.click("Go back outside")
+  expect shown(tab, ".clock") == ["10:36"]
+}
+
+test "moving on turns the camera round for the next shot, until there's none" {
+  tab = open_after([keep_only([:watch]), :drop([:s7b]), :set_up(:s7a)])
+  expect tab.is_visible("7C, ready in 14 min") and tab.is_disabled("Go back outside")
+  tab.click("Move on")
+  expect shown(tab, ".headline") == ["Lit and ready for 7C, after 14 min."]
+}
+
+test "dropping an essential shot warns that its scene goes with it" {
+  tab = open_after([:set_up(:s1d)])
+  expect tab.is_visible("Loses scene 1")
+  tab.click("Drop the shot")
+  expect shown(tab, ".bulletin") == ["Scene 1 is lost"] and tab.is_disabled("Drop the shot")
+}

@@ -1,0 +1,63 @@
+// The calls that are always on the panel, and what each of them would do just now.
+import ./advice { shot_through_the_door, shot_to_move_on_to }
+import ./day { Call, Day }
+import ./hours { clock }
+import ./outlook { Outlook }
+import ./proposal { Proposal }
+import ./script { Shot, changeover }
+import ./words
+
+const short_wait = 5
+
+pub type Intent = roll | move_on | drop | change_location | wait
+
+// `call` is none if it can't be made, and then `detail` says why.
+pub data Choice { title: Text, detail: Text, call: Call? = none }
+
+pub fn choice(intent: Intent, day: Day, proposal: Proposal) -> Choice {
+  match intent {
+    :roll => roll(day)
+    :move_on => set_up("Move on", shot_to_move_on_to(proposal), day)
+    :drop => drop(day.on_camera, day)
+    :change_location => {
+      title = if day.setup.is_indoors { "Go back outside" } else { "Retreat indoors" }
+      set_up(title, shot_through_the_door(proposal), day)
+    }
+    :wait => {
+      until = day.now + short_wait
+      offer("Wait {short_wait} min", "Until {clock(until)}", :wait(until), day)
+    }
+  }
+}
+
+fn offer(title: Str, detail: Str, call: Call, day: Day) -> Choice {
+  if day.refusal(call) is some(reason) { return Choice { title, detail: words.refusal(reason) } }
+  Choice { title, detail, call }
+}
+
+fn roll(day: Day) -> Choice {
+  shot = day.on_camera else return Choice { title: "First take", detail: words.refusal(:no_shot) }
+  title = if day.footage.take_count(shot) == 0 { "First take" } else { "Another take" }
+  offer(title, "{shot.slate()}, about {shot.minutes} min", :roll, day)
+}
+
+pub fn set_up(title: Str, next: Shot?, day: Day) -> Choice {
+  shot = next else return Choice { title, detail: "No shot to go to" }
+  minutes = changeover(day.setup, shot.setup).minutes
+  offer(title, "{shot.slate()}, ready in {minutes} min", :set_up(shot), day)
+}
+
+pub fn drop(chosen: Shot?, day: Day) -> Choice {
+  title = "Drop the shot"
+  shot = chosen else return Choice { title, detail: words.refusal(:no_shot) }
+  outlook = Outlook.of(day)
+  without = Outlook { ..outlook, dropped: outlook.dropped + [shot] }
+  is_costly = without.is_lost(shot.scene) and not outlook.is_lost(shot.scene)
+  detail = if is_costly {
+    "Loses scene {shot.scene.number}"
+  } else {
+    "No more takes of {shot.slate()}"
+  }
+
+  offer(title, detail, :drop([shot]), day)
+}
