@@ -22,3 +22,19 @@ body { background: #0f1117; font-variant-numeric: tabular-nums; }
 .light-cloud { --light: #a9c0d6; }
 .light-golden { --light: #fa9a5c; }
 .light-lamp { --light: #cfa6e8; }
+
+/* The order and the edit are columns, whose lists scroll beneath their headings. */
+.column { display: flex; flex-direction: column; gap: 0.5rem; min-height: 0; }
+.column > header { display: flex; align-items: baseline; justify-content: space-between; gap: 0.5rem; }
+.column h2 { margin: 0; font-size: 1.2rem; font-weight: 500; }
+.column > header p { margin: 0; color: var(--muted-foreground); }
+
+.scrolling {
+  flex: 1;
+  min-height: 0;
+  margin: 0;
+  padding: 2px;
+  overflow-y: auto;
+  list-style: none;
+  scrollbar-width: thin;
+}

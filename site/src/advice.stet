@@ -2,7 +2,7 @@
 import ./day { Call }
 import ./footage { is_covered }
 import ./outlook { Outlook }
-import ./proposal { Proposal }
+import ./proposal { Draft, Proposal }
 import ./script { Actor, Scene, Shot }
 import ./sky { Light }
 import ./timetable { Slot, timetable }
@@ -76,4 +76,12 @@ fn out_of_reach(scene: Scene, outlook: Outlook) -> List<Shot> {
   })
 
   gaps.min_by(shots => shots.size) else []
+}
+
+// How many places a shot has moved up since the previous order, among the shots that are in both.
+pub fn places_gained(shot: Shot, proposal: Proposal, previous: Draft) -> Int {
+  new_order = proposal.slots.map(slot => slot.job.shot).filter(it => previous.order.has(it))
+  old_order = previous.order.filter(it => new_order.has(it))
+  (some(was), some(now)) = (old_order.find(shot), new_order.find(shot)) else return 0
+  was - now
 }

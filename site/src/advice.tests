@@ -39,3 +39,11 @@ test "a scene is complete, on course, at risk or lost" {
   late = Outlook { ..cloudy, now: at(14, 30) }
   expect standing(:arrival, Proposal(late, in_cloud)) == :lost([:s1c])
 }
+
+test "a shot gains places by overtaking, and not because others are done" {
+  outlook = only([:arrival], outlook_at(at(11, 0), takes: [good(:s1a, :sun)]))
+  proposal = Proposal(outlook, Draft { order: [:s1d] })
+  gains =
+    Scene.arrival.shots().map(shot => places_gained(shot, proposal, Draft { order: Shot.all }))
+  expect gains == [0, -1, -1, 2]
+}

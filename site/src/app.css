@@ -4,7 +4,8 @@
   grid-template-rows: auto auto minmax(0, 1fr);
   gap: 0.75rem 1.5rem;
   max-width: 105rem;
-  min-height: 100dvh;
+  height: 100dvh;
+  min-height: 48rem;
   margin-inline: auto;
   padding: 0.75rem 1.5rem 1rem;
 }

@@ -2,6 +2,7 @@ import icons { Icon }
 import ./calls { Calls, News }
 import ./hours { clock, duration, sunset }
 import ./session
+import ./stripboard { Stripboard }
 
 view Page() {
   <main class="desk dark">
@@ -10,6 +11,7 @@ view Page() {
       <News/>
       <Calls/>
     </section>
+    <Stripboard/>
   </main>
 }
 

@@ -15,6 +15,10 @@ pub fn slates(shots: [Shot]) -> Text {
   "{names[..names.size - 1].join(", ")} and {names[names.size - 1]}"
 }
 
+pub fn cast(shot: Shot) -> Text {
+  if shot.cast.is_empty() { "No cast" } else { shot.cast.map(actor => actor.label).join(", ") }
+}
+
 pub fn stars(count: Stars) -> Text { "★".repeat(count) + "☆".repeat(3 - count) }
 
 pub fn work(changeover: Changeover) -> Text { "{changeover.label}, {changeover.minutes} min" }

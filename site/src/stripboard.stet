@@ -1,0 +1,95 @@
+// The proposed order, as a board of paper strips that are colored by their light.
+import icons { Icon }
+import ./advice { hold_before, idle_minutes, places_gained }
+import ./hours { clock, duration }
+import ./script { Shot }
+import ./session
+import ./timetable { Slot }
+import ./words
+
+pub view Stripboard() {
+  live slots = session.proposal.slots
+
+  <section class="column" aria-labelledby="order-title">
+    <header>
+      <h2 id="order-title">"Proposed order"</h2>
+      if @slots.last() is some(last) {
+        <p class="order-total">
+          "{@slots.size.with_noun("shot", "shots")}, done by {clock(last.span.to)}"
+        </p>
+      }
+    </header>
+    if @slots.is_empty() { <p class="empty">"There's nothing left to shoot."</p> }
+    <ol class="scrolling strips">
+      for i, slot in @slots key slot.job.shot {
+        <li>
+          <Gap slot={slot} idle={idle_minutes(session.proposal, i)}/>
+          <Strip slot={slot}/>
+        </li>
+      }
+    </ol>
+    <Drops/>
+  </section>
+}
+
+// What the crew does before a slot, unless that's only a reframe.
+view Gap(slot: Slot, idle: Int) {
+  <p class="gap">
+    if slot.changeover is some(work) and work != :reframe {
+      <span><Icon name={icons.refresh_cw}/>{words.work(work)}</span>
+    }
+    if idle > 0 {
+      reason = words.hold(hold_before(slot, session.proposal.outlook))
+      <span><Icon name={icons.hourglass}/>"Hold {duration(idle)} {reason}"</span>
+    }
+  </p>
+}
+
+view Strip(slot: Slot) {
+  live shot = slot.job.shot
+  live gain = places_gained(@shot, session.proposal, session.journal.previous_draft())
+  live is_reshoot = @shot.scene.lights.any(light => session.day.footage.has(@shot, light))
+
+  <div class="strip light-{slot.job.light.name} {@shot.need.name}">
+    <span class="start">{clock(slot.span.from)}</span>
+    <strong class="slate">{@shot.slate()}</strong>
+    <span class="about">
+      <strong>{@shot.title}</strong>
+      <small>"{words.cast(@shot)} · {slot.job.light.label} · {@shot.need.name}"</small>
+    </span>
+    if @is_reshoot { <span class="flag">"reshoot"</span> }
+    if slot.span.minutes() < @shot.allowance() { <span class="flag">"tight"</span> }
+    if @gain > 0 {
+      <span class="flag gain" aria-label="Moved up {@gain}">"↑{@gain}"</span>
+    }
+  </div>
+}
+
+view Drops() {
+  live shots = Shot.all.filter(shot => session.proposal.drops.any(job => job.shot == shot))
+  live essential = @shots.filter(shot => shot.is_essential())
+
+  if not @shots.is_empty() {
+    <div class="drops">
+      <h3>"Proposed for dropping"</h3>
+      <Slates label="Optional" shots={@shots.filter(shot => not shot.is_essential())}/>
+      <Slates label="Essential" shots={@essential}/>
+      <small>
+        if @essential.is_empty() {
+          "These come back if the day gains time."
+        } else {
+          "No order was found that fits them, even with every optional shot gone."
+        }
+      </small>
+    </div>
+  }
+}
+
+view Slates(label: Str, shots: [Shot]) {
+  if not shots.is_empty() {
+    <p class="slates">
+      <span>{label}</span>
+      for shot in shots { <span class="slate {shot.need.name}">{shot.slate()}</span> }
+    </p>
+  }
+}

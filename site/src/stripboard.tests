@@ -1,0 +1,58 @@
+import test_tabs { css }
+import ./driver { keep_only, open_after, shown }
+import ./hours { at }
+
+with test_tabs
+
+test "the strips give each shot's time, and the relight between them" {
+  tab = open_after([keep_only([:watch]), :set_up(:s7a)])
+  expect shown(tab, ".strip .slate") == ["7A", "7B", "7C"]
+  expect shown(tab, ".strip .start") == ["10:18", "10:36", "10:58"]
+  expect shown(tab, ".strip small")[..2]
+    == ["Nora · lamplight · essential", "No cast · lamplight · optional"]
+  expect shown(tab, ".gap span") == ["Turn round and relight, 14 min"]
+  expect shown(tab, ".order-total") == ["3 shots, done by 11:10"]
+  expect shown(tab, ".drops, .flag").is_empty()
+}
+
+test "a wait for the light is shown with its length" {
+  tab = open_after([keep_only([:handover]), :drop([:s6e]), :set_up(:s6a), :wait(at(17, 12))])
+  expect shown(tab, ".gap span")[0] == "Hold 8 min for golden light"
+}
+
+test "as the sun sinks, the optional shots go first, and only then an essential one" {
+  // The three essential shots need 56 minutes, and the sun sets at 18:30. 7B can wait for dark.
+  tab = open_after([
+    keep_only([:handover, :watch]), :set_up(:s7a), :roll, :roll, :set_up(:s7c), :roll, :roll,
+    :set_up(:s6a), :wait(at(17, 35)),
+  ])
+  expect shown(tab, ".drops .slate") == ["6C", "6E"] and shown(tab, ".flag") == ["tight"]
+
+  for _ in 0..2 { tab.click("Wait 5 min") }
+  expect shown(tab, ".drops .optional") == ["6C", "6E", "7B"]
+  expect tab.count(css(".drops .essential")) == 1 and tab.count(css(".strip.optional")) == 0
+}
+
+test "a shot that she calls out of turn is marked as having moved up" {
+  tab = open_after([keep_only([:arrival, :watch]), :drop([:s7b]), :set_up(:s1a)])
+  before = shown(tab, ".strip .slate")
+  tab.click("Retreat indoors")
+  place = before.find(shown(tab, ".strip .slate")[0]) else panic("the shot wasn't planned")
+  expect shown(tab, ".strips li:first-child .gain") == ["↑{place}"]
+}
+
+test "a shot in the wrong light comes back as a reshoot" {
+  // 1D is shot in sun, and then 1B and 1C in the cloud that comes at 10:41. That clears before
+  // the camera could turn round for 1D, so the scene goes back to the sun.
+  tab = open_after([
+    keep_only([:arrival]), :set_up(:s1d), :wait(at(10, 15)), :roll,
+    :set_up(:s1c), :wait(at(10, 41)), :roll, :set_up(:s1b), :roll, :roll,
+  ])
+  expect shown(tab, ".strip.essential .slate").sorted() == ["1B", "1C"]
+  expect shown(tab, ".strip.essential .flag") == ["reshoot", "reshoot"]
+}
+
+test "an empty board says so" {
+  tab = open_after([keep_only([])])
+  expect tab.is_visible("There's nothing left to shoot.") and tab.is_visible("That's a wrap")
+}
