@@ -1,6 +1,7 @@
 import icons { Icon }
 import ./calls { Calls, News }
 import ./hours { clock, duration, sunset }
+import ./monitor { Monitor }
 import ./session
 import ./stripboard { Stripboard }
 
@@ -8,6 +9,7 @@ view Page() {
   <main class="desk dark">
     <Masthead/>
     <section class="floor" aria-label="On the set">
+      <Monitor/>
       <News/>
       <Calls/>
     </section>
