@@ -1,5 +1,6 @@
 import icons { Icon }
 import ./calls { Calls, News }
+import ./edit_bench { EditBench }
 import ./hours { clock, duration, sunset }
 import ./monitor { Monitor }
 import ./session
@@ -14,6 +15,7 @@ view Page() {
       <Calls/>
     </section>
     <Stripboard/>
+    <EditBench/>
   </main>
 }
 

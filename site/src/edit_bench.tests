@@ -1,0 +1,45 @@
+import test_tabs { BrowserTab, css, open_tab }
+import ./driver { keep_only, open_after, shown }
+import ./hours { at }
+
+with test_tabs
+
+fn verdict(tab: BrowserTab, scene: Scene) -> Text { shown(tab, ".verdict")[scene.number - 1] }
+
+test "in the morning nothing is complete, and every scene is due" {
+  tab = open_tab("/")
+  expect shown(tab, ".edit-total") == ["0 of 7 scenes complete"]
+  expect tab.count(css(".on-course")) == 7 and tab.count(css(".tile")) == 30
+}
+
+test "a scene becomes complete with the good take of its last essential shot" {
+  tab = open_after([keep_only([:watch]), :set_up(:s7a), :roll, :roll, :set_up(:s7c), :roll])
+  expect verdict(tab, :watch) == "Due by 11:09, in lamplight"
+  tab.click("Another take")
+  expect verdict(tab, :watch) == "✓ Cuts together in lamplight"
+  expect shown(tab, ".edit-total") == ["1 of 7 scenes complete"]
+  expect shown(tab, ".bulletin") == ["Scene 7 cuts together"]
+  expect shown(tab, ".mark") == ["★★★", "★★★"]
+}
+
+test "every essential shot isn't enough until their light matches" {
+  // 1B and 1C are shot in cloud, which clears at 11:24.
+  tab = open_after([
+    keep_only([:arrival]), :set_up(:s1c), :wait(at(10, 41)), :roll, :set_up(:s1b), :roll, :roll,
+    :set_up(:s1d), :wait(at(11, 24)), :roll, :wait(at(15, 5)),
+  ])
+  expect shown(tab, ".edit-total") == ["0 of 7 scenes complete"]
+  expect verdict(tab, :arrival) == "Due by 15:17, in cloud"
+  expect shown(tab, ".mark") == ["★", "★★", "sun"]
+  expect tab.attribute(css(".mismatched"), "aria-label")
+    == "1D: Shot in sun, but the scene is in cloud"
+  expect tab.count(css(".tile .lit-by-cloud")) == 2
+    and tab.count(css(".mismatched .lit-by-sun")) == 1
+}
+
+test "the sunset scene goes from at risk to lost" {
+  tab = open_after([keep_only([:handover]), :set_up(:s6d), :wait(at(18, 0)), :roll])
+  expect verdict(tab, :handover).starts_with("At risk: no room for 6")
+  tab.click("Wait 5 min")
+  expect verdict(tab, :handover) == "Lost without 6A and 6B"
+}

@@ -1,0 +1,52 @@
+// Where each shot stands, given what's in the can and what's proposed.
+import ./footage { Clip }
+import ./hours { clock }
+import ./proposal { Proposal }
+import ./script { Shot }
+import ./sky { Light }
+import ./words
+
+pub type Status =
+  | in_the_can(Clip)
+  | mismatched(clip: Clip, wanted: Light)
+  | orphaned(Clip)
+  | planned(start: Int, light: Light)
+  | proposed_for_dropping
+  | dropped
+  | scene_lost
+  | out_of_reach
+
+pub fn status(shot: Shot, proposal: Proposal) -> Status {
+  outlook = proposal.outlook
+  any_clip = shot.scene.lights.filter_map(light => outlook.footage.best(shot, light)).first()
+  light = proposal.draft.light_for(shot.scene, outlook)
+  if any_clip is some(clip) {
+    wanted = light else return :orphaned(clip)
+    return :in_the_can(outlook.footage.best(shot, wanted) else return :mismatched(clip, wanted))
+  }
+
+  if proposal.slot_for(shot) is some(slot) { return :planned(slot.span.from, slot.job.light) }
+  if proposal.drops.any(job => job.shot == shot) { return :proposed_for_dropping }
+  if outlook.dropped.has(shot) { return :dropped }
+  if light is none { :scene_lost } else { :out_of_reach }
+}
+
+pub fn Status.clip(self) -> Clip? {
+  match self {
+    :in_the_can(clip) | :mismatched(clip, _) | :orphaned(clip) => clip
+    else => none
+  }
+}
+
+pub fn Status.description(self) -> Text {
+  match self {
+    :in_the_can(clip) => "In the can, {words.stars(clip.stars)} in {clip.light.label}"
+    :mismatched(clip, wanted) => "Shot in {clip.light.label}, but the scene is in {wanted.label}"
+    :orphaned(clip) => "Shot in {clip.light.label}, but its scene is lost"
+    :planned(start, light) => "Planned for {clock(start)}, in {light.label}"
+    :proposed_for_dropping => "Proposed for dropping"
+    :dropped => "Dropped"
+    :scene_lost => "Not shot, and its scene is lost"
+    :out_of_reach => "Out of reach"
+  }
+}
