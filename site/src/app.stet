@@ -1,14 +1,17 @@
 import icons { Icon }
+import widgets/tooltips
 import ./calls { Calls, News }
 import ./edit_bench { EditBench }
 import ./hours { clock, duration, sunset }
 import ./monitor { Monitor }
 import ./session
 import ./stripboard { Stripboard }
+import ./timeline { Timeline }
 
 view Page() {
   <main class="desk dark">
     <Masthead/>
+    <Timeline/>
     <section class="floor" aria-label="On the set">
       <Monitor/>
       <News/>
@@ -16,6 +19,7 @@ view Page() {
     </section>
     <Stripboard/>
     <EditBench/>
+    <tooltips.Tooltips/>
   </main>
 }
 

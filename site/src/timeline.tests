@@ -1,0 +1,39 @@
+import test_tabs { BrowserTab, css, open_tab, role }
+import ./driver { keep_only, open_after }
+import ./hours { at }
+
+with test_tabs
+
+fn has_bar(tab: BrowserTab, label: Str) -> Bool { tab.count(role(:img, label)) == 1 }
+
+test "the sky shows the forecast, which homes in on the real cloud" {
+  expect has_bar(open_tab("/"), "Outside: cloud, 10:44 to 11:31")
+  expect has_bar(open_after([:wait(at(11, 30))]), "Outside: cloud, 10:41 to 11:24")
+}
+
+test "an actor's lane follows the news from makeup" {
+  tab = open_after([:wait(at(12, 25))])
+  expect has_bar(tab, "Voss can work, 13:00 to 16:45")
+  tab.click("Wait 5 min")
+  expect has_bar(tab, "Voss is in makeup, 10:00 to 13:15")
+  expect has_bar(tab, "Voss can work, 13:15 to 16:45")
+}
+
+test "the camera's lane has what was done and what's proposed" {
+  tab = open_after([keep_only([:watch]), :set_up(:s7a), :roll, :roll])
+  expect has_bar(tab, "Move indoors, 10:00 to 10:18")
+  expect has_bar(tab, "7A: no good, a fluffed line, 10:18 to 10:27")
+  expect has_bar(tab, "7A: ★★★ in lamplight, 10:27 to 10:37")
+  expect has_bar(tab, "7B: A new page, 10:41 to 10:49")
+  expect has_bar(tab, "Nora in 7C, 11:03 to 11:15") and tab.count(css(".called")) == 1
+}
+
+test "bars and the present moment are drawn to scale" {
+  tab = open_after([:wait(at(17, 20))])
+  (lane, golden) = (tab.bounding_box(css(".lane.sky")), tab.bounding_box(css(".sky-golden")))
+  minute = lane.width / 570.0
+  expect (golden.x - lane.x - 440.0 * minute).abs() < 1.0
+  expect (golden.width - 70.0 * minute).abs() < 1.0
+  past = tab.bounding_box(css(".past div"))
+  expect (past.x + past.width - golden.x).abs() < 1.0
+}
