@@ -10,10 +10,12 @@ import ./timetable { Job }
 // A crew hates a new order, so the old one stands unless another saves at least this much.
 const worthwhile_saving = 15
 
-const tries = 1500
+// How many variations are tried on the essential shots alone, and on a whole order.
+const rough_search = 1_000
+const full_search = 5_000
 
 // At first the search accepts an order that's this much worse, to get out of dead ends.
-const first_tolerance = 60
+const first_tolerance = 150
 
 type Search {
   outlook: read Outlook,
@@ -34,12 +36,18 @@ pub fn propose(outlook: Outlook, previous: Draft) -> Proposal {
 
   standing = search.rescue(previous.jobs(outlook))
   var best = search.improve(standing)
-  if previous.order.is_empty() or cost(outlook, best) >= unfinished_scene {
+  is_in_trouble = cost(outlook, best) >= unfinished_scene
+  if previous.order.is_empty() or is_in_trouble or is_out_of_turn(outlook, standing) {
     best = search.rescue(cheapest(outlook, [best] + search.fresh_orders()))
   }
 
   is_worthwhile = cost(outlook, best) + worthwhile_saving <= cost(outlook, standing)
   Proposal(outlook, draft_of(if is_worthwhile { best } else { standing }))
+}
+
+// Whether she has set up a shot that wasn't next, so that the old order is a poor place to start.
+fn is_out_of_turn(outlook: Outlook, jobs: [Job]) -> Bool {
+  jobs.find_where(job => outlook.on_camera == job.shot) is some(place) and place > 0
 }
 
 fn draft_of(jobs: [Job]) -> Draft {
@@ -58,14 +66,20 @@ fn is_in_cloud(scene: Scene, jobs: [Job]) -> Bool {
 fn Search.fresh_orders(edit self) -> List<List<Job>> {
   var skeletons = List<List<Job>>()
   for in_cloud in light_choices(@outlook) {
-    var jobs = Draft { in_cloud }.jobs(@outlook).filter(job => job.shot.is_essential())
-    jobs.sort_by(job => (job.hours.overlap(job.light.hours).to, job.hours.from))
-    skeletons.push(@improve(jobs))
+    skeletons.push(@improve(skeleton(@outlook, in_cloud), tries: rough_search))
   }
 
   skeletons.sort_by(jobs => cost(@outlook, jobs))
   skeletons.truncate(3)
   skeletons.map(jobs => @improve(@with_optional_shots(jobs)))
+}
+
+// The shot on camera, and then the essential shots with the most urgent first.
+fn skeleton(outlook: Outlook, in_cloud: [Scene]) -> List<Job> {
+  jobs = Draft { in_cloud }.jobs(outlook)
+  called = jobs.filter(job => outlook.on_camera == job.shot)
+  others = jobs.filter(job => outlook.on_camera != job.shot and job.shot.is_essential())
+  called + others.sorted_by(job => (job.hours.overlap(job.light.hours).to, job.hours.from))
 }
 
 // Every way to choose which scenes to play in cloud.
@@ -87,11 +101,11 @@ fn Search.rescue(self, jobs: [Job]) -> List<Job> {
   @with_optional_shots(jobs.filter(job => job.shot.is_essential()))
 }
 
-// Puts each optional shot wherever it costs least.
+// Puts each optional shot that's missing wherever it costs least.
 fn Search.with_optional_shots(self, essentials: [Job]) -> List<Job> {
   var jobs: List<Job> = essentials
   for job in draft_of(essentials).jobs(@outlook) {
-    if job.shot.is_essential() { continue }
+    if jobs.has(job) { continue }
     orders = List.filled_by(jobs.size + 1, place => jobs[..place] + [job] + jobs[place..])
     jobs = cheapest(@outlook, orders)
   }
@@ -104,12 +118,12 @@ fn cheapest(outlook: Outlook, orders: [List<Job>]) -> List<Job> {
 }
 
 // Makes small random changes, and grows pickier about them as it goes.
-fn Search.improve(edit self, jobs: [Job]) -> List<Job> {
+fn Search.improve(edit self, jobs: [Job], tries: Int = full_search) -> List<Job> {
   if jobs.is_empty() { return [] }
   var current: List<Job> = jobs, current_cost = cost(@outlook, jobs)
   var best: List<Job> = jobs, best_cost = current_cost
   for tries_left in reverse 0..tries {
-    candidate = if @dice.chance(0.08) { @swap_light(current) } else { @move_run(current) }
+    candidate = @vary(current)
     candidate_cost = cost(@outlook, candidate)
     if candidate_cost > current_cost + first_tolerance * tries_left / tries { continue }
     if candidate_cost < best_cost { (best, best_cost) = (candidate, candidate_cost) }
@@ -117,6 +131,20 @@ fn Search.improve(edit self, jobs: [Job]) -> List<Job> {
   }
 
   best
+}
+
+fn Search.vary(edit self, jobs: [Job]) -> List<Job> {
+  match @dice.below(20) {
+    0 => @swap_light(jobs)
+    1..=7 => @swap_shots(jobs)
+    else => @move_run(jobs)
+  }
+}
+
+fn Search.swap_shots(edit self, jobs: [Job]) -> List<Job> {
+  var swapped: List<Job> = jobs
+  swapped.swap(@dice.below(jobs.size), @dice.below(jobs.size))
+  swapped
 }
 
 // Moves a few neighboring shots together, since they often share a setup.

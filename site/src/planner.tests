@@ -62,3 +62,16 @@ test "optional shots that do no harm survive the rescue of an essential one" {
   expect Proposal(outlook, Draft {}).drops.size == 2
   expect propose(outlook, Draft { order: Shot.all }).drops.is_empty()
 }
+
+test "an optional shot that's called out of turn is planned once, and first if its light is there" {
+  set_time_limit(120s)
+  for shot in Shot.all.filter(shot => shot.cast.is_empty() and shot.scene != :handover) {
+    var day = Day(Fortune { weather: :changeable, seed: 2 })
+    morning = propose(Outlook.of(day), Draft {})
+    expect day.make(:set_up(shot))
+    proposal = propose(Outlook.of(day), morning.draft)
+    needs_cloud = proposal.draft.in_cloud.has(shot.scene)
+    expect (proposal.shots()[0] == shot) != needs_cloud
+    expect proposal.draft.order.size == 30
+  }
+}
