@@ -67,6 +67,10 @@ pub fn standing(scene: Scene, proposal: Proposal) -> Standing {
   :on_course(last.job.light, last.span.to)
 }
 
+pub fn scenes_in_hand(proposal: Proposal) -> Int {
+  Scene.all.count(scene => standing(scene, proposal) is :complete(_) | :on_course(_, _))
+}
+
 // The missing shots, in whichever light the scene came closest to being complete.
 fn out_of_reach(scene: Scene, outlook: Outlook) -> List<Shot> {
   gaps = scene.lights.map(light => {

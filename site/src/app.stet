@@ -5,6 +5,7 @@ import ./edit_bench { EditBench }
 import ./hours { clock, duration, sunset }
 import ./monitor { Monitor }
 import ./session
+import ./shot_card { OpenCard }
 import ./stripboard { Stripboard }
 import ./timeline { Timeline }
 
@@ -19,6 +20,7 @@ view Page() {
     </section>
     <Stripboard/>
     <EditBench/>
+    <OpenCard/>
     <tooltips.Tooltips/>
   </main>
 }

@@ -1,8 +1,9 @@
 // The calls that are always on the panel, and what each of them would do just now.
-import ./advice { shot_through_the_door, shot_to_move_on_to }
+import ./advice { scenes_in_hand, shot_through_the_door, shot_to_move_on_to }
 import ./day { Call, Day }
 import ./hours { clock }
 import ./outlook { Outlook }
+import ./planner { propose }
 import ./proposal { Proposal }
 import ./script { Shot, changeover }
 import ./words
@@ -43,6 +44,7 @@ fn roll(day: Day) -> Choice {
 
 pub fn set_up(title: Str, next: Shot?, day: Day) -> Choice {
   shot = next else return Choice { title, detail: "No shot to go to" }
+  if day.on_camera == shot { return Choice { title, detail: "It's already set up" } }
   minutes = changeover(day.setup, shot.setup).minutes
   offer(title, "{shot.slate()}, ready in {minutes} min", :set_up(shot), day)
 }
@@ -60,4 +62,24 @@ pub fn drop(chosen: Shot?, day: Day) -> Choice {
   }
 
   offer(title, detail, :drop([shot]), day)
+}
+
+pub fn restore(shot: Shot, day: Day) -> Choice {
+  offer("Put it back", "Stop leaving {shot.slate()} out", :restore(shot), day)
+}
+
+// Tries setting a shot up on paper. It goes by the forecast, so it gives nothing away.
+pub fn what_if(shot: Shot, proposal: Proposal) -> Text {
+  outlook = proposal.outlook
+  now = outlook.now + (outlook.changeover_to(shot)?.minutes else 0)
+  then = propose(Outlook { ..outlook, now, setup: shot.setup, on_camera: shot }, proposal.draft)
+  turn = match then.slot_for(shot) {
+    some(slot) if then.slots.first() == slot => "it should roll at {clock(slot.span.from)}"
+    some(slot) => "the proposal would still put it off until {clock(slot.span.from)}"
+    none => "the proposal would leave it out"
+  }
+
+  "If you set it up now, {turn}."
+    + " Scenes complete or due: {scenes_in_hand(proposal)} → {scenes_in_hand(then)}."
+    + " Shots planned: {proposal.slots.size} → {then.slots.size}."
 }

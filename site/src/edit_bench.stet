@@ -4,6 +4,7 @@ import ./frame { Still }
 import ./hours { clock }
 import ./script { Scene, Shot }
 import ./session
+import ./shot_card { open_card }
 import ./status { Status, status }
 import ./words
 
@@ -52,9 +53,10 @@ table tone(verdict: Standing) -> Literal {
 view Tile(shot: Shot) {
   live state = status(shot, session.proposal)
 
-  <div
-    class="tile {shot.need.name} {look(@state)}"
+  <button
+    class="plain tile {shot.need.name} {look(@state)}"
     aria-label="{shot.slate()}: {@state.description()}"
+    on.click={open_card(shot)}
   >
     if @state.clip() is some(clip) {
       <Still shot={shot} light={clip.light}/>
@@ -63,7 +65,7 @@ view Tile(shot: Shot) {
       </span>
     }
     <span class="slate">{shot.slate()}</span>
-  </div>
+  </button>
 }
 
 table look(state: Status) -> Literal {

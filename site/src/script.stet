@@ -3,11 +3,11 @@ import ./hours { at, wrap }
 import ./sky { Light }
 
 // `due` is when the call sheet has an actor out of makeup, and `finish` is when they must leave.
-pub table Actor | label: Str | part: Str                                    | due: Int   | finish: Int {
-  nora          | "Nora"     | "the keeper's daughter"                      | at(10, 10) | at(19, 30)
-  pip           | "Pip"      | "her son, on a child's hours"                | at(10, 30) | at(14, 30)
-  elias         | "Elias"    | "the keeper, aged thirty years in the chair" | at(11, 40) | at(18, 45)
-  voss          | "Voss"     | "the inspector, who is on stage tonight"     | at(13, 0)  | at(16, 45)
+pub table Actor | label: Str | part: Str                          | due: Int   | finish: Int {
+  nora          | "Nora"     | "the keeper's daughter"            | at(10, 10) | at(19, 30)
+  pip           | "Pip"      | "the keeper's grandson, aged nine" | at(10, 30) | at(14, 30)
+  elias         | "Elias"    | "the old lighthouse keeper"        | at(11, 40) | at(18, 45)
+  voss          | "Voss"     | "the inspector of lights"          | at(13, 0)  | at(16, 45)
 }
 
 // Where the camera stands, and which way it faces.

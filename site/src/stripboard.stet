@@ -4,6 +4,7 @@ import ./advice { hold_before, idle_minutes, places_gained }
 import ./hours { clock, duration }
 import ./script { Shot }
 import ./session
+import ./shot_card { open_card }
 import ./timetable { Slot }
 import ./words
 
@@ -50,7 +51,10 @@ view Strip(slot: Slot) {
   live gain = places_gained(@shot, session.proposal, session.journal.previous_draft())
   live is_reshoot = @shot.scene.lights.any(light => session.day.footage.has(@shot, light))
 
-  <div class="strip light-{slot.job.light.name} {@shot.need.name}">
+  <button
+    class="plain strip light-{slot.job.light.name} {@shot.need.name}"
+    on.click={open_card(@shot)}
+  >
     <span class="start">{clock(slot.span.from)}</span>
     <strong class="slate">{@shot.slate()}</strong>
     <span class="about">
@@ -62,7 +66,7 @@ view Strip(slot: Slot) {
     if @gain > 0 {
       <span class="flag gain" aria-label="Moved up {@gain}">"↑{@gain}"</span>
     }
-  </div>
+  </button>
 }
 
 view Drops() {
@@ -89,7 +93,11 @@ view Slates(label: Str, shots: [Shot]) {
   if not shots.is_empty() {
     <p class="slates">
       <span>{label}</span>
-      for shot in shots { <span class="slate {shot.need.name}">{shot.slate()}</span> }
+      for shot in shots {
+        <button class="plain slate {shot.need.name}" on.click={open_card(shot)}>
+          {shot.slate()}
+        </button>
+      }
     </p>
   }
 }

@@ -1,0 +1,55 @@
+import test_tabs { BrowserTab, css, open_tab }
+import ./driver { keep_only, open_after, shown }
+import ./hours { at }
+
+with test_tabs
+
+fn open(tab: BrowserTab, slate: Str) { tab.click(css(".tile[aria-label^='{slate}']")) }
+
+test "a card has the shot's status, its cast's hours and its takes" {
+  tab = open_after([:set_up(:s7a), :roll, :roll])
+  open(tab, "7A")
+  expect shown(tab, "dialog dd") == [
+    "In the can, ★★★ in lamplight",
+    "First watch, where it's essential",
+    "Turned to window, about 7 min a take",
+    "10:15 to 19:30, as the keeper's daughter",
+    "10:18, no good, a fluffed line",
+    "10:27, ★★★ in lamplight",
+  ]
+  expect tab.is_disabled("Shoot this next")
+  tab.press("escape")
+  expect tab.count(css("dialog")) == 0 and shown(tab, ".clock") == ["10:37"]
+}
+
+test "she can call for any shot next" {
+  tab = open_tab("/")
+  tab.click(css(".strip .slate", text: "7A"))
+  tab.click("Shoot this next")
+  expect tab.count(css("dialog")) == 0 and shown(tab, ".suggested strong") == ["Roll 7A, take 1"]
+}
+
+test "the card says what a detour would cost, and it does cost that" {
+  tab = open_after([keep_only([:handover, :watch]), :set_up(:s6a), :wait(at(17, 35))])
+  open(tab, "7A")
+  expect shown(tab, ".what-if")[0].contains("Scenes complete or due: 2 → 1.")
+  tab.click("Shoot this next")
+  expect tab.count(css(".on-course")) == 1
+}
+
+test "a dropped shot can be put back, and its scene comes back with it" {
+  tab = open_tab("/")
+  open(tab, "2B")
+  tab.click(css("dialog [aria-label='Drop the shot']"))
+  expect shown(tab, ".lost .verdict") == ["Lost without 2B"]
+  open(tab, "2B")
+  expect tab.is_disabled("Shoot this next")
+  tab.click("Put it back")
+  expect tab.count(css(".on-course")) == 7
+}
+
+test "a shot can't be called after its actor has left" {
+  tab = open_after([:wait(at(14, 30))])
+  open(tab, "1C")
+  expect tab.is_disabled("Shoot this next") and tab.is_visible("Pip finishes at 14:30")
+}
