@@ -8,6 +8,7 @@ import ./session
 import ./shot_card { OpenCard }
 import ./stripboard { Stripboard }
 import ./timeline { Timeline }
+import ./wrap_report { CameraReport, WrapReport }
 
 view Page() {
   <main class="desk dark">
@@ -15,10 +16,14 @@ view Page() {
     <Timeline/>
     <section class="floor" aria-label="On the set">
       <Monitor/>
-      <News/>
-      <Calls/>
+      if session.day.is_wrapped {
+        <WrapReport/>
+      } else {
+        <News/>
+        <Calls/>
+      }
     </section>
-    <Stripboard/>
+    if session.day.is_wrapped { <CameraReport/> } else { <Stripboard/> }
     <EditBench/>
     <OpenCard/>
     <tooltips.Tooltips/>

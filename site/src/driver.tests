@@ -7,7 +7,8 @@ import ./journal { Journal }
 import ./proposal { Draft }
 import ./script { Scene, Shot }
 
-// Opens the page partway through the day that it first offers.
+// Opens the page partway through day 2, on which there's cloud from 10:41 to 11:24, from 12:44 to
+// 13:48 and from 15:03 to 16:12, and makeup keeps Nora until 10:15 and Voss until 13:15.
 pub fn open_after(calls: [Call]) -> BrowserTab {
   var journal = Journal { fortune: Fortune { weather: :changeable, seed: 2 } }
   for call in calls { journal.record(call, Draft {}) }

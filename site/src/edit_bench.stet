@@ -9,7 +9,7 @@ import ./status { Status, status }
 import ./words
 
 pub view EditBench() {
-  live complete = Scene.all.count(scene => session.day.footage.is_complete(scene))
+  live complete = session.day.footage.complete_scenes()
 
   <section class="column" aria-labelledby="edit-title">
     <header>

@@ -65,6 +65,8 @@ pub fn Footage.is_complete(self, scene: Scene) -> Bool {
   @matching_light(scene) is not none
 }
 
+pub fn Footage.complete_scenes(self) -> Int { Scene.all.count(scene => @is_complete(scene)) }
+
 // The brief's rule, spelled out from the takes themselves.
 pub spec fn is_covered(footage: Footage, scene: Scene, light: Light) -> Bool {
   every shot: Shot {

@@ -3,10 +3,6 @@ import ./advice { next_call }
 import ./fortune { Weather }
 import ./script { Scene, Shot }
 
-fn Day.complete_scenes(self) -> Int {
-  Scene.all.count(scene => @footage.matching_light(scene) is not none)
-}
-
 // Makes the suggested call until the wrap. No suggestion may be refused.
 fn play(fortune: Fortune, plan: fn(Journal) -> Proposal) -> Day {
   var journal = Journal { fortune }
@@ -27,8 +23,8 @@ test "following the proposals usually makes the day, and shooting in the script'
     play(fortune, journal => Proposal(Outlook.of(journal.day()), Draft {}))
   })
 
-  expect planned.count(day => day.complete_scenes() == 7) >= 9
-  expect in_order.count(day => day.complete_scenes() == 7) <= 3
+  expect planned.count(day => day.footage.complete_scenes() == 7) >= 9
+  expect in_order.count(day => day.footage.complete_scenes() == 7) <= 3
 }
 
 test "however oddly she calls it, suggestions are never refused, and a lost scene stays lost" {

@@ -4,7 +4,7 @@ import ./day { Call }
 import ./fortune { Fortune }
 import ./journal { Journal }
 
-const first_day = Journal { fortune: Fortune { weather: :changeable, seed: 2 } }
+const first_day = Journal { fortune: Fortune { weather: :changeable, seed: 1 } }
 
 live saved = storage.slot("journal", first_day)
 

@@ -1,4 +1,4 @@
-import test_tabs { BrowserTab, css, open_tab, role }
+import test_tabs { BrowserTab, css, role }
 import ./driver { keep_only, open_after }
 import ./hours { at }
 
@@ -7,7 +7,7 @@ with test_tabs
 fn has_bar(tab: BrowserTab, label: Str) -> Bool { tab.count(role(:img, label)) == 1 }
 
 test "the sky shows the forecast, which homes in on the real cloud" {
-  expect has_bar(open_tab("/"), "Outside: cloud, 10:44 to 11:31")
+  expect has_bar(open_after([]), "Outside: cloud, 10:44 to 11:31")
   expect has_bar(open_after([:wait(at(11, 30))]), "Outside: cloud, 10:41 to 11:24")
 }
 

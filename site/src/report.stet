@@ -1,0 +1,33 @@
+// The figures for the end of the day.
+import ./day { Day }
+import ./hours { crew_call }
+import ./script { Scene }
+
+pub table Activity | label: Str {
+  usable_takes     | "Good takes"
+  spoiled_takes    | "Spoiled takes"
+  rigging          | "Setting up"
+  waiting          | "Waiting"
+}
+
+pub fn minutes_spent(day: Day, activity: Activity) -> Int {
+  usable = day.footage.takes.filter(it => it.outcome is :usable(_, _)).sum(it => it.span.minutes())
+  rolling = day.footage.takes.sum(it => it.span.minutes())
+  rigging = day.rigging.sum(it => it.span.minutes())
+  match activity {
+    :usable_takes => usable
+    :spoiled_takes => rolling - usable
+    :rigging => rigging
+    :waiting => day.now - crew_call - rolling - rigging
+  }
+}
+
+pub fn verdict(day: Day) -> Text {
+  complete = day.footage.complete_scenes()
+  if complete == Scene.all.size { return "You made the day. Every scene cuts together." }
+  if complete == 0 {
+    return "The editor has nothing to cut. There's always tomorrow."
+  }
+
+  "{(Scene.all.size - complete).with_noun("scene", "scenes")} will need another day."
+}
