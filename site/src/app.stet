@@ -4,6 +4,7 @@ import ./calls { Calls, News }
 import ./edit_bench { EditBench }
 import ./hours { clock, duration, sunset }
 import ./monitor { Monitor }
+import ./screening { Screening }
 import ./session
 import ./shot_card { OpenCard }
 import ./stripboard { Stripboard }
@@ -15,10 +16,11 @@ view Page() {
     <Masthead/>
     <Timeline/>
     <section class="floor" aria-label="On the set">
-      <Monitor/>
       if session.day.is_wrapped {
+        <Screening/>
         <WrapReport/>
       } else {
+        <Monitor/>
         <News/>
         <Calls/>
       }
