@@ -4,6 +4,7 @@ import ./calls { Calls, News }
 import ./edit_bench { EditBench }
 import ./hours { clock, duration, sunset }
 import ./monitor { Monitor }
+import ./new_day { NewDay }
 import ./screening { Screening }
 import ./session
 import ./shot_card { OpenCard }
@@ -33,12 +34,14 @@ view Page() {
 }
 
 view Masthead() {
+  var is_choosing_day = false
   live now = session.day.now
+  live fortune = session.day.fortune
 
   <header class="masthead">
     <hgroup>
       <h1>"Making the Shooting Day"</h1>
-      <p>"On location with " <cite>"The Last Keeper"</cite></p>
+      <p><cite>"The Last Keeper"</cite> " · Day {@fortune.seed} · {@fortune.weather.label}"</p>
     </hgroup>
     <p class="time">
       <strong class="clock">{clock(@now)}</strong>
@@ -50,6 +53,10 @@ view Masthead() {
       <button class="ghost" disabled={session.journal.entries.is_empty()} on.click={session.undo()}>
         <Icon name={icons.undo_2}/>"Undo"
       </button>
+      <button class="ghost" on.click={@is_choosing_day = true}>
+        <Icon name={icons.sunrise}/>"New day"
+      </button>
     </div>
+    if @is_choosing_day { <NewDay on.close={@is_choosing_day = false}/> }
   </header>
 }

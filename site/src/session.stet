@@ -20,3 +20,5 @@ pub fn make(call: Call) {
 pub fn undo() {
   @saved.change(it => { _ = it.entries.pop() })
 }
+
+pub fn start(fortune: Fortune) { @saved.set(Journal { fortune }) }

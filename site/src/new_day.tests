@@ -1,0 +1,25 @@
+import test_tabs
+import ./driver { open_after, shown }
+
+with test_tabs
+
+test "a new day replaces the old one, in the weather that was chosen" {
+  tab = open_after([:set_up(:s1a), :roll])
+  tab.click("New day")
+  tab.type("Weather", "Restless")
+  tab.type("Day number", "77")
+  tab.click("Call the crew")
+  expect shown(tab, "hgroup p") == ["The Last Keeper · Day 77 · Restless"]
+  expect shown(tab, ".clock") == ["10:00"] and tab.is_disabled("Undo")
+}
+
+test "a day needs a number, and canceling leaves the old day alone" {
+  tab = open_after([:set_up(:s1a)])
+  tab.click("New day")
+  tab.type("Day number", "soon")
+  expect tab.is_disabled("Call the crew")
+  tab.click("Shuffle")
+  expect not tab.is_disabled("Call the crew")
+  tab.click("Cancel")
+  expect shown(tab, ".clock") == ["10:04"]
+}
