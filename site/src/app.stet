@@ -53,7 +53,13 @@ view Masthead() {
       <button class="ghost" disabled={session.journal.entries.is_empty()} on.click={session.undo()}>
         <Icon name={icons.undo_2}/>"Undo"
       </button>
-      <button class="ghost" on.click={@is_choosing_day = true}>
+      <button
+        class="ghost"
+        on.click={
+          session.pause()
+          @is_choosing_day = true
+        }
+      >
         <Icon name={icons.sunrise}/>"New day"
       </button>
     </div>

@@ -23,6 +23,8 @@
 
 .call small { grid-column: 1 / -1; color: var(--muted-foreground); font-size: 0.75rem; font-weight: 400; }
 
+.running { outline: 2px solid var(--primary); outline-offset: -2px; }
+
 .suggested { grid-column: 1 / -1; column-gap: 0.8rem; padding: 0.7rem 1rem; font-size: 1.05rem; }
 .suggested :global(svg) { grid-row: span 2; width: 1.7rem; height: 1.7rem; }
 .suggested small { grid-column: 2; color: inherit; font-size: 0.82rem; }

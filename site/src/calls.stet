@@ -39,7 +39,25 @@ pub view Calls() {
         <IntentIcon intent={intent}/>
       </CallButton>
     }
+    <RunButton/>
   </div>
+}
+
+view RunButton() {
+  title = if session.is_running { "Take over" } else { "Let it run" }
+
+  <button
+    class="call"
+    class.running={session.is_running}
+    aria-label={title}
+    on.click={session.toggle_running()}
+  >
+    <Icon name={if session.is_running { icons.pause } else { icons.play }}/>
+    <strong>{title}</strong>
+    <small>
+      if session.is_running { "Stop the clock" } else { "Follow the proposals" }
+    </small>
+  </button>
 }
 
 pub view CallButton(offered: Choice, children: view(), on.made) {

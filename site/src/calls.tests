@@ -1,4 +1,4 @@
-import test_tabs { css, open_tab }
+import test_tabs { css, open_tab, wait }
 import ./driver { keep_only, open_after, shown }
 import ./hours { at }
 
@@ -43,4 +43,28 @@ test "dropping an essential shot warns that its scene goes with it" {
   expect tab.is_visible("Loses scene 1")
   tab.click("Drop the shot")
   expect shown(tab, ".bulletin") == ["Scene 1 is lost"] and tab.is_disabled("Drop the shot")
+}
+
+test "the day runs by itself until she does anything at all" {
+  for target in ["Take over", "Wait 5 min", "Undo", "New day", css(".tile[aria-label^='7C']")] {
+    tab = open_after([keep_only([:watch]), :set_up(:s7a)])
+    tab.click("Let it run")
+    wait(1.5s)
+    expect shown(tab, ".headline") == ["7A, take 2: ★★★ in lamplight. It ran 3 min over."]
+    tab.click(target)
+    stopped_at = shown(tab, ".clock")
+    wait(5s)
+    expect shown(tab, ".clock") == stopped_at and stopped_at.size == 1
+    tab.close()
+  }
+}
+
+test "a day that runs by itself wraps, and can be undone afterward" {
+  tab = open_after([keep_only([:watch]), :set_up(:s7a)])
+  tab.click("Let it run")
+  wait(15s)
+  expect shown(tab, ".scores dd") == ["1 of 7", "3 of 30", "8 of 90"]
+  tab.click("Undo")
+  wait(5s)
+  expect tab.is_visible("Let it run")
 }

@@ -12,7 +12,10 @@ import ./words
 
 var opened: Shot? = none
 
-pub fn open_card(shot: Shot) { @opened = shot }
+pub fn open_card(shot: Shot) {
+  session.pause()
+  @opened = shot
+}
 
 pub view OpenCard() {
   if @opened is some(shot) { <Card shot={shot} on.close={@opened = none}/> }
