@@ -1,7 +1,10 @@
 import icons { Icon }
+import widgets/shortcuts
 import widgets/tooltips
 import ./calls { Calls, News }
+import ./commands { carry_out, close_overlay }
 import ./edit_bench { EditBench }
+import ./help { Help }
 import ./hours { clock, duration, sunset }
 import ./monitor { Monitor }
 import ./new_day { NewDay }
@@ -13,7 +16,12 @@ import ./timeline { Timeline }
 import ./wrap_report { CameraReport, WrapReport }
 
 view Page() {
-  <main class="desk dark">
+  var listener = shortcuts.Listener()
+
+  <main
+    class="desk dark"
+    on.keydown={if @listener.press(event, commands.all) is some(order) { carry_out(order) }}
+  >
     <Masthead/>
     <Timeline/>
     <section class="floor" aria-label="On the set">
@@ -29,12 +37,13 @@ view Page() {
     if session.day.is_wrapped { <CameraReport/> } else { <Stripboard/> }
     <EditBench/>
     <OpenCard/>
+    if commands.overlay == :help { <Help on.close={close_overlay()}/> }
+    if commands.overlay == :new_day { <NewDay on.close={close_overlay()}/> }
     <tooltips.Tooltips/>
   </main>
 }
 
 view Masthead() {
-  var is_choosing_day = false
   live now = session.day.now
   live fortune = session.day.fortune
 
@@ -54,15 +63,14 @@ view Masthead() {
         <Icon name={icons.undo_2}/>"Undo"
       </button>
       <button
-        class="ghost"
-        on.click={
-          session.pause()
-          @is_choosing_day = true
-        }
+        class={if session.day.is_wrapped { "" } else { "ghost" }}
+        on.click={carry_out(:open(:new_day))}
       >
         <Icon name={icons.sunrise}/>"New day"
       </button>
+      <button class="ghost" on.click={carry_out(:open(:help))}>
+        <Icon name={icons.info}/>"Help"
+      </button>
     </div>
-    if @is_choosing_day { <NewDay on.close={@is_choosing_day = false}/> }
   </header>
 }

@@ -1,0 +1,31 @@
+import widgets/dialog
+import widgets/shortcuts
+import ./commands
+import ./hours { clock, golden_hour, sunset, wrap }
+import ./script { Changeover }
+
+pub view Help(on.close) {
+  <dialog.Dialog class="help" aria-label="How the day works" on.close={on.close()}>
+    <h2 tabindex="-1" autofocus>"How the day works"</h2>
+    <p>
+      <strong>"Get every scene in the can by {clock(wrap)}. "</strong>
+      "A scene cuts together once all its essential shots have a good take in the same light. "
+      "Sun won't cut with cloud, and scene 6 needs the golden hour, from {clock(golden_hour)} to "
+      "{clock(sunset)}. Optional shots and better takes earn more stars."
+    </p>
+    <p>
+      <strong>"Everything costs time. "</strong>
+      "Reframing takes {Changeover.reframe.minutes} minutes, turning the camera round takes "
+      "{Changeover.relight.minutes}, and moving indoors or out takes {Changeover.move_in.minutes}. "
+      "Takes and makeup run long, the clouds don't keep to the forecast, and actors leave on the dot."
+    </p>
+    <p>
+      <strong>"The order is proposed afresh after each call. "</strong>
+      "It allows two takes a shot, and marks a shot as tight if there's less room than that. "
+      "Solid strips are essential, dashed ones are optional, and their color is their light. "
+      "Choose any shot to see what calling it next would cost."
+    </p>
+    <shortcuts.Sheet commands={commands.all} class="keys"/>
+    <footer><button class="primary" on.click={on.close()}>"Back to the set"</button></footer>
+  </dialog.Dialog>
+}
