@@ -15,7 +15,7 @@
   --bad: #ff8f85;
 }
 
-body { background: #0f1117; font-variant-numeric: tabular-nums; }
+body { font-variant-numeric: tabular-nums; }
 
 /* Each light has one color, wherever it's shown. */
 .light-sun { --light: #f5dc7a; }
@@ -28,6 +28,9 @@ body { background: #0f1117; font-variant-numeric: tabular-nums; }
 .column > header { display: flex; align-items: baseline; justify-content: space-between; gap: 0.5rem; }
 .column h2 { margin: 0; font-size: 1.2rem; font-weight: 500; }
 .column > header p { margin: 0; color: var(--muted-foreground); }
+
+/* Beside the set, a column takes its height from the window and not from its list. */
+@media (width >= 68rem) { .column { contain: size; } }
 
 .scrolling {
   flex: 1;

@@ -34,3 +34,16 @@ test "a saved day that can't be read gives a fresh one" {
   tab.click("Wait 5 min")
   expect shown(tab, ".clock") == ["10:05"]
 }
+
+test "the page fits a phone, a tablet and a laptop" {
+  tab = open_tab("/")
+  for width in [360, 800, 1280] {
+    tab.resize(width, 800)
+    expect not tab.overflows_horizontally(css("html"))
+  }
+}
+
+test "clicking about at random breaks nothing" {
+  set_time_limit(120s)
+  open_tab("/").run_random_steps(60)
+}

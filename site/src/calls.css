@@ -8,7 +8,8 @@
 .tone-good { color: var(--good); }
 .tone-bad { color: var(--bad); }
 
-.calls { display: grid; grid-template-columns: repeat(auto-fit, minmax(9.5rem, 1fr)); gap: 0.5rem; }
+.calls { display: grid; grid-template-columns: 1fr 1fr; gap: 0.5rem; }
+@media (width >= 78rem) { .calls { grid-template-columns: 1.1fr 1fr 1fr; } }
 
 .call {
   display: grid;
@@ -23,6 +24,8 @@
 
 .call small { grid-column: 1 / -1; color: var(--muted-foreground); font-size: 0.75rem; font-weight: 400; }
 
+/* A call that can't be made says why, so it has to stay readable. */
+.call:disabled { background: none; box-shadow: inset 0 0 0 1px var(--line); color: var(--muted-foreground); opacity: 0.8; }
 .running { outline: 2px solid var(--primary); outline-offset: -2px; }
 
 .suggested { grid-column: 1 / -1; column-gap: 0.8rem; padding: 0.7rem 1rem; font-size: 1.05rem; }

@@ -45,3 +45,8 @@ h3 span { color: var(--muted-foreground); }
 .mark { inset: auto 0 0 auto; background: var(--light); color: var(--ink); }
 .mismatched { border: 2px solid var(--bad); }
 .mismatched .mark { background: var(--bad); }
+
+@media (width < 68rem) {
+  .column { grid-column: 1 / -1; }
+  .scenes { display: grid; flex: none; grid-template-columns: repeat(auto-fill, minmax(min(20rem, 100%), 1fr)); }
+}

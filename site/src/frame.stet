@@ -9,10 +9,11 @@ import ./sky { Light }
 // `eye_line`.
 data Lens { zoom: F64, size: F64, eye_line: F64, spacing: F64 }
 
-table lens(framing: Framing) -> Lens {
-  :wide   => Lens { zoom: 1.0, size: 0.72, eye_line: 146.0, spacing: 40.0 }
-  :medium => Lens { zoom: 1.2, size: 2.3, eye_line: 92.0, spacing: 140.0 }
-  else    => Lens { zoom: 1.7, size: 4.8, eye_line: 108.0, spacing: 200.0 }
+table lens(framing: Framing, is_indoors: Bool) -> Lens {
+  :wide   | false => Lens { zoom: 1.0, size: 0.72, eye_line: 146.0, spacing: 40.0 }
+  :wide   | true  => Lens { zoom: 1.0, size: 1.15, eye_line: 104.0, spacing: 50.0 }
+  :medium | _     => Lens { zoom: 1.2, size: 2.3, eye_line: 92.0, spacing: 140.0 }
+  _       | _     => Lens { zoom: 1.7, size: 4.8, eye_line: 108.0, spacing: 200.0 }
 }
 
 // A shot as it looks at a typical moment of this light.
@@ -28,19 +29,16 @@ pub view Still(shot: Shot, light: Light) {
 // With no light it's dusk, and with no shot the frame is empty.
 pub view Frame(setup: Setup, shot: Shot?, light: Light?, time: Int) {
   framing = shot?.framing else :wide
+  through = lens(framing, setup.is_indoors)
 
   <svg class="frame lit-by-{light?.name else "dusk"}" viewBox="0 0 480 240" aria-hidden="true">
-    <g
-      class="scenery"
-      class.soft={framing is :close | :insert(_)}
-      style.scale="{lens(framing).zoom}"
-    >
+    <g class="scenery" class.soft={framing is :close | :insert(_)} style.scale="{through.zoom}">
       <Scenery setup={setup} time={time}/>
     </g>
     if framing is :insert(prop) {
       <g transform="translate(240 116)"><Property prop={prop}/></g>
     }
-    if shot is some(staged) { <Cast actors={staged.cast} through={lens(framing)}/> }
+    if shot is some(staged) { <Cast actors={staged.cast} through={through}/> }
     <rect class="grade" width="480" height="240"/>
   </svg>
 }

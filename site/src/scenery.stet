@@ -18,7 +18,7 @@ view Sea(time: Int) {
   // The sun stays high for most of the day, and has just gone under at sunset.
   progress = F64(time - crew_call) / F64(sunset - crew_call)
   sun_x = 110.0 + 220.0 * progress
-  sun_y = 32.0 + 124.0 * progress * progress * progress
+  sun_y = 32.0 + 40.0 * progress + 84.0 * progress.pow(8.0)
 
   <g class="sun" style.translate="{sun_x}px {sun_y}px">
     <circle r="52" opacity="0.12"/><circle r="32" opacity="0.22"/><circle r="17"/>

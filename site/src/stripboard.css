@@ -32,3 +32,5 @@
 .slates > :first-child { width: 4.2rem; color: var(--muted-foreground); }
 .slates .slate { padding: 0.1rem 0.4rem; border: 1px dashed var(--muted-foreground); border-radius: 3px; }
 .slates .essential { border: 1px solid var(--bad); background: var(--bad); color: var(--ink); }
+
+@media (width < 68rem) { .strips { flex: none; max-height: 24rem; } }

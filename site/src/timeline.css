@@ -31,7 +31,7 @@
 
 .makeup { background: repeating-linear-gradient(135deg, #46303f 0 4px, #2a2029 4px 8px); color: #f3cfe3; }
 .on-set { background: #2b303d; }
-.called { inset-block: 3px; border-radius: 2px; background: var(--light); }
+.called, .worked { inset-block: 3px; border-radius: 2px; background: var(--light, #8791a8); }
 .left { justify-content: start; padding-left: 0.3rem; border-left: 2px solid var(--bad); color: var(--muted-foreground); }
 
 .past { position: absolute; inset: 1rem 0 0 var(--names); pointer-events: none; }

@@ -107,6 +107,10 @@ view ActorBars(actor: Actor) {
     <span>"makeup to {clock(ready)}"</span>
   </Bar>
   <Bar span={Span { from: ready, to: actor.finish }} label="{actor.label} can work" class="on-set"/>
+  for i, done in session.day.footage.takes key i {
+    if not done.shot.cast.has(actor) { continue }
+    <Bar span={done.span} label="{actor.label} in {done.shot.slate()}" class="worked"/>
+  }
   for shot in Shot.all {
     if not shot.cast.has(actor) { continue }
     slot = session.proposal.slot_for(shot) else continue

@@ -24,6 +24,7 @@ test "the camera's lane has what was done and what's proposed" {
   expect has_bar(tab, "Move indoors, 10:00 to 10:18")
   expect has_bar(tab, "7A: no good, a fluffed line, 10:18 to 10:27")
   expect has_bar(tab, "7A: ★★★ in lamplight, 10:27 to 10:37")
+  expect has_bar(tab, "Nora in 7A, 10:27 to 10:37") and tab.count(css(".worked")) == 2
   expect has_bar(tab, "7B: A new page, 10:41 to 10:49")
   expect has_bar(tab, "Nora in 7C, 11:03 to 11:15") and tab.count(css(".called")) == 1
 }

@@ -53,7 +53,8 @@ fn row_for(done: Take) -> TakeRow {
 pub view CameraReport() {
   live rows = session.day.footage.takes.map(row_for)
   live columns = [
-    data_table.column("time", "Time"), data_table.column("shot", "Shot"),
+    data_table.column("time", "Time", width: 72),
+    data_table.column("shot", "Shot", width: 72),
     data_table.column("result", "Result"),
   ]
   live table = data_table.table(@rows, row => row.time, @columns, is_paged: false)
