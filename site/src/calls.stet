@@ -7,6 +7,8 @@ import ./words
 
 pub view News() {
   live before = session.journal.day_before_last_call()
+  live bulletins = words.bulletins(@before, session.day)
+    + words.plan_bulletins(session.proposal, session.journal.previous_draft())
 
   <div class="news" role="status">
     if session.journal.entries.last() is some(entry) {
@@ -18,7 +20,7 @@ pub view News() {
       </p>
     }
     <div class="bulletins">
-      for bulletin in words.bulletins(@before, session.day) {
+      for bulletin in @bulletins {
         <span class="bulletin tone-{bulletin.tone.name}">{bulletin.text}</span>
       }
     </div>

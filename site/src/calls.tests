@@ -42,7 +42,8 @@ test "dropping an essential shot warns that its scene goes with it" {
   tab = open_after([:set_up(:s1d)])
   expect tab.is_visible("Loses scene 1")
   tab.click("Drop the shot")
-  expect shown(tab, ".bulletin") == ["Scene 1 is lost"] and tab.is_disabled("Drop the shot")
+  expect shown(tab, ".bulletin") == ["Scene 1 is lost", "There's a new order"]
+  expect tab.is_disabled("Drop the shot")
 }
 
 test "the day runs by itself until she does anything at all" {

@@ -2,7 +2,7 @@
 import icons { Icon }
 import ./advice { hold_before, idle_minutes, places_gained }
 import ./hours { clock, duration }
-import ./script { Shot }
+import ./script { Scene, Shot }
 import ./session
 import ./shot_card { open_card }
 import ./timetable { Slot }
@@ -85,8 +85,21 @@ view Drops() {
           "No order was found that fits them, even with every optional shot gone."
         }
       </small>
+      <GiveUp scenes={Scene.all.filter(scene => @essential.any(shot => shot.scene == scene))}/>
     </div>
   }
+}
+
+// A scene at risk keeps every optional shot off the board, until it's saved, lost or given up.
+view GiveUp(scenes: [Scene]) {
+  if scenes.is_empty() { return }
+  <div class="row">
+    for scene in scenes {
+      <button class="small" on.click={session.make(:drop(scene.essentials()))}>
+        "Give up scene {scene.number}"
+      </button>
+    }
+  </div>
 }
 
 view Slates(label: Str, shots: [Shot]) {

@@ -31,6 +31,11 @@ test "as the sun sinks, the optional shots go first, and only then an essential 
   for _ in 0..2 { tab.click("Wait 5 min") }
   expect shown(tab, ".drops .optional") == ["6C", "6E", "7B"]
   expect tab.count(css(".drops .essential")) == 1 and tab.count(css(".strip.optional")) == 0
+  expect shown(tab, ".tone-bad") == ["Scene 6 is at risk"]
+
+  tab.click("Give up scene 6")
+  expect shown(tab, ".tone-bad") == ["Scene 6 is lost"]
+  expect shown(tab, ".strip .slate") == ["7B"] and tab.count(css(".drops")) == 0
 }
 
 test "a shot that she calls out of turn is marked as having moved up" {

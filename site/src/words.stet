@@ -1,10 +1,10 @@
 // How the page puts calls, refusals and news into words.
-import ./advice { Hold, hold_before, next_call }
+import ./advice { Hold, hold_before, next_call, places_gained, standing }
 import ./day { Call, Day, Refusal }
 import ./footage { Outcome, Stars }
 import ./hours { clock, duration }
 import ./outlook { Outlook }
-import ./proposal { Proposal }
+import ./proposal { Draft, Proposal }
 import ./script { Actor, Changeover, Scene, Shot }
 
 pub data Wording { title: Text, detail: Text }
@@ -100,6 +100,28 @@ pub fn bulletins(before: Day, after: Day) -> List<Bulletin> {
   var news = Scene.all.filter_map(scene => scene_news(scene, was, current))
   if sky_news(was, current) is some(text) { news.push(Bulletin { text }) }
   news + Actor.all.filter_map(actor => cast_news(actor, was, current))
+}
+
+// How the proposal differs from the previous one, and which scenes it can't finish.
+pub fn plan_bulletins(proposal: Proposal, previous: Draft) -> List<Bulletin> {
+  var news = Scene.all.filter_map(scene => plan_news(scene, proposal, previous))
+  if proposal.slots.any(slot => places_gained(slot.job.shot, proposal, previous) > 0) {
+    news.push(Bulletin { text: "There's a new order" })
+  }
+
+  news
+}
+
+fn plan_news(scene: Scene, proposal: Proposal, previous: Draft) -> Bulletin? {
+  was_planned = previous.order.any(shot => shot.scene == scene)
+  match standing(scene, proposal) {
+    :at_risk(_) => Bulletin { text: "Scene {scene.number} is at risk", tone: :bad }
+    :on_course(light, _)
+        if was_planned and previous.light_for(scene, proposal.outlook) != light => {
+      Bulletin { text: "Scene {scene.number} switches to {light.label}" }
+    }
+    else => none
+  }
 }
 
 fn scene_news(scene: Scene, before: Outlook, after: Outlook) -> Bulletin? {

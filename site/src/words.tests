@@ -1,4 +1,5 @@
 import ./fortune { Fortune }
+import ./helpers { only, outlook_at }
 import ./hours { at }
 
 expect slates([]) == ""
@@ -23,4 +24,13 @@ test "the news tells of a makeup delay once, and of its end" (fortune: Fortune) 
   expect news_between(at(12, 29), at(12, 30), fortune).has(warning) == (ready > at(13, 0))
   expect not news_between(at(12, 30), at(12, 31), fortune).has(warning)
   expect news_between(ready - 1, ready, fortune).has("Voss is out of makeup")
+}
+
+test "the news tells of a new order or a new light, but not of the first plan" {
+  outlook = only([:arrival], outlook_at(at(11, 0), changes: [at(11, 0)]))
+  proposal = Proposal(outlook, Draft { order: [:s1b, :s1a], in_cloud: [:arrival] })
+  news = plan_bulletins(proposal, Draft { order: [:s1a, :s1b] })
+  expect news.map(it => it.text) == ["Scene 1 switches to cloud", "There's a new order"]
+  expect plan_bulletins(proposal, proposal.draft).is_empty()
+  expect plan_bulletins(proposal, Draft {}).is_empty()
 }
