@@ -75,4 +75,13 @@ pub fn Outlook.open_lights(self, scene: Scene) -> List<Light> {
   })
 }
 
-pub fn Outlook.is_lost(self, scene: Scene) -> Bool { @open_lights(scene).is_empty() }
+pub fn Outlook.is_lost(self, scene: Scene) -> Bool {
+  // A scene is written off just when, in each light, it lacks an essential shot that it can't get.
+  claim result == every light in scene.lights {
+    any shot in scene.essentials() {
+      not @footage.has(shot, light) and not @is_within_reach(shot, light)
+    }
+  }
+
+  @open_lights(scene).is_empty()
+}

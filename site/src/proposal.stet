@@ -34,6 +34,8 @@ pub type Proposal {
   }
 
 pub fn Proposal.new(outlook: Outlook, draft: Draft) -> Proposal {
+  claim identical(result.outlook, outlook)
+
   // No shot is forgotten: each one that's wanted is either planned or proposed for dropping.
   claim every shot: Shot {
     if draft.job_for(shot, outlook) is some(job) {
@@ -50,12 +52,37 @@ pub fn Proposal.new(outlook: Outlook, draft: Draft) -> Proposal {
   Proposal { outlook, draft, drops: left_out(jobs, slots), slots }
 }
 
+// No time goes on an optional shot unless the plan completes every scene that isn't lost.
+pub proof fn essentials_come_first(outlook: Outlook, draft: Draft, shot: Shot, light: Light) {
+  require shot.need == :essential and draft.light_for(shot.scene, outlook) == light
+
+  spec slots = Proposal(outlook, draft).slots
+  claim if any slot in slots { slot.job.shot.need == :optional } {
+    outlook.footage.has(shot, light)
+      or any slot in slots { slot.job.shot == shot and slot.job.light == light }
+  }
+
+  if not outlook.footage.has(shot, light) {
+    prove outlook.is_within_reach(shot, light)
+    prove draft.job_for(shot, outlook) is some(job) and job.shot == shot
+  }
+}
+
 fn left_out(jobs: [Job], slots: [Slot]) -> List<Job> {
   jobs.filter(job => not slots.any(slot => slot.job.shot == job.shot))
 }
 
 // The light that a scene is to be finished in. It's none if the scene is lost.
 pub fn Draft.light_for(self, scene: Scene, outlook: Outlook) -> Light? {
+  claim (result is none) == outlook.is_lost(scene)
+  claim if result is some(light) {
+    every shot: Shot {
+      if shot.scene == scene and shot.need == :essential {
+        outlook.footage.has(shot, light) or outlook.is_within_reach(shot, light)
+      }
+    }
+  }
+
   if outlook.footage.matching_light(scene) is some(light) { return light }
   open = outlook.open_lights(scene)
   if @in_cloud.has(scene) and open.has(:cloud) { :cloud } else { open.first() }
