@@ -6,7 +6,7 @@ import ./sky { Sky }
 import ./timetable { Job, Slot, timetable }
 
 pub const unfinished_scene = 20_000
-const dropped_essential = 2_000
+const dropped_essential = 800
 const dropped_optional = 100
 
 // Walking away from the shot on camera needs a reason, and a very good one if she has only just had

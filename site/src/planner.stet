@@ -96,9 +96,10 @@ fn light_choices(outlook: Outlook) -> List<List<Scene>> {
 
 // If optional shots crowd out an essential one, a Proposal drops them all. This moves them out of
 // its way first, so that those which do no harm are kept.
-fn Search.rescue(self, jobs: [Job]) -> List<Job> {
+fn Search.rescue(edit self, jobs: [Job]) -> List<Job> {
   if cost(@outlook, jobs) < unfinished_scene { return jobs }
-  @with_optional_shots(jobs.filter(job => job.shot.is_essential()))
+  essentials = jobs.filter(job => job.shot.is_essential())
+  @with_optional_shots(@improve(essentials, tries: rough_search))
 }
 
 // Puts each optional shot that's missing wherever it costs least.
