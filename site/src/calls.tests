@@ -18,6 +18,7 @@ test "she can't roll on an actor who is in makeup, and is told to hold" {
   tab = open_after([keep_only([:kite]), :drop([:s2c, :s2e]), :set_up(:s2a), :wait(at(11, 35))])
   expect tab.is_disabled("First take") and tab.is_visible("Elias is in makeup")
   expect shown(tab, ".suggested strong") == ["Hold for Elias's makeup"]
+  expect shown(tab, ".suggested small") == ["Expected at 11:40, in 5 min"]
   tab.click(css(".suggested"))
   expect shown(tab, ".bulletin").has("Elias is out of makeup") and not tab.is_disabled("First take")
 }

@@ -53,3 +53,13 @@ test "a shot can't be called after its actor has left" {
   open(tab, "1C")
   expect tab.is_disabled("Shoot this next") and tab.is_visible("Pip finishes at 14:30")
 }
+
+test "the card gives a shot's planned time, and the time that it would roll if it were called now" {
+  // Only by taking 7A and 7B first is there time to turn round for 7C.
+  tab = open_after([keep_only([:watch]), :set_up(:s7a), :wait(at(18, 38))])
+  open(tab, "7C")
+  expect shown(tab, "dialog dd")[0] == "Planned for 19:18, in lamplight"
+  expect shown(tab, ".what-if")[0]
+    == "If you set it up now, it should roll at 18:52."
+      + " Scenes complete or due: 1 → 1. Shots planned: 3 → 2."
+}

@@ -25,6 +25,7 @@ test "the camera's lane has what was done and what's proposed" {
   expect has_bar(tab, "7A: no good, a fluffed line, 10:18 to 10:27")
   expect has_bar(tab, "7A: ★★★ in lamplight, 10:27 to 10:37")
   expect has_bar(tab, "Nora in 7A, 10:27 to 10:37") and tab.count(css(".worked")) == 2
+  expect tab.count(css(".shot.light-lamp")) == 3 and tab.count(css(".shot.optional")) == 1
   expect has_bar(tab, "7B: A new page, 10:41 to 10:49")
   expect has_bar(tab, "Nora in 7C, 11:03 to 11:15") and tab.count(css(".called")) == 1
 }

@@ -21,6 +21,9 @@ test "the report adds up the day, and leaves a lost scene's shots out of the cut
   expect shown(tab, ".outcome") == ["6 scenes will need another day."]
   expect shown(tab, ".scores dd") == ["1 of 7", "2 of 30", "6 of 90"]
   expect shown(tab, ".spent dd") == ["26 min", "15 min", "36 min", "7 min"]
+  share = tab.bounding_box(css(".shares .spent-on-rigging")).width
+    / tab.bounding_box(css(".shares")).width
+  expect (share - 36.0 / 84.0).abs() < 0.01
   expect shown(tab, ".report-total") == ["5 takes, wrapped at 11:24"]
   expect shown(tab, "td").filter(text => not text.is_empty())[..6]
     == ["10:11", "1A", "★★★ in sun", "10:37", "7A", "no good, a fluffed line"]
