@@ -19,7 +19,7 @@ const shortest_spell = 35
 pub table Weather | label: Str   | description: Str                        | longest_sun: Int | longest_cloud: Int {
   fair            | "Fair"       | "Long sunny spells, and the odd cloud." | 220              | 45
   changeable      | "Changeable" | "Sun and cloud take turns all day."     | 100              | 80
-  restless        | "Restless"   | "The light never holds for an hour."    | 50               | 45
+  restless        | "Restless"   | "The light seldom holds for long."      | 50               | 45
 }
 
 pub data Fortune { weather: Weather, seed: Int }

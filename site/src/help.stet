@@ -23,6 +23,7 @@ pub view Help(on.close) {
       <strong>"The order is proposed afresh after each call. "</strong>
       "It allows two takes a shot, and marks a shot as tight if there's less room than that. "
       "Solid strips are essential, dashed ones are optional, and their color is their light. "
+      "In the edit, amber means proposed for dropping, and red that the light doesn't match. "
       "Choose any shot to see what calling it next would cost."
     </p>
     <shortcuts.Sheet commands={commands.all} class="keys"/>

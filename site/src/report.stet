@@ -5,7 +5,7 @@ import ./script { Scene }
 
 pub table Activity | label: Str {
   usable_takes     | "Good takes"
-  spoiled_takes    | "Spoiled takes"
+  spoiled_takes    | "Bad takes"
   rigging          | "Setting up"
   waiting          | "Waiting"
 }

@@ -80,7 +80,7 @@ view Drops() {
       <Slates label="Essential" shots={@essential}/>
       <small>
         if @essential.is_empty() {
-          "These come back if the day gains time."
+          "These may come back if the day gains time."
         } else {
           "No order was found that fits them, even with every optional shot gone."
         }

@@ -12,4 +12,5 @@ dd { margin: 0; }
 .spent-on-rigging { --share: #8791a8; }
 .spent-on-waiting { --share: #3d4456; }
 
-.takes { min-height: 0; max-height: 70vh; }
+.takes { min-height: 0; max-height: 100%; }
+@media (width < 68rem) { .takes { max-height: 23rem; } }
