@@ -3,6 +3,7 @@ import ./footage { Footage, Outcome, Take }
 import ./fortune { Fortune }
 import ./hours { Span, crew_call, sunset, wrap }
 import ./script { Actor, Changeover, Setup, Shot, changeover }
+import ./sky { Sky }
 
 pub type Call = set_up(Shot) | roll | wait(until: Int) | drop(List<Shot>) | restore(Shot) | wrap
 
@@ -36,6 +37,19 @@ pub type Day {
       @fortune.makeup_ends(actor) <= it.span.from and it.span.to <= actor.finish
     }
   }
+  // The light that's written on a good take is the one that really fell on it.
+  claim every it in @footage.takes { is_truly_lit(it, @fortune.sky()) }
+  claim every it in @footage.takes { it.span.from + it.shot.minutes <= it.span.to }
+  // The camera stands where its shot needs it.
+  claim if @on_camera is some(shot) { shot.setup == @setup }
+
+// A good take's light held where the camera stood, from the take's first minute to its last.
+pub spec fn is_truly_lit(it: Take, sky: Sky) -> Bool {
+  :usable(light, _) = it.outcome else return true
+  every minute in it.span.from..it.span.to {
+    sky.spell_at(minute, is_indoors: it.shot.setup.is_indoors)?.light == light
+  }
+}
 
 pub fn Day.new(fortune: Fortune) -> Day { Day { fortune } }
 
@@ -43,6 +57,25 @@ pub fn Day.new(fortune: Fortune) -> Day { Day { fortune } }
 pub fn Day.make(edit self, call: Call) -> Bool {
   claim result == (old @refusal(call) is none)
   claim result or identical(self, old self)
+  claim @fortune == old @fortune and @now >= old @now
+
+  // Only rolling changes the footage. It adds a take of the shot on camera, for the time that
+  // passed.
+  claim if result and call == :roll {
+    @footage.takes.last() is some(it)
+      and @footage.takes == old @footage.takes + [it]
+      and old @on_camera == it.shot
+      and it.span == Span { from: old @now, to: @now }
+  } else {
+    @footage == old @footage
+  }
+
+  // Only setting up brings a shot on camera, and that takes its whole changeover.
+  claim if result and call is :set_up(shot) {
+    @on_camera == shot and @now == old @now + changeover(old @setup, shot.setup).minutes
+  } else {
+    @setup == old @setup and (@on_camera == old @on_camera or @on_camera is none)
+  }
 
   if @refusal(call) is not none { return false }
   match call {

@@ -79,3 +79,34 @@ test "time never runs backward" (fortune: Fortune, calls: List<Call>) {
     expect before <= day.now
   }
 }
+
+type TimeOfDay = Int where crew_call <= it <= wrap
+
+test "a take is good just when its luck, its cast's hours and its light all hold" (
+  fortune: Fortune,
+  start: TimeOfDay,
+) {
+  sky = fortune.sky()
+  for shot in Shot.all {
+    var day = Day(fortune)
+    if not (day.make(:set_up(shot)) and day.make(:wait(start)) and day.make(:roll)) { continue }
+    luck = fortune.luck(shot, 1)
+    end = start + shot.minutes + luck.overrun
+    lights = List.filled_by(end - start, minute => {
+      sky.spell_at(start + minute, is_indoors: shot.setup.is_indoors)?.light
+    })
+
+    light = lights[0] else panic("the camera rolled in the dark")
+    expected: Outcome = if end > wrap or shot.cast.any(actor => end > actor.finish) {
+      :spoiled(:out_of_time)
+    } else if lights.any(other => other != light) {
+      :spoiled(:light_changed)
+    } else if luck.mishap is some(mishap) {
+      :spoiled(mishap)
+    } else {
+      :usable(light, luck.stars)
+    }
+
+    expect day.footage.takes[0].outcome == expected
+  }
+}

@@ -1,3 +1,5 @@
+import ./sky { Light }
+
 type TimeOfDay = Int where crew_call <= it <= golden_hour
 
 test "the forecast is right about the light so far" (fortune: Fortune, now: TimeOfDay) {
@@ -38,4 +40,12 @@ test "many takes run long, and later takes go better than first ones" {
   expect 175 < firsts.count(luck => luck.overrun > 0) < 275
   expect firsts.count(luck => luck.mishap is none) < thirds.count(luck => luck.mishap is none)
   expect firsts.count(luck => luck.stars == 3) < thirds.count(luck => luck.stars == 3)
+}
+
+test "the sky flips at each of the day's changes, until the golden hour" (fortune: Fortune) {
+  (sky, changes) = (fortune.sky(), fortune.changes())
+  for time in crew_call..golden_hour {
+    flips = changes.count(change => change.time <= time)
+    expect sky.spell_at(time)?.light == if flips % 2 == 0 { Light.sun } else { Light.cloud }
+  }
 }

@@ -15,6 +15,14 @@ pub data Spell { light: Light, span: Span }
 // The outdoor spells in order, and then the kitchen's lamps, which burn all day.
 pub type Sky { pub readonly spells: List<Spell> }
   claim every spell in @spells { spell.light.hours.covers(spell.span) }
+  // No place ever has two lights at once.
+  claim every a in @spells {
+    every b in @spells { a == b or are_apart(a, b) }
+  }
+
+spec fn are_apart(a: Spell, b: Spell) -> Bool {
+  (a.light == :lamp) != (b.light == :lamp) or a.span.to <= b.span.from or b.span.to <= a.span.from
+}
 
 // The day starts in sun, and flips between sun and cloud at each of `changes`. In the golden hour
 // the sun is below the clouds, so they no longer matter.
@@ -39,5 +47,11 @@ fn daylight(is_sunny: Bool, from: Int, to: Int) -> Spell {
 
 // Returns none when there's nothing to shoot by, as there isn't outdoors after sunset.
 pub fn Sky.spell_at(self, time: Int, is_indoors: Bool = false) -> Spell? {
+  claim if result is some(spell) { @spells.has(spell) }
+  claim every spell in @spells {
+    (result == spell)
+      == ((spell.light == :lamp) == is_indoors and spell.span.from <= time < spell.span.to)
+  }
+
   @spells.first_where(spell => (spell.light == :lamp) == is_indoors and spell.span.has(time))
 }
