@@ -74,6 +74,9 @@ pub fn Fortune.makeup_promise(self, actor: Actor, now: Int) -> Int {
   // Nobody is ever said to be ready while they're still in the chair.
   claim (result <= now) == (@makeup_ends(actor) <= now)
 
+  // From half an hour before they're due, the promise is the truth.
+  claim result == if now >= actor.due - 30 { @makeup_ends(actor) } else { actor.due }
+
   if now < actor.due - makeup_warning { actor.due } else { @makeup_ends(actor) }
 }
 

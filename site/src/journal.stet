@@ -3,7 +3,7 @@
 import json { Json }
 import ./day { Call, Day }
 import ./fortune { Fortune }
-import ./outlook { Outlook }
+import ./outlook { Outlook, describes }
 import ./planner { propose }
 import ./proposal { Draft, Proposal }
 
@@ -25,7 +25,11 @@ pub fn Journal.day_before_last_call(self) -> Day {
 
 pub fn Journal.previous_draft(self) -> Draft { @entries.last()?.draft else Draft {} }
 
-pub fn Journal.proposal(self) -> Proposal { propose(Outlook.of(@day()), @previous_draft()) }
+pub fn Journal.proposal(self) -> Proposal {
+  claim describes(result.outlook, @day())
+
+  propose(Outlook.of(@day()), @previous_draft())
+}
 
 // A call that the day refuses isn't recorded, so that Undo always undoes something.
 pub fn Journal.record(edit self, call: Call, draft: Draft) {

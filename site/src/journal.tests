@@ -42,6 +42,16 @@ test "however oddly she calls it, suggestions are never refused, and a lost scen
   }
 }
 
+test "replaying a journal gives the day that its calls made" (fortune: Fortune, calls: List<Call>) {
+  var journal = Journal { fortune }, day = Day(fortune)
+  for call in calls {
+    before = copy day
+    journal.record(call, Draft {})
+    if day.make(call) { expect journal.day_before_last_call() == before }
+    expect journal.day() == day
+  }
+}
+
 test "a refused call leaves no entry" {
   var journal = Journal { fortune: Fortune { weather: :fair, seed: 1 } }
   journal.record(:roll, Draft {})

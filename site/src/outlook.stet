@@ -18,9 +18,7 @@ pub data Outlook {
 }
 
 pub fn Outlook.of(day: Day) -> Outlook {
-  claim every actor: Actor {
-    result.ready(actor) == day.fortune.makeup_promise(actor, day.now)
-  }
+  claim describes(result, day)
 
   Outlook {
     // An early wrap gives up whatever time was left.
@@ -32,6 +30,19 @@ pub fn Outlook.of(day: Day) -> Outlook {
     promises: Map.of(Actor.all, actor => (actor, day.fortune.makeup_promise(actor, day.now))),
     forecast: day.fortune.forecast(day.now),
   }
+}
+
+// Every part of the outlook is that of the day as it now stands.
+pub spec fn describes(outlook: Outlook, day: Day) -> Bool {
+  outlook.now == (if day.is_wrapped { wrap } else { day.now })
+    and outlook.setup == day.setup
+    and outlook.on_camera == day.on_camera
+    and outlook.footage == day.footage
+    and outlook.dropped == day.dropped
+    and outlook.forecast == day.fortune.forecast(day.now)
+    and every actor: Actor {
+      outlook.ready(actor) == day.fortune.makeup_promise(actor, day.now)
+    }
 }
 
 pub fn Outlook.ready(self, actor: Actor) -> Int { @promises.get(actor) else actor.due }

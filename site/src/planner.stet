@@ -1,4 +1,4 @@
-// Searches for a good order. Nothing here needs a proof: it only writes a Draft, and a Proposal
+// Searches for a good order. The search needs no proof: it only writes a Draft, and a Proposal
 // keeps the rules whatever its draft says.
 import random
 import ./cost { cost, unfinished_scene }
@@ -27,6 +27,8 @@ type Search {
 
 // The same outlook and previous draft always give the same proposal.
 pub fn propose(outlook: Outlook, previous: Draft) -> Proposal {
+  claim identical(result.outlook, outlook)
+
   var search = Search {
     outlook,
     dice: random.new(outlook.now),

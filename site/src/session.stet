@@ -4,6 +4,7 @@ import ./advice { next_call }
 import ./day { Call }
 import ./fortune { Fortune }
 import ./journal { Journal }
+import ./outlook { Outlook }
 
 const first_day = Journal { fortune: Fortune { weather: :changeable, seed: 1 } }
 const time_between_calls = 1.2s
@@ -13,6 +14,9 @@ live saved = storage.slot("journal", first_day, on.outside_change: pause())
 pub live journal = @saved.value
 pub live day = @journal.day()
 pub live proposal = @journal.proposal()
+
+// No claim can be proved of a page's state, so the page tests try this after every event.
+tested claim @proposal.outlook == Outlook.of(@day)
 
 // Whether the page is making the suggested calls by itself. Anything that she does takes over.
 pub var is_running = false
