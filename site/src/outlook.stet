@@ -15,7 +15,7 @@ pub data Outlook {
   // When each actor is promised from makeup. Anyone who's missing is expected on time.
   promises: Map<Actor, Int>,
   forecast: Sky,
-}
+} where (on_camera?.setup else setup) == setup
 
 pub fn Outlook.of(day: Day) -> Outlook {
   claim describes(result, day)

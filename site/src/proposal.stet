@@ -1,9 +1,12 @@
 // A plan for the rest of the day. The planner may suggest any draft at all, and the proposal that's
 // made from it still keeps the brief's rules.
+import ./hours { sunset, wrap }
 import ./outlook { Outlook }
 import ./script { Scene, Shot }
 import ./sky { Light }
-import ./timetable { Job, Slot, leaves_time_to_relight, suits, timetable }
+import ./timetable {
+  Job, Slot, fits_after, leaves_time_to_relight, leaves_time_to_start, suits, timetable,
+}
 
 // An order to try, and the scenes to play in cloud if there's still a choice. Shots that it leaves
 // out come last, in the script's order.
@@ -25,13 +28,27 @@ pub type Proposal {
   claim if any job in @drops { job.shot.need == :essential } {
     every slot in @slots { slot.job.shot.need == :essential }
   }
-  // Each shot has time for a take in steady light, by the forecast, and the crew has time between.
+  // Each shot has time for a take in steady light, by the forecast, and the crew has time before.
   claim every slot in @slots { suits(slot.span, slot.job, @outlook.forecast) }
-  claim leaves_time_to_relight(@slots)
+  claim leaves_time_to_start(@slots, @outlook) and leaves_time_to_relight(@slots)
+  // Nothing is planned after the wrap, or outdoors after dark, or once she has dropped it.
+  claim every slot in @slots { slot.span.to <= lights_out(slot.job.shot) }
+  claim every slot in @slots { not @outlook.dropped.has(slot.job.shot) }
+  // A shot that it would drop has no room at the end, unless all the optional ones have given way.
+  claim every job in @drops {
+    not fits_after(@slots, job, @outlook)
+      or (job.shot.need == :optional and every slot in @slots { slot.job.shot.need == :essential })
+  }
   // A scene is never planned in two lights.
   claim every slot in @slots {
     @draft.light_for(slot.job.shot.scene, @outlook) == slot.job.light
   }
+
+spec fn lights_out(shot: Shot) -> Int {
+  claim every light in shot.scene.lights { light.hours.to <= result }
+
+  if shot.setup.is_indoors { wrap } else { sunset }
+}
 
 pub fn Proposal.new(outlook: Outlook, draft: Draft) -> Proposal {
   claim identical(result.outlook, outlook)
@@ -46,9 +63,13 @@ pub fn Proposal.new(outlook: Outlook, draft: Draft) -> Proposal {
   jobs = draft.jobs(outlook)
   var slots = timetable(outlook, jobs)
   if left_out(jobs, slots).any(job => job.shot.is_essential()) {
-    slots = timetable(outlook, jobs.filter(job => job.shot.is_essential()))
+    essentials = jobs.filter(job => job.shot.is_essential())
+    prove every job in jobs { essentials.has(job) or job.shot.need == :optional }
+    slots = timetable(outlook, essentials)
   }
 
+  // Each slot inherits what's known of its job.
+  prove every slot in slots { draft.job_for(slot.job.shot, outlook) == slot.job }
   Proposal { outlook, draft, drops: left_out(jobs, slots), slots }
 }
 
@@ -75,6 +96,7 @@ fn left_out(jobs: [Job], slots: [Slot]) -> List<Job> {
 // The light that a scene is to be finished in. It's none if the scene is lost.
 pub fn Draft.light_for(self, scene: Scene, outlook: Outlook) -> Light? {
   claim (result is none) == outlook.is_lost(scene)
+  claim if result is some(light) { scene.lights.has(light) }
   claim if result is some(light) {
     every shot: Shot {
       if shot.scene == scene and shot.need == :essential {
@@ -90,6 +112,16 @@ pub fn Draft.light_for(self, scene: Scene, outlook: Outlook) -> Light? {
 
 // A shot is wanted if its scene isn't lost, lacks it in the scene's light, and could still get it.
 pub fn Draft.job_for(self, shot: Shot, outlook: Outlook) -> Job? {
+  claim if result is some(job) {
+    job.shot == shot
+      and @light_for(shot.scene, outlook) == job.light
+      and not outlook.dropped.has(shot)
+      and job.light.hours.to <= lights_out(shot)
+      and every actor in shot.cast {
+        outlook.ready(actor) <= job.hours.from and job.hours.to <= actor.finish
+      }
+  }
+
   light = try @light_for(shot.scene, outlook)
   if outlook.footage.has(shot, light) or not outlook.is_within_reach(shot, light) { return none }
   Job { shot, light, hours: outlook.hours_for(shot) }

@@ -25,6 +25,14 @@ test "the shot on camera needs no setting up" {
   expect Proposal(outlook, Draft { order: [:s1c] }).lines()[0] == "1C 11:00-11:10"
 }
 
+test "any other first shot waits for its reframe, its relight or its move" {
+  firsts = [Shot.s1c, :s1d, :s7a].map(shot => {
+    Proposal(only([shot.scene], outlook_at(at(11, 0))), Draft { order: [shot] }).lines()[0]
+  })
+
+  expect firsts == ["1C 11:04-11:14", "1D 11:14-11:26", "7A 11:18-11:32"]
+}
+
 test "a shot in the wrong light is planned again" {
   outlook = only([:arrival], outlook_at(at(11, 0), takes: [good(:s1b, :sun), good(:s1c, :cloud)]))
   expect Proposal(outlook, Draft {}).slots.map(slot => slot.job.shot) == [:s1a, :s1c, :s1d]

@@ -27,6 +27,9 @@ pub table Changeover | label: Str               | minutes: Int {
 }
 
 pub fn changeover(from: Setup, to: Setup) -> Changeover {
+  // Facing the other way, or going through the door, never takes less than relighting.
+  claim (result.minutes >= Changeover.relight.minutes) == (from != to)
+
   if from == to { return :reframe }
   if from.is_indoors == to.is_indoors { return :relight }
   if to.is_indoors { :move_in } else { :move_out }

@@ -16,10 +16,19 @@ pub fn timetable(outlook: Outlook, jobs: [Job]) -> List<Slot> {
     jobs.has(slot.job) and suits(slot.span, slot.job, outlook.forecast)
   }
 
-  claim leaves_time_to_relight(result)
+  claim leaves_time_to_start(result, outlook) and leaves_time_to_relight(result)
+
+  // Leaving everything out would keep those rules too, so a job that's left out has no room left.
+  claim every job in jobs {
+    (any slot in result { slot.job == job }) or not fits_after(result, job, outlook)
+  }
 
   var slots = List<Slot>()
-  for job in jobs {
+  for done, job in jobs {
+    invariant every earlier in jobs[..done] {
+      (any slot in slots { slot.job == earlier }) or not fits_after(slots, earlier, outlook)
+    }
+
     (free_at, work) = if slots.last() is some(last) {
       (last.span.to, some(changeover(last.job.shot.setup, job.shot.setup)))
     } else {
@@ -36,6 +45,7 @@ pub fn timetable(outlook: Outlook, jobs: [Job]) -> List<Slot> {
 // A shot gets its full allowance if there's room, and is squeezed in if there's room for one take.
 fn first_fit(job: Job, earliest: Int, sky: Sky) -> Span? {
   claim if result is some(span) { earliest <= span.from and suits(span, job, sky) }
+  claim (result is not none) == has_room(job, earliest, sky)
 
   for spell in sky.spells {
     if spell.light != job.light { continue }
@@ -55,9 +65,41 @@ pub spec fn suits(span: Span, job: Job, sky: Sky) -> Bool {
     and any spell in sky.spells { spell.light == job.light and spell.span.covers(span) }
 }
 
+// Whether one take would fit in the job's light and hours, from `earliest` on.
+spec fn has_room(job: Job, earliest: Int, sky: Sky) -> Bool {
+  any spell in sky.spells {
+    start = max(earliest, max(job.hours.from, spell.span.from))
+    spell.light == job.light and start + job.shot.minutes <= min(job.hours.to, spell.span.to)
+  }
+}
+
+pub spec fn fits_after(slots: [Slot], job: Job, outlook: Outlook) -> Bool {
+  opaque
+
+  ready = if slots.last() is some(last) {
+    last.span.to + changeover(last.job.shot.setup, job.shot.setup).minutes
+  } else {
+    outlook.now + (outlook.changeover_to(job.shot)?.minutes else 0)
+  }
+
+  has_room(job, ready, outlook.forecast)
+}
+
+// The first shot starts no sooner than now plus its changeover, which only the shot on camera
+// skips.
+pub spec fn leaves_time_to_start(slots: [Slot], outlook: Outlook) -> Bool {
+  first = slots.first() else return true
+  if outlook.on_camera == first.job.shot {
+    first.changeover is none and outlook.now <= first.span.from
+  } else {
+    work = changeover(outlook.setup, first.job.shot.setup)
+    first.changeover == work and outlook.now + work.minutes <= first.span.from
+  }
+}
+
 pub spec fn leaves_time_to_relight(slots: [Slot]) -> Bool {
   every i in 1..slots.size {
     work = changeover(slots[i - 1].job.shot.setup, slots[i].job.shot.setup)
-    slots[i - 1].span.to + work.minutes <= slots[i].span.from
+    slots[i].changeover == work and slots[i - 1].span.to + work.minutes <= slots[i].span.from
   }
 }
