@@ -29,6 +29,10 @@ pub fn Take.is_usable_in(self, light: Light) -> Bool {
 }
 
 pub fn Footage.has(self, shot: Shot, light: Light) -> Bool {
+  claim result == any it in @takes {
+    it.shot == shot and it.outcome is :usable(taken_in, _) and taken_in == light
+  }
+
   @takes.any(it => it.shot == shot and it.is_usable_in(light))
 }
 
@@ -36,7 +40,9 @@ pub fn Footage.take_count(self, shot: Shot) -> Int { @takes.count(it => it.shot 
 
 pub fn Footage.best(self, shot: Shot, light: Light) -> Clip? {
   claim (result is not none) == @has(shot, light)
-  claim if result is some(clip) { clip.shot == shot and clip.light == light }
+  claim if result is some(clip) {
+    clip.shot == shot and clip.light == light and is_best(self, clip)
+  }
 
   var best: Stars? = none
   for it in @takes {
@@ -46,6 +52,18 @@ pub fn Footage.best(self, shot: Shot, light: Light) -> Clip? {
   }
 
   Clip { shot, light, stars: try best }
+}
+
+// The clip is a take that was really made, and no take of its shot in its light has more stars.
+pub spec fn is_best(footage: Footage, clip: Clip) -> Bool {
+  (any it in footage.takes {
+    it.shot == clip.shot and it.outcome == :usable(clip.light, clip.stars)
+  })
+    and every it in footage.takes {
+      if it.shot == clip.shot and it.outcome is :usable(light, stars) and light == clip.light {
+        stars <= clip.stars
+      }
+    }
 }
 
 // The light in which a scene can be edited together. The scene is complete if there is one.
@@ -84,6 +102,28 @@ pub fn Footage.cut(self, scene: Scene) -> List<Clip> {
   claim every a in result {
     every b in result { a.light == b.light }
   }
+
+  // An unfinished scene has no cut, and a complete one has every essential shot in it.
+  claim if any light in scene.lights { is_covered(self, scene, light) } {
+    every shot in scene.essentials() {
+      any clip in result { clip.shot == shot }
+    }
+  } else {
+    result.is_empty()
+  }
+
+  // It has the best take of each of the scene's shots that matches, once, in the script's order.
+  claim every clip in result {
+    clip.shot.scene == scene and scene.lights.has(clip.light) and is_best(self, clip)
+  }
+
+  claim every shot: Shot {
+    if shot.scene == scene and result.first() is some(first) and @has(shot, first.light) {
+      any clip in result { clip.shot == shot }
+    }
+  }
+
+  claim every i in 1..result.size { Int(result[i - 1].shot) < Int(result[i].shot) }
 
   light = @matching_light(scene) else return []
   scene.shots().filter_map(shot => @best(shot, light))

@@ -96,7 +96,14 @@ pub fn Shot.allowance(self) -> Int { @minutes * 2 }
 // When the first of a shot's actors has to leave, or else the crew.
 pub fn Shot.finish(self) -> Int { min(wrap, @cast.map(actor => actor.finish).min() else wrap) }
 
-pub fn Scene.shots(self) -> List<Shot> { Shot.all.filter(shot => shot.scene == self) }
+pub fn Scene.shots(self) -> List<Shot> {
+  claim every shot: Shot { result.has(shot) == (shot.scene == self) }
+  claim every later in 0..result.size {
+    every earlier in 0..later { Int(result[earlier]) < Int(result[later]) }
+  }
+
+  Shot.all.filter(shot => shot.scene == self)
+}
 
 pub fn Scene.essentials(self) -> List<Shot> {
   claim every shot: Shot {
