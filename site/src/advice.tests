@@ -40,6 +40,19 @@ test "a scene is complete, on course, at risk or lost" {
   expect standing(:arrival, Proposal(late, in_cloud)) == :lost([:s1c])
 }
 
+test "a scene is due when its last essential shot ends, whatever optional ones follow" {
+  proposal = Proposal(only([:watch], outlook_at(at(11, 0))), Draft { order: [:s7c, :s7a, :s7b] })
+  expect standing(:watch, proposal) == :on_course(:lamp, at(11, 58))
+}
+
+test "a lost scene names the shots that it lacks in the light where it came closest" {
+  for (closest, other) in [(Light.sun, Light.cloud), (Light.cloud, Light.sun)] {
+    takes = [good(:s2a, closest), good(:s2b, closest), good(:s2d, other)]
+    proposal = Proposal(outlook_at(at(15, 0), takes: takes), Draft {})
+    expect standing(:kite, proposal) == :lost([:s2d])
+  }
+}
+
 test "a shot gains places by overtaking, and not because others are done" {
   outlook = only([:arrival], outlook_at(at(11, 0), takes: [good(:s1a, :sun)]))
   proposal = Proposal(outlook, Draft { order: [:s1d] })

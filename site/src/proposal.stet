@@ -5,7 +5,8 @@ import ./outlook { Outlook }
 import ./script { Scene, Shot }
 import ./sky { Light }
 import ./timetable {
-  Job, Slot, fits_after, leaves_time_to_relight, leaves_time_to_start, suits, timetable,
+  Job, Slot, fits_after, is_in_time_order, leaves_time_to_relight, leaves_time_to_start, suits,
+  timetable,
 }
 
 // An order to try, and the scenes to play in cloud if there's still a choice. Shots that it leaves
@@ -31,6 +32,7 @@ pub type Proposal {
   // Each shot has time for a take in steady light, by the forecast, and the crew has time before.
   claim every slot in @slots { suits(slot.span, slot.job, @outlook.forecast) }
   claim leaves_time_to_start(@slots, @outlook) and leaves_time_to_relight(@slots)
+  claim is_in_time_order(@slots)
   // Nothing is planned after the wrap, or outdoors after dark, or once she has dropped it.
   claim every slot in @slots { slot.span.to <= lights_out(slot.job.shot) }
   claim every slot in @slots { not @outlook.dropped.has(slot.job.shot) }
@@ -43,6 +45,14 @@ pub type Proposal {
   claim every slot in @slots {
     @draft.light_for(slot.job.shot.scene, @outlook) == slot.job.light
   }
+  // No shot is forgotten: each one that's wanted is either planned or proposed for dropping.
+  claim every shot: Shot {
+    if @draft.job_for(shot, @outlook) is some(job) {
+      @drops.has(job) != (any slot in @slots { slot.job.shot == shot })
+    }
+  }
+  // It only proposes to drop a shot that's wanted.
+  claim every job in @drops { @draft.job_for(job.shot, @outlook) == job }
 
 spec fn lights_out(shot: Shot) -> Int {
   claim every light in shot.scene.lights { light.hours.to <= result }
@@ -51,14 +61,7 @@ spec fn lights_out(shot: Shot) -> Int {
 }
 
 pub fn Proposal.new(outlook: Outlook, draft: Draft) -> Proposal {
-  claim identical(result.outlook, outlook)
-
-  // No shot is forgotten: each one that's wanted is either planned or proposed for dropping.
-  claim every shot: Shot {
-    if draft.job_for(shot, outlook) is some(job) {
-      result.drops.has(job) != (any slot in result.slots { slot.job.shot == shot })
-    }
-  }
+  claim identical(result.outlook, outlook) and identical(result.draft, draft)
 
   jobs = draft.jobs(outlook)
   var slots = timetable(outlook, jobs)
@@ -66,6 +69,12 @@ pub fn Proposal.new(outlook: Outlook, draft: Draft) -> Proposal {
     essentials = jobs.filter(job => job.shot.is_essential())
     prove every job in jobs { essentials.has(job) or job.shot.need == :optional }
     slots = timetable(outlook, essentials)
+  }
+
+  prove every job in jobs {
+    (any slot in slots { slot.job.shot == job.shot })
+      or not fits_after(slots, job, outlook)
+      or (job.shot.need == :optional and every slot in slots { slot.job.shot.need == :essential })
   }
 
   // Each slot inherits what's known of its job.

@@ -17,6 +17,7 @@ pub fn timetable(outlook: Outlook, jobs: [Job]) -> List<Slot> {
   }
 
   claim leaves_time_to_start(result, outlook) and leaves_time_to_relight(result)
+  claim is_in_time_order(result)
 
   // Leaving everything out would keep those rules too, so a job that's left out has no room left.
   claim every job in jobs {
@@ -101,5 +102,11 @@ pub spec fn leaves_time_to_relight(slots: [Slot]) -> Bool {
   every i in 1..slots.size {
     work = changeover(slots[i - 1].job.shot.setup, slots[i].job.shot.setup)
     slots[i].changeover == work and slots[i - 1].span.to + work.minutes <= slots[i].span.from
+  }
+}
+
+pub spec fn is_in_time_order(slots: [Slot]) -> Bool {
+  every later in 0..slots.size {
+    every earlier in 0..later { slots[earlier].span.to < slots[later].span.to }
   }
 }
