@@ -1,7 +1,7 @@
 // What a proposal means for the next call, and for each scene.
-import ./day { Call }
+import ./day { Call, Day }
 import ./footage { is_covered }
-import ./outlook { Outlook }
+import ./outlook { Outlook, describes }
 import ./proposal { Draft, Proposal }
 import ./script { Actor, Scene, Shot }
 import ./sky { Light }
@@ -19,6 +19,14 @@ pub fn next_call(proposal: Proposal) -> Call {
   slot = proposal.slots.first() else return :wrap
   if slot.changeover is not none { return :set_up(slot.job.shot) }
   if slot.span.from > proposal.outlook.now { :wait(slot.span.from) } else { :roll }
+}
+
+// The day never refuses the suggested call. So it's never to roll on an actor who is really still
+// in makeup, or who would have to leave before a smooth take was over.
+pub proof fn suggestion_is_allowed(day: Day, proposal: Proposal) {
+  require describes(proposal.outlook, day) and not day.is_wrapped
+
+  claim day.refusal(next_call(proposal)) is none
 }
 
 // The first planned shot other than the one on camera.

@@ -1,6 +1,7 @@
 // The record of a day: its weather, and each call that was made. Everything else is worked out
 // from this, so it's all that has to be saved, and Undo only has to forget the last entry.
 import json { Json }
+import ./advice { next_call, suggestion_is_allowed }
 import ./day { Call, Day }
 import ./fortune { Fortune }
 import ./outlook { Outlook, describes }
@@ -27,6 +28,9 @@ pub fn Journal.previous_draft(self) -> Draft { @entries.last()?.draft else Draft
 
 pub fn Journal.proposal(self) -> Proposal {
   claim describes(result.outlook, @day())
+  claim @day().is_wrapped or @day().refusal(next_call(result)) is none by {
+    if not @day().is_wrapped { suggestion_is_allowed(@day(), result) }
+  }
 
   propose(Outlook.of(@day()), @previous_draft())
 }

@@ -106,6 +106,9 @@ fn left_out(jobs: [Job], slots: [Slot]) -> List<Job> {
 pub fn Draft.light_for(self, scene: Scene, outlook: Outlook) -> Light? {
   claim (result is none) == outlook.is_lost(scene)
   claim if result is some(light) { scene.lights.has(light) }
+
+  // A complete scene stays in the light that it's cut in.
+  claim if outlook.footage.matching_light(scene) is some(light) { result == light }
   claim if result is some(light) {
     every shot: Shot {
       if shot.scene == scene and shot.need == :essential {

@@ -1,5 +1,5 @@
 // Where each shot stands, given what's in the can and what's proposed.
-import ./footage { Clip }
+import ./footage { Clip, is_best }
 import ./hours { clock }
 import ./proposal { Proposal }
 import ./script { Shot }
@@ -17,6 +17,14 @@ pub type Status =
   | out_of_reach
 
 pub fn status(shot: Shot, proposal: Proposal) -> Status {
+  // A shot is shown as in the can just when it has a good take in its scene's light.
+  spec footage = proposal.outlook.footage
+  spec scene_light = proposal.draft.light_for(shot.scene, proposal.outlook)
+  claim (result is :in_the_can(_)) == (scene_light is some(it) and footage.has(shot, it))
+  claim if result is :in_the_can(clip) {
+    clip.shot == shot and scene_light == clip.light and is_best(footage, clip)
+  }
+
   outlook = proposal.outlook
   any_clip = shot.scene.lights.filter_map(light => outlook.footage.best(shot, light)).first()
   light = proposal.draft.light_for(shot.scene, outlook)
