@@ -27,21 +27,6 @@ test "following the proposals usually makes the day, and shooting in the script'
   expect in_order.count(day => day.footage.complete_scenes() == 7) <= 3
 }
 
-test "however oddly she calls it, suggestions are never refused, and a lost scene stays lost" {
-  set_time_limit(120s)
-  for seed in 0..40 {
-    var dice = random.new(seed), day = Day(Fortune { weather: :restless, seed })
-    while not day.is_wrapped {
-      before = Outlook.of(day)
-      suggested = next_call(Proposal(before, Draft {}))
-      expect day.refusal(suggested) is none
-      whims: List<Call> = [:roll, :wait(day.now + 7), :set_up(Shot.all[dice.below(30)])]
-      _ = day.make(if dice.chance(0.3) { whims[dice.below(3)] } else { suggested })
-      expect Scene.all.all(scene => Outlook.of(day).is_lost(scene) or not before.is_lost(scene))
-    }
-  }
-}
-
 test "replaying a journal gives the day that its calls made" (fortune: Fortune, calls: List<Call>) {
   var journal = Journal { fortune }, day = Day(fortune)
   for call in calls {

@@ -1,0 +1,148 @@
+// Whole days on which she often ignores the suggestion, and makes any call that the page offers.
+import random
+import ./advice { next_call, standing }
+import ./choices { Intent, choice }
+import ./day { Call, Day }
+import ./fortune { Fortune, Weather }
+import ./journal { Journal }
+import ./outlook { Outlook }
+import ./proposal { Draft, Proposal }
+import ./script { Scene, Shot }
+
+type Whim = use_panel | dawdle | set_up | drop | restore | give_up | undo
+
+// A day takes about a hundred calls, so one that takes this many is going round in circles.
+const most_calls = 400
+
+test "odd calls keep the rules, with the script's order" {
+  set_time_limit(120s)
+  var made = Set<Whim>()
+  for seed in 0..40 {
+    play(Fortune { weather: :restless, seed }, edit made, journal => {
+      Proposal(Outlook.of(journal.day()), Draft {})
+    })
+  }
+
+  expect made.size == Whim.all.size
+}
+
+test "odd calls keep the rules, with the planner's order" {
+  set_time_limit(120s)
+  var made = Set<Whim>()
+  for seed in 100..109 {
+    play(Fortune { weather: Weather.all[seed % 3], seed }, edit made, journal => {
+      proposal = journal.proposal()
+      check_drops_are_needed(proposal)
+      proposal
+    })
+  }
+
+  expect made.size == Whim.all.size
+}
+
+// Adds each whim that had any effect to `made`, so that a test can tell that it tried them all.
+fn play(fortune: Fortune, edit made: Set<Whim>, plan: fn(Journal) -> Proposal) {
+  var dice = random.new(fortune.seed), journal = Journal { fortune }
+  for _ in 0..most_calls {
+    before = journal.day()
+    if before.is_wrapped { return }
+    proposal = plan(journal)
+    check_proposal(proposal, before)
+
+    var call = next_call(proposal)
+    if dice.chance(0.3) {
+      whim = Whim.all[dice.below(Whim.all.size)]
+      if whim == :undo and journal.entries.pop() is some(entry) {
+        expect plan(journal).draft == entry.draft
+        made.add(whim)
+        continue
+      }
+
+      if call_for(whim, before, proposal, edit dice) is some(odd) {
+        if before.refusal(odd) is none { made.add(whim) }
+        call = odd
+      }
+    }
+
+    journal.record(call, proposal.draft)
+    check_call(call, before, journal.day())
+  }
+
+  panic("the day never wrapped")
+}
+
+fn call_for(whim: Whim, day: Day, proposal: Proposal, edit dice: random.Rng) -> Call? {
+  match whim {
+    :use_panel => choice(try dice.choice(Intent.all), day, proposal).call
+    :dawdle => :wait(day.now + 7)
+    :set_up => :set_up(try dice.choice(Shot.all))
+    :drop => :drop([try dice.choice(Shot.all)])
+    :restore => :restore(try dice.choice(day.dropped))
+    :give_up => {
+      at_risk = Scene.all.filter(scene => standing(scene, proposal) is :at_risk(_))
+      :drop((try dice.choice(at_risk)).essentials())
+    }
+    :undo => none
+  }
+}
+
+// Judges a proposal by the real day, and not by its own outlook.
+fn check_proposal(proposal: Proposal, day: Day) {
+  expect day.refusal(next_call(proposal)) is none
+  if next_call(proposal) == :roll {
+    spell = day.fortune.sky().spell_at(day.now, is_indoors: day.setup.is_indoors)
+    expect spell?.light == proposal.slots[0].job.light
+  }
+
+  planned = proposal.slots.map(slot => slot.job.shot)
+  left_out = proposal.drops.map(job => job.shot)
+  named = planned + left_out + day.dropped
+  expect Set.of(named).size == named.size
+  if left_out.any(shot => shot.need == :essential) {
+    expect planned.all(shot => shot.need == :essential)
+  }
+
+  for slot in proposal.slots {
+    expect day.now <= slot.span.from
+    for actor in slot.job.shot.cast {
+      ready = if day.now >= actor.due - 30 { day.fortune.makeup_ends(actor) } else { actor.due }
+      expect ready <= slot.span.from and slot.span.to <= actor.finish
+    }
+  }
+}
+
+// Unless a scene is at risk, no optional shot is dropped that could simply be added at the end.
+fn check_drops_are_needed(proposal: Proposal) {
+  if proposal.drops.any(job => job.shot.is_essential()) { return }
+  planned = proposal.slots.map(slot => slot.job.shot)
+  expect Proposal(proposal.outlook, Draft { ..proposal.draft, order: planned }).slots
+    == proposal.slots
+}
+
+fn check_call(call: Call, before: Day, after: Day) {
+  (was, current) = (Outlook.of(before), Outlook.of(after))
+  for scene in Scene.all {
+    if before.footage.is_complete(scene) { expect after.footage.is_complete(scene) }
+    if was.is_lost(scene) and not current.is_lost(scene) {
+      expect call is :restore(shot) and scene.essentials().has(shot)
+    }
+  }
+
+  newly_lost = Scene.all.filter(scene => current.is_lost(scene) and not was.is_lost(scene))
+  match call {
+    :restore(shot) => {
+      expect newly_lost.is_empty() and after.now == before.now
+      expect after.dropped == before.dropped.filter(other => other != shot)
+    }
+    :drop(shots) => {
+      expect after.now == before.now
+      expect Shot.all.all(it => after.dropped.has(it) == (before.dropped + shots).has(it))
+
+      // Giving up a scene loses just that one, and a single shot loses one only after a warning.
+      scene = shots[0].scene
+      was_warned = choices.drop(shots[0], before).detail == "Loses scene {scene.number}"
+      expect newly_lost == Scene.all.filter(it => it == scene and (was_warned or shots.size > 1))
+    }
+    else => expect after.dropped == before.dropped
+  }
+}
