@@ -3,8 +3,11 @@ import ./fortune { Fortune, Weather }
 import ./helpers { good, only, outlook_at }
 import ./hours { at }
 import ./script { Shot }
+import ./timetable { timetable }
 
 fn Proposal.shots(self) -> List<Shot> { @slots.map(slot => slot.job.shot) }
+
+fn Proposal.drops_an_essential(self) -> Bool { @drops.any(job => job.shot.is_essential()) }
 
 test "the morning's plan finds room for every essential shot, and for some optional ones" {
   set_time_limit(120s)
@@ -74,4 +77,55 @@ test "an optional shot that's called out of turn is planned once, and first if i
     expect (proposal.shots()[0] == shot) != needs_cloud
     expect proposal.draft.order.size == 30
   }
+}
+
+test "with no bad luck, replanning after each shot never loses a scene" {
+  set_time_limit(120s)
+  for seed in 500..515 {
+    // The forecast comes true, makeup is on time, and each shot takes all of its slot.
+    var outlook = Outlook.of(Day(Fortune { weather: Weather.all[seed % 3], seed }))
+    var proposal = propose(outlook, Draft {})
+    while proposal.slots.first() is some(slot) {
+      shot = slot.job.shot
+      outlook = Outlook { ..outlook, now: slot.span.to, setup: shot.setup, on_camera: shot }
+      outlook.footage.takes.push(good(shot, slot.job.light))
+      proposal = propose(outlook, proposal.draft)
+    }
+
+    expect outlook.footage.complete_scenes() == 7
+  }
+}
+
+// Tries every order of `left` after `done`.
+fn can_all_fit(outlook: Outlook, done: [Job], left: [Job]) -> Bool {
+  if timetable(outlook, done).size < done.size { return false }
+  left.is_empty()
+    or left.any(job => can_all_fit(outlook, done + [job], left.filter(other => other != job)))
+}
+
+test "with two scenes left, an essential shot is dropped just when no order has room for it" {
+  set_time_limit(120s)
+  var close_calls = 0, hopeless = 0
+  for (scenes, first) in [
+    ([Scene.arrival, :kite], at(12, 30)),
+    ([Scene.kite, :soup], at(12, 30)),
+    ([Scene.notice, :logbook], at(14, 30)),
+    ([Scene.handover, :watch], at(16, 45)),
+  ] {
+    for now in first..first + 90 by 3 {
+      changes = [at(13, 0), at(13, 45), at(15, 10), at(16, 0)]
+      outlook = only(scenes, outlook_at(now, changes: changes))
+      choices: List<List<Scene>> = [[], scenes[..1], scenes[1..], scenes]
+      has_room = choices.any(in_cloud => {
+        jobs = Draft { in_cloud }.jobs(outlook).filter(job => job.shot.is_essential())
+        can_all_fit(outlook, [], jobs)
+      })
+
+      expect propose(outlook, Draft {}).drops_an_essential() != has_room
+      if not has_room { hopeless += 1 }
+      if has_room and Proposal(outlook, Draft {}).drops_an_essential() { close_calls += 1 }
+    }
+  }
+
+  expect close_calls >= 10 and hopeless >= 10
 }
