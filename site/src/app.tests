@@ -1,5 +1,5 @@
-import test_tabs { css, open_tab }
-import ./driver { shown }
+import test_tabs { css, open_tab, wait }
+import ./driver { keep_only, open_after, shown }
 
 with test_tabs
 
@@ -25,6 +25,18 @@ test "two tabs run the same day, and neither loses the other's call" {
   first.click("Wait 5 min")
   second.click("Wait 5 min")
   expect shown(first, ".clock") == ["10:10"] and shown(second, ".clock") == ["10:10"]
+}
+
+test "a call in another tab stops the one that's running, and both get the new proposal" {
+  first = open_after([keep_only([:watch]), :set_up(:s7a)])
+  second = open_tab("/")
+  first.click("Let it run")
+  wait(1.5s)
+  second.click("Wait 5 min")
+  wait(5s)
+  expect shown(first, ".clock") == ["10:42"] and shown(second, ".clock") == ["10:42"]
+  expect shown(first, ".strip .start") == ["10:46", "11:08"]
+  expect shown(second, ".strip .start") == ["10:46", "11:08"]
 }
 
 test "a saved day that can't be read gives a fresh one" {

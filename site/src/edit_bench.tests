@@ -40,6 +40,8 @@ test "every essential shot isn't enough until their light matches" {
 test "the sunset scene goes from at risk to lost" {
   tab = open_after([keep_only([:handover]), :set_up(:s6d), :wait(at(18, 0)), :roll])
   expect verdict(tab, :handover).starts_with("At risk: no room for 6")
+  expect verdict(tab, :handover)
+    == "At risk: no room for {shown(tab, ".drops .essential").join(" and ")}"
   tab.click("Wait 5 min")
   expect verdict(tab, :handover) == "Lost without 6A and 6B"
 }

@@ -1,7 +1,5 @@
-import random
 import ./advice { next_call }
 import ./fortune { Weather }
-import ./script { Scene, Shot }
 
 // Makes the suggested call until the wrap. No suggestion may be refused.
 fn play(fortune: Fortune, plan: fn(Journal) -> Proposal) -> Day {

@@ -23,3 +23,16 @@ test "a day needs a number, and canceling leaves the old day alone" {
   tab.click("Cancel")
   expect shown(tab, ".clock") == ["10:04"]
 }
+
+test "any day number can be played, and survives a reload" {
+  set_time_limit(120s)
+  tab = open_after([])
+  for number in ["0", "-1", "9007199254740993", "9223372036854775807", "-9223372036854775808"] {
+    tab.click("New day")
+    tab.type("Day number", number)
+    tab.click("Call the crew")
+    tab.reload()
+    expect shown(tab, "hgroup p") == ["The Last Keeper · Day {number} · Changeable"]
+    expect shown(tab, ".on-course").size == 7
+  }
+}
