@@ -75,15 +75,11 @@ pub fn standing(scene: Scene, proposal: Proposal) -> Standing {
   outlook = proposal.outlook
   if outlook.footage.matching_light(scene) is some(light) { return :complete(light) }
   if outlook.is_lost(scene) { return :lost(out_of_reach(scene, outlook)) }
-
-  // Each essential shot that's missing is wanted, and so it's either planned or left out.
-  spec planned_light = proposal.draft.light_for(scene, outlook) else :lamp
-  prove every shot in scene.essentials() {
-    footage.has(shot, planned_light) or proposal.draft.job_for(shot, outlook) is not none
-  }
-
   left_out = scene.essentials().filter(shot => proposal.drops.any(job => job.shot == shot))
   if not left_out.is_empty() { return :at_risk(left_out) }
+
+  // The scene isn't lost, so it has a light, and each essential shot that it lacks is planned.
+  spec planned_light = proposal.draft.light_for(scene, outlook) else :lamp
   prove every shot in scene.essentials() {
     footage.has(shot, planned_light) or any slot in proposal.slots { slot.job.shot == shot }
   }
