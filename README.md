@@ -36,26 +36,64 @@ It's written in Stet, whose pages are experimental.
 These are proved for every input, for calls that return. The files are in site/src.
 
 1. **A scene is complete just when all its essential shots have a good take in the same light,** and
-   that's a light which the script allows for it. A scene's cut never mixes two lights.
-   (footage.stet, advice.stet)
+   that's a light which the script allows for it. A good take's light is the one that the day's sky
+   had where the camera stood, in every minute of the take. (footage.stet, day.stet, sky.stet)
 2. **No proposal uses an actor before their promised time out of makeup, or after their finishing
-   time.** The promise never has someone ready now who is still in the chair. Whatever you call,
-   no take begins before makeup has really ended, or runs past a finishing time.
-   (proposal.stet, outlook.stet, fortune.stet, day.stet)
+   time.** The promise is the real time from half an hour before they're due, and until then it's
+   the call sheet's. Whatever you call, no take begins before makeup has really ended, or runs past
+   a finishing time. (proposal.stet, outlook.stet, fortune.stet, day.stet)
 3. **A proposal that drops any essential shot keeps no optional one.** If it keeps an optional shot,
    then in each scene that isn't lost, every essential shot is in the can or planned, in one light.
-   A scene is lost only as described above. (proposal.stet, outlook.stet)
-4. Each planned shot has room for a take in steady light, by the forecast, and the crew has time to
-   reframe, relight or move between one planned shot and the next. (proposal.stet, timetable.stet)
+   It never drops an essential shot that would fit, in its scene's planned light, at the end of the
+   order. (proposal.stet, timetable.stet)
+4. **The plan leaves time for the work.** Each planned shot has room for a take in steady light, by
+   the forecast. The crew has time to reframe, relight or move before each one, including the first.
+   Nothing is planned after the wrap, outdoors after sunset, or once you've dropped it.
+   (proposal.stet, timetable.stet)
+5. **The journal's proposal is for the day as it now stands:** its time, camera, footage, dropped
+   shots, forecast and makeup promises. Until the wrap, the suggested call is never refused.
+   (journal.stet, planner.stet, advice.stet)
+6. **A complete scene's cut has every essential shot, all in one light.** It has the best take of
+   each of the scene's shots that exists in that light, once, in the script's order. An unfinished
+   scene has no cut. (footage.stet)
+7. **The edit's verdicts mean what they say.** (advice.stet, outlook.stet, status.stet)
+   - *Due by:* every essential shot is in the can or planned, in the light that it names, and the
+     last of them ends at that time.
+   - *At risk:* it names just the essential shots that are neither planned nor in the can in the
+     scene's planned light, and each is proposed for dropping.
+   - *Lost:* just when the scene is lost as described above. It names just the essential shots that
+     are missing and out of reach in one of the scene's lights.
+   - A shot is *in the can* just when it has a good take in its scene's planned light.
 
 ## What's only tested
 
-- **That the order is a good one.** The planner is a randomized search, so it can miss an order that
-  would fit. Tests check that following it usually completes every scene, where the script's order
-  seldom does. Bad luck can still cost a scene.
-- The clouds, the forecast, how takes turn out and which light they're recorded in, how long each
-  changeover takes, and that a suggested call is never refused.
-- Everything that the page shows and does, including saving, Undo and the day's report.
+- **That the order is a good one.** The planner is a randomized search, and it doesn't always make
+  the day. These are the days on which following every suggestion completes all seven scenes, and a
+  test fails if a change does worse. A day number brings the same takes in any weather, so the first
+  row's days share their bad luck.
+
+  | Day numbers                         | Fair     | Changeable | Restless |
+  |-------------------------------------|----------|------------|----------|
+  | 500 to 514                          | 13 of 15 | 12 of 15   | 9 of 15  |
+  | Thirty from 600, 700 and 800 apiece | 29 of 30 | 28 of 30   | 23 of 30 |
+
+  On none of those days does the script's order do better. With a true forecast, prompt makeup and
+  shots that keep to their slots, the planner loses no scene on the 15 days that are tried.
+- **"At risk" means that no order was found, and not that there's none.** With two scenes left, the
+  planner agrees with trying every order in the cases tested. With more it can miss one: on 200 days
+  of odd calls, it did so in about one of every seven proposals that had a scene at risk.
+- That the planner keeps the optional shots that it has room for, and plans no shot twice.
+- That a lost scene stays lost unless you put one of its shots back or undo, and that it names the
+  shots of the light in which it came closest. whims.tests plays whole days of odd calls, with
+  drops, restores, giving up and Undo.
+- When the clouds come, how near the forecast is, which takes are spoiled, and how many minutes each
+  changeover takes. The proofs take the script's tables as given.
+- That replaying the journal gives the day that its calls made.
+- Everything that the page shows and does, including saving, Undo, the what-if cards, the screening
+  and the day's report. That the page's own proposal keeps up with its day is a `tested claim` in
+  session.stet, which is tried after every event of the page tests.
+
+One rule is checked at run time: an outlook's camera stands where the shot on it needs it to.
 
 ## How it's put together
 
