@@ -82,7 +82,8 @@ These are proved for every input, for calls that return. The files are in site/s
 - **"At risk" means that no order was found, and not that there's none.** With two scenes left, the
   planner agrees with trying every order in the cases tested. With more it can miss one: on 200 days
   of odd calls, it did so in about one of every seven proposals that had a scene at risk.
-- That the planner keeps the optional shots that it has room for, and plans no shot twice.
+- That no shot is planned twice, and that unless a scene is at risk, the planner drops no optional
+  shot that would fit at the end of its order.
 - That a lost scene stays lost unless you put one of its shots back or undo, and that it names the
   shots of the light in which it came closest. whims.tests plays whole days of odd calls, with
   drops, restores, giving up and Undo.
