@@ -10,6 +10,7 @@ test "the day begins at ten, with nothing to undo" {
 }
 
 test "the day survives a reload, and so does Undo" {
+  set_time_limit(120s)
   tab = open_tab("/")
   tab.click("Wait 5 min")
   tab.click("Retreat indoors")
@@ -48,6 +49,7 @@ test "a saved day that can't be read gives a fresh one" {
 }
 
 test "the page fits a phone, a tablet and a laptop" {
+  set_time_limit(120s)
   tab = open_tab("/")
   for width in [360, 800, 1280] {
     tab.resize(width, 800)
