@@ -61,3 +61,9 @@ test "an empty board says so" {
   tab = open_after([keep_only([])])
   expect tab.is_visible("There's nothing left to shoot.") and tab.is_visible("That's a wrap")
 }
+
+test "the morning's order doesn't call an actor whose makeup will still be going on" {
+  // Voss is due at 13:00, but is really in the chair until 13:15.
+  tab = open_after([keep_only([:logbook]), :drop([:s5b, :s5d]), :set_up(:s5a)])
+  expect shown(tab, ".strip .start")[0] == "13:15"
+}
