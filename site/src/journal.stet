@@ -32,6 +32,13 @@ pub fn Journal.proposal(self) -> Proposal {
     if not @day().is_wrapped { suggestion_is_allowed(@day(), result) }
   }
 
+  // Nobody is called while they'll really be in makeup, or once they've left.
+  claim every slot in result.slots {
+    every actor in slot.job.shot.cast {
+      @day().fortune.makeup_ends(actor) <= slot.span.from and slot.span.to <= actor.finish
+    }
+  }
+
   propose(Outlook.of(@day()), @previous_draft())
 }
 

@@ -105,8 +105,7 @@ fn check_proposal(proposal: Proposal, day: Day) {
   for slot in proposal.slots {
     expect day.now <= slot.span.from
     for actor in slot.job.shot.cast {
-      ready = if day.now >= actor.due - 30 { day.fortune.makeup_ends(actor) } else { actor.due }
-      expect ready <= slot.span.from and slot.span.to <= actor.finish
+      expect day.fortune.makeup_ends(actor) <= slot.span.from and slot.span.to <= actor.finish
     }
   }
 }
