@@ -1,7 +1,7 @@
 # Making the Shooting Day
 
 You're the assistant director on *The Last Keeper*, with thirty shots, seven scenes, four actors
-and a sun that sets at 18:30. Takes run long, makeup runs late, the clouds don't keep to the
+and a sun that sets at 18:30. Takes run long, makeup takes time, the clouds don't keep to the
 forecast, and turning the camera round means relighting.
 
 Call for another take, move on, drop a shot, retreat indoors or wait. After each call the page
@@ -25,8 +25,8 @@ It's written in Stet, whose pages are experimental.
   next under the kindest sky. Its shots then leave the proposal, and don't hold back other scenes'
   optional ones. Until then it's only *at risk*, and every optional shot is proposed for dropping,
   even one whose time wouldn't help. **Give up scene** releases them.
-- **When does makeup end?** A proposal goes by the makeup department's latest word. They own up to a
-  delay half an hour before the actor is due, and the proposal changes then.
+- **When does makeup end?** Up to half an hour after the actor is due, depending on the day. The
+  real times are known from the crew call, so that no proposal can be wrong about them.
 - **What matches?** Sun, cloud, golden light and lamplight each match only themselves. A daytime
   scene may be all in sun or all in cloud, scene 6 needs golden light, and a take during which the
   light changes is no good.
@@ -38,10 +38,8 @@ These are proved for every input, for calls that return. The files are in site/s
 1. **A scene is complete just when all its essential shots have a good take in the same light,** and
    that's a light which the script allows for it. A good take's light is the one that the day's sky
    had where the camera stood, in every minute of the take. (footage.stet, day.stet, sky.stet)
-2. **No proposal uses an actor before their promised time out of makeup, or after their finishing
-   time.** The promise is the real time from half an hour before they're due, and until then it's
-   the call sheet's. Whatever you call, no take begins before makeup has really ended, or runs past
-   a finishing time. (proposal.stet, outlook.stet, fortune.stet, day.stet)
+2. **No proposal uses an actor before their makeup really ends, or after their finishing time.**
+   Whatever you call, no take breaks those hours either. (journal.stet, proposal.stet, day.stet)
 3. **A proposal that drops any essential shot keeps no optional one.** If it keeps an optional shot,
    then in each scene that isn't lost, every essential shot is in the can or planned, in one light.
    It never drops an essential shot that would fit, in its scene's planned light, at the end of the
@@ -51,7 +49,7 @@ These are proved for every input, for calls that return. The files are in site/s
    Nothing is planned after the wrap, outdoors after sunset, or once you've dropped it.
    (proposal.stet, timetable.stet)
 5. **The journal's proposal is for the day as it now stands:** its time, camera, footage, dropped
-   shots, forecast and makeup promises. Until the wrap, the suggested call is never refused.
+   shots, forecast and makeup times. Until the wrap, the suggested call is never refused.
    (journal.stet, planner.stet, advice.stet)
 6. **A complete scene's cut has every essential shot, all in one light.** It has the best take of
    each of the scene's shots that exists in that light, once, in the script's order. An unfinished
@@ -74,11 +72,11 @@ These are proved for every input, for calls that return. The files are in site/s
 
   | Day numbers                         | Fair     | Changeable | Restless |
   |-------------------------------------|----------|------------|----------|
-  | 500 to 514                          | 13 of 15 | 12 of 15   | 9 of 15  |
-  | Thirty from 600, 700 and 800 apiece | 29 of 30 | 28 of 30   | 23 of 30 |
+  | 500 to 514                          | 13 of 15 | 11 of 15   | 8 of 15  |
+  | Thirty from 600, 700 and 800 apiece | 29 of 30 | 25 of 30   | 21 of 30 |
 
-  On none of those days does the script's order do better. With a true forecast, prompt makeup and
-  shots that keep to their slots, the planner loses no scene on the 15 days that are tried.
+  On none of those days does the script's order do better. With a true forecast, and shots that keep
+  to their slots, the planner loses no scene on the 15 days that are tried.
 - **"At risk" means that no order was found, and not that there's none.** With two scenes left, the
   planner agrees with trying every order in the cases tested. With more it can miss one: on 200 days
   of odd calls, it did so in about one of every seven proposals that had a scene at risk.

@@ -6,9 +6,6 @@ import ./hours { crew_call, golden_hour }
 import ./script { Actor, Shot }
 import ./sky { Sky }
 
-// Makeup owns up to a delay this long before the actor is due.
-const makeup_warning = 30
-
 // The forecast can have a change of light this far out, and homes in as the change comes closer.
 // Spells are over twice as long as the error, so it never has two changes in the wrong order.
 const forecast_error = 15
@@ -62,22 +59,12 @@ pub fn Fortune.forecast(self, now: Int) -> Sky {
   }))
 }
 
+// Unlike the clouds and the takes, this is known from the crew call, so no plan has to guess it.
 pub fn Fortune.makeup_ends(self, actor: Actor) -> Int {
   claim result >= actor.due
 
   var dice = @dice(:makeup(actor))
   if dice.chance(0.4) { actor.due } else { actor.due + 5 * dice.between(1, 6) }
-}
-
-// When the makeup department says, at `now`, that an actor will be ready.
-pub fn Fortune.makeup_promise(self, actor: Actor, now: Int) -> Int {
-  // Nobody is ever said to be ready while they're still in the chair.
-  claim (result <= now) == (@makeup_ends(actor) <= now)
-
-  // From half an hour before they're due, the promise is the truth.
-  claim result == if now >= actor.due - 30 { @makeup_ends(actor) } else { actor.due }
-
-  if now < actor.due - makeup_warning { actor.due } else { @makeup_ends(actor) }
 }
 
 // `number` counts from 1. Later takes go better, as everyone finds their marks.

@@ -26,11 +26,8 @@ test "the clouds move as the day goes on" {
   expect fortune.forecast(golden_hour) == fortune.sky()
 }
 
-test "makeup owns up to a delay half an hour before the actor is due" (fortune: Fortune) {
-  due = Actor.voss.due
-  expect fortune.makeup_promise(:voss, due - 31) == due
-  expect fortune.makeup_promise(:voss, due - 30) == fortune.makeup_ends(:voss)
-  expect fortune.makeup_ends(:voss) <= due + 30
+test "makeup ends up to half an hour after the actor is due" (fortune: Fortune, actor: Actor) {
+  expect actor.due <= fortune.makeup_ends(actor) <= actor.due + 30
 }
 
 test "many takes run long, and later takes go better than first ones" {

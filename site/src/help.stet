@@ -17,7 +17,7 @@ pub view Help(on.close) {
       <strong>"Everything costs time. "</strong>
       "Reframing takes {Changeover.reframe.minutes} minutes, turning the camera round takes "
       "{Changeover.relight.minutes}, and moving indoors or out takes {Changeover.move_in.minutes}. "
-      "Takes and makeup run long, the clouds don't keep to the forecast, and actors leave on the dot."
+      "Takes run long, makeup takes time, the clouds don't keep to the forecast, and actors leave on the dot."
     </p>
     <p>
       <strong>"The order is proposed afresh after each call. "</strong>

@@ -16,7 +16,7 @@ pub fn outlook_at(now: Int, takes: List<Take> = [], changes: List<Int> = []) -> 
     on_camera: none,
     footage: Footage { takes },
     dropped: [],
-    promises: Map(),
+    makeup: Map(),
     forecast: Sky(changes),
   }
 }

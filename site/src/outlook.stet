@@ -12,8 +12,8 @@ pub data Outlook {
   on_camera: Shot?,
   footage: Footage,
   dropped: List<Shot>,
-  // When each actor is promised from makeup. Anyone who's missing is expected on time.
-  promises: Map<Actor, Int>,
+  // When each actor's makeup ends. Anyone who's missing is out when they're due.
+  makeup: Map<Actor, Int>,
   forecast: Sky,
 } where (on_camera?.setup else setup) == setup
 
@@ -27,7 +27,7 @@ pub fn Outlook.of(day: Day) -> Outlook {
     on_camera: day.on_camera,
     footage: day.footage,
     dropped: day.dropped,
-    promises: Map.of(Actor.all, actor => (actor, day.fortune.makeup_promise(actor, day.now))),
+    makeup: Map.of(Actor.all, actor => (actor, day.fortune.makeup_ends(actor))),
     forecast: day.fortune.forecast(day.now),
   }
 }
@@ -40,12 +40,10 @@ pub spec fn describes(outlook: Outlook, day: Day) -> Bool {
     and outlook.footage == day.footage
     and outlook.dropped == day.dropped
     and outlook.forecast == day.fortune.forecast(day.now)
-    and every actor: Actor {
-      outlook.ready(actor) == day.fortune.makeup_promise(actor, day.now)
-    }
+    and every actor: Actor { outlook.ready(actor) == day.fortune.makeup_ends(actor) }
 }
 
-pub fn Outlook.ready(self, actor: Actor) -> Int { @promises.get(actor) else actor.due }
+pub fn Outlook.ready(self, actor: Actor) -> Int { @makeup.get(actor) else actor.due }
 
 // What the crew would have to do to shoot this next. It's none if they're already set.
 pub fn Outlook.changeover_to(self, shot: Shot) -> Changeover? {

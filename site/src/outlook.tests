@@ -4,7 +4,7 @@ import ./hours { at }
 
 test "a shot's hours run from its last actor's makeup to its first actor's finish" {
   var outlook = outlook_at(at(10, 0))
-  outlook.promises[:elias] = at(12, 5)
+  outlook.makeup[:elias] = at(12, 5)
   expect outlook.hours_for(:s3a) == Span { from: at(12, 5), to: at(14, 30) }
   expect outlook.hours_for(:s1a) == Span { from: at(10, 14), to: at(19, 30) }
 }

@@ -82,7 +82,7 @@ test "an optional shot that's called out of turn is planned once, and first if i
 test "with no bad luck, replanning after each shot never loses a scene" {
   set_time_limit(120s)
   for seed in 500..515 {
-    // The forecast comes true, makeup is on time, and each shot takes all of its slot.
+    // The forecast comes true, and each shot takes all of its slot.
     var outlook = Outlook.of(Day(Fortune { weather: Weather.all[seed % 3], seed }))
     var proposal = propose(outlook, Draft {})
     while proposal.slots.first() is some(slot) {

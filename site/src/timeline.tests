@@ -11,10 +11,8 @@ test "the sky shows the forecast, which homes in on the real cloud" {
   expect has_bar(open_after([:wait(at(11, 30))]), "Outside: cloud, 10:41 to 11:24")
 }
 
-test "an actor's lane follows the news from makeup" {
-  tab = open_after([:wait(at(12, 25))])
-  expect has_bar(tab, "Voss can work, 13:00 to 16:45")
-  tab.click("Wait 5 min")
+test "an actor's lane has their real makeup time from the crew call" {
+  tab = open_after([])
   expect has_bar(tab, "Voss is in makeup, 10:00 to 13:15")
   expect has_bar(tab, "Voss can work, 13:15 to 16:45")
 }

@@ -23,7 +23,7 @@ test "odd calls keep the rules, with the script's order" {
     })
   }
 
-  expect made.size == Whim.all.size
+  expect Whim.all.filter(whim => not made.has(whim)) == []
 }
 
 test "odd calls keep the rules, with the planner's order" {
@@ -37,7 +37,7 @@ test "odd calls keep the rules, with the planner's order" {
     })
   }
 
-  expect made.size == Whim.all.size
+  expect Whim.all.filter(whim => not made.has(whim)) == []
 }
 
 // Adds each whim that had any effect to `made`, so that a test can tell that it tried them all.
@@ -51,7 +51,14 @@ fn play(fortune: Fortune, edit made: Set<Whim>, plan: fn(Journal) -> Proposal) {
 
     var call = next_call(proposal)
     if dice.chance(0.3) {
-      whim = Whim.all[dice.below(Whim.all.size)]
+      // A scene is seldom at risk for long, so she often takes the chance to give one up.
+      can_give_up = proposal.drops.any(job => job.shot.is_essential())
+      whim = if can_give_up and dice.chance(0.5) {
+        Whim.give_up
+      } else {
+        Whim.all[dice.below(Whim.all.size)]
+      }
+
       if whim == :undo and journal.entries.pop() is some(entry) {
         expect plan(journal).draft == entry.draft
         made.add(whim)

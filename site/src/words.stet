@@ -151,6 +151,5 @@ fn cast_news(actor: Actor, before: Outlook, after: Outlook) -> Bulletin? {
   ready = after.ready(actor)
   if before.now < actor.finish <= after.now { return Bulletin { text: "{actor.label} has left" } }
   if before.now < ready <= after.now { return Bulletin { text: "{actor.label} is out of makeup" } }
-  if ready == before.ready(actor) { return none }
-  Bulletin { text: "{actor.label}'s makeup will run until {clock(ready)}", tone: :bad }
+  none
 }

@@ -18,12 +18,11 @@ test "the news tells of the sunset, and of who has left" (fortune: Fortune) {
   expect news_between(at(18, 45), at(18, 46), fortune).is_empty()
 }
 
-test "the news tells of a makeup delay once, and of its end" (fortune: Fortune) {
+test "the news tells once of the end of an actor's makeup" (fortune: Fortune) {
   ready = fortune.makeup_ends(:voss)
-  warning = "Voss's makeup will run until {clock(ready)}"
-  expect news_between(at(12, 29), at(12, 30), fortune).has(warning) == (ready > at(13, 0))
-  expect not news_between(at(12, 30), at(12, 31), fortune).has(warning)
-  expect news_between(ready - 1, ready, fortune).has("Voss is out of makeup")
+  for from in ready - 2..=ready {
+    expect news_between(from, from + 1, fortune).has("Voss is out of makeup") == (from + 1 == ready)
+  }
 }
 
 test "the news tells of a new order or a new light, but not of the first plan" {
