@@ -45,3 +45,9 @@ test "the sunset scene goes from at risk to lost" {
   tab.click("Wait 5 min")
   expect verdict(tab, :handover) == "Lost without 6A and 6B"
 }
+
+test "no scene is at risk while some order has room for them all" {
+  tab = open_after([:wait(at(11, 30))])
+  expect shown(tab, ".at-risk .verdict") == []
+  expect tab.count(css(".on-course")) == 7
+}
