@@ -1,8 +1,10 @@
 import ./footage { Footage, Stars, Take }
 import ./hours { Span }
 import ./outlook { Outlook }
-import ./script { Scene, Shot }
+import ./proposal { Draft }
+import ./script { Scene, Setup, Shot }
 import ./sky { Light, Sky }
+import ./timetable { Job, timetable }
 
 pub fn good(shot: Shot, light: Light, stars: Stars = 2) -> Take {
   Take { shot, span: Span { from: 600, to: 610 }, outcome: :usable(light, stars) }
@@ -23,4 +25,39 @@ pub fn outlook_at(now: Int, takes: List<Take> = [], changes: List<Int> = []) -> 
 
 pub fn only(scenes: [Scene], outlook: Outlook) -> Outlook {
   Outlook { ..outlook, dropped: Shot.all.filter(shot => not scenes.has(shot.scene)) }
+}
+
+// Whether some order, in some choice of lights, has room for every essential shot that's wanted.
+pub fn has_room_for_all(outlook: Outlook) -> Bool {
+  var choices: List<List<Scene>> = [[]]
+  for scene in Scene.all.filter(scene => scene.lights.has(:cloud)) {
+    choices += choices.map(choice => choice + [scene])
+  }
+
+  choices.any(in_cloud => {
+    has_an_order(outlook, Draft { in_cloud }.jobs(outlook).filter(job => job.shot.is_essential()))
+  })
+}
+
+// Builds up every order a shot at a time. Of those that have the same shots and end on the same
+// setup, it keeps the one that's over soonest.
+fn has_an_order(outlook: Outlook, jobs: [Job]) -> Bool {
+  var orders: List<List<Job>> = [[]]
+  for _ in jobs {
+    var soonest = Map<(List<Bool>, Setup), (Int, List<Job>)>()
+    for order in orders {
+      longer = jobs.filter(job => not order.has(job)).map(job => timetable(outlook, order + [job]))
+      if longer.any(slots => slots.size == order.size) { continue }
+      for slots in longer {
+        (last, shot_so_far) = (slots[order.size], slots.map(slot => slot.job))
+        state = (jobs.map(job => shot_so_far.has(job)), last.job.shot.setup)
+        if soonest.get(state) is some((end, _)) and end <= last.span.to { continue }
+        soonest[state] = (last.span.to, shot_so_far)
+      }
+    }
+
+    orders = soonest.values().map(((_, order)) => order)
+  }
+
+  not orders.is_empty()
 }

@@ -1,6 +1,6 @@
 import ./day { Day }
 import ./fortune { Fortune, Weather }
-import ./helpers { good, only, outlook_at }
+import ./helpers { good, has_room_for_all, only, outlook_at }
 import ./hours { at }
 import ./script { Shot }
 import ./timetable { timetable }
@@ -124,6 +124,23 @@ test "with two scenes left, an essential shot is dropped just when no order has 
       expect propose(outlook, Draft {}).drops_an_essential() != has_room
       if not has_room { hopeless += 1 }
       if has_room and Proposal(outlook, Draft {}).drops_an_essential() { close_calls += 1 }
+    }
+  }
+
+  expect close_calls >= 10 and hopeless >= 10
+}
+
+test "however late the day starts, an essential shot is dropped just when no order has room" {
+  set_time_limit(180s)
+  var close_calls = 0, hopeless = 0
+  for seed in 0..9 {
+    for now in at(11, 0) + seed..at(14, 0) by 30 {
+      var day = Day(Fortune { weather: Weather.all[seed % 3], seed })
+      expect day.make(:wait(now))
+      outlook = Outlook.of(day)
+      is_at_risk = propose(outlook, Draft {}).drops_an_essential()
+      if is_at_risk { expect not has_room_for_all(outlook) }
+      if is_at_risk { hopeless += 1 } else if now >= at(11, 30) { close_calls += 1 }
     }
   }
 

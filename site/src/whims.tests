@@ -4,6 +4,7 @@ import ./advice { next_call, standing }
 import ./choices { Intent, choice }
 import ./day { Call, Day }
 import ./fortune { Fortune, Weather }
+import ./helpers { has_room_for_all }
 import ./journal { Journal }
 import ./outlook { Outlook }
 import ./proposal { Draft, Proposal }
@@ -117,9 +118,14 @@ fn check_proposal(proposal: Proposal, day: Day) {
   }
 }
 
-// Unless a scene is at risk, no optional shot is dropped that could simply be added at the end.
+// An essential shot is only dropped if no order has room for them all. Otherwise, no optional shot
+// is dropped that could simply be added at the end.
 fn check_drops_are_needed(proposal: Proposal) {
-  if proposal.drops.any(job => job.shot.is_essential()) { return }
+  if proposal.drops.any(job => job.shot.is_essential()) {
+    expect not has_room_for_all(proposal.outlook)
+    return
+  }
+
   planned = proposal.slots.map(slot => slot.job.shot)
   expect Proposal(proposal.outlook, Draft { ..proposal.draft, order: planned }).slots
     == proposal.slots
