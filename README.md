@@ -72,14 +72,14 @@ These are proved for every input, for calls that return. The files are in site/s
 
   | Day numbers                         | Fair     | Changeable | Restless |
   |-------------------------------------|----------|------------|----------|
-  | 500 to 514                          | 13 of 15 | 11 of 15   | 8 of 15  |
-  | Thirty from 600, 700 and 800 apiece | 29 of 30 | 25 of 30   | 21 of 30 |
+  | 500 to 514                          | 13 of 15 | 11 of 15   | 9 of 15  |
+  | Thirty from 600, 700 and 800 apiece | 29 of 30 | 25 of 30   | 22 of 30 |
 
   On none of those days does the script's order do better. With a true forecast, and shots that keep
   to their slots, the planner loses no scene on the 15 days that are tried.
-- **"At risk" means that no order was found, and not that there's none.** With two scenes left, the
-  planner agrees with trying every order in the cases tested. With more it can miss one: on 200 days
-  of odd calls, it did so in about one of every seven proposals that had a scene at risk.
+- **That a scene is only "At risk" if no order has room for every essential shot,** going by the
+  forecast, and giving each shot two takes where they fit. That's compared with a plain search, on
+  days that start late and on days of odd calls. Which scene gives way is the random search's choice.
 - That no shot is planned twice, and that unless a scene is at risk, the planner drops no optional
   shot that would fit at the end of its order.
 - That a lost scene stays lost unless you put one of its shots back or undo, and that it names the
@@ -97,8 +97,9 @@ One rule is checked at run time: an outlook's camera stands where the shot on it
 ## How it's put together
 
 The saved *journal* is a list of calls. Replaying it gives the *day*, and the *outlook* is the part
-of that which an assistant director could know. The *planner* searches for a draft order, and a
-*proposal* keeps the rules whatever the draft says. session.stet holds the state that the views draw.
+of that which an assistant director could know. The *planner* searches at random for a good draft
+order, and tries every order (packing.stet) before it drops an essential shot. A *proposal* keeps
+the rules whatever the draft says. session.stet holds the state that the views draw.
 
 The page uses Stet's look, icons, dialogs, tooltips, shortcuts and data table. It leaves these:
 

@@ -57,11 +57,11 @@ test "the planner does no worse on days that it wasn't tuned on" {
   set_time_limit(180s)
   (weather, first, days, days_made, scenes_lost, shots_in_cut) = each(
     (Weather.fair, 500, 15, 13, 2, 397),
-    (Weather.changeable, 500, 15, 11, 6, 367),
-    (Weather.restless, 500, 15, 8, 7, 359),
+    (Weather.changeable, 500, 15, 11, 5, 368),
+    (Weather.restless, 500, 15, 9, 7, 359),
     (Weather.fair, 600, 30, 29, 1, 820),
     (Weather.changeable, 700, 30, 25, 5, 770),
-    (Weather.restless, 800, 30, 21, 9, 733),
+    (Weather.restless, 800, 30, 22, 8, 728),
   )
 
   expect survey(weather, first, days).is_as_good_as(Survey { days_made, scenes_lost, shots_in_cut })

@@ -3,6 +3,7 @@
 import random
 import ./cost { cost, unfinished_scene }
 import ./outlook { Outlook }
+import ./packing { order_with_room }
 import ./proposal { Draft, Proposal }
 import ./script { Scene }
 import ./timetable { Job }
@@ -42,6 +43,8 @@ pub fn propose(outlook: Outlook, previous: Draft) -> Proposal {
   if previous.order.is_empty() or is_in_trouble or is_out_of_turn(outlook, standing) {
     best = search.rescue(cheapest(outlook, [best] + search.fresh_orders()))
   }
+
+  if cost(outlook, best) >= unfinished_scene and search.last_resort() is some(jobs) { best = jobs }
 
   is_worthwhile = cost(outlook, best) + worthwhile_saving <= cost(outlook, standing)
   Proposal(outlook, draft_of(if is_worthwhile { best } else { standing }))
@@ -102,6 +105,18 @@ fn Search.rescue(edit self, jobs: [Job]) -> List<Job> {
   if cost(@outlook, jobs) < unfinished_scene { return jobs }
   essentials = jobs.filter(job => job.shot.is_essential())
   @with_optional_shots(@improve(essentials, tries: rough_search))
+}
+
+// The random search can miss a narrow way through, so every order is tried before a scene is put
+// at risk.
+fn Search.last_resort(edit self) -> List<Job>? {
+  for in_cloud in light_choices(@outlook) {
+    essentials = Draft { in_cloud }.jobs(@outlook).filter(job => job.shot.is_essential())
+    order = order_with_room(@outlook, essentials) else continue
+    return @with_optional_shots(@improve(order, tries: rough_search))
+  }
+
+  none
 }
 
 // Puts each optional shot that's missing wherever it costs least.

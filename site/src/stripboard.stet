@@ -82,7 +82,7 @@ view Drops() {
         if @essential.is_empty() {
           "These may come back if the day gains time."
         } else {
-          "No order was found that fits them, even with every optional shot gone."
+          "No order fits every essential shot, even with the optional ones gone."
         }
       </small>
       <GiveUp scenes={Scene.all.filter(scene => @essential.any(shot => shot.scene == scene))}/>

@@ -30,17 +30,22 @@ pub fn timetable(outlook: Outlook, jobs: [Job]) -> List<Slot> {
       (any slot in slots { slot.job == earlier }) or not fits_after(slots, earlier, outlook)
     }
 
-    (free_at, work) = if slots.last() is some(last) {
-      (last.span.to, some(changeover(last.job.shot.setup, job.shot.setup)))
-    } else {
-      (outlook.now, outlook.changeover_to(job.shot))
-    }
-
-    span = first_fit(job, free_at + (work?.minutes else 0), outlook.forecast) else continue
-    slots.push(Slot { job, changeover: work, span })
+    if slot_after(slots, job, outlook) is some(slot) { slots.push(slot) }
   }
 
   slots
+}
+
+// The slot that a job would get if it came next.
+pub fn slot_after(slots: [Slot], job: Job, outlook: Outlook) -> Slot? {
+  (free_at, work) = if slots.last() is some(last) {
+    (last.span.to, some(changeover(last.job.shot.setup, job.shot.setup)))
+  } else {
+    (outlook.now, outlook.changeover_to(job.shot))
+  }
+
+  span = try first_fit(job, free_at + (work?.minutes else 0), outlook.forecast)
+  Slot { job, changeover: work, span }
 }
 
 // A shot gets its full allowance if there's room, and is squeezed in if there's room for one take.
