@@ -51,3 +51,16 @@ test "no scene is at risk while some order has room for them all" {
   expect shown(tab, ".at-risk .verdict") == []
   expect tab.count(css(".on-course")) == 7
 }
+
+test "a good take in a light that the script doesn't allow is shown as one that doesn't match" {
+  early = open_after([keep_only([:handover]), :set_up(:s6a), :wait(at(12, 0)), :roll])
+  expect shown(early, ".headline")[0].starts_with("6A, take 1: ★☆☆ in sun.")
+  expect early.attribute(css(".tile[aria-label^='6A']"), "aria-label")
+    == "6A: Shot in sun, but the scene is in golden light"
+  expect shown(early, ".strip .flag").has("reshoot")
+  early.close()
+
+  late = open_after([:set_up(:s1a), :wait(at(17, 25)), :roll])
+  expect late.attribute(css(".tile[aria-label^='1A']"), "aria-label")
+    == "1A: Shot in golden light, but its scene is lost"
+}
