@@ -25,6 +25,11 @@ pub fn status(shot: Shot, proposal: Proposal) -> Status {
     clip.shot == shot and scene_light == clip.light and is_best(footage, clip)
   }
 
+  // A good take always shows, whatever its light, and is a mismatch only if it really is one.
+  claim (result.clip() is not none) == any light: Light { footage.has(shot, light) }
+  claim if result.clip() is some(clip) { clip.shot == shot and is_best(footage, clip) }
+  claim if result is :mismatched(clip, wanted) { scene_light == wanted and clip.light != wanted }
+
   outlook = proposal.outlook
   any_clip = shot.scene.lights.filter_map(light => outlook.footage.best(shot, light)).first()
   light = proposal.draft.light_for(shot.scene, outlook)
