@@ -61,7 +61,8 @@ These are proved for every input, for calls that return. The files are in site/s
      scene's planned light, and each is proposed for dropping.
    - *Lost:* just when the scene is lost as described above. It names just the essential shots that
      are missing and out of reach in one of the scene's lights.
-   - A shot is *in the can* just when it has a good take in its scene's planned light.
+   - A shot is *in the can* just when it has a good take in its scene's planned light. A shot
+     with a good take in any other light shows that take too.
 
 ## What's only tested
 

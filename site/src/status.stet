@@ -31,7 +31,9 @@ pub fn status(shot: Shot, proposal: Proposal) -> Status {
   claim if result is :mismatched(clip, wanted) { scene_light == wanted and clip.light != wanted }
 
   outlook = proposal.outlook
-  any_clip = shot.scene.lights.filter_map(light => outlook.footage.best(shot, light)).first()
+  // She can roll in any light, but a take in one that the script allows comes first.
+  lights = shot.scene.lights + Light.all
+  any_clip = lights.filter_map(light => outlook.footage.best(shot, light)).first()
   light = proposal.draft.light_for(shot.scene, outlook)
   if any_clip is some(clip) {
     wanted = light else return :orphaned(clip)
@@ -59,7 +61,7 @@ pub fn Status.description(self) -> Text {
     :planned(start, light) => "Planned for {clock(start)}, in {light.label}"
     :proposed_for_dropping => "Proposed for dropping"
     :dropped => "Dropped"
-    :scene_lost => "Not shot, and its scene is lost"
+    :scene_lost => "No good take, and its scene is lost"
     :out_of_reach => "Out of reach"
   }
 }

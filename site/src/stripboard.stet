@@ -5,6 +5,7 @@ import ./hours { clock, duration }
 import ./script { Scene, Shot }
 import ./session
 import ./shot_card { open_card }
+import ./status { status }
 import ./timetable { Slot }
 import ./words
 
@@ -49,7 +50,7 @@ view Gap(slot: Slot, idle: Int) {
 view Strip(slot: Slot) {
   live shot = slot.job.shot
   live gain = places_gained(@shot, session.proposal, session.journal.previous_draft())
-  live is_reshoot = @shot.scene.lights.any(light => session.day.footage.has(@shot, light))
+  live is_reshoot = status(@shot, session.proposal) is :mismatched(_, _)
 
   <button
     class="plain strip light-{slot.job.light.name} {@shot.need.name}"
