@@ -1,4 +1,4 @@
-import test_tabs { css }
+import test_tabs { css, open_tab }
 import ./driver { keep_only, open_after, shown }
 import ./hours { at }
 
@@ -66,4 +66,32 @@ test "the morning's order doesn't call an actor whose makeup will still be going
   // Voss is due at 13:00, but is really in the chair until 13:15.
   tab = open_after([keep_only([:logbook]), :drop([:s5b, :s5d]), :set_up(:s5a)])
   expect shown(tab, ".strip .start")[0] == "13:15"
+}
+
+test "a shot that wasn't on the board hasn't moved up it" {
+  tab = open_tab("/")
+  var arrivals = 0
+  for _ in 0..6 {
+    before = shown(tab, ".strip .slate")
+    tab.press("n")
+    for i, slate in shown(tab, ".strip .slate") {
+      if before.has(slate) { continue }
+      arrivals += 1
+      expect shown(tab, ".strips li:nth-child({i + 1}) .gain") == []
+    }
+  }
+
+  expect arrivals > 0
+}
+
+test "a scene that's forced into another light is announced" {
+  // 1B and 1C are in the can in cloud, and are to be shot again in sun to match 1D.
+  tab = open_after([
+    keep_only([:arrival]), :set_up(:s1d), :wait(at(10, 15)), :roll,
+    :set_up(:s1c), :wait(at(10, 41)), :roll, :set_up(:s1b), :roll, :roll,
+  ])
+  expect shown(tab, ".on-course .verdict")[0].ends_with("in sun")
+  tab.click("Drop the shot")
+  expect shown(tab, ".on-course .verdict")[0].ends_with("in cloud")
+  expect shown(tab, ".bulletin").has("Scene 1 switches to cloud")
 }
