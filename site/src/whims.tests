@@ -1,6 +1,6 @@
 // Whole days on which she often ignores the suggestion, and makes any call that the page offers.
 import random
-import ./advice { next_call, standing }
+import ./advice { next_call, places_gained, standing }
 import ./choices { Intent, choice }
 import ./day { Call, Day }
 import ./fortune { Fortune, Weather }
@@ -9,6 +9,7 @@ import ./journal { Journal }
 import ./outlook { Outlook }
 import ./proposal { Draft, Proposal }
 import ./script { Scene, Shot }
+import ./words { plan_bulletins }
 
 type Whim = use_panel | dawdle | set_up | drop | restore | give_up | undo
 
@@ -44,13 +45,18 @@ test "odd calls keep the rules, with the planner's order" {
 // Adds each whim that had any effect to `made`, so that a test can tell that it tried them all.
 fn play(fortune: Fortune, edit made: Set<Whim>, plan: fn(Journal) -> Proposal) {
   var dice = random.new(fortune.seed), journal = Journal { fortune }
+  var last_shown: Proposal? = none
   for _ in 0..most_calls {
     before = journal.day()
     if before.is_wrapped { return }
     proposal = plan(journal)
     check_proposal(proposal, before)
+    if last_shown is some(shown) and not shown.draft.order.is_empty() {
+      check_news(shown, proposal, journal)
+    }
 
     var call = next_call(proposal)
+    last_shown = proposal
     if dice.chance(0.3) {
       // A scene is seldom at risk for long, so she often takes the chance to give one up.
       can_give_up = proposal.drops.any(job => job.shot.is_essential())
@@ -63,6 +69,7 @@ fn play(fortune: Fortune, edit made: Set<Whim>, plan: fn(Journal) -> Proposal) {
       if whim == :undo and journal.entries.pop() is some(entry) {
         expect plan(journal).draft == entry.draft
         made.add(whim)
+        last_shown = none
         continue
       }
 
@@ -115,6 +122,32 @@ fn check_proposal(proposal: Proposal, day: Day) {
     for actor in slot.job.shot.cast {
       expect day.fortune.makeup_ends(actor) <= slot.span.from and slot.span.to <= actor.finish
     }
+  }
+}
+
+// The arrows and the news say just how the proposal differs from the one that she last saw.
+fn check_news(shown: Proposal, proposal: Proposal, journal: Journal) {
+  previous = journal.previous_draft()
+  was = shown.slots.map(slot => slot.job.shot)
+  now = proposal.slots.map(slot => slot.job.shot)
+  for place, shot in now {
+    overtaken = if was.find(shot) is some(old_place) {
+      was[..old_place].count(it => now[place..].has(it))
+        - was[old_place..].count(it => now[..place].has(it))
+    } else {
+      0
+    }
+
+    expect places_gained(shot, proposal, previous) == overtaken
+  }
+
+  news = plan_bulletins(proposal, previous).map(bulletin => bulletin.text)
+  expect news.has("There's a new order") == (now != was.filter(shot => now.has(shot)))
+  for scene in Scene.all {
+    :on_course(light, _) = standing(scene, proposal) else continue
+    jobs = shown.slots.map(slot => slot.job) + shown.drops
+    has_switched = jobs.any(job => job.shot.scene == scene and job.light != light)
+    expect news.has("Scene {scene.number} switches to {light.label}") == has_switched
   }
 }
 
