@@ -2,7 +2,7 @@
 import ./day { Call, Day }
 import ./footage { is_covered }
 import ./outlook { Outlook, describes }
-import ./proposal { Draft, Proposal }
+import ./proposal { Proposal }
 import ./script { Actor, Scene, Shot }
 import ./sky { Light }
 import ./timetable { Slot, timetable }
@@ -158,10 +158,10 @@ fn gaps(scene: Scene, light: Light, outlook: Outlook) -> List<Shot> {
   })
 }
 
-// How many places a shot has moved up since the previous order, among the shots that are in both.
-pub fn places_gained(shot: Shot, proposal: Proposal, previous: Draft) -> Int {
-  new_order = proposal.slots.map(slot => slot.job.shot).filter(it => previous.order.has(it))
-  old_order = previous.order.filter(it => new_order.has(it))
+// How many places a shot has moved up since the previous proposal, among the shots that both plan.
+pub fn places_gained(shot: Shot, proposal: Proposal, previous: Proposal) -> Int {
+  new_order = proposal.shots().filter(it => previous.shots().has(it))
+  old_order = previous.shots().filter(it => new_order.has(it))
   (some(was), some(now)) = (old_order.find(shot), new_order.find(shot)) else return 0
   was - now
 }

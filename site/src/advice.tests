@@ -54,9 +54,9 @@ test "a lost scene names the shots that it lacks in the light where it came clos
 }
 
 test "a shot gains places by overtaking, and not because others are done" {
+  previous = Proposal(only([:arrival], outlook_at(at(11, 0))), Draft {})
   outlook = only([:arrival], outlook_at(at(11, 0), takes: [good(:s1a, :sun)]))
   proposal = Proposal(outlook, Draft { order: [:s1d] })
-  gains =
-    Scene.arrival.shots().map(shot => places_gained(shot, proposal, Draft { order: Shot.all }))
+  gains = Scene.arrival.shots().map(shot => places_gained(shot, proposal, previous))
   expect gains == [0, -1, -1, 2]
 }

@@ -3,10 +3,11 @@ import ./driver { keep_only, open_after, shown }
 
 with test_tabs
 
-test "the day begins at ten, with nothing to undo" {
+test "the day begins at ten, with nothing to undo and no news" {
   tab = open_tab("/")
   expect shown(tab, ".time > *") == ["10:00", "8 h 30 min to sunset"]
   expect tab.is_disabled("Undo")
+  expect shown(tab, ".bulletin, .gain") == []
 }
 
 test "the day survives a reload, and so does Undo" {

@@ -8,7 +8,7 @@ import ./words
 pub view News() {
   live before = session.journal.day_before_last_call()
   live bulletins = words.bulletins(@before, session.day)
-    + words.plan_bulletins(session.proposal, session.journal.previous_draft())
+    + words.plan_bulletins(session.proposal, session.previous_proposal)
 
   <div class="news" role="status">
     if session.journal.entries.last() is some(entry) {

@@ -24,7 +24,13 @@ pub fn Journal.day_before_last_call(self) -> Day {
   Journal { fortune: @fortune, entries: @entries[..max(0, @entries.size - 1)] }.day()
 }
 
-pub fn Journal.previous_draft(self) -> Draft { @entries.last()?.draft else Draft {} }
+fn Journal.previous_draft(self) -> Draft { @entries.last()?.draft else Draft {} }
+
+// The proposal that stood when the last call was made. It's none if there was nothing in it.
+pub fn Journal.previous_proposal(self) -> Proposal? {
+  if @previous_draft().order.is_empty() { return none }
+  Proposal(Outlook.of(@day_before_last_call()), @previous_draft())
+}
 
 pub fn Journal.proposal(self) -> Proposal {
   claim describes(result.outlook, @day())

@@ -5,8 +5,6 @@ import ./hours { at }
 import ./script { Shot }
 import ./timetable { timetable }
 
-fn Proposal.shots(self) -> List<Shot> { @slots.map(slot => slot.job.shot) }
-
 fn Proposal.drops_an_essential(self) -> Bool { @drops.any(job => job.shot.is_essential()) }
 
 test "the morning's plan finds room for every essential shot, and for some optional ones" {

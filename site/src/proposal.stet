@@ -152,3 +152,5 @@ pub fn Draft.jobs(self, outlook: Outlook) -> List<Job> {
 pub fn Proposal.slot_for(self, shot: Shot) -> Slot? {
   @slots.first_where(slot => slot.job.shot == shot)
 }
+
+pub fn Proposal.shots(self) -> List<Shot> { @slots.map(slot => slot.job.shot) }

@@ -15,6 +15,9 @@ pub live journal = @saved.value
 pub live day = @journal.day()
 pub live proposal = @journal.proposal()
 
+// The first proposal is compared with itself, so that nothing in it is news.
+pub live previous_proposal = @journal.previous_proposal() else @proposal
+
 // No claim can be proved of a page's state, so the page tests try this after every event.
 tested claim @proposal.outlook == Outlook.of(@day)
 

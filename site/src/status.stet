@@ -31,6 +31,7 @@ pub fn status(shot: Shot, proposal: Proposal) -> Status {
   claim if result is :mismatched(clip, wanted) { scene_light == wanted and clip.light != wanted }
 
   outlook = proposal.outlook
+
   // She can roll in any light, but a take in one that the script allows comes first.
   lights = shot.scene.lights + Light.all
   any_clip = lights.filter_map(light => outlook.footage.best(shot, light)).first()

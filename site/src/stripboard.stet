@@ -49,7 +49,7 @@ view Gap(slot: Slot, idle: Int) {
 
 view Strip(slot: Slot) {
   live shot = slot.job.shot
-  live gain = places_gained(@shot, session.proposal, session.journal.previous_draft())
+  live gain = places_gained(@shot, session.proposal, session.previous_proposal)
   live is_reshoot = status(@shot, session.proposal) is :mismatched(_, _)
 
   <button

@@ -56,7 +56,6 @@ fn play(fortune: Fortune, edit made: Set<Whim>, plan: fn(Journal) -> Proposal) {
     }
 
     var call = next_call(proposal)
-    last_shown = proposal
     if dice.chance(0.3) {
       // A scene is seldom at risk for long, so she often takes the chance to give one up.
       can_give_up = proposal.drops.any(job => job.shot.is_essential())
@@ -79,6 +78,7 @@ fn play(fortune: Fortune, edit made: Set<Whim>, plan: fn(Journal) -> Proposal) {
       }
     }
 
+    if before.refusal(call) is none { last_shown = proposal }
     journal.record(call, proposal.draft)
     check_call(call, before, journal.day())
   }
@@ -127,7 +127,8 @@ fn check_proposal(proposal: Proposal, day: Day) {
 
 // The arrows and the news say just how the proposal differs from the one that she last saw.
 fn check_news(shown: Proposal, proposal: Proposal, journal: Journal) {
-  previous = journal.previous_draft()
+  previous = journal.previous_proposal() else panic("the journal has lost the previous proposal")
+  expect previous == shown
   was = shown.slots.map(slot => slot.job.shot)
   now = proposal.slots.map(slot => slot.job.shot)
   for place, shot in now {

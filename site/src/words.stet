@@ -1,10 +1,10 @@
 // How the page puts calls, refusals and news into words.
-import ./advice { Hold, hold_before, next_call, places_gained, standing }
+import ./advice { Hold, hold_before, next_call, standing }
 import ./day { Call, Day, Refusal }
 import ./footage { Outcome, Stars }
 import ./hours { clock, duration }
 import ./outlook { Outlook }
-import ./proposal { Draft, Proposal }
+import ./proposal { Proposal }
 import ./script { Actor, Changeover, Scene, Shot }
 
 pub data Wording { title: Text, detail: Text }
@@ -103,21 +103,21 @@ pub fn bulletins(before: Day, after: Day) -> List<Bulletin> {
 }
 
 // How the proposal differs from the previous one, and which scenes it can't finish.
-pub fn plan_bulletins(proposal: Proposal, previous: Draft) -> List<Bulletin> {
+pub fn plan_bulletins(proposal: Proposal, previous: Proposal) -> List<Bulletin> {
   var news = Scene.all.filter_map(scene => plan_news(scene, proposal, previous))
-  if proposal.slots.any(slot => places_gained(slot.job.shot, proposal, previous) > 0) {
+  order = proposal.shots()
+  if order != previous.shots().filter(shot => order.has(shot)) {
     news.push(Bulletin { text: "There's a new order" })
   }
 
   news
 }
 
-fn plan_news(scene: Scene, proposal: Proposal, previous: Draft) -> Bulletin? {
-  was_planned = previous.order.any(shot => shot.scene == scene)
+fn plan_news(scene: Scene, proposal: Proposal, previous: Proposal) -> Bulletin? {
+  old_light = previous.draft.light_for(scene, previous.outlook)
   match standing(scene, proposal) {
     :at_risk(_) => Bulletin { text: "Scene {scene.number} is at risk", tone: :bad }
-    :on_course(light, _)
-        if was_planned and previous.light_for(scene, proposal.outlook) != light => {
+    :on_course(light, _) if old_light is some(was) and was != light => {
       Bulletin { text: "Scene {scene.number} switches to {light.label}" }
     }
     else => none

@@ -1,6 +1,7 @@
 import ./fortune { Fortune }
 import ./helpers { only, outlook_at }
 import ./hours { at }
+import ./proposal { Draft }
 
 expect slates([]) == ""
 expect slates([:s1a]) == "1A"
@@ -25,11 +26,10 @@ test "the news tells once of the end of an actor's makeup" (fortune: Fortune) {
   }
 }
 
-test "the news tells of a new order or a new light, but not of the first plan" {
-  outlook = only([:arrival], outlook_at(at(11, 0), changes: [at(11, 0)]))
+test "the news tells of a new order or a new light" {
+  outlook = only([:arrival], outlook_at(at(11, 0), changes: [at(11, 0), at(13, 0)]))
   proposal = Proposal(outlook, Draft { order: [:s1b, :s1a], in_cloud: [:arrival] })
-  news = plan_bulletins(proposal, Draft { order: [:s1a, :s1b] })
+  news = plan_bulletins(proposal, Proposal(outlook, Draft { order: [:s1a, :s1b] }))
   expect news.map(it => it.text) == ["Scene 1 switches to cloud", "There's a new order"]
-  expect plan_bulletins(proposal, proposal.draft).is_empty()
-  expect plan_bulletins(proposal, Draft {}).is_empty()
+  expect plan_bulletins(proposal, proposal).is_empty()
 }
