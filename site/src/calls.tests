@@ -70,3 +70,15 @@ test "a day that runs by itself wraps, and can be undone afterward" {
   wait(5s)
   expect tab.is_visible("Let it run")
 }
+
+test "the day isn't wrapped early for the sake of a scene that has no room" {
+  // 1D has to match 1B and 1C in cloud, and the last of that cleared at 16:12. 7B is still to do.
+  tab = open_after([
+    keep_only([:arrival, :watch]), :set_up(:s1c), :wait(at(10, 41)), :roll, :set_up(:s1b), :roll,
+    :roll, :set_up(:s7a), :roll, :roll, :set_up(:s7c), :roll, :roll, :wait(at(16, 15)),
+  ])
+  expect shown(tab, ".at-risk .verdict") == ["At risk: no room for 1D"]
+  expect shown(tab, ".suggested strong") == ["Give up scene 1"]
+  tab.click(css(".suggested"))
+  expect shown(tab, ".suggested strong") == ["Set up 7B, A new page"]
+}
