@@ -5,7 +5,7 @@ import ./outlook { Outlook, describes }
 import ./proposal { Proposal }
 import ./script { Actor, Scene, Shot }
 import ./sky { Light }
-import ./timetable { Slot, timetable }
+import ./timetable { Slot, fits_after, timetable }
 
 pub type Hold = for_makeup(Actor) | for_light(Light)
 
@@ -16,6 +16,15 @@ pub type Standing =
   | lost(List<Shot>)
 
 pub fn next_call(proposal: Proposal) -> Call {
+  // The day is only wrapped once no shot that's wanted has room.
+  claim if result == :wrap {
+    every shot: Shot {
+      if proposal.draft.job_for(shot, proposal.outlook) is some(job) {
+        not fits_after([], job, proposal.outlook)
+      }
+    }
+  }
+
   slot = proposal.slots.first() else return :wrap
   if slot.changeover is not none { return :set_up(slot.job.shot) }
   if slot.span.from > proposal.outlook.now { :wait(slot.span.from) } else { :roll }
