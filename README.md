@@ -24,7 +24,8 @@ It's written in Stet, whose pages are experimental.
   once it lacks an essential shot that you've dropped, or that wouldn't fit even if it were shot
   next under the kindest sky. Its shots then leave the proposal, and don't hold back other scenes'
   optional ones. Until then it's only *at risk*, and every optional shot is proposed for dropping,
-  even one whose time wouldn't help. **Give up scene** releases them.
+  even one whose time wouldn't help. **Give up scene** releases them, and becomes the suggested
+  call once there's nothing left on the board.
 - **When does makeup end?** Up to half an hour after the actor is due, depending on the day. The
   real times are known from the crew call, so that no proposal can be wrong about them.
 - **What matches?** Sun, cloud, golden light and lamplight each match only themselves. A daytime
@@ -49,8 +50,9 @@ These are proved for every input, for calls that return. The files are in site/s
    Nothing is planned after the wrap, outdoors after sunset, or once you've dropped it.
    (proposal.stet, timetable.stet)
 5. **The journal's proposal is for the day as it now stands:** its time, camera, footage, dropped
-   shots, forecast and makeup times. Until the wrap, the suggested call is never refused.
-   (journal.stet, planner.stet, advice.stet)
+   shots, forecast and makeup times. Until the wrap, the suggested call is never refused. It's only
+   a wrap if no wanted shot has room in its scene's planned light, and it's only to give up a scene
+   if nothing is planned. (journal.stet, planner.stet, advice.stet)
 6. **A complete scene's cut has every essential shot, all in one light.** It has the best take of
    each of the scene's shots that exists in that light, once, in the script's order. An unfinished
    scene has no cut. (footage.stet)

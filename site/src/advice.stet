@@ -25,9 +25,22 @@ pub fn next_call(proposal: Proposal) -> Call {
     }
   }
 
-  slot = proposal.slots.first() else return :wrap
+  // It only suggests giving up a scene when there's nothing that it could shoot first.
+  claim if result is :drop(_) { proposal.slots.is_empty() }
+
+  slot = proposal.slots.first() else {
+    scene = scene_to_give_up(proposal) else return :wrap
+    return :drop(scene.essentials())
+  }
+
   if slot.changeover is not none { return :set_up(slot.job.shot) }
   if slot.span.from > proposal.outlook.now { :wait(slot.span.from) } else { :roll }
+}
+
+// A scene at risk keeps the optional shots off the board, even once it has no shot of its own
+// there.
+pub fn scene_to_give_up(proposal: Proposal) -> Scene? {
+  proposal.drops.first_where(job => job.shot.is_essential())?.shot.scene
 }
 
 // The day never refuses the suggested call. So it's never to roll on an actor who is really still

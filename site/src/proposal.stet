@@ -41,6 +41,10 @@ pub type Proposal {
     not fits_after(@slots, job, @outlook)
       or (job.shot.need == :optional and every slot in @slots { slot.job.shot.need == :essential })
   }
+  // The optional ones only give way to an essential shot, whether that's planned or dropped.
+  claim if @slots.is_empty() and every job in @drops { job.shot.need == :optional } {
+    every job in @drops { not fits_after(@slots, job, @outlook) }
+  }
   // A scene is never planned in two lights.
   claim every slot in @slots {
     @draft.light_for(slot.job.shot.scene, @outlook) == slot.job.light

@@ -1,5 +1,5 @@
 // How the page puts calls, refusals and news into words.
-import ./advice { Hold, hold_before, next_call, standing }
+import ./advice { Hold, hold_before, next_call, scene_to_give_up, standing }
 import ./day { Call, Day, Refusal }
 import ./footage { Outcome, Stars }
 import ./hours { clock, duration }
@@ -51,8 +51,12 @@ pub fn refusal(reason: Refusal) -> Text {
 }
 
 pub fn suggestion(proposal: Proposal) -> Wording {
-  slot = proposal.slots.first()
-    else return Wording { title: "That's a wrap", detail: "Nothing more fits today" }
+  slot = proposal.slots.first() else {
+    scene = scene_to_give_up(proposal)
+      else return Wording { title: "That's a wrap", detail: "Nothing more fits today" }
+    return Wording { title: "Give up scene {scene.number}", detail: "The forecast leaves it no room" }
+  }
+
   (shot, outlook) = (slot.job.shot, proposal.outlook)
   if slot.changeover is some(changeover) {
     return Wording { title: "Set up {shot.slate()}, {shot.title}", detail: work(changeover) }
