@@ -1,4 +1,4 @@
-import test_tabs { BrowserTab, css, role }
+import test_tabs { BrowserTab, css, role, wait }
 import ./driver { keep_only, open_after }
 import ./hours { at }
 
@@ -36,4 +36,12 @@ test "bars and the present moment are drawn to scale" {
   expect (golden.width - 70.0 * minute).abs() < 1.0
   past = tab.bounding_box(css(".past div"))
   expect (past.x + past.width - golden.x).abs() < 1.0
+}
+
+test "the forecast's times can be read with the keyboard alone" {
+  tab = open_after([])
+  tab.focus("Help")
+  for key in ["tab", "right", "right"] { tab.press(key) }
+  wait(1s)
+  expect tab.texts(role(:tooltip)) == ["Outside: cloud, 10:44 to 11:31"]
 }
