@@ -1,4 +1,4 @@
-import test_tabs { BrowserTab, css, role, wait }
+import test_tabs { BrowserTab, becomes_true, css, role, wait }
 import ./driver { keep_only, open_after }
 import ./hours { at }
 
@@ -44,4 +44,26 @@ test "the forecast's times can be read with the keyboard alone" {
   for key in ["tab", "right", "right"] { tab.press(key) }
   wait(1s)
   expect tab.texts(role(:tooltip)) == ["Outside: cloud, 10:44 to 11:31"]
+}
+
+test "the keyboard reaches every bar of the sky and the camera, in order of time" {
+  set_time_limit(120s)
+  tab = open_after([keep_only([:kite, :watch]), :set_up(:s7a), :roll, :roll])
+  tab.focus("Help")
+  for lane in [".lane.sky", ".lane.camera"] {
+    tab.press("tab")
+    var tips = List<Text>()
+    for _ in 0..tab.count(css("{lane} [data-tip]")) {
+      tab.press("right")
+      tips.push(tab.attribute(css("{lane} :focus"), "data-tip") else "")
+      expect becomes_true(1s, () => tab.texts(role(:tooltip)) == tips[tips.size - 1..])
+    }
+
+    // Each tip ends with its times, as in "10:44 to 11:31".
+    expect tips.size > 5 and Set.of(tips).size == tips.size
+    expect tips == tips.sorted_by(tip => tip[tip.size - 14..])
+    tab.press("right")
+    tab.press("left")
+    expect tab.attribute(css("{lane} :focus"), "data-tip") == tips[tips.size - 2]
+  }
 }
