@@ -10,7 +10,8 @@ The amber button follows the proposal, and **Let it run** keeps following it. Ch
 what calling it next would cost. After the wrap, watch the film that you've made.
 
 The day is saved in the browser. **New day** offers three kinds of weather, and the same weather and
-day number always bring the same clouds and takes. Press `?` for help and the keys.
+day number always bring the same clouds and takes. Press `?` for help and the keys. Tab to
+**Sky** or **Camera** on the timeline, and the arrow keys read out its times.
 
     stet run --watch    # serves the page, and needs Node 22.15 or later
     stet test           # some of the page tests need Chromium
@@ -104,7 +105,8 @@ of that which an assistant director could know. The *planner* searches at random
 order, and tries every order (packing.stet) before it drops an essential shot. A *proposal* keeps
 the rules whatever the draft says. session.stet holds the state that the views draw.
 
-The page uses Stet's look, icons, dialogs, tooltips, shortcuts and data table. It leaves these:
+The page uses Stet's look, icons, dialogs, tooltips, shortcuts, list keys and data table. It leaves
+these:
 
 - extra/sortable, since the order is the page's proposal, and you only ever choose what's next.
 - extra/undo, since the journal is already a history, and outlasts a reload.

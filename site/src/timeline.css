@@ -1,5 +1,6 @@
 .timeline { --names: 3.75rem; position: relative; display: grid; grid-column: 1 / -1; grid-template-columns: var(--names) 1fr; gap: 3px 0; font-size: 0.75rem; line-height: 1; }
 .name { align-self: center; color: var(--muted-foreground); }
+.keyed { display: contents; }
 .lane { position: relative; height: 0.95rem; }
 .hours span { position: absolute; padding-left: 3px; border-left: 1px solid var(--line); color: var(--muted-foreground); }
 .sky { height: 2.3rem; overflow: hidden; border-radius: 5px; font-size: 0.85rem; }
@@ -17,6 +18,8 @@
   white-space: nowrap;
   transition: left 0.6s, width 0.6s;
 }
+
+.bar:focus-visible { z-index: 1; outline: 2px solid #fff; outline-offset: -2px; }
 
 .sky-sun { background: linear-gradient(#f9e9a8, #f1cf58); color: var(--ink); }
 .sky-cloud { background: linear-gradient(#8ba3ba, #b4c8da); color: var(--ink); }

@@ -1,6 +1,7 @@
 // The whole day from left to right: the sky, the work that's done and proposed, and the cast's
 // hours.
 import icons { Icon }
+import widgets/list_keys
 import ./hours { Span, clock, crew_call, sunset, wrap }
 import ./script { Actor, Shot }
 import ./session
@@ -12,14 +13,22 @@ const whole_day = Span { from: crew_call, to: wrap }
 fn percent(minutes: Int) -> F64 { F64(minutes) * 100.0 / F64(whole_day.minutes()) }
 
 pub view Timeline() {
+  live outdoors = session.proposal.outlook.forecast.spells.filter(spell => spell.light != :lamp)
+  live sky_starts = @outdoors.map(spell => spell.span.from) + [sunset]
+  live camera_starts = session.day.rigging.map(it => it.span.from)
+    + session.day.footage.takes.map(it => it.span.from)
+    + session.proposal.slots.map(it => it.span.from)
+
   <section class="timeline" aria-label="The day at a glance">
     <Lane name="" kind="hours">
       for time in crew_call..wrap by 60 {
         <span style.left="{percent(time - crew_call)}%">{clock(time)}</span>
       }
     </Lane>
-    <Lane name="Sky" kind="sky"><SkyBars/></Lane>
-    <Lane name="Camera" kind="camera"><CameraBars/></Lane>
+    <KeyedLane name="Sky" kind="sky" starts={@sky_starts}><SkyBars/></KeyedLane>
+    <KeyedLane name="Camera" kind="camera" starts={@camera_starts.sorted()}>
+      <CameraBars/>
+    </KeyedLane>
     for actor in Actor.all {
       <Lane name={actor.label} kind="cast"><ActorBars actor={actor}/></Lane>
     }
@@ -34,11 +43,40 @@ view Lane(name: Str, kind: Literal, children: view()) {
   <div class="lane {kind}">children()</div>
 }
 
-view Bar(span: Span, label: Str, children: view() = view() {}, ...div) {
+fn bar_id(lane: Literal, start: Int) -> HtmlName { "{lane}-{start}" }
+
+// A lane whose tips can be read with the arrow keys, given its bars' starting times in order.
+view KeyedLane(name: Str, kind: Literal, starts: [Int], children: view()) {
+  var reading: Int? = none
+
+  fn read_on(move: list_keys.Move) {
+    current = starts.find_where(start => @reading == start)
+    next = list_keys.item_after(move, current, starts.size, :stop, _ => true) else return
+    @reading = starts[next]
+    Window.focus(bar_id(kind, starts[next]))
+  }
+
+  <div
+    class="keyed"
+    on.keydown={
+      move = list_keys.move_for(event.key, :row) else return
+      event.prevent_default()
+      read_on(move)
+    }
+  >
+    <span class="name" tabindex="0" data-tip="Press → and ← to read this lane">{name}</span>
+    <div class="lane {kind}">children()</div>
+  </div>
+}
+
+// `lane` is the kind of the KeyedLane that the bar is in, if it's in one.
+view Bar(span: Span, label: Str, lane: Literal? = none, children: view() = view() {}, ...div) {
   tip = "{label}, {clock(span.from)} to {clock(span.to)}"
 
   <div
     class="bar"
+    id={lane.map(kind => bar_id(kind, span.from))}
+    tabindex={lane.map(_ => -1)}
     role="img"
     aria-label={tip}
     data-tip={tip}
@@ -53,11 +91,16 @@ view Bar(span: Span, label: Str, children: view() = view() {}, ...div) {
 view SkyBars() {
   for i, spell in session.proposal.outlook.forecast.spells key i {
     if spell.light == :lamp { continue }
-    <Bar span={spell.span} label="Outside: {spell.light.label}" class="sky-{spell.light.name}">
+    <Bar
+      lane="sky"
+      span={spell.span}
+      label="Outside: {spell.light.label}"
+      class="sky-{spell.light.name}"
+    >
       <SkyIcon light={spell.light}/><span>{spell.light.label}</span>
     </Bar>
   }
-  <Bar span={Span { from: sunset, to: wrap }} label="Outside: dark" class="sky-dark">
+  <Bar lane="sky" span={Span { from: sunset, to: wrap }} label="Outside: dark" class="sky-dark">
     <Icon name={icons.moon}/><span>"dark"</span>
   </Bar>
 }
@@ -72,13 +115,13 @@ view SkyIcon(light: Light) {
 
 view CameraBars() {
   for i, rigging in session.day.rigging key i {
-    <Bar span={rigging.span} label={rigging.work.label} class="rigging"/>
+    <Bar lane="camera" span={rigging.span} label={rigging.work.label} class="rigging"/>
   }
   for i, done in session.day.footage.takes key i {
     label = "{done.shot.slate()}: {words.outcome(done.outcome)}"
     match done.outcome {
       :usable(light, _) => <ShotBar shot={done.shot} light={light} span={done.span} label={label}/>
-      :spoiled(_) => <Bar span={done.span} label={label} class="spoiled"/>
+      :spoiled(_) => <Bar lane="camera" span={done.span} label={label} class="spoiled"/>
     }
   }
 
@@ -95,7 +138,7 @@ view CameraBars() {
 }
 
 view ShotBar(shot: Shot, light: Light, span: Span, label: Str) {
-  <Bar span={span} label={label} class="shot {shot.need.name} light-{light.name}">
+  <Bar lane="camera" span={span} label={label} class="shot {shot.need.name} light-{light.name}">
     <span>{shot.slate()}</span>
   </Bar>
 }
