@@ -64,8 +64,8 @@ These are proved for every input, for calls that return. The files are in site/s
      scene's planned light, and each is proposed for dropping.
    - *Lost:* just when the scene is lost as described above. It names just the essential shots that
      are missing and out of reach in one of the scene's lights.
-   - A shot is *in the can* just when it has a good take in its scene's planned light. A shot
-     with a good take in any other light shows that take too.
+   - A shot is *in the can* just when it has a good take in its scene's planned light. Failing
+     that, it shows a good take in another light if it has one, even a light that the script forbids.
 
 ## What's only tested
 
@@ -92,6 +92,8 @@ These are proved for every input, for calls that return. The files are in site/s
 - When the clouds come, how near the forecast is, which takes are spoiled, and how many minutes each
   changeover takes. The proofs take the script's tables as given.
 - That replaying the journal gives the day that its calls made.
+- That the arrows on the strips, and the news of a new order or light, say just how the proposal
+  differs from the one before.
 - Everything that the page shows and does, including saving, Undo, the what-if cards, the screening
   and the day's report. That the page's own proposal keeps up with its day is a `tested claim` in
   session.stet, which is tried after every event of the page tests.
