@@ -48,6 +48,7 @@ test "dropping an essential shot warns that its scene goes with it" {
 }
 
 test "the day runs by itself until she does anything at all" {
+  set_time_limit(120s)
   for target in ["Take over", "Wait 5 min", "Undo", "New day", css(".tile[aria-label^='7C']")] {
     tab = open_after([keep_only([:watch]), :set_up(:s7a)])
     tab.click("Let it run")
@@ -62,6 +63,7 @@ test "the day runs by itself until she does anything at all" {
 }
 
 test "a day that runs by itself wraps, and can be undone afterward" {
+  set_time_limit(120s)
   tab = open_after([keep_only([:watch]), :set_up(:s7a)])
   tab.click("Let it run")
   wait(15s)

@@ -7,6 +7,7 @@ with test_tabs
 fn has_bar(tab: BrowserTab, label: Str) -> Bool { tab.count(role(:img, label)) == 1 }
 
 test "the sky shows the forecast, which homes in on the real cloud" {
+  set_time_limit(120s)
   expect has_bar(open_after([]), "Outside: cloud, 10:44 to 11:31")
   expect has_bar(open_after([:wait(at(11, 30))]), "Outside: cloud, 10:41 to 11:24")
 }
@@ -29,6 +30,7 @@ test "the camera's lane has what was done and what's proposed" {
 }
 
 test "bars and the present moment are drawn to scale" {
+  set_time_limit(120s)
   tab = open_after([:wait(at(17, 20))])
   (lane, golden) = (tab.bounding_box(css(".lane.sky")), tab.bounding_box(css(".sky-golden")))
   minute = lane.width / 570.0

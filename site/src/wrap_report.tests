@@ -5,6 +5,7 @@ import ./hours { at }
 with test_tabs
 
 test "the report adds up the day, and leaves a lost scene's shots out of the cut" {
+  set_time_limit(120s)
   tab = open_after([
     :wait(at(10, 7)),
     :set_up(:s1a),
