@@ -54,7 +54,10 @@ pub fn suggestion(proposal: Proposal) -> Wording {
   slot = proposal.slots.first() else {
     scene = scene_to_give_up(proposal)
       else return Wording { title: "That's a wrap", detail: "Nothing more fits today" }
-    return Wording { title: "Give up scene {scene.number}", detail: "The forecast leaves it no room" }
+    return Wording {
+      title: "Give up scene {scene.number}",
+      detail: "The forecast leaves it no room",
+    }
   }
 
   (shot, outlook) = (slot.job.shot, proposal.outlook)
