@@ -45,7 +45,8 @@ These are proved for every input, for calls that return. The files are in site/s
 3. **A proposal that drops any essential shot keeps no optional one.** If it keeps an optional shot,
    then in each scene that isn't lost, every essential shot is in the can or planned, in one light.
    It never drops an essential shot that would fit, in its scene's planned light, at the end of the
-   order. (proposal.stet, timetable.stet)
+   order. Every missing shot that could still be had is planned or proposed for dropping, unless
+   you've dropped it or its scene is lost. (proposal.stet, timetable.stet)
 4. **The plan leaves time for the work.** Each planned shot has room for a take in steady light, by
    the forecast. The crew has time to reframe, relight or move before each one, including the first.
    Nothing is planned after the wrap, outdoors after sunset, or once you've dropped it.

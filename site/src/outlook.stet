@@ -69,7 +69,7 @@ pub fn Outlook.is_within_reach(self, shot: Shot, light: Light) -> Bool {
   not @dropped.has(shot) and chance.minutes() >= shot.minutes
 }
 
-spec fn can_roll(outlook: Outlook, shot: Shot, light: Light, start: Int) -> Bool {
+pub spec fn can_roll(outlook: Outlook, shot: Shot, light: Light, start: Int) -> Bool {
   end = start + shot.minutes
   start >= outlook.now + (outlook.changeover_to(shot)?.minutes else 0)
     and light.hours.from <= start

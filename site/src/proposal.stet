@@ -1,7 +1,7 @@
 // A plan for the rest of the day. The planner may suggest any draft at all, and the proposal that's
 // made from it still keeps the brief's rules.
 import ./hours { sunset, wrap }
-import ./outlook { Outlook }
+import ./outlook { Outlook, can_roll }
 import ./script { Scene, Shot }
 import ./sky { Light }
 import ./timetable {
@@ -136,6 +136,15 @@ pub fn Draft.job_for(self, shot: Shot, outlook: Outlook) -> Job? {
       and every actor in shot.cast {
         outlook.ready(actor) <= job.hours.from and job.hours.to <= actor.finish
       }
+  }
+
+  // A shot that's missing is never passed over, and nor is any time at which it could roll.
+  claim if @light_for(shot.scene, outlook) is some(light) {
+    outlook.footage.has(shot, light) or outlook.dropped.has(shot) or every start: Int {
+      if can_roll(outlook, shot, light, start) {
+        result is some(job) and job.hours.from <= start and start + shot.minutes <= job.hours.to
+      }
+    }
   }
 
   light = try @light_for(shot.scene, outlook)
