@@ -49,6 +49,10 @@ pub proof fn suggestion_is_allowed(day: Day, proposal: Proposal) {
   require describes(proposal.outlook, day) and not day.is_wrapped
 
   claim day.refusal(next_call(proposal)) is none
+
+  if next_call(proposal) is :drop(shots) {
+    prove any job in proposal.drops { shots.has(job.shot) and not day.dropped.has(job.shot) }
+  }
 }
 
 // The first planned shot other than the one on camera.
@@ -107,6 +111,8 @@ pub fn standing(scene: Scene, proposal: Proposal) -> Standing {
   }
 
   // The claims say nothing of a call that panics, so this shows that the next line doesn't.
+  prove scene.lights.has(planned_light) and not is_covered(footage, scene, planned_light)
+  prove any shot in scene.essentials() { not footage.has(shot, planned_light) }
   prove any slot in proposal.slots { scene.essentials().has(slot.job.shot) }
   last = proposal.slots.last_where(slot => scene.essentials().has(slot.job.shot))
     else panic("an unfinished scene has no essential shot in the proposal")

@@ -81,6 +81,10 @@ pub fn Proposal.new(outlook: Outlook, draft: Draft) -> Proposal {
       or (job.shot.need == :optional and every slot in slots { slot.job.shot.need == :essential })
   }
 
+  prove if slots.is_empty() and every job in jobs { job.shot.need == :optional } {
+    every job in jobs { not fits_after(slots, job, outlook) }
+  }
+
   // Each slot inherits what's known of its job.
   prove every slot in slots { draft.job_for(slot.job.shot, outlook) == slot.job }
   Proposal { outlook, draft, drops: left_out(jobs, slots), slots }
