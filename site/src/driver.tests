@@ -2,7 +2,8 @@
 import json
 import test_tabs { BrowserTab, css, open_tab }
 import ./day { Call }
-import ./fortune { Fortune }
+import ./fortune { Fortune, Weather }
+import ./hours { clock, crew_call }
 import ./journal { Journal }
 import ./proposal { Draft }
 import ./script { Scene, Shot }
@@ -26,3 +27,15 @@ pub fn keep_only(scenes: [Scene]) -> Call {
 }
 
 pub fn shown(tab: BrowserTab, selector: Str) -> List<Text> { tab.texts(css(selector)) }
+
+// Starts a new day, and presses "Wait 5 min" until `time`.
+pub fn start_late(weather: Weather, number: Int, time: Int) -> BrowserTab {
+  tab = open_tab("/")
+  tab.click("New day")
+  tab.type("Weather", weather.label)
+  tab.type("Day number", "{number}")
+  tab.click("Call the crew")
+  for _ in crew_call..time by 5 { tab.click("Wait 5 min") }
+  expect shown(tab, ".clock") == [clock(time)]
+  tab
+}

@@ -1,5 +1,6 @@
 import test_tabs { BrowserTab, css, open_tab }
-import ./driver { keep_only, open_after, shown }
+import ./driver { keep_only, open_after, shown, start_late }
+import ./fortune { Weather }
 import ./hours { at }
 
 with test_tabs
@@ -50,6 +51,39 @@ test "no scene is at risk while some order has room for them all" {
   tab = open_after([:wait(at(11, 30))])
   expect shown(tab, ".at-risk .verdict") == []
   expect tab.count(css(".on-course")) == 7
+}
+
+fn due_and_at_risk(tab: BrowserTab) -> (Int, Int) {
+  (tab.count(css(".on-course")), tab.count(css(".at-risk")))
+}
+
+test "after a late start, no more scenes are at risk than the day demands" {
+  set_time_limit(180s)
+  (weather, number, time, due) = each(
+    (Weather.restless, 32, at(13, 45), 5),
+    (Weather.changeable, 4, at(12, 45), 6),
+    (Weather.fair, 1, at(12, 45), 6),
+    (Weather.changeable, 2, at(11, 30), 7),
+  )
+
+  expect due_and_at_risk(start_late(weather, number, time)) == (due, 7 - due)
+}
+
+test "if one scene has to give way, she's offered just that one, even after Undo or a reload" {
+  set_time_limit(180s)
+  tab = start_late(:fair, 24, at(12, 45))
+  expect due_and_at_risk(tab) == (6, 1)
+  expect shown(tab, ".drops .optional")
+    == ["1A", "2C", "2E", "3C", "4A", "4C", "5B", "5D", "6C", "6E", "7B"]
+  expect shown(tab, "button").count(label => label.starts_with("Give up scene")) == 1
+
+  tab.click(css(".tile[aria-label^='2A']"))
+  tab.click(css("dialog [aria-label='Drop the shot']"))
+  expect verdict(tab, :kite) == "Lost without 2A" and due_and_at_risk(tab) == (6, 0)
+  tab.click("Undo")
+  expect due_and_at_risk(tab) == (6, 1)
+  tab.reload()
+  expect due_and_at_risk(tab) == (6, 1)
 }
 
 test "a good take in a light that the script doesn't allow is shown as one that doesn't match" {
