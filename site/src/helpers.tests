@@ -27,16 +27,20 @@ pub fn only(scenes: [Scene], outlook: Outlook) -> Outlook {
   Outlook { ..outlook, dropped: Shot.all.filter(shot => not scenes.has(shot.scene)) }
 }
 
-// Whether some order, in some choice of lights, has room for every essential shot that's wanted.
-pub fn has_room_for_all(outlook: Outlook) -> Bool {
-  var choices: List<List<Scene>> = [[]]
-  for scene in Scene.all.filter(scene => scene.lights.has(:cloud)) {
-    choices += choices.map(choice => choice + [scene])
-  }
-
-  choices.any(in_cloud => {
-    has_an_order(outlook, Draft { in_cloud }.jobs(outlook).filter(job => job.shot.is_essential()))
+// Whether some order, in some choice of lights, has room to end the day with `count` scenes complete.
+pub fn has_room_for(count: Int, outlook: Outlook) -> Bool {
+  subsets(Scene.all.filter(scene => not outlook.is_lost(scene))).any(kept => {
+    kept.size == count and subsets(kept.filter(scene => scene.lights.has(:cloud))).any(in_cloud => {
+      jobs = Draft { in_cloud }.jobs(outlook)
+      has_an_order(outlook, jobs.filter(job => job.shot.is_essential() and kept.has(job.shot.scene)))
+    })
   })
+}
+
+fn subsets(scenes: [Scene]) -> List<List<Scene>> {
+  var found: List<List<Scene>> = [[]]
+  for scene in scenes { found += found.map(subset => subset + [scene]) }
+  found
 }
 
 // Builds up every order a shot at a time. Of those that have the same shots and end on the same

@@ -1,6 +1,7 @@
+import ./advice { scenes_in_hand }
 import ./day { Day }
 import ./fortune { Fortune, Weather }
-import ./helpers { good, has_room_for_all, only, outlook_at }
+import ./helpers { good, has_room_for, only, outlook_at }
 import ./hours { at }
 import ./script { Shot }
 import ./timetable { timetable }
@@ -128,19 +129,23 @@ test "with two scenes left, an essential shot is dropped just when no order has 
   expect close_calls >= 10 and hopeless >= 10
 }
 
-test "however late the day starts, an essential shot is dropped just when no order has room" {
-  set_time_limit(180s)
-  var close_calls = 0, hopeless = 0
+test "however late the day starts, as many scenes are due as any order has room for" {
+  set_time_limit(300s)
+  var close_calls = 0, one_at_risk = 0, several_at_risk = 0
   for seed in 0..9 {
-    for now in at(11, 0) + seed..at(14, 0) by 30 {
+    for now in at(11, 0) + seed..at(17, 0) by 30 {
       var day = Day(Fortune { weather: Weather.all[seed % 3], seed })
       expect day.make(:wait(now))
       outlook = Outlook.of(day)
-      is_at_risk = propose(outlook, Draft {}).drops_an_essential()
-      if is_at_risk { expect not has_room_for_all(outlook) }
-      if is_at_risk { hopeless += 1 } else if now >= at(11, 30) { close_calls += 1 }
+      due = scenes_in_hand(propose(outlook, Draft {}))
+      expect not has_room_for(due + 1, outlook)
+      match Scene.all.count(scene => not outlook.is_lost(scene)) - due {
+        0 => if at(11, 30) <= now < at(14, 0) { close_calls += 1 }
+        1 => one_at_risk += 1
+        else => several_at_risk += 1
+      }
     }
   }
 
-  expect close_calls >= 10 and hopeless >= 10
+  expect close_calls >= 10 and one_at_risk >= 10 and several_at_risk >= 10
 }

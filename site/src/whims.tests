@@ -1,10 +1,11 @@
 // Whole days on which she often ignores the suggestion, and makes any call that the page offers.
 import random
-import ./advice { next_call, places_gained, standing }
+import ./advice { next_call, places_gained, scenes_in_hand, standing }
 import ./choices { Intent, choice }
 import ./day { Call, Day }
 import ./fortune { Fortune, Weather }
-import ./helpers { has_room_for_all }
+import ./helpers { has_room_for }
+import ./hours { at, crew_call }
 import ./journal { Journal }
 import ./outlook { Outlook }
 import ./proposal { Draft, Proposal }
@@ -42,9 +43,33 @@ test "odd calls keep the rules, with the planner's order" {
   expect Whim.all.filter(whim => not made.has(whim)) == []
 }
 
+test "odd calls keep the rules on a day that's already behind" {
+  set_time_limit(300s)
+  var made = Set<Whim>(), several_at_risk = 0
+  for seed in 200..218 {
+    fortune = Fortune { weather: Weather.all[seed % 3], seed }
+    play(fortune, edit made, start: at(12, 15) + 5 * (seed - 200), journal => {
+      proposal = journal.proposal()
+      check_drops_are_needed(proposal)
+      at_risk = Scene.all.count(scene => standing(scene, proposal) is :at_risk(_))
+      if at_risk > 1 { several_at_risk += 1 }
+      proposal
+    })
+  }
+
+  expect Whim.all.filter(whim => not made.has(whim)) == []
+  expect several_at_risk >= 20
+}
+
 // Adds each whim that had any effect to `made`, so that a test can tell that it tried them all.
-fn play(fortune: Fortune, edit made: Set<Whim>, plan: fn(Journal) -> Proposal) {
+fn play(
+  fortune: Fortune,
+  edit made: Set<Whim>,
+  start: Int = crew_call,
+  plan: fn(Journal) -> Proposal,
+) {
   var dice = random.new(fortune.seed), journal = Journal { fortune }
+  journal.record(:wait(start), Draft {})
   var last_shown: Proposal? = none
   for _ in 0..most_calls {
     before = journal.day()
@@ -152,13 +177,11 @@ fn check_news(shown: Proposal, proposal: Proposal, journal: Journal) {
   }
 }
 
-// An essential shot is only dropped if no order has room for them all. Otherwise, no optional shot
-// is dropped that could simply be added at the end.
+// No order has room for one more scene. If none is at risk, no optional shot is dropped that could
+// simply be added at the end.
 fn check_drops_are_needed(proposal: Proposal) {
-  if proposal.drops.any(job => job.shot.is_essential()) {
-    expect not has_room_for_all(proposal.outlook)
-    return
-  }
+  expect not has_room_for(scenes_in_hand(proposal) + 1, proposal.outlook)
+  if proposal.drops.any(job => job.shot.is_essential()) { return }
 
   planned = proposal.slots.map(slot => slot.job.shot)
   expect Proposal(proposal.outlook, Draft { ..proposal.draft, order: planned }).slots
