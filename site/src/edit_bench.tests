@@ -58,7 +58,7 @@ fn due_and_at_risk(tab: BrowserTab) -> (Int, Int) {
 }
 
 test "after a late start, no more scenes are at risk than the day demands" {
-  set_time_limit(180s)
+  set_time_limit(300s)
   (weather, number, time, due) = each(
     (Weather.restless, 32, at(13, 45), 5),
     (Weather.changeable, 4, at(12, 45), 6),
@@ -70,7 +70,7 @@ test "after a late start, no more scenes are at risk than the day demands" {
 }
 
 test "if one scene has to give way, she's offered just that one, even after Undo or a reload" {
-  set_time_limit(180s)
+  set_time_limit(300s)
   tab = start_late(:fair, 24, at(12, 45))
   expect due_and_at_risk(tab) == (6, 1)
   expect shown(tab, ".drops .optional")

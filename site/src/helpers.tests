@@ -27,12 +27,16 @@ pub fn only(scenes: [Scene], outlook: Outlook) -> Outlook {
   Outlook { ..outlook, dropped: Shot.all.filter(shot => not scenes.has(shot.scene)) }
 }
 
-// Whether some order, in some choice of lights, has room to end the day with `count` scenes complete.
+// Whether some order, in some choice of lights, has room to end the day with `count` scenes
+// complete.
 pub fn has_room_for(count: Int, outlook: Outlook) -> Bool {
   subsets(Scene.all.filter(scene => not outlook.is_lost(scene))).any(kept => {
     kept.size == count and subsets(kept.filter(scene => scene.lights.has(:cloud))).any(in_cloud => {
       jobs = Draft { in_cloud }.jobs(outlook)
-      has_an_order(outlook, jobs.filter(job => job.shot.is_essential() and kept.has(job.shot.scene)))
+      has_an_order(
+        outlook,
+        jobs.filter(job => job.shot.is_essential() and kept.has(job.shot.scene)),
+      )
     })
   })
 }

@@ -1,9 +1,10 @@
 // Searches for a good order. The search needs no proof: it only writes a Draft, and a Proposal
 // keeps the rules whatever its draft says.
 import random
+import ./advice { scenes_in_hand }
 import ./cost { cost, unfinished_scene }
 import ./outlook { Outlook }
-import ./packing { order_with_room }
+import ./packing { order_for_scenes }
 import ./proposal { Draft, Proposal }
 import ./script { Scene }
 import ./timetable { Job }
@@ -44,10 +45,16 @@ pub fn propose(outlook: Outlook, previous: Draft) -> Proposal {
     best = search.rescue(cheapest(outlook, [best] + search.fresh_orders()))
   }
 
-  if cost(outlook, best) >= unfinished_scene and search.last_resort() is some(jobs) { best = jobs }
-
   is_worthwhile = cost(outlook, best) + worthwhile_saving <= cost(outlook, standing)
-  Proposal(outlook, draft_of(if is_worthwhile { best } else { standing }))
+  var proposal = Proposal(outlook, draft_of(if is_worthwhile { best } else { standing }))
+
+  // The random search can miss a narrow way through, and only knows what `cost` tells it. So every
+  // order is tried before a scene is left at risk, and one that saves a scene wins at any cost.
+  while order_for_scenes(outlook, scenes_in_hand(proposal) + 1) is some(order) {
+    proposal = search.polish(order)
+  }
+
+  proposal
 }
 
 // Whether she has set up a shot that wasn't next, so that the old order is a poor place to start.
@@ -107,16 +114,13 @@ fn Search.rescue(edit self, jobs: [Job]) -> List<Job> {
   @with_optional_shots(@improve(essentials, tries: rough_search))
 }
 
-// The random search can miss a narrow way through, so every order is tried before a scene is put
-// at risk.
-fn Search.last_resort(edit self) -> List<Job>? {
-  for in_cloud in light_choices(@outlook) {
-    essentials = Draft { in_cloud }.jobs(@outlook).filter(job => job.shot.is_essential())
-    order = order_with_room(@outlook, essentials) else continue
-    return @with_optional_shots(@improve(order, tries: rough_search))
-  }
-
-  none
+// Makes a good order of one that only has room, unless that would give up any of its scenes.
+fn Search.polish(edit self, order: [Job]) -> Proposal {
+  rough = Proposal(@outlook, draft_of(order))
+  essentials = rough.draft.jobs(@outlook).filter(job => job.shot.is_essential())
+  jobs = @with_optional_shots(@improve(essentials, tries: rough_search))
+  polished = Proposal(@outlook, draft_of(jobs))
+  if scenes_in_hand(polished) >= scenes_in_hand(rough) { polished } else { rough }
 }
 
 // Puts each optional shot that's missing wherever it costs least.

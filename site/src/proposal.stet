@@ -166,6 +166,10 @@ pub fn Draft.jobs(self, outlook: Outlook) -> List<Job> {
   wanted.sorted_by(job => @order.find(job.shot) else @order.size)
 }
 
+pub fn Draft.essential_jobs(self, scene: Scene, outlook: Outlook) -> List<Job> {
+  scene.essentials().filter_map(shot => @job_for(shot, outlook))
+}
+
 pub fn Proposal.slot_for(self, shot: Shot) -> Slot? {
   @slots.first_where(slot => slot.job.shot == shot)
 }
