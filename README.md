@@ -71,14 +71,14 @@ These are proved for every input, for calls that return. The files are in site/s
 ## What's only tested
 
 - **That the order is a good one.** The planner is a randomized search, and it doesn't always make
-  the day. These are the days on which following every suggestion completes all seven scenes, and a
-  test fails if a change does worse. A day number brings the same takes in any weather, so the first
-  row's days share their bad luck.
+  the day. A test follows every suggestion on 405 days, 135 in each weather, and takes about seven
+  minutes. Its floors are rates, with room for the luck of the planner's dice.
 
-  | Day numbers                         | Fair     | Changeable | Restless |
-  |-------------------------------------|----------|------------|----------|
-  | 500 to 514                          | 13 of 15 | 11 of 15   | 9 of 15  |
-  | Thirty from 600, 700 and 800 apiece | 29 of 30 | 25 of 30   | 22 of 30 |
+  |                            | Floor, per 135 days | Floor, in all | Today  | Seven other dice |
+  |----------------------------|---------------------|---------------|--------|------------------|
+  | Scenes lost                | at most 25          | 75            | 60     | 50 to 63         |
+  | Days with all seven scenes | at least 111        | 333           | 350    | 350 to 361       |
+  | Shots in the cut           | at least 3,442      | 10,326        | 10,469 | 10,443 to 10,514 |
 
   On none of those days does the script's order do better. With a true forecast, and shots that keep
   to their slots, the planner loses no scene on the 15 days that are tried.

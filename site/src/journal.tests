@@ -27,18 +27,11 @@ test "following the proposals usually makes the day, and shooting in the script'
 
 type Survey { days_made: Int = 0, scenes_lost: Int = 0, shots_in_cut: Int = 0 }
 
-fn Survey.is_as_good_as(self, other: Survey) -> Bool {
-  @days_made >= other.days_made
-    and @scenes_lost <= other.scenes_lost
-    and @shots_in_cut >= other.shots_in_cut
-}
-
-// Follows every suggestion on `days` days, from day number `first`. On none of them may the
-// script's order complete more scenes.
-fn survey(weather: Weather, first: Int, days: Int) -> Survey {
+// Follows every suggestion on each day. On none of them may the script's order complete more
+// scenes.
+fn survey(fortunes: [Fortune]) -> Survey {
   var total = Survey {}
-  for seed in first..first + days {
-    fortune = Fortune { weather, seed }
+  for fortune in fortunes {
     planned = play(fortune, journal => journal.proposal()).footage
     in_order = play(fortune, journal => Proposal(Outlook.of(journal.day()), Draft {})).footage
     expect planned.complete_scenes() >= in_order.complete_scenes()
@@ -50,21 +43,23 @@ fn survey(weather: Weather, first: Int, days: Int) -> Survey {
   total
 }
 
-// The figures are what the planner gets today, so a change that does worse has to own up here.
-// A day number brings the same takes in any weather. So the first three rows share a run of bad
-// luck, and the others each have day numbers of their own.
-test "the planner does no worse on days that it wasn't tuned on" {
-  set_time_limit(180s)
-  (weather, first, days, days_made, scenes_lost, shots_in_cut) = each(
-    (Weather.fair, 500, 15, 13, 2, 397),
-    (Weather.changeable, 500, 15, 11, 5, 368),
-    (Weather.restless, 500, 15, 9, 7, 359),
-    (Weather.fair, 600, 30, 29, 1, 820),
-    (Weather.changeable, 700, 30, 25, 5, 770),
-    (Weather.restless, 800, 30, 22, 8, 728),
-  )
+// A day number brings the same takes in any weather. The weathers share 500 to 514, which are a run
+// of bad luck, and then each starts from a number of its own.
+fn survey_days(weather: Weather) -> List<Fortune> {
+  first = 600 + 100 * Int(weather)
+  seeds = List.filled_by(15, i => 500 + i) + List.filled_by(120, i => first + i)
+  seeds.map(seed => Fortune { weather, seed })
+}
 
-  expect survey(weather, first, days).is_as_good_as(Survey { days_made, scenes_lost, shots_in_cut })
+// The floors are rates, for every 135 days. They leave room for the luck of the planner's dice, as
+// README.md shows, so a change that fails here has done harm. Don't lower them.
+test "the planner seldom loses a scene, and gets most shots into the cut" {
+  set_time_limit(30m)
+  fortunes = Weather.all.flat_map(weather => survey_days(weather))
+  total = survey(fortunes)
+  expect total.scenes_lost * 135 <= 25 * fortunes.size
+  expect total.days_made * 135 >= 111 * fortunes.size
+  expect total.shots_in_cut * 135 >= 3_442 * fortunes.size
 }
 
 test "replaying a journal gives the day that its calls made" (fortune: Fortune, calls: List<Call>) {
