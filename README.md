@@ -48,9 +48,9 @@ These are proved for every input, for calls that return. The files are in site/s
    order. Every missing shot that could still be had is planned or proposed for dropping, unless
    you've dropped it or its scene is lost. (proposal.stet, timetable.stet)
 4. **The plan leaves time for the work.** Each planned shot has room for a take in steady light, by
-   the forecast. The crew has time to reframe, relight or move before each one, including the first.
-   Nothing is planned after the wrap, outdoors after sunset, or once you've dropped it.
-   (proposal.stet, timetable.stet)
+   the forecast, and for two unless its light or its cast goes first. The crew has time to reframe,
+   relight or move before each one, including the first. Nothing is planned after the wrap, outdoors
+   after sunset, or once you've dropped it. (proposal.stet, timetable.stet)
 5. **The journal's proposal is for the day as it now stands:** its time, camera, footage, dropped
    shots, forecast and makeup times. Until the wrap, the suggested call is never refused. It's only
    a wrap if no wanted shot has room in its scene's planned light, and it's only to give up a scene

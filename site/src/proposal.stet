@@ -5,8 +5,8 @@ import ./outlook { Outlook, can_roll }
 import ./script { Scene, Shot }
 import ./sky { Light }
 import ./timetable {
-  Job, Slot, fits_after, is_in_time_order, leaves_time_to_relight, leaves_time_to_start, suits,
-  timetable,
+  Job, Slot, fits_after, is_in_time_order, is_workable, leaves_time_to_relight,
+  leaves_time_to_start, suits, timetable,
 }
 
 // An order to try, and the scenes to play in cloud if there's still a choice. Shots that it leaves
@@ -33,6 +33,8 @@ pub type Proposal {
   claim every slot in @slots { suits(slot.span, slot.job, @outlook.forecast) }
   claim leaves_time_to_start(@slots, @outlook) and leaves_time_to_relight(@slots)
   claim is_in_time_order(@slots)
+  // Each shot has two takes where they fit.
+  claim is_workable(@slots, @outlook)
   // Nothing is planned after the wrap, or outdoors after dark, or once she has dropped it.
   claim every slot in @slots { slot.span.to <= lights_out(slot.job.shot) }
   claim every slot in @slots { not @outlook.dropped.has(slot.job.shot) }

@@ -19,6 +19,13 @@ pub type Sky { pub readonly spells: List<Spell> }
   claim every a in @spells {
     every b in @spells { a == b or are_apart(a, b) }
   }
+  // The spells of each light are in time order.
+  claim every later in 0..@spells.size {
+    every earlier in 0..later {
+      @spells[earlier].light != @spells[later].light
+        or @spells[earlier].span.to <= @spells[later].span.from
+    }
+  }
 
 spec fn are_apart(a: Spell, b: Spell) -> Bool {
   (a.light == :lamp) != (b.light == :lamp) or a.span.to <= b.span.from or b.span.to <= a.span.from
