@@ -67,6 +67,10 @@ These are proved for every input, for calls that return. The files are in site/s
      are missing and out of reach in one of the scene's lights.
    - A shot is *in the can* just when it has a good take in its scene's planned light. Failing
      that, it shows a good take in another light if it has one, even a light that the script forbids.
+8. **No more scenes are at risk than the day demands.** After every call, as many scenes are complete
+   or due as any order has room for, in any choice of lights. Room goes by the forecast, with two
+   takes a shot where they fit. That holds whatever the old order, the shot on camera or the weights
+   in cost.stet. (journal.stet, planner.stet, packing.stet)
 
 ## What's only tested
 
@@ -82,9 +86,10 @@ These are proved for every input, for calls that return. The files are in site/s
 
   On none of those days does the script's order do better. With a true forecast, and shots that keep
   to their slots, the planner loses no scene on the 15 days that are tried.
-- **That a scene is only "At risk" if no order has room for every essential shot,** going by the
-  forecast, and giving each shot two takes where they fit. That's compared with a plain search, on
-  days that start late and on days of odd calls. Which scene gives way is the random search's choice.
+- **That the search behind rule 8 comes back with an answer.** Its count of scenes is also compared
+  with a plain search, on days that start late and on days of odd calls. Where several choices keep
+  as many scenes, nothing says which scene gives way: that's up to the planner. How long a call
+  takes has only been measured by hand.
 - That no shot is planned twice, and that unless a scene is at risk, the planner drops no optional
   shot that would fit at the end of its order.
 - That a lost scene stays lost unless you put one of its shots back or undo, and that it names the
@@ -99,14 +104,16 @@ These are proved for every input, for calls that return. The files are in site/s
   and the day's report. That the page's own proposal keeps up with its day is a `tested claim` in
   session.stet, which is tried after every event of the page tests.
 
-One rule is checked at run time: an outlook's camera stands where the shot on it needs it to.
+Two rules are checked at run time: an outlook's camera stands where the shot on it needs it to, and
+an order that was found to have room for another scene really does keep one more.
 
 ## How it's put together
 
 The saved *journal* is a list of calls. Replaying it gives the *day*, and the *outlook* is the part
 of that which an assistant director could know. The *planner* searches at random for a good draft
-order, and tries every order (packing.stet) before it drops an essential shot. A *proposal* keeps
-the rules whatever the draft says. session.stet holds the state that the views draw.
+order, and then tries every order and light (packing.stet) for one more scene, until there's no room
+for another. A *proposal* keeps the other rules whatever the draft says. session.stet holds the state
+that the views draw.
 
 The page uses Stet's look, icons, dialogs, tooltips, shortcuts, list keys and data table. It leaves
 these:

@@ -90,6 +90,7 @@ pub fn standing(scene: Scene, proposal: Proposal) -> Standing {
   spec footage = proposal.outlook.footage
   claim (result is :complete(_)) == any light in scene.lights { is_covered(footage, scene, light) }
   claim (result is :lost(_)) == proposal.outlook.is_lost(scene)
+  claim (result is :complete(_) | :on_course(_, _)) == proposal.keeps(scene)
   claim if result is :complete(light) {
     scene.lights.has(light) and is_covered(footage, scene, light)
   }
@@ -105,6 +106,7 @@ pub fn standing(scene: Scene, proposal: Proposal) -> Standing {
   if not left_out.is_empty() { return :at_risk(left_out) }
 
   // The scene isn't lost, so it has a light, and each essential shot that it lacks is planned.
+  prove every job in proposal.drops { not scene.essentials().has(job.shot) }
   spec planned_light = proposal.draft.light_for(scene, outlook) else :lamp
   prove every shot in scene.essentials() {
     footage.has(shot, planned_light) or any slot in proposal.slots { slot.job.shot == shot }
@@ -167,6 +169,8 @@ spec fn are_the_gaps(shots: [Shot], scene: Scene, light: Light, outlook: Outlook
 }
 
 pub fn scenes_in_hand(proposal: Proposal) -> Int {
+  claim result == Scene.all.count(scene => proposal.keeps(scene))
+
   Scene.all.count(scene => standing(scene, proposal) is :complete(_) | :on_course(_, _))
 }
 

@@ -1,7 +1,7 @@
 // The record of a day: its weather, and each call that was made. Everything else is worked out
 // from this, so it's all that has to be saved, and Undo only has to forget the last entry.
 import json { Json }
-import ./advice { next_call, suggestion_is_allowed }
+import ./advice { next_call, scenes_in_hand, suggestion_is_allowed }
 import ./day { Call, Day }
 import ./fortune { Fortune }
 import ./outlook { Outlook, describes }
@@ -42,6 +42,13 @@ pub fn Journal.proposal(self) -> Proposal {
   claim every slot in result.slots {
     every actor in slot.job.shot.cast {
       @day().fortune.makeup_ends(actor) <= slot.span.from and slot.span.to <= actor.finish
+    }
+  }
+
+  // No other order, in any choice of lights, would have more scenes complete or due.
+  claim every draft: Draft {
+    if Proposal(result.outlook, draft) returns rival {
+      scenes_in_hand(rival) <= scenes_in_hand(result)
     }
   }
 

@@ -1,22 +1,38 @@
 // Finds an order that has room for a number of scenes, if there's any. It doesn't look for a good
 // one.
+import ./advice { scenes_in_hand }
 import ./outlook { Outlook }
-import ./proposal { Draft }
+import ./proposal { Draft, Proposal }
 import ./script { Scene, Setup, Shot }
-import ./timetable { Job, Slot, slot_after }
+import ./timetable { Crew, Job, Slot, crew_after, is_soonest, is_workable, slot_after }
+
+part proofs/packing
 
 // The essential shots that would leave `count` scenes complete, in an order that has room for them.
 pub fn order_for_scenes(outlook: Outlook, count: Int) -> List<Job>? {
-  add_scenes(outlook, [], Scene.all.filter(scene => not outlook.is_lost(scene)), count)
+  claim if result is none {
+    every rival: Proposal {
+      if identical(rival.outlook, outlook) { scenes_in_hand(rival) < count }
+    }
+  }
+
+  add_scenes(outlook, [], Scene.all, count)
 }
 
 // Finds room for `count` of the scenes, as well as for `order`, which fits by itself. Adding a
 // scene at a time is what keeps this quick: a few that clash are ruled out together with every
 // choice that has them, and each search starts from the last order that fitted.
 fn add_scenes(outlook: Outlook, order: [Job], scenes: [Scene], count: Int) -> List<Job>? {
+  claim if result is none { is_too_many(count, scenes, order, outlook) }
+
   if count <= 0 { return copy order }
-  if count > scenes.size { return none }
-  for needed in ways_to_finish(scenes[0], outlook) {
+  if count > scenes.count(scene => not outlook.is_lost(scene)) { return none }
+  ways = ways_to_finish(scenes[0], outlook)
+  for tried, needed in ways {
+    invariant every way in ways[..tried] {
+      is_too_many(count - 1, scenes[1..], order + way, outlook)
+    }
+
     longer = order_with_room(outlook, order + needed) else continue
     if add_scenes(outlook, longer, scenes[1..], count - 1) is some(found) { return found }
   }
@@ -26,8 +42,17 @@ fn add_scenes(outlook: Outlook, order: [Job], scenes: [Scene], count: Int) -> Li
 
 // The essential shots that a scene lacks, in each light that it could be planned in.
 fn ways_to_finish(scene: Scene, outlook: Outlook) -> List<List<Job>> {
+  claim every rival: Proposal {
+    if identical(rival.outlook, outlook) and rival.keeps(scene) {
+      any needed in result { plans_all(rival.slots, needed) }
+    }
+  }
+
+  if outlook.is_lost(scene) { return [] }
   usual = Draft {}.essential_jobs(scene, outlook)
   in_cloud = Draft { in_cloud: [scene] }.essential_jobs(scene, outlook)
+  proof kept_scene_is_planned(scene, Draft {}, usual, outlook)
+  proof kept_scene_is_planned(scene, Draft { in_cloud: [scene] }, in_cloud, outlook)
   if usual == in_cloud { [usual] } else { [usual, in_cloud] }
 }
 
@@ -38,14 +63,34 @@ type Packing {
   // free later never helps, so that needn't be tried.
   dead_ends: Map<(ShotSet, Setup), Int> = Map(),
 }
+  claim every (left, setup), free_at in @dead_ends {
+    is_hopeless(@jobs, left, Crew { free_at, setup }, @outlook)
+  }
 
 fn order_with_room(outlook: Outlook, jobs: [Job]) -> List<Job>? {
+  claim if result is some(order) {
+    every job in order { jobs.has(job) }
+  }
+
+  claim if result is none {
+    every plan: List<Slot> { not (is_workable(plan, outlook) and plans_all(plan, jobs)) }
+  }
+
   var packing = Packing { outlook, jobs }
   packing.order_after([], every_shot)
 }
 
 // An order in which the jobs whose shots are `left` could all follow `done`.
 fn Packing.order_after(edit self, done: [Slot], left: ShotSet) -> List<Job>? {
+  claim identical(@jobs, old @jobs) and identical(@outlook, old @outlook)
+  claim if result is some(order) {
+    every job in order { @jobs.has(job) }
+  }
+
+  claim if result is none {
+    is_hopeless(@jobs, left, crew_after(done, @outlook), @outlook)
+  }
+
   var choices = List<Slot>()
   for job in @jobs {
     // A job that has no room next has none later either.
@@ -53,7 +98,11 @@ fn Packing.order_after(edit self, done: [Slot], left: ShotSet) -> List<Job>? {
   }
 
   if choices.is_empty() { return [] }
-  for slot in choices {
+  for tried, slot in choices {
+    invariant every it in choices[..tried] {
+      is_hopeless(@jobs, left.without(it.job.shot), crew_after([it], @outlook), @outlook)
+    }
+
     rest = left.without(slot.job.shot)
     state = (rest, slot.job.shot.setup)
     if @dead_ends.get(state) is some(time) and time <= slot.span.to { continue }
@@ -61,6 +110,7 @@ fn Packing.order_after(edit self, done: [Slot], left: ShotSet) -> List<Job>? {
     @dead_ends[state] = slot.span.to
   }
 
+  proof no_way_on(@jobs, left, crew_after(done, @outlook), choices, @outlook)
   none
 }
 
@@ -71,4 +121,8 @@ const every_shot = ShotSet { bits: u32.max_value() }
 
 fn ShotSet.has(self, shot: Shot) -> Bool { (@bits & (1 << Int(shot))) != 0 }
 
-fn ShotSet.without(self, shot: Shot) -> ShotSet { ShotSet { bits: @bits & ~(1 << Int(shot)) } }
+fn ShotSet.without(self, shot: Shot) -> ShotSet {
+  claim every other: Shot { result.has(other) == (@has(other) and other != shot) }
+
+  ShotSet { bits: @bits & ~(1 << Int(shot)) }
+}

@@ -1,5 +1,6 @@
-// Searches for a good order. The search needs no proof: it only writes a Draft, and a Proposal
-// keeps the rules whatever its draft says.
+// Searches for a good order. The random search needs no proof: it only writes a Draft, a Proposal
+// keeps the rules whatever its draft says, and packing.stet finds any scene that it could have
+// kept.
 import random
 import ./advice { scenes_in_hand }
 import ./cost { cost, unfinished_scene }
@@ -31,6 +32,11 @@ type Search {
 pub fn propose(outlook: Outlook, previous: Draft) -> Proposal {
   claim identical(result.outlook, outlook)
 
+  // No more scenes are at risk than the day demands.
+  claim every rival: Proposal {
+    if identical(rival.outlook, outlook) { scenes_in_hand(rival) <= scenes_in_hand(result) }
+  }
+
   var search = Search {
     outlook,
     dice: random.new(outlook.now),
@@ -51,7 +57,9 @@ pub fn propose(outlook: Outlook, previous: Draft) -> Proposal {
   // The random search can miss a narrow way through, and only knows what `cost` tells it. So every
   // order is tried before a scene is left at risk, and one that saves a scene wins at any cost.
   while order_for_scenes(outlook, scenes_in_hand(proposal) + 1) is some(order) {
-    proposal = search.polish(order)
+    better = search.polish(order)
+    if scenes_in_hand(better) <= scenes_in_hand(proposal) { panic("the new order saves no scene") }
+    proposal = better
   }
 
   proposal

@@ -57,7 +57,8 @@ pub type Proposal {
       @drops.has(job) != (any slot in @slots { slot.job.shot == shot })
     }
   }
-  // It only proposes to drop a shot that's wanted.
+  // It only plans a shot that's wanted, and only proposes to drop one that is.
+  claim every slot in @slots { @draft.job_for(slot.job.shot, @outlook) == slot.job }
   claim every job in @drops { @draft.job_for(job.shot, @outlook) == job }
 
 spec fn lights_out(shot: Shot) -> Int {
@@ -169,7 +170,17 @@ pub fn Draft.jobs(self, outlook: Outlook) -> List<Job> {
 }
 
 pub fn Draft.essential_jobs(self, scene: Scene, outlook: Outlook) -> List<Job> {
+  claim every job in result {
+    job.shot.scene == scene and job.shot.need == :essential and @job_for(job.shot, outlook) == job
+  }
+
   scene.essentials().filter_map(shot => @job_for(shot, outlook))
+}
+
+// Whether the scene is complete, or will be if the plan holds.
+pub spec fn Proposal.keeps(self, scene: Scene) -> Bool {
+  not @outlook.is_lost(scene)
+    and not @drops.any(job => job.shot.scene == scene and job.shot.is_essential())
 }
 
 pub fn Proposal.slot_for(self, shot: Shot) -> Slot? {

@@ -1,0 +1,89 @@
+// Why the search misses nothing: whatever it rules out, no plan could have had.
+part of packing
+
+// No proposal that plans these jobs keeps `count` of the scenes.
+spec fn is_too_many(count: Int, scenes: [Scene], jobs: [Job], outlook: Outlook) -> Bool {
+  every rival: Proposal {
+    if identical(rival.outlook, outlook) and plans_all(rival.slots, jobs) {
+      scenes.count(scene => rival.keeps(scene)) < count
+    }
+  }
+}
+
+spec fn plans_all(plan: [Slot], jobs: [Job]) -> Bool {
+  every job in jobs {
+    any slot in plan { slot.job == job }
+  }
+}
+
+// No workable plan has all the jobs that are left, at times when the crew could be ready for them.
+spec fn is_hopeless(jobs: [Job], left: ShotSet, crew: Crew, outlook: Outlook) -> Bool {
+  every plan: List<Slot> {
+    not (is_workable(plan, outlook) and is_way_on(plan, jobs, left, crew))
+  }
+}
+
+spec fn is_way_on(plan: [Slot], jobs: [Job], left: ShotSet, crew: Crew) -> Bool {
+  every job in jobs {
+    if left.has(job.shot) {
+      any slot in plan {
+        slot.job == job and crew.ready_for(job.shot) <= slot.span.from
+      }
+    }
+  }
+}
+
+// A proposal that keeps a scene, in the draft's light, plans the essential jobs that the draft
+// does.
+proof fn kept_scene_is_planned(scene: Scene, draft: Draft, jobs: [Job], outlook: Outlook) {
+  require every job in jobs {
+    job.shot.scene == scene
+      and job.shot.need == :essential
+      and draft.job_for(job.shot, outlook) == job
+  }
+
+  claim every rival: Proposal {
+    is_same_light = rival.draft.in_cloud.has(scene) == draft.in_cloud.has(scene)
+    if identical(rival.outlook, outlook) and rival.keeps(scene) and is_same_light {
+      plans_all(rival.slots, jobs)
+    }
+  } by {
+    prove draft.light_for(scene, outlook) == rival.draft.light_for(scene, outlook)
+    prove every job in jobs { rival.draft.job_for(job.shot, outlook) == job }
+    prove every job in jobs { not rival.drops.has(job) }
+  }
+}
+
+// Whichever job a plan has first, one of the choices has it over as soon. So if every choice is
+// hopeless, there's no such plan.
+proof fn no_way_on(jobs: [Job], left: ShotSet, crew: Crew, choices: [Slot], outlook: Outlook) {
+  require any job in jobs { left.has(job.shot) }
+  require every job in jobs {
+    if left.has(job.shot) {
+      any slot in choices { slot.job == job and is_soonest(slot, crew, outlook.forecast) }
+    }
+  }
+
+  require every it in choices {
+    is_hopeless(jobs, left.without(it.job.shot), crew_after([it], outlook), outlook)
+  }
+
+  claim is_hopeless(jobs, left, crew, outlook)
+
+  prove every plan: List<Slot> {
+    not (is_workable(plan, outlook) and is_way_on(plan, jobs, left, crew))
+  } by {
+    place = plan.find_where(it => {
+      jobs.has(it.job) and left.has(it.job.shot) and crew.ready_for(it.job.shot) <= it.span.from
+    })
+
+    if place is some(first) {
+      job = plan[first].job
+      if choices.first_where(it => it.job == job and is_soonest(it, crew, outlook.forecast))
+          is some(choice) {
+        prove choice.span.to <= plan[first].span.to
+        prove is_way_on(plan, jobs, left.without(job.shot), crew_after([choice], outlook))
+      }
+    }
+  }
+}
