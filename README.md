@@ -75,7 +75,7 @@ These are proved for every input, for calls that return. The files are in site/s
 ## What's only tested
 
 - **That the order is a good one.** The planner is a randomized search, and it doesn't always make
-  the day. A test follows every suggestion on 405 days, 135 in each weather, and takes about seven
+  the day. A test follows every suggestion on 405 days, 135 in each weather, and takes about eight
   minutes. Its floors are rates, with room for the luck of the planner's dice.
 
   |                            | Floor, per 135 days | Floor, in all | Today  | Seven other dice |
