@@ -19,6 +19,21 @@ day number always bring the same clouds and takes. Press `?` for help and the ke
 
 It's written in Stet, whose pages are experimental.
 
+## Lunch
+
+**New day** has a **Lunch break** tick box. A first visit's day has lunch, and a day that was saved
+before there was any doesn't. The clouds, the makeup and the luck of the takes are the same either way.
+
+- **Break for lunch** takes 30 minutes, once a day, and begins from 13:00 to 16:00. Nobody shoots or
+  sets up, and the shot on camera stays ready. Makeup, finishing times and the wrap don't move. The
+  button says so if breaking now would cost any scenes, by the present forecast.
+- **Until it's taken, the clock can't pass 16:00.** A set-up, a wait or a smooth take that would end
+  later is refused, and a take that runs long is cut short. The day may wrap earlier without lunch.
+- **A proposal that runs past 16:00 includes it,** with each changeover wholly before it or wholly
+  after. For a shot that's planned before lunch, 16:00 is a finishing time.
+- **Room includes lunch.** A shot that can't be over by 16:00 has to wait for it, which counts in
+  whether its scene is due, at risk or lost, and on the what-if cards.
+
 ## Where the brief was open
 
 - **Is a shot that can no longer be made "proposed for dropping"?** Here it isn't. A scene is *lost*
