@@ -1,11 +1,21 @@
 // The simulated shoot: the calls that an assistant director can make, and what comes of each.
 import ./footage { Footage, Outcome, Take }
 import ./fortune { Fortune }
-import ./hours { Span, crew_call, sunset, wrap }
+import ./hours {
+  Span, crew_call, earliest_lunch, is_fed_in_time, is_proper_lunch, latest_lunch, lunch_from,
+  sunset, wrap,
+}
 import ./script { Actor, Changeover, Setup, Shot, changeover }
 import ./sky { Sky }
 
-pub type Call = set_up(Shot) | roll | wait(until: Int) | drop(List<Shot>) | restore(Shot) | wrap
+pub type Call =
+  | set_up(Shot)
+  | roll
+  | wait(until: Int)
+  | drop(List<Shot>)
+  | restore(Shot)
+  | lunch
+  | wrap
 
 pub type Refusal =
   | wrapped
@@ -16,18 +26,25 @@ pub type Refusal =
   | must_finish(Actor)
   | too_dark
   | too_late
+  | no_lunch_today
+  | too_soon_for_lunch
+  | had_lunch(Span)
+  | lunch_is_due
 
 // Time that the crew spent getting ready for a shot.
 pub data Rigging { work: Changeover, span: Span }
 
 pub type Day {
   pub readonly fortune: Fortune,
+  pub readonly has_lunch: Bool,
   pub readonly now: Int = crew_call,
   pub readonly setup: Setup = :tower,
   pub readonly on_camera: Shot? = none,
   pub readonly footage: Footage = Footage {},
   pub readonly rigging: List<Rigging> = [],
   pub readonly dropped: List<Shot> = [],
+  // When the crew had lunch, once they have.
+  pub readonly lunch: Span? = none,
   pub readonly is_wrapped: Bool = false,
 }
   claim crew_call <= @now <= wrap
@@ -42,6 +59,16 @@ pub type Day {
   claim every it in @footage.takes { it.span.from + it.shot.minutes <= it.span.to }
   // The camera stands where its shot needs it.
   claim if @on_camera is some(shot) { shot.setup == @setup }
+  // On a day with lunch, whatever is called, the crew never works over six hours without a meal.
+  claim if @has_lunch { is_fed_in_time(@lunch, @now) }
+  claim if @lunch is some(lunch) { @has_lunch and is_proper_lunch(lunch) and lunch.to <= @now }
+  // Nothing is shot or set up during lunch.
+  claim every it in @footage.takes { is_worked(it.span, @lunch, @now) }
+  claim every it in @rigging { is_worked(it.span, @lunch, @now) }
+
+spec fn is_worked(span: Span, lunch: Span?, now: Int) -> Bool {
+  span.to <= now and if lunch is some(meal) { span.is_apart_from(meal) }
+}
 
 // A good take's light held where the camera stood, from the take's first minute to its last.
 pub spec fn is_truly_lit(it: Take, sky: Sky) -> Bool {
@@ -51,13 +78,27 @@ pub spec fn is_truly_lit(it: Take, sky: Sky) -> Bool {
   }
 }
 
-pub fn Day.new(fortune: Fortune) -> Day { Day { fortune } }
+pub fn Day.new(fortune: Fortune, has_lunch: Bool = false) -> Day { Day { fortune, has_lunch } }
+
+pub fn Day.owes_lunch(self) -> Bool { @has_lunch and @lunch is none and not @is_wrapped }
 
 // Returns false if the call is refused.
 pub fn Day.make(edit self, call: Call) -> Bool {
   claim result == (old @refusal(call) is none)
   claim result or identical(self, old self)
-  claim @fortune == old @fortune and @now >= old @now
+  claim @fortune == old @fortune and @has_lunch == old @has_lunch and @now >= old @now
+
+  // Lunch can be called once, from 13:00. It changes nothing but the time.
+  claim if call == :lunch { result == (old @owes_lunch() and old @now >= earliest_lunch) }
+  claim if result and call == :lunch {
+    identical(self, Day {
+      ..old self,
+      now: old @now + 30,
+      lunch: Span { from: old @now, to: @now },
+    })
+  } else {
+    @lunch == old @lunch
+  }
 
   // Only rolling changes the footage. It adds a take of the shot on camera, for the time that
   // passed.
@@ -84,6 +125,7 @@ pub fn Day.make(edit self, call: Call) -> Bool {
     :wait(until) => @now = until
     :drop(shots) => @drop(shots)
     :restore(shot) => @dropped.retain(other => other != shot)
+    :lunch => @break_for_lunch()
     :wrap => @is_wrapped = true
   }
 
@@ -95,12 +137,17 @@ pub fn Day.refusal(self, call: Call) -> Refusal? {
   match call {
     :set_up(shot) if @on_camera == shot => :no_change
     :set_up(shot) if @dropped.has(shot) => :dropped
-    :set_up(shot) => lateness(shot, @now + changeover(@setup, shot.setup).minutes)
+    :set_up(shot) => {
+      ready = @now + changeover(@setup, shot.setup).minutes
+      lateness(shot, ready) else @hunger(ready)
+    }
     :roll => @roll_refusal()
     :wait(until) if until <= @now => :no_change
     :wait(until) if until > wrap => :too_late
+    :wait(until) => @hunger(until)
     :drop(shots) if shots.all(shot => @dropped.has(shot)) => :no_change
     :restore(shot) if not @dropped.has(shot) => :no_change
+    :lunch => @lunch_refusal()
     else => none
   }
 }
@@ -111,7 +158,18 @@ fn Day.roll_refusal(self) -> Refusal? {
     return :in_makeup(actor)
   }
 
-  lateness(shot, @now)
+  lateness(shot, @now) else @hunger(@now + shot.minutes)
+}
+
+fn Day.lunch_refusal(self) -> Refusal? {
+  if not @has_lunch { return :no_lunch_today }
+  if @lunch is some(lunch) { return :had_lunch(lunch) }
+  if @now < earliest_lunch { :too_soon_for_lunch } else { none }
+}
+
+// Why the crew couldn't go on as late as `end` without a break.
+fn Day.hunger(self, end: Int) -> Refusal? {
+  if @owes_lunch() and end > latest_lunch { :lunch_is_due } else { none }
 }
 
 // Why even a take that goes smoothly couldn't begin as late as `start`.
@@ -123,7 +181,7 @@ fn lateness(shot: Shot, start: Int) -> Refusal? {
 }
 
 fn Day.set_up(edit self, shot: Shot) {
-  proved require @now + changeover(@setup, shot.setup).minutes <= wrap
+  proved require @refusal(:set_up(shot)) is none
 
   work = changeover(@setup, shot.setup)
   @rigging.push(Rigging { work, span: Span { from: @now, to: @now + work.minutes } })
@@ -133,21 +191,22 @@ fn Day.set_up(edit self, shot: Shot) {
 }
 
 fn Day.roll(edit self, shot: Shot) {
-  proved require @on_camera == shot and @roll_refusal() is none
+  proved require @on_camera == shot and @refusal(:roll) is none
 
   next = @next_take(shot)
   @now = next.span.to
   @footage.takes.push(next)
 }
 
-// A take that runs long is stopped when someone in it has to leave.
+// A take that runs long is stopped when someone in it has to leave, or when lunch is due.
 fn Day.next_take(self, shot: Shot) -> Take {
   luck = @fortune.luck(shot, @footage.take_count(shot) + 1)
   natural_end = @now + shot.minutes + luck.overrun
-  span = Span { from: @now, to: min(natural_end, shot.finish()) }
+  stop = if @owes_lunch() { min(shot.finish(), latest_lunch) } else { shot.finish() }
+  span = Span { from: @now, to: min(natural_end, stop) }
   spell = @fortune.sky().spell_at(@now, is_indoors: shot.setup.is_indoors)
   outcome: Outcome = if span.to < natural_end {
-    :spoiled(:out_of_time)
+    :spoiled(if stop < shot.finish() { :lunch_was_due } else { :out_of_time })
   } else if spell is some(steady) and steady.span.covers(span) {
     if luck.mishap is some(mishap) { :spoiled(mishap) } else { :usable(steady.light, luck.stars) }
   } else {
@@ -155,6 +214,14 @@ fn Day.next_take(self, shot: Shot) -> Take {
   }
 
   Take { shot, span, outcome }
+}
+
+fn Day.break_for_lunch(edit self) {
+  proved require @refusal(:lunch) is none
+
+  lunch = lunch_from(@now)
+  @now = lunch.to
+  @lunch = lunch
 }
 
 fn Day.drop(edit self, shots: [Shot]) {

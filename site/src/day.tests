@@ -1,9 +1,9 @@
 import ./hours { at }
 
 // The first day on which `is_wanted` holds.
-fn day_where(is_wanted: fn(Fortune) -> Bool) -> Day {
+fn day_where(is_wanted: fn(Fortune) -> Bool, has_lunch: Bool = false) -> Day {
   fortunes = List.filled_by(200, seed => Fortune { weather: :changeable, seed })
-  Day(fortunes.first_where(is_wanted) else panic("no seed gives such a day"))
+  Day(fortunes.first_where(is_wanted) else panic("no seed gives such a day"), has_lunch: has_lunch)
 }
 
 fn Day.make_all(edit self, calls: [Call]) {
@@ -71,8 +71,45 @@ test "a dropped shot leaves the camera, and can't come back until it's restored"
   day.make_all([:restore(:s1a), :set_up(:s1a), :roll])
 }
 
-test "time never runs backward" (fortune: Fortune, calls: List<Call>) {
-  var day = Day(fortune)
+test "lunch takes half an hour, once, and begins from 13:00 to 16:00" {
+  start = each(at(13, 0), at(16, 0))
+  var day = day_where(_ => true, has_lunch: true)
+  day.make_all([:set_up(:s7a), :wait(at(12, 59))])
+  expect day.refusal(:lunch) == :too_soon_for_lunch
+  day.make_all([:wait(start), :lunch])
+  expect day.now == start + 30 and day.on_camera == :s7a
+  expect day.refusal(:lunch) == :had_lunch(Span { from: start, to: start + 30 })
+  day.make_all([:roll, :wait(at(19, 30))])
+}
+
+test "until lunch, a set-up, a wait or a take may end at 16:00, and no later" {
+  (call, minutes) = each((Call.set_up(:s7b), 4), (Call.set_up(:s1a), 18), (Call.roll, 7))
+  var day = day_where(_ => true, has_lunch: true)
+  day.make_all([:set_up(:s7a), :wait(at(16, 0) - minutes)])
+  expect day.refusal(call) is none and day.refusal(:wait(at(16, 0))) is none
+  day.make_all([:wait(day.now + 1)])
+  expect day.refusal(call) == :lunch_is_due and day.refusal(:wait(at(16, 1))) == :lunch_is_due
+  day.make_all([:lunch, call])
+}
+
+test "a call that would be refused anyway isn't put down to lunch" {
+  var day = day_where(_ => true, has_lunch: true)
+  day.make_all([:set_up(:s3b), :drop([:s7a]), :wait(at(16, 0))])
+  expect day.refusal(:roll) == :must_finish(:pip)
+    and day.refusal(:set_up(:s1c)) == :must_finish(:pip)
+  expect day.refusal(:set_up(:s7a)) == :dropped and day.refusal(:wait(at(19, 31))) == :too_late
+}
+
+test "a day may wrap without its lunch, and a day that has none can't call it" {
+  var day = day_where(_ => true, has_lunch: true), plain = day_where(_ => true)
+  day.make_all([:wait(at(16, 0)), :wrap])
+  expect day.refusal(:lunch) == :wrapped and not day.owes_lunch()
+  plain.make_all([:wait(at(14, 0))])
+  expect plain.refusal(:lunch) == :no_lunch_today
+}
+
+test "time never runs backward" (fortune: Fortune, has_lunch: Bool, calls: List<Call>) {
+  var day = Day(fortune, has_lunch: has_lunch)
   for call in calls {
     before = day.now
     _ = day.make(call)
@@ -108,5 +145,25 @@ test "a take is good just when its luck, its cast's hours and its light all hold
     }
 
     expect day.footage.takes[0].outcome == expected
+  }
+}
+
+type Minutes = Int where 3 <= it <= 18
+
+test "a take is the same with lunch as without, unless it would run past 16:00" (
+  fortune: Fortune,
+  minutes_left: Minutes,
+) {
+  for start in [at(14, 30) - minutes_left, at(16, 0) - minutes_left] {
+    for shot in Shot.all {
+      var day = Day(fortune, has_lunch: true), plain = Day(fortune)
+      if not (day.make(:set_up(shot)) and day.make(:wait(start)) and day.make(:roll)) { continue }
+      plain.make_all([:set_up(shot), :wait(start), :roll])
+      if plain.now <= at(16, 0) {
+        expect day.footage == plain.footage
+      } else {
+        expect day.now == at(16, 0) and day.footage.takes[0].outcome == :spoiled(:lunch_was_due)
+      }
+    }
   }
 }

@@ -13,6 +13,7 @@ pub table Mishap | label: Str {
   plane          | "a plane went over"
   light_changed  | "the light changed mid-take"
   out_of_time    | "it was cut short at finishing time"
+  lunch_was_due  | "it was cut short for lunch"
 }
 
 pub type Outcome = usable(light: Light, stars: Stars) | spoiled(Mishap)

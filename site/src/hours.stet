@@ -5,6 +5,11 @@ pub const golden_hour = at(17, 20)
 pub const sunset = at(18, 30)
 pub const wrap = at(19, 30)
 
+// Lunch may begin at either of these times, or at any between them.
+pub const earliest_lunch = at(13, 0)
+pub const latest_lunch = at(16, 0)
+pub const lunch_minutes = 30
+
 pub fn at(hour: Int, minute: Int) -> Int { hour * 60 + minute }
 
 // A stretch of the day, which includes `from` and stops just short of `to`.
@@ -19,6 +24,21 @@ pub fn Span.covers(self, other: Span) -> Bool { @from <= other.from and other.to
 // If the two don't meet, the result ends before it begins, and so nothing fits in it.
 pub fn Span.overlap(self, other: Span) -> Span {
   Span { from: max(@from, other.from), to: min(@to, other.to) }
+}
+
+pub spec fn Span.is_apart_from(self, other: Span) -> Bool { @to <= other.from or other.to <= @from }
+
+pub fn lunch_from(start: Int) -> Span { Span { from: start, to: start + lunch_minutes } }
+
+// Lunch takes half an hour, and begins from 13:00 to 16:00.
+pub spec fn is_proper_lunch(lunch: Span) -> Bool {
+  at(13, 0) <= lunch.from <= at(16, 0) and lunch.to == lunch.from + 30
+}
+
+// The crew, who start at the crew call and stop at `end`, never work for over six hours on end.
+pub spec fn is_fed_in_time(lunch: Span?, end: Int) -> Bool {
+  meal = lunch else return end - crew_call <= 6 * 60
+  meal.from - crew_call <= 6 * 60 and end - meal.to <= 6 * 60
 }
 
 pub fn clock(time: Int) -> Text { "{time / 60}:{(time % 60).zero_pad(2)}" }

@@ -1,5 +1,6 @@
-// The record of a day: its weather, and each call that was made. Everything else is worked out
-// from this, so it's all that has to be saved, and Undo only has to forget the last entry.
+// The record of a day: its weather, whether it has lunch, and each call that was made. Everything
+// else is worked out from this, so it's all that has to be saved, and Undo only has to forget the
+// last entry.
 import json { Json }
 import ./advice { next_call, scenes_in_hand, suggestion_is_allowed }
 import ./day { Call, Day }
@@ -11,17 +12,18 @@ import ./proposal { Draft, Proposal }
 // `draft` is the order that stood when the call was made, which the next proposal starts from.
 pub data Entry { call: Call, draft: Draft }
 
-pub data Journal { fortune: Fortune, entries: List<Entry> = [] }
+// Days that were saved before there was any lunch go on without it.
+pub data Journal { fortune: Fortune, has_lunch: Bool = false, entries: List<Entry> = [] }
 pub Journal is Json
 
 pub fn Journal.day(self) -> Day {
-  var day = Day(@fortune)
+  var day = Day(@fortune, has_lunch: @has_lunch)
   for entry in @entries { _ = day.make(entry.call) }
   day
 }
 
 pub fn Journal.day_before_last_call(self) -> Day {
-  Journal { fortune: @fortune, entries: @entries[..max(0, @entries.size - 1)] }.day()
+  Journal { ..self, entries: @entries[..max(0, @entries.size - 1)] }.day()
 }
 
 fn Journal.previous_draft(self) -> Draft { @entries.last()?.draft else Draft {} }

@@ -62,8 +62,12 @@ test "the planner seldom loses a scene, and gets most shots into the cut" {
   expect total.shots_in_cut * 135 >= 3_442 * fortunes.size
 }
 
-test "replaying a journal gives the day that its calls made" (fortune: Fortune, calls: List<Call>) {
-  var journal = Journal { fortune }, day = Day(fortune)
+test "replaying a journal gives the day that its calls made" (
+  fortune: Fortune,
+  has_lunch: Bool,
+  calls: List<Call>,
+) {
+  var journal = Journal { fortune, has_lunch }, day = Day(fortune, has_lunch: has_lunch)
   for call in calls {
     before = copy day
     journal.record(call, Draft {})

@@ -2,7 +2,7 @@
 import ./advice { Hold, hold_before, next_call, scene_to_give_up, standing }
 import ./day { Call, Day, Refusal }
 import ./footage { Outcome, Stars }
-import ./hours { clock, duration }
+import ./hours { clock, duration, earliest_lunch, latest_lunch }
 import ./outlook { Outlook }
 import ./proposal { Proposal }
 import ./script { Actor, Changeover, Scene, Shot }
@@ -47,6 +47,10 @@ pub fn refusal(reason: Refusal) -> Text {
     :must_finish(actor) => "{actor.label} finishes at {clock(actor.finish)}"
     :too_dark => "Not enough daylight"
     :too_late => "Not enough of the day left"
+    :no_lunch_today => "This day has no lunch"
+    :too_soon_for_lunch => "Not before {clock(earliest_lunch)}"
+    :had_lunch(lunch) => "Lunch was at {clock(lunch.from)}"
+    :lunch_is_due => "Lunch is due by {clock(latest_lunch)}"
   }
 }
 
@@ -86,6 +90,7 @@ pub fn headline(call: Call, before: Day, after: Day) -> Text {
     :wait(_) => "The crew stood by for {spent}."
     :drop(shots) => "Dropped {slates(shots)}."
     :restore(shot) => "Put {shot.slate()} back."
+    :lunch => "The crew broke for lunch, and is back at {clock(after.now)}."
     :wrap => "That's a wrap, at {clock(after.now)}."
   }
 }
