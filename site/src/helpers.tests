@@ -23,6 +23,8 @@ pub fn outlook_at(now: Int, takes: List<Take> = [], changes: List<Int> = []) -> 
   }
 }
 
+pub fn before_lunch(outlook: Outlook) -> Outlook { Outlook { ..outlook, owes_lunch: true } }
+
 pub fn only(scenes: [Scene], outlook: Outlook) -> Outlook {
   Outlook { ..outlook, dropped: Shot.all.filter(shot => not scenes.has(shot.scene)) }
 }

@@ -35,6 +35,28 @@ pub spec fn is_proper_lunch(lunch: Span) -> Bool {
   at(13, 0) <= lunch.from <= at(16, 0) and lunch.to == lunch.from + 30
 }
 
+// The crew is free from `free_at`, and has both lunch and a changeover of `work` minutes before
+// `start`. The changeover comes wholly before lunch or wholly after it.
+pub spec fn fits_lunch(lunch: Span, free_at: Int, work: Int, start: Int) -> Bool {
+  is_proper_lunch(lunch)
+    and (
+      (free_at + work <= lunch.from and lunch.to <= start)
+        or (free_at <= lunch.from and lunch.to + work <= start)
+    )
+}
+
+// When a crew that would have been ready at `ready` is ready, if it has lunch as well.
+pub fn after_lunch(ready: Int) -> Int { max(ready, earliest_lunch) + lunch_minutes }
+
+// That's the soonest that lunch allows, at whatever time it's called.
+pub proof fn no_lunch_is_sooner(free_at: Int, work: Int, start: Int) {
+  require free_at <= latest_lunch and 0 <= work <= 60
+
+  claim (after_lunch(free_at + work) <= start) == any from: Int {
+    fits_lunch(Span { from, to: from + 30 }, free_at, work, start)
+  }
+}
+
 // The crew, who start at the crew call and stop at `end`, never work for over six hours on end.
 pub spec fn is_fed_in_time(lunch: Span?, end: Int) -> Bool {
   meal = lunch else return end - crew_call <= 6 * 60

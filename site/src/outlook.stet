@@ -2,7 +2,7 @@
 // and not from the Day, so they can't peek at the real sky or at how a take will go.
 import ./day { Day }
 import ./footage { Footage }
-import ./hours { Span, wrap }
+import ./hours { Span, after_lunch, latest_lunch, wrap }
 import ./script { Actor, Changeover, Scene, Setup, Shot, changeover }
 import ./sky { Light, Sky }
 
@@ -15,7 +15,8 @@ pub data Outlook {
   // When each actor's makeup ends. Anyone who's missing is out when they're due.
   makeup: Map<Actor, Int>,
   forecast: Sky,
-} where (on_camera?.setup else setup) == setup
+  owes_lunch: Bool = false,
+} where (on_camera?.setup else setup) == setup and (now <= latest_lunch or not owes_lunch)
 
 pub fn Outlook.of(day: Day) -> Outlook {
   claim describes(result, day)
@@ -29,6 +30,7 @@ pub fn Outlook.of(day: Day) -> Outlook {
     dropped: day.dropped,
     makeup: Map.of(Actor.all, actor => (actor, day.fortune.makeup_ends(actor))),
     forecast: day.fortune.forecast(day.now),
+    owes_lunch: day.owes_lunch(),
   }
 }
 
@@ -40,6 +42,7 @@ pub spec fn describes(outlook: Outlook, day: Day) -> Bool {
     and outlook.footage == day.footage
     and outlook.dropped == day.dropped
     and outlook.forecast == day.fortune.forecast(day.now)
+    and outlook.owes_lunch == day.owes_lunch()
     and every actor: Actor { outlook.ready(actor) == day.fortune.makeup_ends(actor) }
 }
 
@@ -50,11 +53,13 @@ pub fn Outlook.changeover_to(self, shot: Shot) -> Changeover? {
   if @on_camera == shot { none } else { changeover(@setup, shot.setup) }
 }
 
-// The rest of the day in which the camera and all of a shot's cast could be there.
+fn Outlook.camera_ready(self, shot: Shot) -> Int { @now + (@changeover_to(shot)?.minutes else 0) }
+
+// The rest of the day in which the camera and all of a shot's cast could be there, lunch aside.
 pub fn Outlook.hours_for(self, shot: Shot) -> Span {
   claim every actor in shot.cast { @ready(actor) <= result.from and result.to <= actor.finish }
 
-  camera_ready = @now + (@changeover_to(shot)?.minutes else 0)
+  camera_ready = @camera_ready(shot)
   cast_ready = shot.cast.map(actor => @ready(actor)).max() else camera_ready
   Span { from: max(camera_ready, cast_ready), to: shot.finish() }
 }
@@ -65,13 +70,22 @@ pub fn Outlook.is_within_reach(self, shot: Shot, light: Light) -> Bool {
   claim result == (not @dropped.has(shot) and any start: Int { can_roll(self, shot, light, start) })
 
   chance = @hours_for(shot).overlap(light.hours)
-  prove can_roll(self, shot, light, chance.from) == (chance.from + shot.minutes <= chance.to)
-  not @dropped.has(shot) and chance.minutes() >= shot.minutes
+  waits_for_lunch = @owes_lunch and chance.from + shot.minutes > latest_lunch
+  from = if waits_for_lunch {
+    max(chance.from, after_lunch(@camera_ready(shot)))
+  } else {
+    chance.from
+  }
+
+  prove can_roll(self, shot, light, from) == (from + shot.minutes <= chance.to)
+  not @dropped.has(shot) and from + shot.minutes <= chance.to
 }
 
 pub spec fn can_roll(outlook: Outlook, shot: Shot, light: Light, start: Int) -> Bool {
   end = start + shot.minutes
-  start >= outlook.now + (outlook.changeover_to(shot)?.minutes else 0)
+  ready = outlook.now + (outlook.changeover_to(shot)?.minutes else 0)
+  start >= ready
+    and (not outlook.owes_lunch or end <= latest_lunch or start >= after_lunch(ready))
     and light.hours.from <= start
     and end <= light.hours.to
     and every actor in shot.cast { outlook.ready(actor) <= start and end <= actor.finish }

@@ -1,5 +1,5 @@
 import ./fortune { Fortune }
-import ./helpers { good, outlook_at }
+import ./helpers { before_lunch, good, outlook_at }
 import ./hours { at }
 
 test "a shot's hours run from its last actor's makeup to its first actor's finish" {
@@ -16,6 +16,18 @@ test "a scene is lost on the minute that its last shot no longer fits" {
   expect outlook_at(at(14, 22), takes: takes).is_lost(:arrival)
 }
 
+test "a shot that can't be over by 16:00 has to wait for lunch, which can lose its scene" {
+  // 5A needs 18 minutes to move indoors, 30 for lunch and 9 to shoot, and Voss leaves at 16:45.
+  expect not before_lunch(outlook_at(at(15, 48))).is_lost(:logbook)
+  expect before_lunch(outlook_at(at(15, 49))).is_lost(:logbook)
+  expect not outlook_at(at(15, 49)).is_lost(:logbook)
+}
+
+test "a shot that can be over by 16:00 needn't wait for lunch" {
+  takes = [good(:s1b, :sun), good(:s1d, :sun)]
+  expect before_lunch(outlook_at(at(14, 21), takes: takes)).open_lights(:arrival) == [:sun]
+}
+
 test "a scene outlives an actor whose shots are done, but only in their light" {
   outlook = outlook_at(at(15, 0), takes: [good(:s1b, :cloud), good(:s1c, :cloud)])
   expect outlook.open_lights(:arrival) == [:cloud]
@@ -26,8 +38,8 @@ test "dropping an essential shot loses its scene, and dropping an optional one d
   expect Scene.all.filter(scene => outlook.is_lost(scene)) == [:kite]
 }
 
-test "wrapping early loses every unfinished scene" {
-  var day = Day(Fortune { weather: :fair, seed: 1 })
+test "wrapping early loses every unfinished scene" (has_lunch: Bool) {
+  var day = Day(Fortune { weather: :fair, seed: 1 }, has_lunch: has_lunch)
   expect day.make(:wrap)
   expect Scene.all.all(scene => Outlook.of(day).is_lost(scene))
 }
