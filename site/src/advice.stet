@@ -7,7 +7,7 @@ import ./script { Actor, Scene, Shot }
 import ./sky { Light }
 import ./timetable { Slot, fits_after, timetable }
 
-pub type Hold = for_makeup(Actor) | for_light(Light)
+pub type Hold = for_makeup(Actor) | for_light(Light) | for_lunch
 
 pub type Standing =
   | complete(Light)
@@ -33,8 +33,11 @@ pub fn next_call(proposal: Proposal) -> Call {
     return :drop(scene.essentials())
   }
 
+  now = proposal.outlook.now
+  if slot.lunch is some(lunch) and lunch.from == now { return :lunch }
   if slot.changeover is not none { return :set_up(slot.job.shot) }
-  if slot.span.from > proposal.outlook.now { :wait(slot.span.from) } else { :roll }
+  start = slot.lunch?.from else slot.span.from
+  if start > now { :wait(start) } else { :roll }
 }
 
 // A scene at risk keeps the optional shots off the board, even once it has no shot of its own

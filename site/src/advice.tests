@@ -1,4 +1,4 @@
-import ./helpers { good, only, outlook_at }
+import ./helpers { before_lunch, good, only, outlook_at }
 import ./hours { at }
 import ./proposal { Draft }
 
@@ -9,6 +9,20 @@ test "the next call is to set up, then to wait for makeup, then to roll, and at 
   expect next_call(Proposal(outlook, draft)) == :wait(at(10, 30))
   expect next_call(Proposal(Outlook { ..outlook, now: at(10, 30) }, draft)) == :roll
   expect next_call(Proposal(only([], outlook), draft)) == :wrap
+}
+
+test "lunch is called in its turn, after any changeover and hold that come before 13:00" {
+  draft = Draft { order: [:s1c], lunch_before: :s1c }
+  outlook = before_lunch(outlook_at(at(12, 50)))
+  expect next_call(Proposal(outlook, draft)) == :set_up(:s1c)
+  expect next_call(Proposal(Outlook { ..outlook, on_camera: :s1c }, draft)) == :wait(at(13, 0))
+  expect next_call(Proposal(Outlook { ..outlook, now: at(13, 0) }, draft)) == :lunch
+}
+
+test "at 16:00 the next call is lunch, unless there's nothing to come back for" {
+  outlook = before_lunch(outlook_at(at(16, 0)))
+  expect next_call(Proposal(only([:watch], outlook), Draft {})) == :lunch
+  expect next_call(Proposal(only([], outlook), Draft {})) == :wrap
 }
 
 test "a wait is put down to makeup or to the light" {

@@ -39,10 +39,8 @@ pub spec fn is_proper_lunch(lunch: Span) -> Bool {
 // `start`. The changeover comes wholly before lunch or wholly after it.
 pub spec fn fits_lunch(lunch: Span, free_at: Int, work: Int, start: Int) -> Bool {
   is_proper_lunch(lunch)
-    and (
-      (free_at + work <= lunch.from and lunch.to <= start)
-        or (free_at <= lunch.from and lunch.to + work <= start)
-    )
+    and ((free_at + work <= lunch.from and lunch.to <= start)
+      or (free_at <= lunch.from and lunch.to + work <= start))
 }
 
 // When a crew that would have been ready at `ready` is ready, if it has lunch as well.

@@ -5,6 +5,7 @@ import json { Json }
 import ./advice { next_call, scenes_in_hand, suggestion_is_allowed }
 import ./day { Call, Day }
 import ./fortune { Fortune }
+import ./hours { is_fed_in_time }
 import ./outlook { Outlook, describes }
 import ./planner { propose }
 import ./proposal { Draft, Proposal }
@@ -47,7 +48,15 @@ pub fn Journal.proposal(self) -> Proposal {
     }
   }
 
-  // No other order, in any choice of lights, would have more scenes complete or due.
+  // On a day with lunch, no plan has the crew work over six hours without a meal.
+  claim if @day().has_lunch and not @day().is_wrapped {
+    every slot in result.slots {
+      is_fed_in_time(@day().lunch else result.lunch(), slot.span.to)
+    }
+  }
+
+  // No other order, in any choice of lights and with lunch at any time, would have more scenes
+  // complete or due.
   claim every draft: Draft {
     if Proposal(result.outlook, draft) returns rival {
       scenes_in_hand(rival) <= scenes_in_hand(result)

@@ -4,12 +4,15 @@ import ./advice { scenes_in_hand }
 import ./outlook { Outlook }
 import ./proposal { Draft, Proposal }
 import ./script { Scene, Setup, Shot }
-import ./timetable { Crew, Job, Slot, crew_after, is_soonest, is_workable, slot_after }
+import ./timetable {
+  Crew, Job, Slot, crew_after, is_full_length, is_workable, slot_before_lunch, slot_with_lunch_done,
+}
 
 part proofs/packing
 
-// The essential shots that would leave `count` scenes complete, in an order that has room for them.
-pub fn order_for_scenes(outlook: Outlook, count: Int) -> List<Job>? {
+// The essential shots that would leave `count` scenes complete, in an order that has room for them
+// and for any lunch.
+pub fn order_for_scenes(outlook: Outlook, count: Int) -> List<Slot>? {
   claim if result is none {
     every rival: Proposal {
       if identical(rival.outlook, outlook) { scenes_in_hand(rival) < count }
@@ -19,13 +22,16 @@ pub fn order_for_scenes(outlook: Outlook, count: Int) -> List<Job>? {
   add_scenes(outlook, [], Scene.all, count)
 }
 
-// Finds room for `count` of the scenes, as well as for `order`, which fits by itself. Adding a
+// Finds room for `count` of the scenes, as well as for `plan`, which fits by itself. Adding a
 // scene at a time is what keeps this quick: a few that clash are ruled out together with every
 // choice that has them, and each search starts from the last order that fitted.
-fn add_scenes(outlook: Outlook, order: [Job], scenes: [Scene], count: Int) -> List<Job>? {
-  claim if result is none { is_too_many(count, scenes, order, outlook) }
+fn add_scenes(outlook: Outlook, plan: [Slot], scenes: [Scene], count: Int) -> List<Slot>? {
+  claim if result is none {
+    is_too_many(count, scenes, plan.map(slot => slot.job), outlook)
+  }
 
-  if count <= 0 { return copy order }
+  if count <= 0 { return copy plan }
+  spec order = plan.map(slot => slot.job)
   if count > scenes.count(scene => not outlook.is_lost(scene)) { return none }
   ways = ways_to_finish(scenes[0], outlook)
   for tried, needed in ways {
@@ -33,11 +39,11 @@ fn add_scenes(outlook: Outlook, order: [Job], scenes: [Scene], count: Int) -> Li
       is_too_many(count - 1, scenes[1..], order + way, outlook)
     }
 
-    longer = order_with_room(outlook, order + needed) else continue
+    longer = order_with_room(outlook, plan.map(slot => slot.job) + needed) else continue
     if add_scenes(outlook, longer, scenes[1..], count - 1) is some(found) { return found }
   }
 
-  add_scenes(outlook, order, scenes[1..], count)
+  add_scenes(outlook, plan, scenes[1..], count)
 }
 
 // The essential shots that a scene lacks, in each light that it could be planned in.
@@ -59,17 +65,17 @@ fn ways_to_finish(scene: Scene, outlook: Outlook) -> List<List<Job>> {
 type Packing {
   outlook: read Outlook,
   jobs: [Job],
-  // With these shots left and the camera here, being free at this time has proved too late. Being
-  // free later never helps, so that needn't be tried.
-  dead_ends: Map<(ShotSet, Setup), Int> = Map(),
+  // With these shots left, the camera here and lunch owed or not, being free at this time has
+  // proved too late. Being free later never helps, so that needn't be tried.
+  dead_ends: Map<(ShotSet, Setup, Bool), Int> = Map(),
 }
-  claim every (left, setup), free_at in @dead_ends {
-    is_hopeless(@jobs, left, Crew { free_at, setup }, @outlook)
+  claim every (left, setup, owes_lunch), free_at in @dead_ends {
+    is_hopeless(@jobs, left, Crew { free_at, setup, owes_lunch }, @outlook)
   }
 
-fn order_with_room(outlook: Outlook, jobs: [Job]) -> List<Job>? {
+fn order_with_room(outlook: Outlook, jobs: [Job]) -> List<Slot>? {
   claim if result is some(order) {
-    every job in order { jobs.has(job) }
+    every slot in order { jobs.has(slot.job) }
   }
 
   claim if result is none {
@@ -81,10 +87,10 @@ fn order_with_room(outlook: Outlook, jobs: [Job]) -> List<Job>? {
 }
 
 // An order in which the jobs whose shots are `left` could all follow `done`.
-fn Packing.order_after(edit self, done: [Slot], left: ShotSet) -> List<Job>? {
+fn Packing.order_after(edit self, done: [Slot], left: ShotSet) -> List<Slot>? {
   claim identical(@jobs, old @jobs) and identical(@outlook, old @outlook)
   claim if result is some(order) {
-    every job in order { @jobs.has(job) }
+    every slot in order { @jobs.has(slot.job) }
   }
 
   claim if result is none {
@@ -93,8 +99,14 @@ fn Packing.order_after(edit self, done: [Slot], left: ShotSet) -> List<Job>? {
 
   var choices = List<Slot>()
   for job in @jobs {
+    if not left.has(job.shot) { continue }
+    hungry = slot_before_lunch(done, job, @outlook)
+    fed = slot_with_lunch_done(done, job, @outlook)
+
     // A job that has no room next has none later either.
-    if left.has(job.shot) { choices.push(try slot_after(done, job, @outlook)) }
+    if hungry is none and fed is none { return none }
+    if hungry is some(slot) { choices.push(slot) }
+    if fed is some(slot) { choices.push(slot) }
   }
 
   if choices.is_empty() { return [] }
@@ -104,9 +116,9 @@ fn Packing.order_after(edit self, done: [Slot], left: ShotSet) -> List<Job>? {
     }
 
     rest = left.without(slot.job.shot)
-    state = (rest, slot.job.shot.setup)
+    state = (rest, slot.job.shot.setup, slot.is_before_lunch)
     if @dead_ends.get(state) is some(time) and time <= slot.span.to { continue }
-    if @order_after([slot], rest) is some(order) { return [slot.job] + order }
+    if @order_after([slot], rest) is some(order) { return [slot] + order }
     @dead_ends[state] = slot.span.to
   }
 

@@ -8,7 +8,7 @@ import ./outlook { Outlook }
 import ./packing { order_for_scenes }
 import ./proposal { Draft, Proposal }
 import ./script { Scene }
-import ./timetable { Job }
+import ./timetable { Job, Slot }
 
 // A crew hates a new order, so the old one stands unless another saves at least this much.
 const worthwhile_saving = 15
@@ -123,8 +123,9 @@ fn Search.rescue(edit self, jobs: [Job]) -> List<Job> {
 }
 
 // Makes a good order of one that only has room, unless that would give up any of its scenes.
-fn Search.polish(edit self, order: [Job]) -> Proposal {
-  rough = Proposal(@outlook, draft_of(order))
+fn Search.polish(edit self, plan: [Slot]) -> Proposal {
+  lunch_before = plan.first_where(slot => slot.lunch is not none)?.job.shot
+  rough = Proposal(@outlook, Draft { ..draft_of(plan.map(slot => slot.job)), lunch_before })
   essentials = rough.draft.jobs(@outlook).filter(job => job.shot.is_essential())
   jobs = @with_optional_shots(@improve(essentials, tries: rough_search))
   polished = Proposal(@outlook, draft_of(jobs))

@@ -1,17 +1,17 @@
 // A plan for the rest of the day. The planner may suggest any draft at all, and the proposal that's
 // made from it still keeps the brief's rules.
-import ./hours { sunset, wrap }
+import ./hours { Span, is_fed_in_time, is_proper_lunch, sunset, wrap }
 import ./outlook { Outlook, can_roll }
 import ./script { Scene, Shot }
 import ./sky { Light }
 import ./timetable {
-  Job, Slot, fits_after, is_in_time_order, is_workable, leaves_time_to_relight,
-  leaves_time_to_start, suits, timetable,
+  Job, Slot, fits_after, is_in_time_order, is_workable, leaves_time_for_lunch,
+  leaves_time_to_relight, leaves_time_to_start, suits, timetable,
 }
 
 // An order to try, and the scenes to play in cloud if there's still a choice. Shots that it leaves
-// out come last, in the script's order.
-pub data Draft { order: List<Shot> = [], in_cloud: List<Scene> = [] }
+// out come last, in the script's order. Unless it says where any lunch goes, that's left late.
+pub data Draft { order: List<Shot> = [], in_cloud: List<Scene> = [], lunch_before: Shot? = none }
 
 pub type Proposal {
   pub readonly outlook: Outlook,
@@ -35,6 +35,8 @@ pub type Proposal {
   claim is_in_time_order(@slots)
   // Each shot has two takes where they fit.
   claim is_workable(@slots, @outlook)
+  // Lunch has its half hour, and a changeover comes wholly before it or wholly after it.
+  claim leaves_time_for_lunch(@slots, @outlook)
   // Nothing is planned after the wrap, or outdoors after dark, or once she has dropped it.
   claim every slot in @slots { slot.span.to <= lights_out(slot.job.shot) }
   claim every slot in @slots { not @outlook.dropped.has(slot.job.shot) }
@@ -71,11 +73,11 @@ pub fn Proposal.new(outlook: Outlook, draft: Draft) -> Proposal {
   claim identical(result.outlook, outlook) and identical(result.draft, draft)
 
   jobs = draft.jobs(outlook)
-  var slots = timetable(outlook, jobs)
+  var slots = timetable(outlook, jobs, lunch_place: draft.lunch_place(jobs))
   if left_out(jobs, slots).any(job => job.shot.is_essential()) {
     essentials = jobs.filter(job => job.shot.is_essential())
     prove every job in jobs { essentials.has(job) or job.shot.need == :optional }
-    slots = timetable(outlook, essentials)
+    slots = timetable(outlook, essentials, lunch_place: draft.lunch_place(essentials))
   }
 
   prove every job in jobs {
@@ -166,7 +168,16 @@ pub fn Draft.jobs(self, outlook: Outlook) -> List<Job> {
   }
 
   wanted = Shot.all.filter_map(shot => @job_for(shot, outlook))
-  wanted.sorted_by(job => @order.find(job.shot) else @order.size)
+  wanted.sorted_by(job => @place_of(job.shot))
+}
+
+fn Draft.place_of(self, shot: Shot) -> Int { @order.find(shot) else @order.size }
+
+// How many of these jobs the draft has before lunch. Lunch keeps its place even if the shot that
+// it was to come before is no longer wanted.
+pub fn Draft.lunch_place(self, jobs: [Job]) -> Int? {
+  place = @place_of(try @lunch_before)
+  jobs.count(job => @place_of(job.shot) < place)
 }
 
 pub fn Draft.essential_jobs(self, scene: Scene, outlook: Outlook) -> List<Job> {
@@ -181,6 +192,28 @@ pub fn Draft.essential_jobs(self, scene: Scene, outlook: Outlook) -> List<Job> {
 pub spec fn Proposal.keeps(self, scene: Scene) -> Bool {
   not @outlook.is_lost(scene)
     and not @drops.any(job => job.shot.scene == scene and job.shot.is_essential())
+}
+
+pub fn Proposal.lunch(self) -> Span? {
+  // While lunch is owed, no shot ends over six hours after the crew call or after lunch.
+  claim if @outlook.owes_lunch {
+    every slot in @slots { is_fed_in_time(result, slot.span.to) }
+  } else {
+    result is none
+  }
+
+  // It's planned at most once, at a time that's allowed and still to come, with no shot during it.
+  claim every later in 0..@slots.size {
+    every earlier in 0..later { @slots[earlier].lunch is none or @slots[later].lunch is none }
+  }
+
+  claim if result is some(lunch) {
+    is_proper_lunch(lunch)
+      and @outlook.now <= lunch.from
+      and every slot in @slots { slot.span.is_apart_from(lunch) }
+  }
+
+  @slots.first_where(slot => not slot.is_before_lunch)?.lunch
 }
 
 pub fn Proposal.slot_for(self, shot: Shot) -> Slot? {

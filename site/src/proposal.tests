@@ -1,4 +1,4 @@
-import ./helpers { good, only, outlook_at }
+import ./helpers { before_lunch, good, only, outlook_at }
 import ./hours { at, clock }
 
 fn Proposal.lines(self) -> List<Text> {
@@ -55,15 +55,75 @@ test "a lost scene leaves the plan, and no longer holds back optional shots" {
   expect proposal.drops.is_empty()
 }
 
+fn Proposal.lunch_time(self) -> Text? { @lunch().map(lunch => clock(lunch.from)) }
+
+// Scene 7, with the camera indoors and set up for 7A.
+fn watch_at(now: Int) -> Outlook {
+  before_lunch(Outlook { ..only([:watch], outlook_at(now)), setup: :window, on_camera: :s7a })
+}
+
+test "lunch goes where the draft has it, and the shot on camera stays ready" {
+  first = Proposal(watch_at(at(14, 0)), Draft { order: [:s7a], lunch_before: :s7a })
+  expect first.lunch_time() == "14:00" and first.lines()[0] == "7A 14:30-14:44"
+  last = Proposal(watch_at(at(14, 0)), Draft { order: [:s7a, :s7b, :s7c], lunch_before: :s7c })
+  expect last.lunch_time() == "14:26" and last.lines()[2] == "7C 15:10-15:22"
+}
+
+test "lunch keeps its place when the shot that followed it is dropped" {
+  draft = Draft { order: [:s7a, :s1a, :s7b, :s7c], lunch_before: :s1a }
+  expect Proposal(watch_at(at(14, 0)), draft).lunch_time() == "14:14"
+}
+
+test "a changeover that begins before 13:00 is finished before lunch" {
+  draft = Draft { order: [:s7c], lunch_before: :s7c }
+  for (now, lunch, line) in [
+    (at(12, 40), "13:00", "7C 13:30-13:42"),
+    (at(12, 50), "13:04", "7C 13:34-13:46"),
+  ] {
+    proposal = Proposal(watch_at(now), draft)
+    expect proposal.lunch_time() == lunch and proposal.lines()[0] == line
+  }
+}
+
+test "before lunch, a shot is tight at 16:00, and one that wouldn't be over by then waits" {
+  tight = Proposal(watch_at(at(15, 53)), Draft {})
+  expect tight.lunch_time() == "16:00"
+    and tight.lines()[..2] == ["7A 15:53-16:00", "7B 16:34-16:42"]
+  late = Proposal(watch_at(at(15, 54)), Draft {})
+  expect late.lunch_time() == "15:54" and late.lines()[0] == "7A 16:24-16:38"
+}
+
+test "an order that's over by 16:00 needs no lunch" {
+  proposal = Proposal(watch_at(at(15, 14)), Draft {})
+  expect proposal.lunch() is none and proposal.lines()[2] == "7C 15:54-16:00"
+}
+
+test "lunch fills a wait that's long enough for it, whatever the draft says" {
+  outlook = before_lunch(only([:arrival], outlook_at(at(12, 50), changes: [at(13, 30)])))
+  proposal = Proposal(outlook, Draft { order: [:s1b], in_cloud: [:arrival] })
+  expect proposal.lunch_time() == "13:00" and proposal.lines()[0] == "1B 13:30-13:46"
+}
+
+test "lunch waits for a shot that would have no room after it" {
+  outlook = before_lunch(only([:arrival], outlook_at(at(13, 50))))
+  proposal = Proposal(outlook, Draft { order: [:s1b, :s1c], lunch_before: :s1b })
+  expect proposal.lunch_time() == "14:24" and proposal.drops.is_empty()
+}
+
 type TimeOfDay = Int where 600 <= it <= 1170
 
 test "any draft plans a shot once, and completes the scenes that it keeps" (
   draft: Draft,
   now: TimeOfDay,
+  has_lunch: Bool,
   shot_so_far: List<(Shot, Light)>,
 ) {
   takes = shot_so_far.map(((shot, light)) => good(shot, light))
-  outlook = outlook_at(now, takes: takes, changes: [at(12, 0), at(14, 0)])
+  outlook = Outlook {
+    ..outlook_at(now, takes: takes, changes: [at(12, 0), at(14, 0)]),
+    owes_lunch: has_lunch and now <= at(16, 0),
+  }
+
   proposal = Proposal(outlook, draft)
   expect Set.of(proposal.slots.map(slot => slot.job.shot)).size == proposal.slots.size
 

@@ -1,5 +1,5 @@
 // Puts times on a list of shots. It's handed the order, and only decides when each one fits.
-import ./hours { Span }
+import ./hours { Span, after_lunch, earliest_lunch, fits_lunch, latest_lunch, lunch_from }
 import ./outlook { Outlook }
 import ./script { Changeover, Setup, Shot, changeover }
 import ./sky { Light, Sky }
@@ -7,18 +7,30 @@ import ./sky { Light, Sky }
 // A shot that's still wanted, the light that it has to match, and the hours that its cast allows.
 pub data Job { shot: Shot, light: Light, hours: Span }
 
-// The crew does `changeover` as soon as the slot before is over, and then waits for `span`.
-pub data Slot { job: Job, changeover: Changeover?, span: Span }
+fn Job.by_lunch(self) -> Job {
+  Job { ..self, hours: Span { ..@hours, to: min(@hours.to, latest_lunch) } }
+}
+
+// Once the slot before is over, the crew does `changeover` and has any `lunch`, and then waits for
+// `span`. `is_before_lunch` says that lunch is still owed afterward.
+pub data Slot {
+  job: Job,
+  changeover: Changeover?,
+  span: Span,
+  lunch: Span? = none,
+  is_before_lunch: Bool = false,
+}
 
 // Each job gets the first time that suits it after the one before. One that has none is left out.
-pub fn timetable(outlook: Outlook, jobs: [Job]) -> List<Slot> {
+// Any lunch that's owed comes after the first `lunch_place` jobs, or else as late as it can.
+pub fn timetable(outlook: Outlook, jobs: [Job], lunch_place: Int? = none) -> List<Slot> {
   claim every slot in result {
     jobs.has(slot.job) and suits(slot.span, slot.job, outlook.forecast)
   }
 
   claim leaves_time_to_start(result, outlook) and leaves_time_to_relight(result)
   claim is_in_time_order(result)
-  claim is_workable(result, outlook)
+  claim is_workable(result, outlook) and leaves_time_for_lunch(result, outlook)
 
   // Leaving everything out would keep those rules too, so a job that's left out has no room left.
   claim every job in jobs {
@@ -31,34 +43,63 @@ pub fn timetable(outlook: Outlook, jobs: [Job]) -> List<Slot> {
       (any slot in slots { slot.job == earlier }) or not fits_after(slots, earlier, outlook)
     }
 
-    if slot_after(slots, job, outlook) is some(slot) { slots.push(slot) }
+    wants_lunch = lunch_place is some(place) and place <= done
+    if slot_after(slots, job, outlook, wants_lunch) is some(slot) { slots.push(slot) }
   }
 
   slots
 }
 
-// The slot that a job would get if it came next.
-pub fn slot_after(slots: [Slot], job: Job, outlook: Outlook) -> Slot? {
-  // If there's any span for the job, it gets a slot, and one that's over at least as soon.
-  claim if result is some(slot) {
-    slot.job == job and is_soonest(slot, crew_after(slots, outlook), outlook.forecast)
-  }
-
-  claim every other: Span {
-    if crew_after(slots, outlook).ready_for(job.shot) <= other.from
-        and has_two_takes(other, job, outlook.forecast) {
-      result is some(slot) and slot.span.to <= other.to
-    }
-  }
-
-  (free_at, work) = if slots.last() is some(last) {
-    (last.span.to, some(changeover(last.job.shot.setup, job.shot.setup)))
+// The slot that a job would get if it came next. It goes on whichever side of lunch has room for
+// it. If both have, lunch comes first if it's wanted, or if the crew would be waiting anyway.
+fn slot_after(slots: [Slot], job: Job, outlook: Outlook, wants_lunch: Bool) -> Slot? {
+  fed = slot_with_lunch_done(slots, job, outlook)
+  hungry = slot_before_lunch(slots, job, outlook) else return fed
+  if fed is some(slot) and (wants_lunch or slot.span.from <= hungry.span.from) {
+    slot
   } else {
-    (outlook.now, outlook.changeover_to(job.shot))
+    hungry
+  }
+}
+
+// The slot that a job would get if it came next, and lunch was put off. It's none if none is owed.
+pub fn slot_before_lunch(slots: [Slot], job: Job, outlook: Outlook) -> Slot? {
+  claim is_soonest(result, job, true, crew_after(slots, outlook), outlook.forecast)
+
+  if not owes_lunch_after(slots, outlook) { return none }
+  (free_at, work) = gap_after(slots, job, outlook)
+  span = try first_fit(job.by_lunch(), free_at + (work?.minutes else 0), outlook.forecast)
+  Slot { job, changeover: work, span, is_before_lunch: true }
+}
+
+// The slot that a job would get if it came next, after lunch if that's still owed.
+pub fn slot_with_lunch_done(slots: [Slot], job: Job, outlook: Outlook) -> Slot? {
+  claim is_soonest(result, job, false, crew_after(slots, outlook), outlook.forecast)
+
+  (free_at, work) = gap_after(slots, job, outlook)
+  ready = free_at + (work?.minutes else 0)
+  if not owes_lunch_after(slots, outlook) {
+    return Slot { job, changeover: work, span: try first_fit(job, ready, outlook.forecast) }
   }
 
-  span = try first_fit(job, free_at + (work?.minutes else 0), outlook.forecast)
-  Slot { job, changeover: work, span }
+  // If it's too soon to eat, the crew does the changeover meanwhile.
+  lunch = lunch_from(if free_at < earliest_lunch { max(ready, earliest_lunch) } else { free_at })
+  Slot {
+    job,
+    changeover: work,
+    lunch,
+    span: try first_fit(job, after_lunch(ready), outlook.forecast),
+  }
+}
+
+fn owes_lunch_after(slots: [Slot], outlook: Outlook) -> Bool {
+  slots.last()?.is_before_lunch else outlook.owes_lunch
+}
+
+// When the crew is free, and what they have to do before this job.
+fn gap_after(slots: [Slot], job: Job, outlook: Outlook) -> (Int, Changeover?) {
+  last = slots.last() else return (outlook.now, outlook.changeover_to(job.shot))
+  (last.span.to, changeover(last.job.shot.setup, job.shot.setup))
 }
 
 // A shot gets its full allowance if there's room, and is squeezed in if there's room for one take.
@@ -102,41 +143,79 @@ pub spec fn has_two_takes(span: Span, job: Job, sky: Sky) -> Bool {
   }
 }
 
-// However the crew gave this job its two takes, it wouldn't be over any sooner.
-pub spec fn is_soonest(slot: Slot, crew: Crew, sky: Sky) -> Bool {
-  every other: Span {
-    if crew.ready_for(slot.job.shot) <= other.from and has_two_takes(other, slot.job, sky) {
-      slot.span.to <= other.to
-    }
-  }
+// The slot has two takes where they fit. Before lunch, 16:00 is a finishing time too.
+pub spec fn is_full_length(slot: Slot, sky: Sky) -> Bool {
+  has_two_takes(slot.span, if slot.is_before_lunch { slot.job.by_lunch() } else { slot.job }, sky)
 }
 
-// When the crew is free, and where the camera is then.
-pub spec data Crew { free_at: Int, setup: Setup, on_camera: Shot? = none }
+// If the crew could give this job its two takes on this side of lunch, then `found` is a slot
+// there, and it's over at least as soon.
+pub spec fn is_soonest(
+  found: Slot?,
+  job: Job,
+  is_before_lunch: Bool,
+  crew: Crew,
+  sky: Sky,
+) -> Bool {
+  (if found is some(slot) { slot.job == job and slot.is_before_lunch == is_before_lunch })
+    and every other: Slot {
+      is_rival = other.job == job and other.is_before_lunch == is_before_lunch
+      if is_rival and crew.is_ready_for(other) and is_full_length(other, sky) {
+        found is some(slot) and slot.span.to <= other.span.to
+      }
+    }
+}
+
+// When the crew is free, where the camera is then, and whether they've still to have lunch.
+pub spec data Crew { free_at: Int, setup: Setup, owes_lunch: Bool, on_camera: Shot? = none }
 
 pub spec fn crew_after(slots: [Slot], outlook: Outlook) -> Crew {
-  last = slots.last()
-    else return Crew { free_at: outlook.now, setup: outlook.setup, on_camera: outlook.on_camera }
-  Crew { free_at: last.span.to, setup: last.job.shot.setup }
+  last = slots.last() else return Crew {
+    free_at: outlook.now,
+    setup: outlook.setup,
+    owes_lunch: outlook.owes_lunch,
+    on_camera: outlook.on_camera,
+  }
+
+  last.crew()
 }
 
-pub spec fn Crew.ready_for(self, shot: Shot) -> Int {
+pub spec fn Slot.crew(self) -> Crew {
+  Crew { free_at: @span.to, setup: @job.shot.setup, owes_lunch: @is_before_lunch }
+}
+
+spec fn Crew.ready_for(self, shot: Shot) -> Int {
   @free_at + if @on_camera == shot { 0 } else { changeover(@setup, shot.setup).minutes }
+}
+
+// There's time for the changeover, and for lunch if the slot needs it to be over.
+pub spec fn Crew.is_ready_for(self, slot: Slot) -> Bool {
+  ready = @ready_for(slot.job.shot)
+  if slot.is_before_lunch { return @owes_lunch and ready <= slot.span.from }
+  (if @owes_lunch { after_lunch(ready) } else { ready }) <= slot.span.from
 }
 
 // Each shot has two takes where they fit, and there'd be time to get ready for it if any of the
 // earlier ones were left out.
 pub spec fn is_workable(slots: [Slot], outlook: Outlook) -> Bool {
   (every slot in slots {
-    has_two_takes(slot.span, slot.job, outlook.forecast)
-      and crew_after([], outlook).ready_for(slot.job.shot) <= slot.span.from
+    is_full_length(slot, outlook.forecast) and crew_after([], outlook).is_ready_for(slot)
   })
     and every later in 0..slots.size {
-      every earlier in 0..later {
-        work = changeover(slots[earlier].job.shot.setup, slots[later].job.shot.setup)
-        slots[earlier].span.to + work.minutes <= slots[later].span.from
-      }
+      every earlier in 0..later { slots[earlier].crew().is_ready_for(slots[later]) }
     }
+}
+
+// Lunch comes just before the first slot that isn't over by then, and has room there.
+pub spec fn leaves_time_for_lunch(slots: [Slot], outlook: Outlook) -> Bool {
+  (if slots.first() is some(first) { has_any_lunch_due(first, crew_after([], outlook)) })
+    and every i in 1..slots.size { has_any_lunch_due(slots[i], slots[i - 1].crew()) }
+}
+
+spec fn has_any_lunch_due(slot: Slot, crew: Crew) -> Bool {
+  is_due = crew.owes_lunch and not slot.is_before_lunch
+  lunch = slot.lunch else return not is_due
+  is_due and fits_lunch(lunch, crew.free_at, slot.changeover?.minutes else 0, slot.span.from)
 }
 
 // Whether one take would fit in the job's light and hours, from `earliest` on.
@@ -150,13 +229,10 @@ spec fn has_room(job: Job, earliest: Int, sky: Sky) -> Bool {
 pub spec fn fits_after(slots: [Slot], job: Job, outlook: Outlook) -> Bool {
   opaque
 
-  ready = if slots.last() is some(last) {
-    last.span.to + changeover(last.job.shot.setup, job.shot.setup).minutes
-  } else {
-    outlook.now + (outlook.changeover_to(job.shot)?.minutes else 0)
-  }
-
-  has_room(job, ready, outlook.forecast)
+  crew = crew_after(slots, outlook)
+  (ready, sky) = (crew.ready_for(job.shot), outlook.forecast)
+  if not crew.owes_lunch { return has_room(job, ready, sky) }
+  has_room(job.by_lunch(), ready, sky) or has_room(job, after_lunch(ready), sky)
 }
 
 // The first shot starts no sooner than now plus its changeover, which only the shot on camera

@@ -27,6 +27,7 @@ pub fn hold(reason: Hold) -> Text {
   match reason {
     :for_makeup(actor) => "for {actor.label}'s makeup"
     :for_light(light) => "for {light.label}"
+    :for_lunch => "for lunch"
   }
 }
 
@@ -65,12 +66,19 @@ pub fn suggestion(proposal: Proposal) -> Wording {
   }
 
   (shot, outlook) = (slot.job.shot, proposal.outlook)
+  if slot.lunch is some(lunch) and next_call(proposal) == :lunch {
+    return Wording {
+      title: "Call lunch",
+      detail: "{duration(lunch.minutes())}, back at {clock(lunch.to)}",
+    }
+  }
+
   if slot.changeover is some(changeover) {
     return Wording { title: "Set up {shot.slate()}, {shot.title}", detail: work(changeover) }
   }
 
   if next_call(proposal) is :wait(until) {
-    title = "Hold {hold(hold_before(slot, outlook))}"
+    title = "Hold {hold(if slot.lunch is none { hold_before(slot, outlook) } else { :for_lunch })}"
     return Wording {
       title,
       detail: "Expected at {clock(until)}, in {duration(until - outlook.now)}",

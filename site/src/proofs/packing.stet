@@ -26,11 +26,24 @@ spec fn is_hopeless(jobs: [Job], left: ShotSet, crew: Crew, outlook: Outlook) ->
 spec fn is_way_on(plan: [Slot], jobs: [Job], left: ShotSet, crew: Crew) -> Bool {
   every job in jobs {
     if left.has(job.shot) {
-      any slot in plan {
-        slot.job == job and crew.ready_for(job.shot) <= slot.span.from
-      }
+      any slot in plan { slot.job == job and crew.is_ready_for(slot) }
     }
   }
+}
+
+// However the crew gave this job its two takes, one of the choices is as good.
+spec fn has_soonest(choices: [Slot], job: Job, crew: Crew, outlook: Outlook) -> Bool {
+  every other: Slot {
+    if other.job == job and crew.is_ready_for(other) and is_full_length(other, outlook.forecast) {
+      any slot in choices { is_as_good(slot, other) }
+    }
+  }
+}
+
+spec fn is_as_good(slot: Slot, other: Slot) -> Bool {
+  slot.job == other.job
+    and slot.is_before_lunch == other.is_before_lunch
+    and slot.span.to <= other.span.to
 }
 
 // A proposal that keeps a scene, in the draft's light, plans the essential jobs that the draft
@@ -59,9 +72,7 @@ proof fn kept_scene_is_planned(scene: Scene, draft: Draft, jobs: [Job], outlook:
 proof fn no_way_on(jobs: [Job], left: ShotSet, crew: Crew, choices: [Slot], outlook: Outlook) {
   require any job in jobs { left.has(job.shot) }
   require every job in jobs {
-    if left.has(job.shot) {
-      any slot in choices { slot.job == job and is_soonest(slot, crew, outlook.forecast) }
-    }
+    if left.has(job.shot) { has_soonest(choices, job, crew, outlook) }
   }
 
   require every it in choices {
@@ -74,14 +85,12 @@ proof fn no_way_on(jobs: [Job], left: ShotSet, crew: Crew, choices: [Slot], outl
     not (is_workable(plan, outlook) and is_way_on(plan, jobs, left, crew))
   } by {
     place = plan.find_where(it => {
-      jobs.has(it.job) and left.has(it.job.shot) and crew.ready_for(it.job.shot) <= it.span.from
+      jobs.has(it.job) and left.has(it.job.shot) and crew.is_ready_for(it)
     })
 
     if place is some(first) {
       job = plan[first].job
-      if choices.first_where(it => it.job == job and is_soonest(it, crew, outlook.forecast))
-          is some(choice) {
-        prove choice.span.to <= plan[first].span.to
+      if choices.first_where(it => is_as_good(it, plan[first])) is some(choice) {
         prove is_way_on(plan, jobs, left.without(job.shot), crew_after([choice], outlook))
       }
     }
