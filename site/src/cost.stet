@@ -23,13 +23,20 @@ const minute_of_margin = 6
 const squeezed_essential = 80
 const squeezed_optional = 8
 
-pub fn cost(outlook: Outlook, jobs: [Job]) -> Int {
-  slots = timetable(outlook, jobs)
+// The jobs in turn, and how many of them come before any lunch, as a timetable takes them.
+pub data Order { jobs: List<Job>, lunch_place: Int? = none }
+
+pub fn Order.slots(self, outlook: Outlook) -> List<Slot> {
+  timetable(outlook, @jobs, lunch_place: @lunch_place)
+}
+
+pub fn cost(outlook: Outlook, order: Order) -> Int {
+  slots = order.slots(outlook)
   minutes = (slots.last()?.span.to else outlook.now) - outlook.now
   minutes
     + slots.sum(slot => slot_cost(slot, outlook.forecast))
-    + dropping_cost(jobs, slots)
-    + leaving_cost(outlook, jobs, slots)
+    + dropping_cost(order.jobs, slots)
+    + leaving_cost(outlook, order.jobs, slots)
 }
 
 fn slot_cost(slot: Slot, sky: Sky) -> Int {

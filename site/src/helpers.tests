@@ -1,10 +1,10 @@
 import ./footage { Footage, Stars, Take }
-import ./hours { Span }
+import ./hours { Span, at }
 import ./outlook { Outlook }
 import ./proposal { Draft }
-import ./script { Scene, Setup, Shot }
+import ./script { Scene, Setup, Shot, changeover }
 import ./sky { Light, Sky }
-import ./timetable { Job, timetable }
+import ./timetable { Job }
 
 pub fn good(shot: Shot, light: Light, stars: Stars = 2) -> Take {
   Take { shot, span: Span { from: 600, to: 610 }, outcome: :usable(light, stars) }
@@ -29,8 +29,8 @@ pub fn only(scenes: [Scene], outlook: Outlook) -> Outlook {
   Outlook { ..outlook, dropped: Shot.all.filter(shot => not scenes.has(shot.scene)) }
 }
 
-// Whether some order, in some choice of lights, has room to end the day with `count` scenes
-// complete.
+// Whether some order, in some choice of lights and with any lunch at any time, has room to end the
+// day with `count` scenes complete.
 pub fn has_room_for(count: Int, outlook: Outlook) -> Bool {
   subsets(Scene.all.filter(scene => not outlook.is_lost(scene))).any(kept => {
     kept.size == count and subsets(kept.filter(scene => scene.lights.has(:cloud))).any(in_cloud => {
@@ -49,25 +49,70 @@ fn subsets(scenes: [Scene]) -> List<List<Scene>> {
   found
 }
 
-// Builds up every order a shot at a time. Of those that have the same shots and end on the same
-// setup, it keeps the one that's over soonest.
+// Where an order has got to, apart from the time.
+data Progress { done: List<Bool>, setup: Setup, on_camera: Shot?, owes_lunch: Bool }
+
+// Builds up every order a shot at a time, with lunch before any of them. Of those that have got as
+// far as each other, it keeps the one that's over soonest.
 fn has_an_order(outlook: Outlook, jobs: [Job]) -> Bool {
-  var orders: List<List<Job>> = [[]]
+  start = Progress {
+    done: jobs.map(_ => false),
+    setup: outlook.setup,
+    on_camera: outlook.on_camera,
+    owes_lunch: outlook.owes_lunch,
+  }
+
+  var orders = Map.of([start], it => (it, outlook.now))
   for _ in jobs {
-    var soonest = Map<(List<Bool>, Setup), (Int, List<Job>)>()
-    for order in orders {
-      longer = jobs.filter(job => not order.has(job)).map(job => timetable(outlook, order + [job]))
-      if longer.any(slots => slots.size == order.size) { continue }
-      for slots in longer {
-        (last, shot_so_far) = (slots[order.size], slots.map(slot => slot.job))
-        state = (jobs.map(job => shot_so_far.has(job)), last.job.shot.setup)
-        if soonest.get(state) is some((end, _)) and end <= last.span.to { continue }
-        soonest[state] = (last.span.to, shot_so_far)
+    var soonest = Map<Progress, Int>()
+    for progress, free_at in orders {
+      for (next, end) in one_more_shot(progress, free_at, jobs, outlook.forecast) {
+        soonest[next] = min(end, soonest.get(next) else end)
       }
     }
 
-    orders = soonest.values().map(((_, order)) => order)
+    orders = soonest
   }
 
-  not orders.is_empty()
+  orders.size > 0
+}
+
+// Every way to go on, and when it's over. There's none if some job already has no room.
+fn one_more_shot(progress: Progress, free_at: Int, jobs: [Job], sky: Sky) -> List<(Progress, Int)> {
+  var ways = List<(Progress, Int)>()
+  for i, job in jobs {
+    if progress.done[i] { continue }
+    is_ready = progress.on_camera == job.shot
+    work = if is_ready { 0 } else { changeover(progress.setup, job.shot.setup).minutes }
+    finish = if progress.owes_lunch { at(16, 0) } else { at(19, 30) }
+    at_once = end_of(job, free_at + work, finish, sky)
+    fed = if progress.owes_lunch { end_of(job, back_from_lunch(free_at, work), at(19, 30), sky) } else { none }
+    if at_once is none and fed is none { return [] }
+
+    var next = Progress { ..progress, setup: job.shot.setup, on_camera: none }
+    next.done[i] = true
+    if at_once is some(end) { ways.push((next, end)) }
+    if fed is some(end) { ways.push((Progress { ..next, owes_lunch: false }, end)) }
+  }
+
+  ways
+}
+
+// Lunch begins from 13:00 to 16:00, and the changeover comes wholly before it or wholly after.
+fn back_from_lunch(free_at: Int, work: Int) -> Int {
+  eating_first = max(free_at, at(13, 0)) + 30 + work
+  if free_at + work > at(16, 0) { return eating_first }
+  min(eating_first, max(free_at + work, at(13, 0)) + 30)
+}
+
+// A shot has two takes where they fit, and otherwise at least one.
+fn end_of(job: Job, ready: Int, finish: Int, sky: Sky) -> Int? {
+  for spell in sky.spells {
+    room = spell.span.overlap(job.hours).overlap(Span { from: ready, to: finish })
+    if spell.light == job.light and room.minutes() >= job.shot.minutes {
+      return min(room.from + 2 * job.shot.minutes, room.to)
+    }
+  }
+
+  none
 }

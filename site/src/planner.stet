@@ -3,7 +3,7 @@
 // kept.
 import random
 import ./advice { scenes_in_hand }
-import ./cost { cost, unfinished_scene }
+import ./cost { Order, cost, unfinished_scene }
 import ./outlook { Outlook }
 import ./packing { order_for_scenes }
 import ./proposal { Draft, Proposal }
@@ -44,20 +44,20 @@ pub fn propose(outlook: Outlook, previous: Draft) -> Proposal {
     cloudy: Draft { in_cloud: Scene.all }.jobs(outlook),
   }
 
-  standing = search.rescue(previous.jobs(outlook))
+  standing = search.rescue(order_of(previous, outlook))
   var best = search.improve(standing)
   is_in_trouble = cost(outlook, best) >= unfinished_scene
-  if previous.order.is_empty() or is_in_trouble or is_out_of_turn(outlook, standing) {
+  if previous.order.is_empty() or is_in_trouble or is_out_of_turn(outlook, standing.jobs) {
     best = search.rescue(cheapest(outlook, [best] + search.fresh_orders()))
   }
 
   is_worthwhile = cost(outlook, best) + worthwhile_saving <= cost(outlook, standing)
-  var proposal = Proposal(outlook, draft_of(if is_worthwhile { best } else { standing }))
+  var proposal = proposal_for(if is_worthwhile { best } else { standing }, outlook)
 
   // The random search can miss a narrow way through, and only knows what `cost` tells it. So every
   // order is tried before a scene is left at risk, and one that saves a scene wins at any cost.
-  while order_for_scenes(outlook, scenes_in_hand(proposal) + 1) is some(order) {
-    better = search.polish(order)
+  while order_for_scenes(outlook, scenes_in_hand(proposal) + 1) is some(plan) {
+    better = search.polish(plan)
     if scenes_in_hand(better) <= scenes_in_hand(proposal) { panic("the new order saves no scene") }
     proposal = better
   }
@@ -70,10 +70,30 @@ fn is_out_of_turn(outlook: Outlook, jobs: [Job]) -> Bool {
   jobs.find_where(job => outlook.on_camera == job.shot) is some(place) and place > 0
 }
 
-fn draft_of(jobs: [Job]) -> Draft {
+fn order_of(draft: Draft, outlook: Outlook) -> Order {
+  jobs = draft.jobs(outlook)
+  Order { lunch_place: draft.lunch_place(jobs), jobs }
+}
+
+fn proposal_for(order: Order, outlook: Outlook) -> Proposal {
+  Proposal(outlook, draft_of(order.jobs, slots: order.slots(outlook)))
+}
+
+// The draft has lunch wherever it fell in `slots`, so that it stays there after the next call.
+fn draft_of(jobs: [Job], slots: [Slot] = []) -> Draft {
   Draft {
     order: jobs.map(job => job.shot),
     in_cloud: Scene.all.filter(scene => is_in_cloud(scene, jobs)),
+    lunch_before: slots.first_where(slot => slot.lunch is not none)?.job.shot,
+  }
+}
+
+fn essentials_of(order: Order) -> Order {
+  Order {
+    jobs: order.jobs.filter(job => job.shot.is_essential()),
+    lunch_place: order.lunch_place.map(
+      place => order.jobs[..place].count(job => job.shot.is_essential())
+    ),
   }
 }
 
@@ -83,23 +103,24 @@ fn is_in_cloud(scene: Scene, jobs: [Job]) -> Bool {
 
 // Plans the essential shots alone for each choice of lights, and then fits the optional ones round
 // the best few of those plans.
-fn Search.fresh_orders(edit self) -> List<List<Job>> {
-  var skeletons = List<List<Job>>()
+fn Search.fresh_orders(edit self) -> List<Order> {
+  var skeletons = List<Order>()
   for in_cloud in light_choices(@outlook) {
     skeletons.push(@improve(skeleton(@outlook, in_cloud), tries: rough_search))
   }
 
-  skeletons.sort_by(jobs => cost(@outlook, jobs))
+  skeletons.sort_by(order => cost(@outlook, order))
   skeletons.truncate(3)
-  skeletons.map(jobs => @improve(@with_optional_shots(jobs)))
+  skeletons.map(order => @improve(@with_optional_shots(order)))
 }
 
 // The shot on camera, and then the essential shots with the most urgent first.
-fn skeleton(outlook: Outlook, in_cloud: [Scene]) -> List<Job> {
+fn skeleton(outlook: Outlook, in_cloud: [Scene]) -> Order {
   jobs = Draft { in_cloud }.jobs(outlook)
   called = jobs.filter(job => outlook.on_camera == job.shot)
   others = jobs.filter(job => outlook.on_camera != job.shot and job.shot.is_essential())
-  called + others.sorted_by(job => (job.hours.overlap(job.light.hours).to, job.hours.from))
+  by_urgency = others.sorted_by(job => (job.hours.overlap(job.light.hours).to, job.hours.from))
+  Order { jobs: called + by_urgency }
 }
 
 // Every way to choose which scenes to play in cloud.
@@ -116,43 +137,48 @@ fn light_choices(outlook: Outlook) -> List<List<Scene>> {
 
 // If optional shots crowd out an essential one, a Proposal drops them all. This moves them out of
 // its way first, so that those which do no harm are kept.
-fn Search.rescue(edit self, jobs: [Job]) -> List<Job> {
-  if cost(@outlook, jobs) < unfinished_scene { return jobs }
-  essentials = jobs.filter(job => job.shot.is_essential())
-  @with_optional_shots(@improve(essentials, tries: rough_search))
+fn Search.rescue(edit self, take order: Order) -> Order {
+  if cost(@outlook, order) < unfinished_scene { return order }
+  @with_optional_shots(@improve(essentials_of(order), tries: rough_search))
 }
 
 // Makes a good order of one that only has room, unless that would give up any of its scenes.
 fn Search.polish(edit self, plan: [Slot]) -> Proposal {
-  lunch_before = plan.first_where(slot => slot.lunch is not none)?.job.shot
-  rough = Proposal(@outlook, Draft { ..draft_of(plan.map(slot => slot.job)), lunch_before })
-  essentials = rough.draft.jobs(@outlook).filter(job => job.shot.is_essential())
-  jobs = @with_optional_shots(@improve(essentials, tries: rough_search))
-  polished = Proposal(@outlook, draft_of(jobs))
+  rough = Proposal(@outlook, draft_of(plan.map(slot => slot.job), slots: plan))
+  essentials = essentials_of(order_of(rough.draft, @outlook))
+  order = @with_optional_shots(@improve(essentials, tries: rough_search))
+  polished = proposal_for(order, @outlook)
   if scenes_in_hand(polished) >= scenes_in_hand(rough) { polished } else { rough }
 }
 
 // Puts each optional shot that's missing wherever it costs least.
-fn Search.with_optional_shots(self, essentials: [Job]) -> List<Job> {
-  var jobs: List<Job> = essentials
-  for job in draft_of(essentials).jobs(@outlook) {
-    if jobs.has(job) { continue }
-    orders = List.filled_by(jobs.size + 1, place => jobs[..place] + [job] + jobs[place..])
-    jobs = cheapest(@outlook, orders)
+fn Search.with_optional_shots(self, essentials: Order) -> Order {
+  var order = copy essentials
+  for job in draft_of(essentials.jobs).jobs(@outlook) {
+    if order.jobs.has(job) { continue }
+    orders = List.filled_by(order.jobs.size + 1, place => with_job(order, job, place))
+    order = cheapest(@outlook, orders)
   }
 
-  jobs
+  order
 }
 
-fn cheapest(outlook: Outlook, orders: [List<Job>]) -> List<Job> {
-  orders.min_by(jobs => cost(outlook, jobs)) else panic("there are no orders to choose from")
+fn with_job(order: Order, job: Job, place: Int) -> Order {
+  Order {
+    jobs: order.jobs[..place] + [job] + order.jobs[place..],
+    lunch_place: order.lunch_place.map(lunch => if place <= lunch { lunch + 1 } else { lunch }),
+  }
+}
+
+fn cheapest(outlook: Outlook, orders: [Order]) -> Order {
+  orders.min_by(order => cost(outlook, order)) else panic("there are no orders to choose from")
 }
 
 // Makes small random changes, and grows pickier about them as it goes.
-fn Search.improve(edit self, jobs: [Job], tries: Int = full_search) -> List<Job> {
-  if jobs.is_empty() { return [] }
-  var current: List<Job> = jobs, current_cost = cost(@outlook, jobs)
-  var best: List<Job> = jobs, best_cost = current_cost
+fn Search.improve(edit self, order: Order, tries: Int = full_search) -> Order {
+  if order.jobs.is_empty() { return order }
+  var current = order, current_cost = cost(@outlook, order)
+  var best = order, best_cost = current_cost
   for tries_left in reverse 0..tries {
     candidate = @vary(current)
     candidate_cost = cost(@outlook, candidate)
@@ -164,12 +190,19 @@ fn Search.improve(edit self, jobs: [Job], tries: Int = full_search) -> List<Job>
   best
 }
 
-fn Search.vary(edit self, jobs: [Job]) -> List<Job> {
-  match @dice.below(20) {
-    0 => @swap_light(jobs)
-    1..=7 => @swap_shots(jobs)
-    else => @move_run(jobs)
+fn Search.vary(edit self, order: Order) -> Order {
+  if @outlook.owes_lunch and @dice.chance(0.1) {
+    return Order { ..order, lunch_place: @dice.below(order.jobs.size + 1) }
   }
+
+  jobs = match @dice.below(20) {
+    0 => @swap_light(order.jobs)
+    1..=7 => @swap_shots(order.jobs)
+    else => @move_run(order.jobs)
+  }
+
+  // A change of light can leave fewer jobs than there were before lunch.
+  Order { lunch_place: order.lunch_place.map(place => min(place, jobs.size)), jobs }
 }
 
 fn Search.swap_shots(edit self, jobs: [Job]) -> List<Job> {

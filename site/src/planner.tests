@@ -1,7 +1,7 @@
 import ./advice { scenes_in_hand }
 import ./day { Day }
 import ./fortune { Fortune, Weather }
-import ./helpers { good, has_room_for, only, outlook_at }
+import ./helpers { before_lunch, good, has_room_for, only, outlook_at }
 import ./hours { at }
 import ./script { Shot }
 import ./timetable { timetable }
@@ -59,6 +59,21 @@ test "a good order stands when nothing has changed" {
   expect propose(outlook, first.draft).shots() == first.shots()
 }
 
+test "lunch goes in a wait, even one that's too short to hide it all" {
+  // 4D has to be in cloud, which comes at 13:55, and the rest of the work is indoors.
+  takes = [Shot.s4a, :s4b, :s4c, :s4e].map(shot => good(shot, :cloud))
+  outlook =
+    only([:notice, :logbook, :watch], outlook_at(at(13, 30), takes: takes, changes: [at(13, 55)]))
+  proposal = propose(before_lunch(Outlook { ..outlook, setup: :tower }), Draft {})
+  expect proposal.lunch()?.from == at(13, 30) and proposal.shots()[0] == :s4d
+}
+
+test "lunch stays where it was when nothing has changed" {
+  outlook = before_lunch(outlook_at(at(11, 0), changes: [at(13, 0), at(14, 10)]))
+  first = propose(outlook, Draft {})
+  expect first.lunch() is not none and propose(outlook, first.draft).slots == first.slots
+}
+
 test "optional shots that do no harm survive the rescue of an essential one" {
   outlook = only([:arrival, :watch], outlook_at(at(14, 0)))
   expect Proposal(outlook, Draft {}).drops.size == 2
@@ -80,13 +95,22 @@ test "an optional shot that's called out of turn is planned once, and first if i
 
 test "with no bad luck, replanning after each shot never loses a scene" {
   set_time_limit(120s)
+  has_lunch = each(false, true)
   for seed in 500..515 {
     // The forecast comes true, and each shot takes all of its slot.
-    var outlook = Outlook.of(Day(Fortune { weather: Weather.all[seed % 3], seed }))
+    fortune = Fortune { weather: Weather.all[seed % 3], seed }
+    var outlook = Outlook.of(Day(fortune, has_lunch: has_lunch))
     var proposal = propose(outlook, Draft {})
     while proposal.slots.first() is some(slot) {
       shot = slot.job.shot
-      outlook = Outlook { ..outlook, now: slot.span.to, setup: shot.setup, on_camera: shot }
+      outlook = Outlook {
+        ..outlook,
+        now: slot.span.to,
+        setup: shot.setup,
+        on_camera: shot,
+        owes_lunch: slot.is_before_lunch,
+      }
+
       outlook.footage.takes.push(good(shot, slot.job.light))
       proposal = propose(outlook, proposal.draft)
     }
@@ -131,14 +155,16 @@ test "with two scenes left, an essential shot is dropped just when no order has 
 
 test "however late the day starts, as many scenes are due as any order has room for" {
   set_time_limit(300s)
+  has_lunch = each(false, true)
   var close_calls = 0, one_at_risk = 0, several_at_risk = 0
   for seed in 0..9 {
     for now in at(11, 0) + seed..at(17, 0) by 30 {
-      var day = Day(Fortune { weather: Weather.all[seed % 3], seed })
+      var day = Day(Fortune { weather: Weather.all[seed % 3], seed }, has_lunch: has_lunch)
+      if has_lunch and now > at(16, 0) { expect day.make(:wait(at(15, 0))) and day.make(:lunch) }
       expect day.make(:wait(now))
       outlook = Outlook.of(day)
       due = scenes_in_hand(propose(outlook, Draft {}))
-      expect not has_room_for(due + 1, outlook)
+      expect has_room_for(due, outlook) and not has_room_for(due + 1, outlook)
       match Scene.all.count(scene => not outlook.is_lost(scene)) - due {
         0 => if at(11, 30) <= now < at(14, 0) { close_calls += 1 }
         1 => one_at_risk += 1
