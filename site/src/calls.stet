@@ -1,7 +1,7 @@
 // The panel from which the day is run: what just happened, and what she can call next.
 import icons { Icon }
 import ./advice { next_call }
-import ./choices { Choice, Intent, choice }
+import ./choices { Choice, Intent, choice, intents }
 import ./session
 import ./words
 
@@ -36,7 +36,7 @@ pub view Calls() {
       <strong>{@suggestion.title}</strong>
       <small>{@suggestion.detail}</small>
     </button>
-    for intent in Intent.all {
+    for intent in intents(session.day) {
       <CallButton offered={choice(intent, session.day, session.proposal)}>
         <IntentIcon intent={intent}/>
       </CallButton>
@@ -86,5 +86,6 @@ view IntentIcon(intent: Intent) {
     :drop => <Icon name={icons.scissors}/>
     :change_location => <Icon name={icons.door_open}/>
     :wait => <Icon name={icons.hourglass}/>
+    :lunch => <Icon name={icons.utensils}/>
   }
 }

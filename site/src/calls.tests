@@ -1,5 +1,5 @@
 import test_tabs { css, open_tab, wait }
-import ./driver { keep_only, open_after, shown }
+import ./driver { detail, keep_only, open_after, shown }
 import ./hours { at }
 
 with test_tabs
@@ -83,4 +83,38 @@ test "the day isn't wrapped early for the sake of a scene that has no room" {
   expect shown(tab, ".suggested strong") == ["Give up scene 1"]
   tab.click(css(".suggested"))
   expect shown(tab, ".suggested strong") == ["Set up 7B, A new page"]
+}
+
+test "lunch can't be called before 13:00, and says when it would end" {
+  tab = open_after([keep_only([:watch]), :wait(at(12, 55))], has_lunch: true)
+  expect tab.is_disabled("Break for lunch") and detail(tab, "Break for lunch") == "Not before 13:00"
+  tab.press("l")
+  tab.click("Wait 5 min")
+  expect detail(tab, "Break for lunch") == "Until 13:30"
+  tab.click("Break for lunch")
+  expect shown(tab, ".headline") == ["The crew broke for lunch, and is back at 13:30."]
+  expect tab.is_disabled("Break for lunch")
+    and detail(tab, "Break for lunch") == "Lunch was at 13:00"
+}
+
+test "the button counts the scenes that lunch would cost" {
+  // Pip leaves at 14:30. Before then there's time for scenes 1 and 3, but after lunch for only one.
+  tab = open_after(
+    [keep_only([:arrival, :soup]), :set_up(:s3a), :wait(at(13, 10))],
+    has_lunch: true,
+  )
+  expect tab.count(css(".on-course")) == 2 and detail(tab, "Break for lunch") == "Costs 1 scene"
+}
+
+test "a day that runs by itself holds for lunch, calls it, and goes on" {
+  set_time_limit(120s)
+  tab = open_after([keep_only([:handover]), :drop([:s6c, :s6e]), :set_up(:s6a)], has_lunch: true)
+  expect shown(tab, ".suggested strong, .suggested small")
+    == ["Hold for lunch", "Expected at 13:00, in 2 h 46 min"]
+  tab.click("Let it run")
+  expect shown(tab, ".suggested strong, .suggested small")
+    == ["Call lunch", "30 min, back at 13:30"]
+  wait(1.5s)
+  expect detail(tab, "Break for lunch") == "Lunch was at 13:00"
+  expect shown(tab, ".suggested strong") == ["Hold for golden light"]
 }

@@ -1,8 +1,9 @@
 // The calls that are always on the panel, and what each of them would do just now.
 import ./advice { scenes_in_hand, shot_through_the_door, shot_to_move_on_to }
 import ./day { Call, Day }
-import ./hours { clock }
+import ./hours { clock, lunch_minutes }
 import ./outlook { Outlook }
+import ./packing { scenes_lost_to_lunch }
 import ./planner { propose }
 import ./proposal { Proposal }
 import ./script { Shot, changeover }
@@ -10,7 +11,9 @@ import ./words
 
 const short_wait = 5
 
-pub type Intent = roll | move_on | drop | change_location | wait
+pub type Intent = roll | move_on | drop | change_location | wait | lunch
+
+pub fn intents(day: Day) -> List<Intent> { Intent.all.filter(it => it != :lunch or day.has_lunch) }
 
 // `call` is none if it can't be made, and then `detail` says why.
 pub data Choice { title: Text, detail: Text, call: Call? = none }
@@ -28,6 +31,7 @@ pub fn choice(intent: Intent, day: Day, proposal: Proposal) -> Choice {
       until = day.now + short_wait
       offer("Wait {short_wait} min", "Until {clock(until)}", :wait(until), day)
     }
+    :lunch => lunch(day, proposal)
   }
 }
 
@@ -40,6 +44,19 @@ fn roll(day: Day) -> Choice {
   shot = day.on_camera else return Choice { title: "First take", detail: words.refusal(:no_shot) }
   title = if day.footage.take_count(shot) == 0 { "First take" } else { "Another take" }
   offer(title, "{shot.slate()}, about {shot.minutes} min", :roll, day)
+}
+
+fn lunch(day: Day, proposal: Proposal) -> Choice {
+  title = "Break for lunch"
+  if day.refusal(:lunch) is some(reason) { return Choice { title, detail: words.refusal(reason) } }
+  lost = scenes_lost_to_lunch(proposal)
+  detail = if lost > 0 {
+    "Costs {lost.with_noun("scene", "scenes")}"
+  } else {
+    "Until {clock(day.now + lunch_minutes)}"
+  }
+
+  Choice { title, detail, call: :lunch }
 }
 
 pub fn set_up(title: Str, next: Shot?, day: Day) -> Choice {

@@ -1,23 +1,29 @@
 // The keyboard's shortcuts, and the two dialogs that they share with the masthead.
 import widgets/shortcuts { Command }
 import ./advice { next_call }
-import ./choices { Intent, choice }
+import ./choices { Intent, choice, intents }
 import ./session
 
 pub type Overlay = help | new_day
 pub type Order = follow_proposal | call(Intent) | run_by_itself | undo | open(Overlay)
 
-pub const all: List<Command<Order>> = [
+const all: List<Command<Order>> = [
   Command { id: :follow_proposal, label: "Make the suggested call", keys: "n" },
   Command { id: :call(:roll), label: "Roll a take", keys: "t" },
   Command { id: :call(:move_on), label: "Move on", keys: "m" },
   Command { id: :call(:drop), label: "Drop the shot", keys: "d" },
   Command { id: :call(:change_location), label: "Go indoors or out", keys: "i" },
   Command { id: :call(:wait), label: "Wait", keys: "w" },
+  Command { id: :call(:lunch), label: "Break for lunch", keys: "l" },
   Command { id: :run_by_itself, label: "Let it run, or take over", keys: "p" },
   Command { id: :undo, label: "Undo", keys: "u" },
   Command { id: :open(:help), label: "Help", keys: "?" },
 ]
+
+pub live available = all.filter(command => {
+  :call(intent) = command.id else return true
+  intents(session.day).has(intent)
+})
 
 pub var overlay: Overlay? = none
 

@@ -1,5 +1,6 @@
 import test_tabs
 import ./driver { keep_only, open_after, shown }
+import ./hours { at }
 
 with test_tabs
 
@@ -25,4 +26,14 @@ test "keys make no calls while the help is open" {
   tab.press("w")
   tab.click("Back to the set")
   expect shown(tab, ".clock") == ["10:00"]
+}
+
+test "L breaks for lunch, and the help tells of that, only on a day that has it" {
+  has_lunch = each(false, true)
+  tab = open_after([keep_only([:watch]), :wait(at(14, 0))], has_lunch: has_lunch)
+  tab.press("l")
+  expect shown(tab, ".clock") == [if has_lunch { "14:30" } else { "14:00" }]
+  tab.press("?")
+  expect shown(tab, "dialog")[0].contains("begins from 13:00 to 16:00") == has_lunch
+  expect shown(tab, "dialog .keys")[0].contains("Break for lunch") == has_lunch
 }

@@ -10,8 +10,8 @@ import ./script { Scene, Shot }
 
 // Opens the page partway through day 2, on which there's cloud from 10:41 to 11:24, from 12:44 to
 // 13:48 and from 15:03 to 16:12, and makeup keeps Nora until 10:15 and Voss until 13:15.
-pub fn open_after(calls: [Call]) -> BrowserTab {
-  var journal = Journal { fortune: Fortune { weather: :changeable, seed: 2 } }
+pub fn open_after(calls: [Call], has_lunch: Bool = false) -> BrowserTab {
+  var journal = Journal { fortune: Fortune { weather: :changeable, seed: 2 }, has_lunch }
   for call in calls { journal.record(call, Draft {}) }
   expect journal.entries.size == calls.size
 
@@ -28,14 +28,30 @@ pub fn keep_only(scenes: [Scene]) -> Call {
 
 pub fn shown(tab: BrowserTab, selector: Str) -> List<Text> { tab.texts(css(selector)) }
 
-// Starts a new day, and presses "Wait 5 min" until `time`.
-pub fn start_late(weather: Weather, number: Int, time: Int) -> BrowserTab {
+pub fn start_day(weather: Weather, number: Int, has_lunch: Bool) -> BrowserTab {
   tab = open_tab("/")
   tab.click("New day")
   tab.type("Weather", weather.label)
   tab.type("Day number", "{number}")
+  if tab.is_checked("Lunch break") != has_lunch { tab.click("Lunch break") }
   tab.click("Call the crew")
-  for _ in crew_call..time by 5 { tab.click("Wait 5 min") }
-  expect shown(tab, ".clock") == [clock(time)]
   tab
 }
+
+// Presses "Wait 5 min" until `time`.
+pub fn wait_until(tab: BrowserTab, time: Int) {
+  for _ in 0..(time - crew_call) / 5 {
+    if shown(tab, ".clock") != [clock(time)] { tab.click("Wait 5 min") }
+  }
+
+  expect shown(tab, ".clock") == [clock(time)]
+}
+
+pub fn start_late(weather: Weather, number: Int, time: Int, has_lunch: Bool = false) -> BrowserTab {
+  tab = start_day(weather, number, has_lunch)
+  wait_until(tab, time)
+  tab
+}
+
+// The small print on one of the calls.
+pub fn detail(tab: BrowserTab, title: Str) -> Text? { tab.attribute(title, "aria-description") }

@@ -1,8 +1,9 @@
 import widgets/dialog
 import widgets/shortcuts
 import ./commands
-import ./hours { clock, golden_hour, sunset, wrap }
+import ./hours { clock, earliest_lunch, golden_hour, latest_lunch, lunch_minutes, sunset, wrap }
 import ./script { Changeover }
+import ./session
 
 pub view Help(on.close) {
   <dialog.Dialog class="help" aria-label="How the day works" on.close={on.close()}>
@@ -19,6 +20,15 @@ pub view Help(on.close) {
       "{Changeover.relight.minutes}, and moving indoors or out takes {Changeover.move_in.minutes}. "
       "Takes run long, makeup takes time, the clouds don't keep to the forecast, and actors leave on the dot."
     </p>
+    if session.day.has_lunch {
+      <p>
+        <strong>"The crew has to eat. "</strong>
+        "Lunch takes {lunch_minutes} minutes, once a day, and begins from {clock(earliest_lunch)} to "
+        "{clock(latest_lunch)}. Until then the clock can't pass {clock(latest_lunch)}, and a take that "
+        "runs on is cut short. The shot on camera stays ready, but the sky moves on and nobody stays "
+        "later, so try to break when you'd be waiting anyway."
+      </p>
+    }
     <p>
       <strong>"The order is proposed afresh after each call. "</strong>
       "It allows two takes a shot, and marks a shot as tight if there's less room than that. "
@@ -26,7 +36,7 @@ pub view Help(on.close) {
       "In the edit, amber means proposed for dropping, and red that the light doesn't match. "
       "Choose any shot to see what calling it next would cost."
     </p>
-    <shortcuts.Sheet commands={commands.all} class="keys"/>
+    <shortcuts.Sheet commands={commands.available} class="keys"/>
     <footer><button class="primary" on.click={on.close()}>"Back to the set"</button></footer>
   </dialog.Dialog>
 }

@@ -86,7 +86,12 @@ fn one_more_shot(progress: Progress, free_at: Int, jobs: [Job], sky: Sky) -> Lis
     work = if is_ready { 0 } else { changeover(progress.setup, job.shot.setup).minutes }
     finish = if progress.owes_lunch { at(16, 0) } else { at(19, 30) }
     at_once = end_of(job, free_at + work, finish, sky)
-    fed = if progress.owes_lunch { end_of(job, back_from_lunch(free_at, work), at(19, 30), sky) } else { none }
+    fed = if progress.owes_lunch {
+      end_of(job, back_from_lunch(free_at, work), at(19, 30), sky)
+    } else {
+      none
+    }
+
     if at_once is none and fed is none { return [] }
 
     var next = Progress { ..progress, setup: job.shot.setup, on_camera: none }

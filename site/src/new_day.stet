@@ -7,9 +7,10 @@ import ./session
 pub view NewDay(on.close) {
   var weather = session.day.fortune.weather
   var seed: Int? = session.day.fortune.seed
+  var has_lunch = session.day.has_lunch
 
   fn start() {
-    session.start(Fortune { weather: @weather, seed: @seed else return })
+    session.start(Fortune { weather: @weather, seed: @seed else return }, @has_lunch)
     on.close()
   }
 
@@ -35,6 +36,7 @@ pub view NewDay(on.close) {
           "Keep the number to face the same clouds and takes again, or change it for new ones."
         </small>
       </label>
+      <label><input type="checkbox" checked={edit @has_lunch}/>"Lunch break"</label>
       if not session.journal.entries.is_empty() {
         <p class="muted">"This replaces the day that you've shot so far."</p>
       }

@@ -36,3 +36,14 @@ test "any day number can be played, and survives a reload" {
     expect shown(tab, ".on-course").size == 7
   }
 }
+
+test "the lunch break starts as the current day has it" {
+  tab = open_after([])
+  for has_lunch in [false, true, false] {
+    expect tab.is_visible("Break for lunch") == has_lunch
+    tab.click("New day")
+    expect tab.is_checked("Lunch break") == has_lunch
+    tab.click("Lunch break")
+    tab.click("Call the crew")
+  }
+}

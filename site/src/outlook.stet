@@ -2,7 +2,7 @@
 // and not from the Day, so they can't peek at the real sky or at how a take will go.
 import ./day { Day }
 import ./footage { Footage }
-import ./hours { Span, after_lunch, latest_lunch, wrap }
+import ./hours { Span, after_lunch, latest_lunch, lunch_minutes, wrap }
 import ./script { Actor, Changeover, Scene, Setup, Shot, changeover }
 import ./sky { Light, Sky }
 
@@ -44,6 +44,11 @@ pub spec fn describes(outlook: Outlook, day: Day) -> Bool {
     and outlook.forecast == day.fortune.forecast(day.now)
     and outlook.owes_lunch == day.owes_lunch()
     and every actor: Actor { outlook.ready(actor) == day.fortune.makeup_ends(actor) }
+}
+
+// How things would look if the crew broke for lunch now, and the forecast held.
+pub fn Outlook.back_from_lunch(self) -> Outlook {
+  Outlook { ..self, now: @now + lunch_minutes, owes_lunch: false }
 }
 
 pub fn Outlook.ready(self, actor: Actor) -> Int { @makeup.get(actor) else actor.due }

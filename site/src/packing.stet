@@ -22,6 +22,22 @@ pub fn order_for_scenes(outlook: Outlook, count: Int) -> List<Slot>? {
   add_scenes(outlook, [], Scene.all, count)
 }
 
+// How many fewer scenes would be complete or due if the crew broke for lunch now.
+pub fn scenes_lost_to_lunch(proposal: Proposal) -> Int {
+  // If it says that scenes would be lost, no order after lunch would lose fewer.
+  claim result == 0 or every rival: Proposal {
+    if identical(rival.outlook, proposal.outlook.back_from_lunch()) {
+      scenes_in_hand(rival) <= scenes_in_hand(proposal) - result
+    }
+  }
+
+  fed = proposal.outlook.back_from_lunch()
+  (due, in_same_order) = (scenes_in_hand(proposal), scenes_in_hand(Proposal(fed, proposal.draft)))
+  var lost = 0
+  while due - lost > in_same_order and order_for_scenes(fed, due - lost) is none { lost += 1 }
+  lost
+}
+
 // Finds room for `count` of the scenes, as well as for `plan`, which fits by itself. Adding a
 // scene at a time is what keeps this quick: a few that clash are ruled out together with every
 // choice that has them, and each search starts from the last order that fitted.

@@ -54,4 +54,4 @@ pub fn undo() {
   @saved.change(it => { _ = it.entries.pop() })
 }
 
-pub fn start(fortune: Fortune) { @saved.set(Journal { fortune }) }
+pub fn start(fortune: Fortune, has_lunch: Bool) { @saved.set(Journal { fortune, has_lunch }) }

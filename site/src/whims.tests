@@ -1,7 +1,7 @@
 // Whole days on which she often ignores the suggestion, and makes any call that the page offers.
 import random
 import ./advice { next_call, places_gained, scenes_in_hand, standing }
-import ./choices { Intent, choice }
+import ./choices { choice, intents }
 import ./day { Call, Day }
 import ./fortune { Fortune, Weather }
 import ./helpers { has_room_for }
@@ -113,7 +113,7 @@ fn play(
 
 fn call_for(whim: Whim, day: Day, proposal: Proposal, edit dice: random.Rng) -> Call? {
   match whim {
-    :use_panel => choice(try dice.choice(Intent.all), day, proposal).call
+    :use_panel => choice(try dice.choice(intents(day)), day, proposal).call
     :dawdle => :wait(day.now + 7)
     :set_up => :set_up(try dice.choice(Shot.all))
     :drop => :drop([try dice.choice(Shot.all)])

@@ -1,0 +1,39 @@
+import ./fortune { Fortune, Weather }
+import ./helpers { before_lunch, good, has_room_for, only, outlook_at }
+import ./hours { at }
+import ./proposal { Draft }
+
+test "lunch can cost several scenes" {
+  // 1C and 2D are left, and both need Pip, who leaves at 14:30.
+  var day = Day(Fortune { weather: :fair, seed: 1 }, has_lunch: true)
+  expect day.make(:wait(at(14, 0)))
+  takes = [Shot.s1b, :s1d, :s2a, :s2b].map(shot => good(shot, :sun))
+  outlook = before_lunch(only([:arrival, :kite], outlook_at(day.now, takes: takes)))
+  expect choice(:lunch, day, propose(outlook, Draft {})).detail == "Costs 2 scenes"
+}
+
+test "what lunch is said to cost is what a plain search finds" {
+  set_time_limit(300s)
+  var free = 0, costly = 0
+  for seed in 0..6 {
+    for now in at(13, 0) + seed..=at(16, 0) by 20 {
+      var day = Day(Fortune { weather: Weather.all[seed % 3], seed }, has_lunch: true)
+      expect day.make(:wait(now))
+      proposal = propose(Outlook.of(day), Draft {})
+      lost = scenes_lost_to_lunch(proposal)
+      kept = scenes_in_hand(proposal) - lost
+      fed = Outlook { ..Outlook.of(day), now: now + 30, owes_lunch: false }
+      expect has_room_for(kept, fed) and not has_room_for(kept + 1, fed)
+      if lost == 0 { free += 1 } else { costly += 1 }
+    }
+  }
+
+  expect free >= 10 and costly >= 10
+}
+
+test "a what-if card counts lunch" {
+  // With 5C first, there's just time for lunch and 5A before Voss leaves. 5A first takes longer.
+  outlook = only([:logbook], outlook_at(at(15, 20)))
+  expect what_if(:s5a, propose(outlook, Draft {})).contains("due: 1 → 1.")
+  expect what_if(:s5a, propose(before_lunch(outlook), Draft {})).contains("due: 1 → 0.")
+}
