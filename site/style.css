@@ -13,6 +13,7 @@
   --good: #7fd8a2;
   --risk: #ffc96b;
   --bad: #ff8f85;
+  --lunch: #8fd6cf;
 }
 
 body { font-variant-numeric: tabular-nums; }

@@ -3,7 +3,7 @@ import ./day { Call, Day }
 import ./footage { is_covered }
 import ./outlook { Outlook, describes }
 import ./proposal { Proposal }
-import ./script { Actor, Scene, Shot }
+import ./script { Actor, Changeover, Scene, Shot }
 import ./sky { Light }
 import ./timetable { Slot, fits_after, timetable }
 
@@ -79,11 +79,23 @@ pub fn hold_before(slot: Slot, outlook: Outlook) -> Hold {
   }
 }
 
-// How long the crew stands ready before the slot at `index`.
-pub fn idle_minutes(proposal: Proposal, index: Int) -> Int {
+// What the crew does between two strips, and how long they then stand ready.
+pub data Interval { changeover: Changeover?, idle_minutes: Int }
+
+// The intervals before the slot at `index`: up to its lunch if it has one, and up to its shot.
+pub fn intervals_before(proposal: Proposal, index: Int) -> (Interval?, Interval) {
   slot = proposal.slots[index]
   free_at = if index == 0 { proposal.outlook.now } else { proposal.slots[index - 1].span.to }
-  slot.span.from - free_at - (slot.changeover?.minutes else 0)
+  lunch = slot.lunch else return (none, interval(free_at, slot.changeover, slot.span.from))
+  if lunch.from > free_at {
+    (interval(free_at, slot.changeover, lunch.from), interval(lunch.to, none, slot.span.from))
+  } else {
+    (none, interval(lunch.to, slot.changeover, slot.span.from))
+  }
+}
+
+fn interval(from: Int, changeover: Changeover?, to: Int) -> Interval {
+  Interval { changeover, idle_minutes: to - from - (changeover?.minutes else 0) }
 }
 
 // `:at_risk` has the essential shots that the proposal would drop, and `:lost` has those that are

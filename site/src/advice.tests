@@ -30,7 +30,8 @@ test "a wait is put down to makeup or to the light" {
   proposal = Proposal(outlook, Draft {})
   expect hold_before(proposal.slots[0], outlook) == :for_makeup(:elias)
   expect hold_before(proposal.slots[5], outlook) == :for_light(:golden)
-  expect idle_minutes(proposal, 0) == 36 and idle_minutes(proposal, 1) == 0
+  expect intervals_before(proposal, 0).1.idle_minutes == 36
+  expect intervals_before(proposal, 1).1.idle_minutes == 0
 }
 
 test "a retreat goes to an indoor shot whose cast is ready" {

@@ -17,7 +17,9 @@
 
 .strip.essential { background: var(--light); color: var(--ink); }
 .strip.optional { background: none; border-style: dashed; color: var(--light); }
-.strip:hover { filter: brightness(1.12); }
+.strip.lunch { --light: var(--lunch); background: var(--light); color: var(--ink); }
+.lunch :global(svg) { width: 1.3rem; height: 1.3rem; }
+button.strip:hover { filter: brightness(1.12); }
 .start { font: 0.8rem var(--font-slate); }
 .slate { font-family: var(--font-slate); }
 .strip .slate { font-size: 1.1rem; }

@@ -1,7 +1,7 @@
 // The proposed order, as a board of paper strips that are colored by their light.
 import icons { Icon }
-import ./advice { hold_before, idle_minutes, places_gained }
-import ./hours { clock, duration }
+import ./advice { Hold, Interval, hold_before, intervals_before, places_gained }
+import ./hours { Span, clock, duration }
 import ./script { Scene, Shot }
 import ./session
 import ./shot_card { open_card }
@@ -24,8 +24,15 @@ pub view Stripboard() {
     if @slots.is_empty() { <p class="empty">"There's nothing left to shoot."</p> }
     <ol class="scrolling strips">
       for i, slot in @slots key slot.job.shot {
+        (before_lunch, before_shot) = intervals_before(session.proposal, i)
+        if slot.lunch is some(lunch) {
+          <li>
+            if before_lunch is some(interval) { <Gap interval={interval} reason={Hold.for_lunch}/> }
+            <LunchStrip lunch={lunch}/>
+          </li>
+        }
         <li>
-          <Gap slot={slot} idle={idle_minutes(session.proposal, i)}/>
+          <Gap interval={before_shot} reason={hold_before(slot, session.proposal.outlook)}/>
           <Strip slot={slot}/>
         </li>
       }
@@ -34,17 +41,29 @@ pub view Stripboard() {
   </section>
 }
 
-// What the crew does before a slot, unless that's only a reframe.
-view Gap(slot: Slot, idle: Int) {
+// What the crew does before a strip, unless that's only a reframe.
+view Gap(interval: Interval, reason: Hold) {
   <p class="gap">
-    if slot.changeover is some(work) and work != :reframe {
+    if interval.changeover is some(work) and work != :reframe {
       <span><Icon name={icons.refresh_cw}/>{words.work(work)}</span>
     }
-    if idle > 0 {
-      reason = words.hold(hold_before(slot, session.proposal.outlook))
-      <span><Icon name={icons.hourglass}/>"Hold {duration(idle)} {reason}"</span>
+    if interval.idle_minutes > 0 {
+      <span>
+        <Icon name={icons.hourglass}/>"Hold {duration(interval.idle_minutes)} {words.hold(reason)}"
+      </span>
     }
   </p>
+}
+
+view LunchStrip(lunch: Span) {
+  <div class="strip lunch">
+    <span class="start">{clock(lunch.from)}</span>
+    <Icon name={icons.utensils}/>
+    <span class="about">
+      <strong>"Lunch"</strong>
+      <small>"{duration(lunch.minutes())}, back at {clock(lunch.to)}"</small>
+    </span>
+  </div>
 }
 
 view Strip(slot: Slot) {

@@ -1,4 +1,5 @@
 import test_tabs { css, open_tab }
+import ./day { Call }
 import ./driver { keep_only, open_after, shown }
 import ./hours { at }
 
@@ -94,4 +95,23 @@ test "a scene that's forced into another light is announced" {
   tab.click("Drop the shot")
   expect shown(tab, ".on-course .verdict")[0].ends_with("in cloud")
   expect shown(tab, ".bulletin").has("Scene 1 switches to cloud")
+}
+
+test "lunch has a strip, with the changeover and each hold on its own side" {
+  // The camera has to come out of the kitchen for scene 6, which then waits for 17:20.
+  calls: List<Call> = [:set_up(:s7a), keep_only([:handover]), :wait(at(12, 40))]
+  tab = open_after(calls, has_lunch: true)
+  expect shown(tab, ".gap span, .lunch .start, .lunch strong")[..5] == [
+    "Move outside, 18 min",
+    "Hold 2 min for lunch",
+    "13:00",
+    "Lunch",
+    "Hold 3 h 50 min for golden light",
+  ]
+
+  for _ in 0..4 { tab.click("Wait 5 min") }
+  expect shown(tab, ".gap span, .lunch .start, .lunch strong")[..4]
+    == ["13:00", "Lunch", "Move outside, 18 min", "Hold 3 h 32 min for golden light"]
+  tab.click("Break for lunch")
+  expect tab.count(css(".strip.lunch")) == 0
 }

@@ -29,6 +29,7 @@
 .shot { border-radius: 3px; font: 700 0.75rem var(--font-slate); }
 .shot.essential { background: var(--light); color: var(--ink); }
 .shot.optional { border: 1px dashed var(--light); color: var(--light); }
+.lunch { border-radius: 3px; background: var(--lunch); color: var(--ink); font-weight: 600; }
 .spoiled { inset-block: 25%; border-radius: 3px; background: #d1554a; }
 .rigging { inset-block: 44%; background: #596073; }
 
@@ -42,6 +43,7 @@
 
 /* A label is left out if its bar is too narrow for it. */
 @container (width < 14px) { .shot span { display: none; } }
+@container (width < 38px) { .lunch span { display: none; } }
 @container (width < 66px) { .left span, .sky span { display: none; } }
 @container (width < 90px) { .makeup span, .sky-golden span { display: none; } }
 

@@ -10,6 +10,9 @@ import ./words
 
 const whole_day = Span { from: crew_call, to: wrap }
 
+// The lunch that was taken, or else the one that's proposed.
+live lunch = session.day.lunch else session.proposal.lunch()
+
 fn percent(minutes: Int) -> F64 { F64(minutes) * 100.0 / F64(whole_day.minutes()) }
 
 pub view Timeline() {
@@ -18,6 +21,7 @@ pub view Timeline() {
   live camera_starts = session.day.rigging.map(it => it.span.from)
     + session.day.footage.takes.map(it => it.span.from)
     + session.proposal.slots.map(it => it.span.from)
+    + [@lunch].filter_map(it => it?.from)
 
   <section class="timeline" aria-label="The day at a glance">
     <Lane name="" kind="hours">
@@ -123,6 +127,9 @@ view CameraBars() {
       :usable(light, _) => <ShotBar shot={done.shot} light={light} span={done.span} label={label}/>
       :spoiled(_) => <Bar lane="camera" span={done.span} label={label} class="spoiled"/>
     }
+  }
+  if @lunch is some(span) {
+    <Bar lane="camera" span={span} label="Lunch" class="lunch"><span>"Lunch"</span></Bar>
   }
 
   // These stay in the script's order, so that a shot slides along when it's rescheduled.

@@ -1,6 +1,8 @@
 import test_tabs { BrowserTab, becomes_true, css, role, wait }
+import ./day { Call }
 import ./driver { keep_only, open_after }
 import ./hours { at }
+import ./script { Scene }
 
 with test_tabs
 
@@ -50,7 +52,10 @@ test "the forecast's times can be read with the keyboard alone" {
 
 test "the keyboard reaches every bar of the sky and the camera, in order of time" {
   set_time_limit(120s)
-  tab = open_after([keep_only([:kite, :watch]), :set_up(:s7a), :roll, :roll])
+  (last_scene, has_lunch) = each((Scene.watch, false), (Scene.handover, true))
+  calls: List<Call> = [:set_up(:s7a), :roll, :roll, keep_only([:kite, last_scene])]
+  tab = open_after(calls, has_lunch: has_lunch)
+  expect tab.count(css(".bar.lunch")) == if has_lunch { 1 } else { 0 }
   tab.focus("Help")
   for lane in [".lane.sky", ".lane.camera"] {
     tab.press("tab")
@@ -68,4 +73,13 @@ test "the keyboard reaches every bar of the sky and the camera, in order of time
     tab.press("left")
     expect tab.attribute(css("{lane} :focus"), "data-tip") == tips[tips.size - 2]
   }
+}
+
+test "lunch is on the camera's lane when it's proposed, and stays once it's taken" {
+  tab = open_after([keep_only([:handover]), :wait(at(14, 0))], has_lunch: true)
+  expect has_bar(tab, "Lunch, 14:00 to 14:30")
+  tab.click("Wait 5 min")
+  tab.click("Break for lunch")
+  tab.click("Wait 5 min")
+  expect has_bar(tab, "Lunch, 14:05 to 14:35") and tab.count(css(".bar.lunch")) == 1
 }

@@ -130,7 +130,18 @@ pub fn plan_bulletins(proposal: Proposal, previous: Proposal) -> List<Bulletin> 
     news.push(Bulletin { text: "There's a new order" })
   }
 
+  if proposal.lunch() is some(lunch) and has_lunch_moved(proposal, previous) {
+    news.push(Bulletin { text: "Lunch moves to {clock(lunch.from)}" })
+  }
+
   news
+}
+
+// Whether any shot that both proposals plan has changed sides of lunch.
+fn has_lunch_moved(proposal: Proposal, previous: Proposal) -> Bool {
+  previous.lunch() is not none and proposal.slots.any(slot => {
+    previous.slot_for(slot.job.shot) is some(was) and was.is_before_lunch != slot.is_before_lunch
+  })
 }
 
 fn plan_news(scene: Scene, proposal: Proposal, previous: Proposal) -> Bulletin? {

@@ -1,5 +1,5 @@
 import ./fortune { Fortune }
-import ./helpers { only, outlook_at }
+import ./helpers { before_lunch, only, outlook_at }
 import ./hours { at }
 import ./proposal { Draft }
 
@@ -32,4 +32,14 @@ test "the news tells of a new order or a new light" {
   news = plan_bulletins(proposal, Proposal(outlook, Draft { order: [:s1a, :s1b] }))
   expect news.map(it => it.text) == ["Scene 1 switches to cloud", "There's a new order"]
   expect plan_bulletins(proposal, proposal).is_empty()
+}
+
+test "the news tells when lunch changes its place in the order, and not when it only slips" {
+  outlook = before_lunch(only([:watch], outlook_at(at(14, 0))))
+  draft = Draft { order: [:s7a, :s7b, :s7c], lunch_before: :s7b }
+  previous = Proposal(outlook, draft)
+  moved = Proposal(outlook, Draft { ..draft, lunch_before: :s7c })
+  expect plan_bulletins(moved, previous).map(it => it.text) == ["Lunch moves to 14:44"]
+  slipped = Proposal(Outlook { ..outlook, now: at(14, 5) }, draft)
+  expect plan_bulletins(slipped, previous).is_empty()
 }
