@@ -8,17 +8,22 @@ pub table Activity | label: Str {
   spoiled_takes    | "Bad takes"
   rigging          | "Setting up"
   waiting          | "Waiting"
+  lunch            | "Lunch"
 }
+
+pub fn activities(day: Day) -> List<Activity> { Activity.all.filter(it => it != :lunch or day.has_lunch) }
 
 pub fn minutes_spent(day: Day, activity: Activity) -> Int {
   usable = day.footage.takes.filter(it => it.outcome is :usable(_, _)).sum(it => it.span.minutes())
   rolling = day.footage.takes.sum(it => it.span.minutes())
   rigging = day.rigging.sum(it => it.span.minutes())
+  lunch = day.lunch?.minutes() else 0
   match activity {
     :usable_takes => usable
     :spoiled_takes => rolling - usable
     :rigging => rigging
-    :waiting => day.now - crew_call - rolling - rigging
+    :waiting => day.now - crew_call - rolling - rigging - lunch
+    :lunch => lunch
   }
 }
 

@@ -11,6 +11,7 @@ dd { margin: 0; }
 .spent-on-spoiled_takes { --share: #d1554a; }
 .spent-on-rigging { --share: #8791a8; }
 .spent-on-waiting { --share: #3d4456; }
+.spent-on-lunch { --share: var(--lunch); }
 
 .takes { min-height: 0; max-height: 100%; }
 @media (width < 68rem) { .takes { max-height: 23rem; } }

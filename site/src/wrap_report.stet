@@ -3,7 +3,7 @@ import fields
 import extra/data_table
 import ./footage { Take }
 import ./hours { clock, duration }
-import ./report { Activity, minutes_spent, verdict }
+import ./report { activities, minutes_spent, verdict }
 import ./script { Scene, Shot }
 import ./session
 import ./words
@@ -23,7 +23,7 @@ pub view WrapReport() {
     </div>
   </dl>
   <div class="shares" aria-hidden="true">
-    for activity in Activity.all {
+    for activity in activities(session.day) {
       <div
         class="spent-on-{activity.name}"
         style.flex-grow="{minutes_spent(session.day, activity)}"
@@ -31,7 +31,7 @@ pub view WrapReport() {
     }
   </div>
   <dl class="spent">
-    for activity in Activity.all {
+    for activity in activities(session.day) {
       <div class="spent-on-{activity.name}">
         <dt>{activity.label}</dt><dd>{duration(minutes_spent(session.day, activity))}</dd>
       </div>

@@ -33,6 +33,16 @@ test "the report adds up the day, and leaves a lost scene's shots out of the cut
   expect tab.is_visible("That's a wrap") and tab.count(css(".outcome")) == 0
 }
 
+test "the report lists lunch apart from waiting" {
+  set_time_limit(120s)
+  tab = open_after(
+    [:set_up(:s7a), :wait(at(13, 20)), :lunch, :wait(at(14, 0)), :wrap],
+    has_lunch: true,
+  )
+  expect shown(tab, ".spent dt") == ["Good takes", "Bad takes", "Setting up", "Waiting", "Lunch"]
+  expect shown(tab, ".spent dd") == ["0 min", "0 min", "18 min", "3 h 12 min", "30 min"]
+}
+
 test "a day with no takes has a report too" {
   tab = open_after([:wrap])
   expect shown(tab, ".scores dd") == ["0 of 7", "0 of 30", "0 of 90"]
