@@ -1,3 +1,5 @@
+import ./day { Day }
+import ./fortune { Fortune }
 import ./helpers { before_lunch, good, only, outlook_at }
 import ./hours { at, clock }
 
@@ -108,6 +110,18 @@ test "lunch waits for a shot that would have no room after it" {
   outlook = before_lunch(only([:arrival], outlook_at(at(13, 50))))
   proposal = Proposal(outlook, Draft { order: [:s1b, :s1c], lunch_before: :s1b })
   expect proposal.lunch_time() == "14:24" and proposal.drops.is_empty()
+}
+
+test "the order that the ticket gives for changeable day 2 has room for every scene at noon" {
+  var day = Day(Fortune { weather: :changeable, seed: 2 }, has_lunch: true)
+  expect day.make(:wait(at(12, 0)))
+  order: List<Shot> = [
+    :s2b, :s1b, :s3b, :s3a, :s1c, :s2d, :s2a, :s4e, :s5c, :s5a, :s4b, :s1d, :s4d, :s6d, :s6b, :s6a,
+    :s3d, :s7c, :s7a,
+  ]
+
+  proposal = Proposal(Outlook.of(day), Draft { order, lunch_before: :s4e })
+  expect proposal.shots()[..19] == order and proposal.slots[7].lunch is not none
 }
 
 type TimeOfDay = Int where 600 <= it <= 1170

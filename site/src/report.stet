@@ -11,7 +11,9 @@ pub table Activity | label: Str {
   lunch            | "Lunch"
 }
 
-pub fn activities(day: Day) -> List<Activity> { Activity.all.filter(it => it != :lunch or day.has_lunch) }
+pub fn activities(day: Day) -> List<Activity> {
+  Activity.all.filter(it => it != :lunch or day.has_lunch)
+}
 
 pub fn minutes_spent(day: Day, activity: Activity) -> Int {
   usable = day.footage.takes.filter(it => it.outcome is :usable(_, _)).sum(it => it.span.minutes())

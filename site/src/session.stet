@@ -6,7 +6,7 @@ import ./fortune { Fortune }
 import ./journal { Journal }
 import ./outlook { Outlook }
 
-const first_day = Journal { fortune: Fortune { weather: :changeable, seed: 1 } }
+const first_day = Journal { fortune: Fortune { weather: :changeable, seed: 1 }, has_lunch: true }
 const time_between_calls = 1.2s
 
 live saved = storage.slot("journal", first_day, on.outside_change: pause())

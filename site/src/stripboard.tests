@@ -78,7 +78,7 @@ test "a shot that wasn't on the board hasn't moved up it" {
     for i, slate in shown(tab, ".strip .slate") {
       if before.has(slate) { continue }
       arrivals += 1
-      expect shown(tab, ".strips li:nth-child({i + 1}) .gain") == []
+      expect shown(tab, ".strips li:nth-child({i + 1} of :has(.slate)) .gain") == []
     }
   }
 
