@@ -1,5 +1,7 @@
 import test_tabs { css, open_tab, wait }
+import ./day { Call }
 import ./driver { keep_only, open_after, shown }
+import ./hours { at }
 
 with test_tabs
 
@@ -55,6 +57,26 @@ test "the page fits a phone, a tablet and a laptop" {
   for width in [360, 800, 1280] {
     tab.resize(width, 800)
     expect not tab.overflows_horizontally(css("html"))
+  }
+}
+
+test "every call is in view at 1280 by 720, even when their small print is long" {
+  set_time_limit(120s)
+  late: List<Call> = [:set_up(:s7a), :wait(at(15, 58))]
+  (calls, has_lunch) = each(
+    (List<Call>(), true),
+    (late, true),
+    (late + [:lunch, :wait(at(19, 28))], true),
+    (late, false),
+  )
+
+  tab = open_after(calls, has_lunch: has_lunch)
+  tab.resize(1280, 720)
+  count = tab.count(css(".calls button"))
+  expect count == if has_lunch { 8 } else { 7 }
+  for place in 1..=count {
+    box = tab.bounding_box(css(".calls button:nth-child({place})"))
+    expect 0.0 <= box.y and box.y + box.height <= 720.0
   }
 }
 

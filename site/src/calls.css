@@ -9,15 +9,14 @@
 .tone-bad { color: var(--bad); }
 
 .calls { display: grid; grid-template-columns: 1fr 1fr; gap: 0.5rem; }
-@media (width >= 78rem) { .calls { grid-template-columns: 1.1fr 1fr 1fr; } }
 
 .call {
   display: grid;
   grid-template-columns: auto 1fr;
-  gap: 0.1rem 0.45rem;
+  gap: 0.1rem 0.4rem;
   align-content: center;
   height: auto;
-  padding: 0.55rem 0.7rem;
+  padding: 0.55rem 0.6rem;
   text-align: start;
   white-space: normal;
 }
@@ -31,3 +30,10 @@
 .suggested { grid-column: 1 / -1; column-gap: 0.8rem; padding: 0.7rem 1rem; font-size: 1.05rem; }
 .suggested :global(svg) { grid-row: span 2; width: 1.7rem; height: 1.7rem; }
 .suggested small { grid-column: 2; color: inherit; font-size: 0.82rem; }
+
+/* The two ways to follow the proposal share the top row, which leaves two rows for her own calls. */
+@media (width >= 78rem) {
+  .calls { grid-template-columns: repeat(3, 1fr); }
+  .suggested { grid-column: 1 / 3; column-gap: 0.6rem; padding-inline: 0.7rem; font-size: 1rem; }
+  .run { grid-area: 1 / 3; }
+}

@@ -49,7 +49,7 @@ view RunButton() {
   title = if session.is_running { "Take over" } else { "Let it run" }
 
   <button
-    class="call"
+    class="call run"
     class.running={session.is_running}
     aria-label={title}
     on.click={session.toggle_running()}
