@@ -53,13 +53,10 @@ pub fn timetable(outlook: Outlook, jobs: [Job], lunch_place: Int? = none) -> Lis
 // The slot that a job would get if it came next. It goes on whichever side of lunch has room for
 // it. If both have, lunch comes first if it's wanted, or if the crew would be waiting anyway.
 fn slot_after(slots: [Slot], job: Job, outlook: Outlook, wants_lunch: Bool) -> Slot? {
-  fed = slot_with_lunch_done(slots, job, outlook)
-  hungry = slot_before_lunch(slots, job, outlook) else return fed
-  if fed is some(slot) and (wants_lunch or slot.span.from <= hungry.span.from) {
-    slot
-  } else {
-    hungry
-  }
+  hungry = slot_before_lunch(slots, job, outlook) else return slot_with_lunch_done(slots, job, outlook)
+  ready = (slots.last()?.span.to else outlook.now) + (hungry.changeover?.minutes else 0)
+  if not wants_lunch and hungry.span.from < after_lunch(ready) { return hungry }
+  slot_with_lunch_done(slots, job, outlook) else hungry
 }
 
 // The slot that a job would get if it came next, and lunch was put off. It's none if none is owed.
