@@ -1,11 +1,11 @@
 // Whole days on which she often ignores the suggestion, and makes any call that the page offers.
 import random
-import ./advice { next_call, places_gained, scenes_in_hand, standing }
+import ./advice { Interval, intervals_before, next_call, places_gained, scenes_in_hand, standing }
 import ./choices { choice, intents }
 import ./day { Call, Day }
 import ./fortune { Fortune, Weather }
 import ./helpers { has_room_for }
-import ./hours { at, crew_call }
+import ./hours { Span, at, crew_call }
 import ./journal { Journal }
 import ./outlook { Outlook }
 import ./proposal { Draft, Proposal }
@@ -18,10 +18,11 @@ type Whim = use_panel | dawdle | set_up | drop | restore | give_up | undo
 const most_calls = 400
 
 test "odd calls keep the rules, with the script's order" {
-  set_time_limit(120s)
+  set_time_limit(300s)
+  has_lunch = each(false, true)
   var made = Set<Whim>()
   for seed in 0..40 {
-    play(Fortune { weather: :restless, seed }, edit made, journal => {
+    play(Fortune { weather: :restless, seed }, has_lunch, edit made, journal => {
       Proposal(Outlook.of(journal.day()), Draft {})
     })
   }
@@ -30,10 +31,11 @@ test "odd calls keep the rules, with the script's order" {
 }
 
 test "odd calls keep the rules, with the planner's order" {
-  set_time_limit(120s)
+  set_time_limit(300s)
+  has_lunch = each(false, true)
   var made = Set<Whim>()
   for seed in 100..109 {
-    play(Fortune { weather: Weather.all[seed % 3], seed }, edit made, journal => {
+    play(Fortune { weather: Weather.all[seed % 3], seed }, has_lunch, edit made, journal => {
       proposal = journal.proposal()
       check_drops_are_needed(proposal)
       proposal
@@ -45,10 +47,11 @@ test "odd calls keep the rules, with the planner's order" {
 
 test "odd calls keep the rules on a day that's already behind" {
   set_time_limit(300s)
+  has_lunch = each(false, true)
   var made = Set<Whim>(), several_at_risk = 0
   for seed in 200..218 {
     fortune = Fortune { weather: Weather.all[seed % 3], seed }
-    play(fortune, edit made, start: at(12, 15) + 5 * (seed - 200), journal => {
+    play(fortune, has_lunch, edit made, start: at(12, 15) + 5 * (seed - 200), journal => {
       proposal = journal.proposal()
       check_drops_are_needed(proposal)
       at_risk = Scene.all.count(scene => standing(scene, proposal) is :at_risk(_))
@@ -64,11 +67,12 @@ test "odd calls keep the rules on a day that's already behind" {
 // Adds each whim that had any effect to `made`, so that a test can tell that it tried them all.
 fn play(
   fortune: Fortune,
+  has_lunch: Bool,
   edit made: Set<Whim>,
   start: Int = crew_call,
   plan: fn(Journal) -> Proposal,
 ) {
-  var dice = random.new(fortune.seed), journal = Journal { fortune }
+  var dice = random.new(fortune.seed), journal = Journal { fortune, has_lunch }
   journal.record(:wait(start), Draft {})
   var last_shown: Proposal? = none
   for _ in 0..most_calls {
@@ -76,6 +80,7 @@ fn play(
     if before.is_wrapped { return }
     proposal = plan(journal)
     check_proposal(proposal, before)
+    check_lunch(proposal, before)
     if last_shown is some(shown) and not shown.draft.order.is_empty() {
       check_news(shown, proposal, journal)
     }
@@ -150,6 +155,32 @@ fn check_proposal(proposal: Proposal, day: Day) {
   }
 }
 
+// Walks along the board, where every minute has to go on one thing, and lunch has to come in time.
+fn check_lunch(proposal: Proposal, day: Day) {
+  var time = day.now, is_hungry = day.has_lunch and day.lunch is none
+  expect not is_hungry or time <= at(16, 0)
+  for i, slot in proposal.slots {
+    (before_lunch, before_shot) = intervals_before(proposal, i)
+    expect [before_lunch?.changeover else none, before_shot.changeover].filter_map(it => it)
+      == [slot.changeover].filter_map(it => it)
+    if before_lunch is some(interval) { time += length(interval) }
+    if slot.lunch is some(lunch) {
+      expect is_hungry and at(13, 0) <= time <= at(16, 0)
+      expect lunch == Span { from: time, to: time + 30 } and proposal.lunch() == lunch
+      (time, is_hungry) = (time + 30, false)
+    }
+
+    expect slot.span.from == time + length(before_shot)
+    time = slot.span.to
+    expect not is_hungry or time <= at(16, 0)
+  }
+}
+
+fn length(interval: Interval) -> Int {
+  expect interval.idle_minutes >= 0
+  interval.idle_minutes + (interval.changeover?.minutes else 0)
+}
+
 // The arrows and the news say just how the proposal differs from the one that she last saw.
 fn check_news(shown: Proposal, proposal: Proposal, journal: Journal) {
   previous = journal.previous_proposal() else panic("the journal has lost the previous proposal")
@@ -169,12 +200,23 @@ fn check_news(shown: Proposal, proposal: Proposal, journal: Journal) {
 
   news = plan_bulletins(proposal, previous).map(bulletin => bulletin.text)
   expect news.has("There's a new order") == (now != was.filter(shot => now.has(shot)))
+  has_moved = match (shots_before_lunch(shown), shots_before_lunch(proposal)) {
+    (some(then), some(since)) => now.any(it => was.has(it) and then.has(it) != since.has(it))
+    else => false
+  }
+
+  expect news.any(text => text.starts_with("Lunch moves")) == has_moved
   for scene in Scene.all {
     :on_course(light, _) = standing(scene, proposal) else continue
     jobs = shown.slots.map(slot => slot.job) + shown.drops
     has_switched = jobs.any(job => job.shot.scene == scene and job.light != light)
     expect news.has("Scene {scene.number} switches to {light.label}") == has_switched
   }
+}
+
+fn shots_before_lunch(proposal: Proposal) -> List<Shot>? {
+  lunch = try proposal.lunch()
+  proposal.slots.filter(slot => slot.span.to <= lunch.from).map(slot => slot.job.shot)
 }
 
 // No order has room for one more scene. If none is at risk, no optional shot is dropped that could
