@@ -1,6 +1,7 @@
 // What a proposal means for the next call, and for each scene.
 import ./day { Call, Day }
 import ./footage { is_covered }
+import ./hours { latest_lunch }
 import ./outlook { Outlook, describes }
 import ./proposal { Proposal }
 import ./script { Actor, Changeover, Scene, Shot }
@@ -34,10 +35,12 @@ pub fn next_call(proposal: Proposal) -> Call {
   }
 
   now = proposal.outlook.now
-  if slot.lunch is some(lunch) and lunch.from == now { return :lunch }
-  if slot.changeover is not none { return :set_up(slot.job.shot) }
   start = slot.lunch?.from else slot.span.from
-  if start > now { :wait(start) } else { :roll }
+
+  // A changeover that wouldn't be over by lunch comes after it.
+  if slot.changeover is some(work) and now + work.minutes <= start { return :set_up(slot.job.shot) }
+  if start > now { return :wait(start) }
+  if slot.lunch is none { :roll } else { :lunch }
 }
 
 // A scene at risk keeps the optional shots off the board, even once it has no shot of its own
@@ -52,6 +55,11 @@ pub proof fn suggestion_is_allowed(day: Day, proposal: Proposal) {
   require describes(proposal.outlook, day) and not day.is_wrapped
 
   claim day.refusal(next_call(proposal)) is none
+
+  if proposal.slots.first() is some(slot) {
+    prove not slot.is_before_lunch or slot.span.to <= latest_lunch
+    prove (slot.lunch is not none) == (day.owes_lunch() and not slot.is_before_lunch)
+  }
 
   if next_call(proposal) is :drop(shots) {
     prove any job in proposal.drops { shots.has(job.shot) and not day.dropped.has(job.shot) }

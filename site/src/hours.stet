@@ -44,15 +44,24 @@ pub spec fn fits_lunch(lunch: Span, free_at: Int, work: Int, start: Int) -> Bool
 }
 
 // When a crew that would have been ready at `ready` is ready, if it has lunch as well.
-pub fn after_lunch(ready: Int) -> Int { max(ready, earliest_lunch) + lunch_minutes }
+pub fn after_lunch(ready: Int) -> Int {
+  claim result == fed_and_ready(ready)
+
+  max(ready, earliest_lunch) + lunch_minutes
+}
+
+pub spec fn fed_and_ready(ready: Int) -> Int { max(ready, at(13, 0)) + 30 }
 
 // That's the soonest that lunch allows, at whatever time it's called.
 pub proof fn no_lunch_is_sooner(free_at: Int, work: Int, start: Int) {
   require free_at <= latest_lunch and 0 <= work <= 60
 
-  claim (after_lunch(free_at + work) <= start) == any from: Int {
-    fits_lunch(Span { from, to: from + 30 }, free_at, work, start)
-  }
+  claim (fed_and_ready(free_at + work) <= start)
+    == any from in at(13, 0)..=at(16, 0) { fits_lunch(lunch_from(from), free_at, work, start) }
+
+  soonest = if free_at < earliest_lunch { max(free_at + work, earliest_lunch) } else { free_at }
+  prove (fed_and_ready(free_at + work) <= start)
+    == fits_lunch(lunch_from(soonest), free_at, work, start)
 }
 
 // The crew, who start at the crew call and stop at `end`, never work for over six hours on end.

@@ -2,7 +2,7 @@
 // and not from the Day, so they can't peek at the real sky or at how a take will go.
 import ./day { Day }
 import ./footage { Footage }
-import ./hours { Span, after_lunch, latest_lunch, lunch_minutes, wrap }
+import ./hours { Span, after_lunch, fed_and_ready, latest_lunch, lunch_minutes, wrap }
 import ./script { Actor, Changeover, Scene, Setup, Shot, changeover }
 import ./sky { Light, Sky }
 
@@ -90,7 +90,7 @@ pub spec fn can_roll(outlook: Outlook, shot: Shot, light: Light, start: Int) -> 
   end = start + shot.minutes
   ready = outlook.now + (outlook.changeover_to(shot)?.minutes else 0)
   start >= ready
-    and (not outlook.owes_lunch or end <= latest_lunch or start >= after_lunch(ready))
+    and (not outlook.owes_lunch or end <= latest_lunch or start >= fed_and_ready(ready))
     and light.hours.from <= start
     and end <= light.hours.to
     and every actor in shot.cast { outlook.ready(actor) <= start and end <= actor.finish }

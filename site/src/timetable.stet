@@ -1,5 +1,7 @@
 // Puts times on a list of shots. It's handed the order, and only decides when each one fits.
-import ./hours { Span, after_lunch, earliest_lunch, fits_lunch, latest_lunch, lunch_from }
+import ./hours {
+  Span, after_lunch, at, earliest_lunch, fed_and_ready, fits_lunch, latest_lunch, lunch_from,
+}
 import ./outlook { Outlook }
 import ./script { Changeover, Setup, Shot, changeover }
 import ./sky { Light, Sky }
@@ -7,7 +9,11 @@ import ./sky { Light, Sky }
 // A shot that's still wanted, the light that it has to match, and the hours that its cast allows.
 pub data Job { shot: Shot, light: Light, hours: Span }
 
+// The claims below go by this too, so it says for itself that only the end moves, and to 16:00.
 fn Job.by_lunch(self) -> Job {
+  claim result.shot == @shot and result.light == @light
+  claim result.hours == @hours.overlap(Span { from: @hours.from, to: at(16, 0) })
+
   Job { ..self, hours: Span { ..@hours, to: min(@hours.to, latest_lunch) } }
 }
 
@@ -53,7 +59,8 @@ pub fn timetable(outlook: Outlook, jobs: [Job], lunch_place: Int? = none) -> Lis
 // The slot that a job would get if it came next. It goes on whichever side of lunch has room for
 // it. If both have, lunch comes first if it's wanted, or if the crew would be waiting anyway.
 fn slot_after(slots: [Slot], job: Job, outlook: Outlook, wants_lunch: Bool) -> Slot? {
-  hungry = slot_before_lunch(slots, job, outlook) else return slot_with_lunch_done(slots, job, outlook)
+  hungry =
+    slot_before_lunch(slots, job, outlook) else return slot_with_lunch_done(slots, job, outlook)
   ready = (slots.last()?.span.to else outlook.now) + (hungry.changeover?.minutes else 0)
   if not wants_lunch and hungry.span.from < after_lunch(ready) { return hungry }
   slot_with_lunch_done(slots, job, outlook) else hungry
@@ -189,7 +196,7 @@ spec fn Crew.ready_for(self, shot: Shot) -> Int {
 pub spec fn Crew.is_ready_for(self, slot: Slot) -> Bool {
   ready = @ready_for(slot.job.shot)
   if slot.is_before_lunch { return @owes_lunch and ready <= slot.span.from }
-  (if @owes_lunch { after_lunch(ready) } else { ready }) <= slot.span.from
+  (if @owes_lunch { fed_and_ready(ready) } else { ready }) <= slot.span.from
 }
 
 // Each shot has two takes where they fit, and there'd be time to get ready for it if any of the
@@ -229,7 +236,7 @@ pub spec fn fits_after(slots: [Slot], job: Job, outlook: Outlook) -> Bool {
   crew = crew_after(slots, outlook)
   (ready, sky) = (crew.ready_for(job.shot), outlook.forecast)
   if not crew.owes_lunch { return has_room(job, ready, sky) }
-  has_room(job.by_lunch(), ready, sky) or has_room(job, after_lunch(ready), sky)
+  has_room(job.by_lunch(), ready, sky) or has_room(job, fed_and_ready(ready), sky)
 }
 
 // The first shot starts no sooner than now plus its changeover, which only the shot on camera

@@ -91,8 +91,33 @@ proof fn no_way_on(jobs: [Job], left: ShotSet, crew: Crew, choices: [Slot], outl
     if place is some(first) {
       job = plan[first].job
       if choices.first_where(it => is_as_good(it, plan[first])) is some(choice) {
-        prove is_way_on(plan, jobs, left.without(job.shot), crew_after([choice], outlook))
+        if is_workable(plan, outlook) and is_way_on(plan, jobs, left, crew) {
+          rest_can_follow(plan, first, choice, jobs, left, crew, outlook)
+        }
       }
     }
   }
+}
+
+// The jobs that a plan has after its first could as well follow a choice that's as good.
+proof fn rest_can_follow(
+  plan: [Slot],
+  first: Int,
+  choice: Slot,
+  jobs: [Job],
+  left: ShotSet,
+  crew: Crew,
+  outlook: Outlook,
+) {
+  require 0 <= first < plan.size and is_as_good(choice, plan[first])
+  require is_workable(plan, outlook) and is_way_on(plan, jobs, left, crew)
+  require every earlier in 0..first {
+    not (jobs.has(plan[earlier].job)
+      and left.has(plan[earlier].job.shot)
+      and crew.is_ready_for(plan[earlier]))
+  }
+
+  claim is_way_on(plan, jobs, left.without(choice.job.shot), crew_after([choice], outlook))
+
+  prove every later in first + 1..plan.size { choice.crew().is_ready_for(plan[later]) }
 }
