@@ -48,6 +48,9 @@ pub spec fn describes(outlook: Outlook, day: Day) -> Bool {
 
 // How things would look if the crew broke for lunch now, and the forecast held.
 pub fn Outlook.back_from_lunch(self) -> Outlook {
+  claim result.now == @now + 30 and not result.owes_lunch
+  claim identical(Outlook { ..result, now: @now, owes_lunch: @owes_lunch }, self)
+
   Outlook { ..self, now: @now + lunch_minutes, owes_lunch: false }
 }
 

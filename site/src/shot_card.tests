@@ -63,3 +63,12 @@ test "the card gives a shot's planned time, and the time that it would roll if i
     == "If you set it up now, it should roll at 18:52."
       + " Scenes complete or due: 1 → 1. Shots planned: 3 → 2."
 }
+
+test "an open card stops offering its shot once another tab leaves no time before lunch" {
+  first = open_after([keep_only([:watch]), :wait(at(15, 40))], has_lunch: true)
+  open(first, "7A")
+  expect shown(first, ".what-if")[0].starts_with("If you set it up now, it should roll at 16:28.")
+  open_tab("/").click("Wait 5 min")
+  expect first.is_disabled("Shoot this next") and shown(first, ".what-if") == []
+  expect shown(first, "dialog .call small")[0] == "Lunch is due by 16:00"
+}
