@@ -2,8 +2,8 @@ import ./advice { next_call }
 import ./fortune { Weather }
 
 // Makes the suggested call until the wrap. No suggestion may be refused.
-fn play(fortune: Fortune, plan: fn(Journal) -> Proposal) -> Day {
-  var journal = Journal { fortune }
+fn play(fortune: Fortune, has_lunch: Bool, plan: fn(Journal) -> Proposal) -> Day {
+  var journal = Journal { fortune, has_lunch }
   while not journal.day().is_wrapped {
     proposal = plan(journal)
     expect journal.day().refusal(next_call(proposal)) is none
@@ -16,25 +16,31 @@ fn play(fortune: Fortune, plan: fn(Journal) -> Proposal) -> Day {
 test "following the proposals usually makes the day, and shooting in the script's order seldom does" {
   set_time_limit(120s)
   fortunes = Weather.all.flat_map(weather => List.filled_by(4, seed => Fortune { weather, seed }))
-  planned = fortunes.map(fortune => play(fortune, journal => journal.proposal()))
+  planned = fortunes.map(fortune => play(fortune, false, journal => journal.proposal()))
   in_order = fortunes.map(fortune => {
-    play(fortune, journal => Proposal(Outlook.of(journal.day()), Draft {}))
+    play(fortune, false, journal => Proposal(Outlook.of(journal.day()), Draft {}))
   })
 
   expect planned.count(day => day.footage.complete_scenes() == 7) >= 9
   expect in_order.count(day => day.footage.complete_scenes() == 7) <= 3
 }
 
-type Survey { days_made: Int = 0, scenes_lost: Int = 0, shots_in_cut: Int = 0 }
+type Survey {
+  days_made: Int = 0,
+  scenes_lost: Int = 0,
+  shots_in_cut: Int = 0,
+  days_beaten: Int = 0,
+}
 
-// Follows every suggestion on each day. On none of them may the script's order complete more
+// Follows every suggestion on each day. A day is beaten if the script's order completes more
 // scenes.
-fn survey(fortunes: [Fortune]) -> Survey {
+fn survey(fortunes: [Fortune], has_lunch: Bool = false) -> Survey {
   var total = Survey {}
   for fortune in fortunes {
-    planned = play(fortune, journal => journal.proposal()).footage
-    in_order = play(fortune, journal => Proposal(Outlook.of(journal.day()), Draft {})).footage
-    expect planned.complete_scenes() >= in_order.complete_scenes()
+    planned = play(fortune, has_lunch, journal => journal.proposal()).footage
+    in_order =
+      play(fortune, has_lunch, journal => Proposal(Outlook.of(journal.day()), Draft {})).footage
+    if planned.complete_scenes() < in_order.complete_scenes() { total.days_beaten += 1 }
     if planned.complete_scenes() == 7 { total.days_made += 1 }
     total.scenes_lost += 7 - planned.complete_scenes()
     total.shots_in_cut += planned.film().size
@@ -60,6 +66,18 @@ test "the planner seldom loses a scene, and gets most shots into the cut" {
   expect total.scenes_lost * 135 <= 25 * fortunes.size
   expect total.days_made * 135 >= 111 * fortunes.size
   expect total.shots_in_cut * 135 >= 3_442 * fortunes.size
+  expect total.days_beaten == 0
+}
+
+// The same days have half an hour less, and so floors of their own.
+test "with lunch, the planner still makes most days, and gets most shots into the cut" {
+  set_time_limit(40m)
+  fortunes = Weather.all.flat_map(weather => survey_days(weather))
+  total = survey(fortunes, has_lunch: true)
+  expect total.scenes_lost * 135 <= 43 * fortunes.size
+  expect total.days_made * 135 >= 100 * fortunes.size
+  expect total.shots_in_cut * 135 >= 3_240 * fortunes.size
+  expect total.days_beaten * 135 <= fortunes.size
 }
 
 test "replaying a journal gives the day that its calls made" (
