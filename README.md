@@ -22,7 +22,8 @@ It's written in Stet, whose pages are experimental.
 ## Lunch
 
 **New day** has a **Lunch break** tick box. A first visit's day has lunch, and a day that was saved
-before there was any doesn't. The clouds, the makeup and the luck of the takes are the same either way.
+before there was any doesn't. The clouds, the makeup and the luck of the takes are the same either
+way.
 
 - **Break for lunch** takes 30 minutes, once a day, and begins from 13:00 to 16:00. Nobody shoots or
   sets up, and the shot on camera stays ready. Makeup, finishing times and the wrap don't move. The
@@ -33,6 +34,14 @@ before there was any doesn't. The clouds, the makeup and the luck of the takes a
   after. For a shot that's planned before lunch, 16:00 is a finishing time.
 - **Room includes lunch.** A shot that can't be over by 16:00 has to wait for it, which counts in
   whether its scene is due, at risk or lost, and on the what-if cards.
+
+The ticket left these open:
+
+- A proposal that's over by 16:00 may leave lunch out, and never has it after its last shot.
+- In the gap where it's planned, lunch comes as soon as it can. The changeover goes first only if
+  the crew is free before 13:00. While lunch is owed, the first wait with room for all of it gets it.
+- "There's a new order" and the arrows are about the shots. If a shot changes sides of lunch, the
+  news says "Lunch moves to 14:20".
 
 ## Where the brief was open
 
@@ -50,7 +59,8 @@ before there was any doesn't. The clouds, the makeup and the luck of the takes a
 
 ## The rules, and what's proved
 
-These are proved for every input, for calls that return. The files are in site/src.
+These are proved for every input, with lunch or without, for calls that return. The files are in
+site/src.
 
 1. **A scene is complete just when all its essential shots have a good take in the same light,** and
    that's a light which the script allows for it. A good take's light is the one that the day's sky
@@ -63,13 +73,13 @@ These are proved for every input, for calls that return. The files are in site/s
    order. Every missing shot that could still be had is planned or proposed for dropping, unless
    you've dropped it or its scene is lost. (proposal.stet, timetable.stet)
 4. **The plan leaves time for the work.** Each planned shot has room for a take in steady light, by
-   the forecast, and for two unless its light or its cast goes first. The crew has time to reframe,
-   relight or move before each one, including the first. Nothing is planned after the wrap, outdoors
-   after sunset, or once you've dropped it. (proposal.stet, timetable.stet)
+   the forecast, and for two unless its light or its cast goes first, or lunch is due. The crew has
+   time to reframe, relight or move before each one, including the first. Nothing is planned after
+   the wrap, outdoors after sunset, or once you've dropped it. (proposal.stet, timetable.stet)
 5. **The journal's proposal is for the day as it now stands:** its time, camera, footage, dropped
-   shots, forecast and makeup times. Until the wrap, the suggested call is never refused. It's only
-   a wrap if no wanted shot has room in its scene's planned light, and it's only to give up a scene
-   if nothing is planned. (journal.stet, planner.stet, advice.stet)
+   shots, forecast, makeup times and any lunch that's owed. Until the wrap, the suggested call is
+   never refused. It's only a wrap if no wanted shot has room in its scene's planned light, and it's
+   only to give up a scene if nothing is planned. (journal.stet, planner.stet, advice.stet)
 6. **A complete scene's cut has every essential shot, all in one light.** It has the best take of
    each of the scene's shots that exists in that light, once, in the script's order. An unfinished
    scene has no cut. (footage.stet)
@@ -82,29 +92,50 @@ These are proved for every input, for calls that return. The files are in site/s
      are missing and out of reach in one of the scene's lights.
    - A shot is *in the can* just when it has a good take in its scene's planned light. Failing
      that, it shows a good take in another light if it has one, even a light that the script forbids.
-8. **No more scenes are at risk than the day demands.** After every call, as many scenes are complete
-   or due as any order has room for, in any choice of lights. Room goes by the forecast, with two
-   takes a shot where they fit. That holds whatever the old order, the shot on camera or the weights
-   in cost.stet. (journal.stet, planner.stet, packing.stet)
+8. **No more scenes are at risk than the day demands.** After every call, as many scenes are
+   complete or due as any order has room for, in any choice of lights. Room goes by the forecast,
+   with two takes a shot where they fit, and with any lunch at any allowed time. That holds whatever
+   the old order, the shot on camera or the weights in cost.stet. (journal.stet, planner.stet,
+   packing.stet)
+9. **On a day with lunch, the crew never works over six hours without a meal,** in any proposal or
+   whatever you call. Lunch takes 30 minutes, at most once, and begins from 13:00 to 16:00. It's never
+   refused in those hours until it's been taken or the day has wrapped. (day.stet, proposal.stet,
+   journal.stet)
+10. **Nothing is shot or set up during lunch,** on the day or in a proposal. Calling it changes
+    nothing but the time, so rules 2 and 4 keep anyone from staying later. (day.stet,
+    timetable.stet, proposal.stet)
+11. **When lunch is said to cost some scenes, no order after it would lose fewer,** by the present
+    forecast. That it never costs more than the button says is only tested. (packing.stet)
 
 ## What's only tested
 
 - **That the order is a good one.** The planner is a randomized search, and it doesn't always make
-  the day. A test follows every suggestion on 405 days, 135 in each weather, and takes about eight
-  minutes. Its floors are rates, with room for the luck of the planner's dice.
+  the day. Two tests follow every suggestion on the same 405 days, 135 in each weather, and take
+  about ten minutes side by side. Their floors are rates, with room for the luck of the planner's
+  dice.
 
-  |                            | Floor, per 135 days | Floor, in all | Today  | Seven other dice |
+  | Without lunch              | Floor, per 135 days | Floor, in all | Today  | Seven other dice |
   |----------------------------|---------------------|---------------|--------|------------------|
   | Scenes lost                | at most 25          | 75            | 60     | 50 to 63         |
   | Days with all seven scenes | at least 111        | 333           | 350    | 350 to 361       |
   | Shots in the cut           | at least 3,442      | 10,326        | 10,469 | 10,443 to 10,514 |
 
-  On none of those days does the script's order do better. With a true forecast, and shots that keep
-  to their slots, the planner loses no scene on the 15 days that are tried.
+  | With lunch                 | Floor, per 135 days | Floor, in all | Today | Seven other dice |
+  |----------------------------|---------------------|---------------|-------|------------------|
+  | Scenes lost                | at most 43          | 129           | 92    | 88 to 115        |
+  | Days with all seven scenes | at least 100        | 300           | 324   | 311 to 330       |
+  | Shots in the cut           | at least 3,240      | 9,720         | 9,823 | 9,800 to 9,884   |
+
+  Faking lunch, by waiting half an hour, loses 168 scenes at about 13:00 and 144 at about 15:45.
+  Without lunch, the script's order does better on none of those days. With lunch it may on one day in
+  135, and today it does on one of the 405. With a true forecast, and shots that keep to their slots,
+  the planner loses no scene on the 15 days that are tried, with lunch or without.
 - **That the search behind rule 8 comes back with an answer.** Its count of scenes is also compared
   with a plain search, on days that start late and on days of odd calls. Where several choices keep
   as many scenes, nothing says which scene gives way: that's up to the planner. How long a call
   takes has only been measured by hand.
+- That the planner puts lunch where the crew would be waiting, that only calls which would end after
+  16:00 are refused for lunch, and that only takes which would are cut short.
 - That no shot is planned twice, and that unless a scene is at risk, the planner drops no optional
   shot that would fit at the end of its order.
 - That a lost scene stays lost unless you put one of its shots back or undo, and that it names the
@@ -119,16 +150,17 @@ These are proved for every input, for calls that return. The files are in site/s
   and the day's report. That the page's own proposal keeps up with its day is a `tested claim` in
   session.stet, which is tried after every event of the page tests.
 
-Two rules are checked at run time: an outlook's camera stands where the shot on it needs it to, and
-an order that was found to have room for another scene really does keep one more.
+Three rules are checked at run time: an outlook's camera stands where the shot on it needs it to, an
+outlook that owes lunch is no later than 16:00, and an order that was found to have room for another
+scene really does keep one more.
 
 ## How it's put together
 
 The saved *journal* is a list of calls. Replaying it gives the *day*, and the *outlook* is the part
 of that which an assistant director could know. The *planner* searches at random for a good draft
-order, and then tries every order and light (packing.stet) for one more scene, until there's no room
-for another. A *proposal* keeps the other rules whatever the draft says. session.stet holds the state
-that the views draw.
+order, and then tries every order, light and place for lunch (packing.stet) for one more scene,
+until there's no room for another. A *proposal* keeps the other rules whatever the draft says.
+session.stet holds the state that the views draw.
 
 The page uses Stet's look, icons, dialogs, tooltips, shortcuts, list keys and data table. It leaves
 these:
