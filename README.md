@@ -43,6 +43,32 @@ The ticket left these open:
 - "There's a new order" and the arrows are about the shots. If a shot changes sides of lunch, the
   news says "Lunch moves to 14:20".
 
+## The director's favorite
+
+Until the wrap, an optional shot's card has **Make it the favorite**. There's one favorite at most,
+with a heart on its tile and its strip, and its own card has **Clear the favorite**. The wrap report
+says whether it's in the cut. A new day has none, and nor has one that was saved before there were
+favorites.
+
+- **It's planned or in the can, in its scene's planned light, whenever any order has room for that.**
+  Other optional shots give way, and the order, the lights and lunch all move for it. Room means the
+  same as it does for scenes, and the what-if cards count it too.
+- **It isn't planned while you've dropped it or its scene is lost,** but it stays the favorite.
+- **Choosing or clearing it never moves the clock or changes a take,** and a day on which you never
+  choose one plays exactly as it did before.
+
+**No essential shot gives way to it.** The ticket says that "other shots give way", but the brief has
+optional shots always dropped before essential ones, and that comes first. So the favorite never
+costs a scene that's due, and while a scene is at risk it's proposed for dropping like any optional
+shot.
+
+The ticket left these open:
+
+- A complete scene isn't shot again in another light for the favorite's sake. If it's complete in
+  both sun and cloud, and only one of them has the favorite, it's cut in that one.
+- Where several choices keep as many scenes, the favorite's scene may still be the one at risk.
+- A what-if card says so if the detour would cost the favorite.
+
 ## Where the brief was open
 
 - **Is a shot that can no longer be made "proposed for dropping"?** Here it isn't. A scene is *lost*
