@@ -1,5 +1,8 @@
+import codec
+import sha256
 import ./advice { next_call }
 import ./fortune { Weather }
+import ./hours { at }
 
 // Makes the suggested call until the wrap. No suggestion may be refused.
 fn play(fortune: Fortune, has_lunch: Bool, plan: fn(Journal) -> Proposal) -> Day {
@@ -78,6 +81,40 @@ test "with lunch, the planner still makes most days, and gets most shots into th
   expect total.days_made * 135 >= 100 * fortunes.size
   expect total.shots_in_cut * 135 >= 3_240 * fortunes.size
   expect total.days_beaten * 135 <= fortunes.size
+}
+
+// A digest of every proposal and of the film, on a day that begins with a wait until `start`.
+fn fingerprint(fortune: Fortune, has_lunch: Bool, start: Int) -> Text {
+  var journal = Journal { fortune, has_lunch }, record = ""
+  journal.record(:wait(start), Draft {})
+  while not journal.day().is_wrapped {
+    proposal = journal.proposal()
+    for slot in proposal.slots {
+      record.add("{slot.job.shot.name} {slot.job.light.name} {slot.span.from} ")
+    }
+
+    record.add("{proposal.lunch()?.from else 0} {journal.day().now}\n")
+    journal.record(next_call(proposal), proposal.draft)
+  }
+
+  for clip in journal.day().footage.film() { record.add("{clip.shot.name} {clip.stars} ") }
+  codec.hex(sha256.sha256(record))[..8]
+}
+
+// These were recorded before there were favorites. A change that's meant to alter the planner's
+// choices has to record them again.
+test "a day with no favorite plays exactly as it always has" {
+  set_time_limit(300s)
+  (weather, has_lunch, start, recorded) = each(
+    (Weather.fair, false, at(10, 0), "87ab2003"),
+    (Weather.fair, true, at(11, 50), "dc6c6543"),
+    (Weather.changeable, true, at(10, 0), "309a1255"),
+    (Weather.changeable, false, at(12, 30), "1a220515"),
+    (Weather.restless, false, at(10, 0), "5ba2b566"),
+    (Weather.restless, true, at(12, 10), "ca2f1413"),
+  )
+
+  expect fingerprint(Fortune { weather, seed: 1 }, has_lunch, start) == recorded
 }
 
 test "replaying a journal gives the day that its calls made" (
