@@ -5,7 +5,7 @@ import ./hours {
   Span, crew_call, earliest_lunch, is_fed_in_time, is_proper_lunch, latest_lunch, lunch_from,
   sunset, wrap,
 }
-import ./script { Actor, Changeover, Setup, Shot, changeover }
+import ./script { Actor, Changeover, OptionalShot, Setup, Shot, changeover }
 import ./sky { Sky }
 
 pub type Call =
@@ -16,6 +16,8 @@ pub type Call =
   | restore(Shot)
   | lunch
   | wrap
+  | make_favorite(OptionalShot)
+  | clear_favorite
 
 pub type Refusal =
   | wrapped
@@ -100,15 +102,31 @@ pub fn Day.make(edit self, call: Call) -> Bool {
     @lunch == old @lunch
   }
 
-  // Only rolling changes the footage. It adds a take of the shot on camera, for the time that
-  // passed.
+  // Choosing or clearing the favorite changes nothing else, so it moves no clock and alters no
+  // take. No other call changes the favorite, even one that drops it or loses its scene.
+  claim match call {
+    :make_favorite(shot) if result => identical(self, with_favorite(old self, shot))
+    :clear_favorite if result => identical(self, with_favorite(old self, none))
+    else => @footage.favorite == old @footage.favorite
+  }
+
+  // Until the wrap, any other optional shot can be made the favorite, and it can always be cleared.
+  claim if call is :make_favorite(shot) {
+    result == (not old @is_wrapped and old @footage.favorite != shot)
+  }
+
+  claim if call == :clear_favorite {
+    result == (not old @is_wrapped and old @footage.favorite is not none)
+  }
+
+  // Only rolling changes the takes. It adds one of the shot on camera, for the time that passed.
   claim if result and call == :roll {
     @footage.takes.last() is some(it)
       and @footage.takes == old @footage.takes + [it]
       and old @on_camera == it.shot
       and it.span == Span { from: old @now, to: @now }
   } else {
-    @footage == old @footage
+    @footage.takes == old @footage.takes
   }
 
   // Only setting up brings a shot on camera, and that takes its whole changeover.
@@ -127,9 +145,15 @@ pub fn Day.make(edit self, call: Call) -> Bool {
     :restore(shot) => @dropped.retain(other => other != shot)
     :lunch => @break_for_lunch()
     :wrap => @is_wrapped = true
+    :make_favorite(shot) => @footage.favorite = shot
+    :clear_favorite => @footage.favorite = none
   }
 
   true
+}
+
+spec fn with_favorite(day: Day, favorite: OptionalShot?) -> Day {
+  Day { ..day, footage: Footage { ..day.footage, favorite } }
 }
 
 pub fn Day.refusal(self, call: Call) -> Refusal? {
@@ -148,6 +172,8 @@ pub fn Day.refusal(self, call: Call) -> Refusal? {
     :drop(shots) if shots.all(shot => @dropped.has(shot)) => :no_change
     :restore(shot) if not @dropped.has(shot) => :no_change
     :lunch => @lunch_refusal()
+    :make_favorite(shot) if @footage.favorite == shot => :no_change
+    :clear_favorite if @footage.favorite is none => :no_change
     else => none
   }
 }

@@ -167,3 +167,27 @@ test "a take is the same with lunch as without, unless it would run past 16:00" 
     }
   }
 }
+
+test "there's one favorite at most, and it outlasts being dropped" {
+  var day = day_where(_ => true)
+  expect day.footage.favorite is none and day.refusal(:clear_favorite) == :no_change
+  day.make_all([:make_favorite(:s4a), :make_favorite(:s2e), :drop([:s2e, :s2a])])
+  expect day.footage.favorite == :s2e and day.refusal(:make_favorite(:s2e)) == :no_change
+  day.make_all([:clear_favorite])
+  expect day.footage.favorite is none and day.now == at(10, 0)
+  day.make_all([:wrap])
+  expect day.refusal(:make_favorite(:s4a)) == :wrapped
+}
+
+test "the clock and the takes are the same with a favorite as without" (
+  fortune: Fortune,
+  has_lunch: Bool,
+  calls: List<Call>,
+) {
+  var day = Day(fortune, has_lunch: has_lunch), plain = Day(fortune, has_lunch: has_lunch)
+  for call in calls {
+    _ = day.make(call)
+    if call is not :make_favorite(_) | :clear_favorite { _ = plain.make(call) }
+    expect day.now == plain.now and day.footage.takes == plain.footage.takes
+  }
+}

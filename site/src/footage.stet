@@ -1,6 +1,6 @@
 // What's in the can, and which scenes can be edited together from it.
 import ./hours { Span }
-import ./script { Scene, Shot }
+import ./script { OptionalShot, Scene, Shot }
 import ./sky { Light }
 
 pub type Stars = Int where 1 <= it <= 3
@@ -23,7 +23,8 @@ pub data Take { shot: Shot, span: Span, outcome: Outcome }
 // A take as the editor sees it.
 pub data Clip { shot: Shot, light: Light, stars: Stars }
 
-pub data Footage { takes: List<Take> = [] }
+// The editor gets the takes, and word of the shot that the director wants in the cut.
+pub data Footage { takes: List<Take> = [], favorite: OptionalShot? = none }
 
 pub fn Take.is_usable_in(self, light: Light) -> Bool {
   @outcome is :usable(taken_in, _) and taken_in == light

@@ -140,3 +140,11 @@ test "a refused call leaves no entry" {
 test "a journal reads back as it was saved" (journal: Journal) {
   expect json.try_decode<Journal>(json.encode(journal)) == journal
 }
+
+test "a saved day can't name an essential shot as the favorite" {
+  var journal = Journal { fortune: Fortune { weather: :fair, seed: 1 } }
+  journal.record(:make_favorite(:s4a), Draft {})
+  saved = json.encode(journal)
+  expect json.try_decode<Journal>(saved)?.day().footage.favorite == :s4a
+  expect json.try_decode<Journal>(saved.replace("s4a", "s4b")) is none
+}

@@ -85,6 +85,8 @@ pub table Shot | scene: Scene | title: Str | need: Need | setup: Setup | framing
   s7c | :watch    | "The beam passes"    | :essential | :stove  | :close             | [:nora]               | 6
 }
 
+pub type OptionalShot = Shot where it.need == :optional
+
 // What's chalked on the slate, such as "2B".
 pub fn Shot.slate(self) -> Text { @name[1..].upper_ascii() }
 

@@ -100,6 +100,8 @@ pub fn headline(call: Call, before: Day, after: Day) -> Text {
     :restore(shot) => "Put {shot.slate()} back."
     :lunch => "The crew broke for lunch, and is back at {clock(after.now)}."
     :wrap => "That's a wrap, at {clock(after.now)}."
+    :make_favorite(shot) => "{shot.slate()} is the director's favorite."
+    :clear_favorite => "There's no favorite now."
   }
 }
 
