@@ -76,7 +76,10 @@ pub fn Footage.matching_light(self, scene: Scene) -> Light? {
   }
 
   lights = scene.lights.filter(light => scene.essentials().all(shot => @has(shot, light)))
-  lights.max_by(light => scene.shots().count(shot => @has(shot, light)))
+  lights.max_by(light => {
+    has_favorite = @favorite is some(shot) and shot.scene == scene and @has(shot, light)
+    (has_favorite, scene.shots().count(shot => @has(shot, light)))
+  })
 }
 
 pub fn Footage.is_complete(self, scene: Scene) -> Bool {
@@ -126,6 +129,13 @@ pub fn Footage.cut(self, scene: Scene) -> List<Clip> {
   }
 
   claim every i in 1..result.size { Int(result[i - 1].shot) < Int(result[i].shot) }
+
+  // The favorite is never left out if the scene could be cut with it.
+  claim every light in scene.lights {
+    if @favorite is some(shot) and shot.scene == scene and @has(shot, light) {
+      not is_covered(self, scene, light) or any clip in result { clip.shot == shot }
+    }
+  }
 
   light = @matching_light(scene) else return []
   scene.shots().filter_map(shot => @best(shot, light))

@@ -48,3 +48,16 @@ test "a scene that was covered twice is cut in the light that has more of its sh
     expect Footage { takes: twice + [good(:s1a, light)] }.matching_light(:arrival) == light
   }
 }
+
+test "a scene that was covered twice is cut with the favorite, and not with another optional shot" {
+  (favorite, light) = each((Shot.s4a, Light.sun), (Shot.s4c, Light.cloud))
+  twice = Scene.notice.essentials().flat_map(shot => [good(shot, :sun), good(shot, :cloud)])
+  footage = Footage { takes: twice + [good(:s4a, :sun), good(:s4c, :cloud)], favorite }
+  expect footage.matching_light(:notice) == light
+  expect footage.film().any(clip => clip.shot == favorite)
+}
+
+test "a favorite that would jar stays out of the cut" {
+  takes = Scene.notice.essentials().map(shot => good(shot, :sun)) + [good(:s4a, :cloud)]
+  expect Footage { takes, favorite: :s4a }.film().map(clip => clip.shot) == [:s4b, :s4d, :s4e]
+}
