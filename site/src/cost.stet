@@ -9,13 +9,17 @@ pub const unfinished_scene = 20_000
 const dropped_essential = 800
 const dropped_optional = 100
 
+// This outweighs all the other optional shots and the shot on camera, but never a scene.
+const missing_favorite = 5_000
+
 // Walking away from the shot on camera needs a reason, and a very good one if she has only just had
 // it set up and it could roll within `short_hold` minutes.
 const abandoned_shot = 60
 const overruled_call = 1_500
 const short_hold = 10
 
-// An essential shot should have this many minutes of its light and its cast left after its slot.
+// An essential shot or the favorite should have this many minutes of its light and its cast left
+// after its slot.
 const safe_margin = 60
 const minute_of_margin = 6
 
@@ -34,16 +38,17 @@ pub fn cost(outlook: Outlook, order: Order) -> Int {
   slots = order.slots(outlook)
   minutes = (slots.last()?.span.to else outlook.now) - outlook.now
   minutes
-    + slots.sum(slot => slot_cost(slot, outlook.forecast))
+    + slots.sum(slot => slot_cost(slot, outlook))
     + dropping_cost(order.jobs, slots)
     + leaving_cost(outlook, order.jobs, slots)
+    + favorite_cost(outlook, order.jobs, slots)
 }
 
-fn slot_cost(slot: Slot, sky: Sky) -> Int {
+fn slot_cost(slot: Slot, outlook: Outlook) -> Int {
   rigging = slot.changeover?.minutes else 0
   squeeze = slot.job.shot.allowance() - slot.span.minutes()
-  if not slot.job.shot.is_essential() { return rigging + squeeze * squeezed_optional }
-  shortfall = max(0, safe_margin - margin(slot, sky))
+  if not outlook.is_priority(slot.job.shot) { return rigging + squeeze * squeezed_optional }
+  shortfall = max(0, safe_margin - margin(slot, outlook.forecast))
   rigging + squeeze * squeezed_essential + shortfall * minute_of_margin
 }
 
@@ -70,6 +75,14 @@ fn dropping_cost(jobs: [Job], slots: [Slot]) -> Int {
   }
 
   total + unfinished.size * unfinished_scene
+}
+
+// A take of the favorite only counts in the light that the order has for the rest of its scene.
+fn favorite_cost(outlook: Outlook, jobs: [Job], slots: [Slot]) -> Int {
+  favorite = outlook.footage.favorite else return 0
+  light = jobs.first_where(job => job.shot.scene == favorite.scene)?.light else return 0
+  is_planned = slots.any(slot => slot.job.shot == favorite)
+  if is_planned or outlook.footage.has(favorite, light) { 0 } else { missing_favorite }
 }
 
 fn leaving_cost(outlook: Outlook, jobs: [Job], slots: [Slot]) -> Int {

@@ -2,7 +2,7 @@ import ./footage { Footage, Stars, Take }
 import ./hours { Span, at }
 import ./outlook { Outlook }
 import ./proposal { Draft }
-import ./script { Scene, Setup, Shot, changeover }
+import ./script { OptionalShot, Scene, Setup, Shot, changeover }
 import ./sky { Light, Sky }
 import ./timetable { Job }
 
@@ -24,6 +24,10 @@ pub fn outlook_at(now: Int, takes: List<Take> = [], changes: List<Int> = []) -> 
 }
 
 pub fn before_lunch(outlook: Outlook) -> Outlook { Outlook { ..outlook, owes_lunch: true } }
+
+pub fn favoring(favorite: OptionalShot, outlook: Outlook) -> Outlook {
+  Outlook { ..outlook, footage: Footage { ..outlook.footage, favorite } }
+}
 
 pub fn only(scenes: [Scene], outlook: Outlook) -> Outlook {
   Outlook { ..outlook, dropped: Shot.all.filter(shot => not scenes.has(shot.scene)) }

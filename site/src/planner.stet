@@ -13,7 +13,7 @@ import ./timetable { Job, Slot }
 // A crew hates a new order, so the old one stands unless another saves at least this much.
 const worthwhile_saving = 15
 
-// How many variations are tried on the essential shots alone, and on a whole order.
+// How many variations are tried on the priorities alone, and on a whole order.
 const rough_search = 1_000
 const full_search = 5_000
 
@@ -88,11 +88,11 @@ fn draft_of(jobs: [Job], slots: [Slot] = []) -> Draft {
   }
 }
 
-fn essentials_of(order: Order) -> Order {
+fn priorities_of(order: Order, outlook: Outlook) -> Order {
   Order {
-    jobs: order.jobs.filter(job => job.shot.is_essential()),
+    jobs: order.jobs.filter(job => outlook.is_priority(job.shot)),
     lunch_place: order.lunch_place.map(
-      place => order.jobs[..place].count(job => job.shot.is_essential())
+      place => order.jobs[..place].count(job => outlook.is_priority(job.shot))
     ),
   }
 }
@@ -101,8 +101,8 @@ fn is_in_cloud(scene: Scene, jobs: [Job]) -> Bool {
   jobs.any(job => job.shot.scene == scene and job.light == :cloud)
 }
 
-// Plans the essential shots alone for each choice of lights, and then fits the optional ones round
-// the best few of those plans.
+// Plans just the essential shots and any favorite, for each choice of lights, and then fits the
+// other shots round the best few of those plans.
 fn Search.fresh_orders(edit self) -> List<Order> {
   var skeletons = List<Order>()
   for in_cloud in light_choices(@outlook) {
@@ -114,11 +114,11 @@ fn Search.fresh_orders(edit self) -> List<Order> {
   skeletons.map(order => @improve(@with_optional_shots(order)))
 }
 
-// The shot on camera, and then the essential shots with the most urgent first.
+// The shot on camera, and then the essential shots and any favorite, with the most urgent first.
 fn skeleton(outlook: Outlook, in_cloud: [Scene]) -> Order {
   jobs = Draft { in_cloud }.jobs(outlook)
   called = jobs.filter(job => outlook.on_camera == job.shot)
-  others = jobs.filter(job => outlook.on_camera != job.shot and job.shot.is_essential())
+  others = jobs.filter(job => outlook.on_camera != job.shot and outlook.is_priority(job.shot))
   by_urgency = others.sorted_by(job => (job.hours.overlap(job.light.hours).to, job.hours.from))
   Order { jobs: called + by_urgency }
 }
@@ -139,22 +139,22 @@ fn light_choices(outlook: Outlook) -> List<List<Scene>> {
 // its way first, so that those which do no harm are kept.
 fn Search.rescue(edit self, take order: Order) -> Order {
   if cost(@outlook, order) < unfinished_scene { return order }
-  @with_optional_shots(@improve(essentials_of(order), tries: rough_search))
+  @with_optional_shots(@improve(priorities_of(order, @outlook), tries: rough_search))
 }
 
 // Makes a good order of one that only has room, unless that would give up any of its scenes.
 fn Search.polish(edit self, plan: [Slot]) -> Proposal {
   rough = Proposal(@outlook, draft_of(plan.map(slot => slot.job), slots: plan))
-  essentials = essentials_of(order_of(rough.draft, @outlook))
-  order = @with_optional_shots(@improve(essentials, tries: rough_search))
+  priorities = priorities_of(order_of(rough.draft, @outlook), @outlook)
+  order = @with_optional_shots(@improve(priorities, tries: rough_search))
   polished = proposal_for(order, @outlook)
   if scenes_in_hand(polished) >= scenes_in_hand(rough) { polished } else { rough }
 }
 
 // Puts each optional shot that's missing wherever it costs least.
-fn Search.with_optional_shots(self, essentials: Order) -> Order {
-  var order = copy essentials
-  for job in draft_of(essentials.jobs).jobs(@outlook) {
+fn Search.with_optional_shots(self, priorities: Order) -> Order {
+  var order = copy priorities
+  for job in draft_of(priorities.jobs).jobs(@outlook) {
     if order.jobs.has(job) { continue }
     orders = List.filled_by(order.jobs.size + 1, place => with_job(order, job, place))
     order = cheapest(@outlook, orders)

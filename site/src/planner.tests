@@ -1,7 +1,7 @@
 import ./advice { scenes_in_hand }
 import ./day { Day }
 import ./fortune { Fortune, Weather }
-import ./helpers { before_lunch, good, has_room_for, only, outlook_at }
+import ./helpers { before_lunch, favoring, good, has_room_for, only, outlook_at }
 import ./hours { at }
 import ./script { Shot }
 import ./timetable { timetable }
@@ -91,6 +91,27 @@ test "an optional shot that's called out of turn is planned once, and first if i
     expect (proposal.shots()[0] == shot) != needs_cloud
     expect proposal.draft.order.size == 30
   }
+}
+
+test "the favorite is planned even if that costs two other optional shots" {
+  // There's time for two shots at the stove, or to turn round for 7B.
+  takes = [Scene.soup, :logbook, :watch].flat_map(scene => scene.essentials())
+  outlook = Outlook {
+    ..outlook_at(at(19, 8), takes: takes.map(shot => good(shot, :lamp))),
+    setup: :stove,
+  }
+
+  expect propose(outlook, Draft {}).shots() == [:s3c, :s5b]
+  expect propose(favoring(:s7b, outlook), Draft {}).shots() == [:s7b]
+}
+
+test "a scene only leaves the favorite's light if the favorite can be shot again" {
+  cloudy = outlook_at(at(12, 0), takes: [good(:s2c, :sun)], changes: [at(11, 50), at(13, 25)])
+  var outlook = only([:kite], cloudy)
+  expect propose(favoring(:s2c, outlook), Draft {}).slot_for(:s2c)?.job.light == :cloud
+  outlook.dropped.push(:s2c)
+  expect propose(outlook, Draft {}).slots[0].job.light == :cloud
+  expect propose(favoring(:s2c, outlook), Draft {}).slots[0].job.light == :sun
 }
 
 test "with no bad luck, replanning after each shot never loses a scene" {
