@@ -1,9 +1,10 @@
 import ./footage { Footage, Stars, Take }
 import ./hours { Span, at }
 import ./outlook { Outlook }
-import ./proposal { Draft }
+import ./proposal { Draft, Proposal }
 import ./script { OptionalShot, Scene, Setup, Shot, changeover }
 import ./sky { Light, Sky }
+import ./status { status }
 import ./timetable { Job }
 
 pub fn good(shot: Shot, light: Light, stars: Stars = 2) -> Take {
@@ -45,6 +46,32 @@ pub fn has_room_for(count: Int, outlook: Outlook) -> Bool {
       )
     })
   })
+}
+
+// Whether some order has room for `count` scenes, with the favorite planned or in the can in its
+// scene's light. It can only be planned if every scene that isn't lost is kept.
+pub fn has_room_for_favorite(count: Int, outlook: Outlook) -> Bool {
+  favorite = outlook.footage.favorite else return false
+  open = Scene.all.filter(scene => not outlook.is_lost(scene))
+  subsets(open).filter(kept => kept.size == count).any(kept => {
+    chosen = open.filter(scene => kept.has(scene) or scene == favorite.scene)
+    subsets(chosen.filter(scene => scene.lights.has(:cloud))).any(in_cloud => {
+      light = Draft { in_cloud }.light_for(favorite.scene, outlook) else return false
+      jobs = Draft { in_cloud }.jobs(outlook).filter(job => {
+        kept.has(job.shot.scene) and (job.shot.is_essential() or job.shot == favorite)
+      })
+
+      is_planned = jobs.any(job => job.shot == favorite)
+      (outlook.footage.has(favorite, light) or (is_planned and kept == open))
+        and has_an_order(outlook, jobs)
+    })
+  })
+}
+
+// Whether the page would show the favorite in the order, or as in the can.
+pub fn shows_favorite(proposal: Proposal) -> Bool {
+  favorite = proposal.outlook.footage.favorite else return false
+  proposal.shots().has(favorite) or status(favorite, proposal) is :in_the_can(_)
 }
 
 fn subsets(scenes: [Scene]) -> List<List<Scene>> {

@@ -1,9 +1,10 @@
-// Finds an order that has room for a number of scenes, if there's any. It doesn't look for a good
-// one.
+// Finds an order that has room for a number of scenes, or for the favorite as well, if there's any.
+// It doesn't look for a good one.
 import ./advice { scenes_in_hand }
 import ./outlook { Outlook }
 import ./proposal { Draft, Proposal }
 import ./script { Scene, Setup, Shot }
+import ./sky { Light }
 import ./timetable {
   Crew, Job, Slot, crew_after, is_full_length, is_workable, slot_before_lunch, slot_with_lunch_done,
 }
@@ -20,6 +21,31 @@ pub fn order_for_scenes(outlook: Outlook, count: Int) -> List<Slot>? {
   }
 
   add_scenes(outlook, [], Scene.all, count)
+}
+
+// The same, but with the favorite's scene in `light`, and the favorite in the order unless it's
+// already in the can.
+pub fn order_for_favorite(outlook: Outlook, light: Light, count: Int) -> List<Slot>? {
+  favorite = try outlook.footage.favorite
+  scene = favorite.scene
+  draft = Draft { in_cloud: if light == :cloud { [scene] } else { [] } }
+  if draft.light_for(scene, outlook) != light { return none }
+
+  var needed = draft.essential_jobs(scene, outlook)
+  is_in_the_can = outlook.footage.has(favorite, light)
+  if not is_in_the_can {
+    // No optional shot is planned while a scene is at risk, even this one.
+    if count < Scene.all.count(it => not outlook.is_lost(it)) { return none }
+    needed.push(try draft.job_for(favorite, outlook))
+  }
+
+  others = Scene.all.filter(it => it != scene)
+  if order_with_room(outlook, needed) is some(plan) {
+    if add_scenes(outlook, plan, others, count - 1) is some(found) { return found }
+  }
+
+  // A scene at risk has a planned light too, and that may as well be the favorite's.
+  if is_in_the_can { add_scenes(outlook, [], others, count) } else { none }
 }
 
 // How many fewer scenes would be complete or due if the crew broke for lunch now.

@@ -1,11 +1,11 @@
 // Searches for a good order. The random search needs no proof: it only writes a Draft, a Proposal
-// keeps the rules whatever its draft says, and packing.stet finds any scene that it could have
-// kept.
+// keeps the rules whatever its draft says, and packing.stet finds any scene or favorite that it
+// could have kept.
 import random
 import ./advice { scenes_in_hand }
 import ./cost { Order, cost, unfinished_scene }
 import ./outlook { Outlook }
-import ./packing { order_for_scenes }
+import ./packing { order_for_favorite, order_for_scenes }
 import ./proposal { Draft, Proposal }
 import ./script { Scene }
 import ./timetable { Job, Slot }
@@ -57,12 +57,34 @@ pub fn propose(outlook: Outlook, previous: Draft) -> Proposal {
   // The random search can miss a narrow way through, and only knows what `cost` tells it. So every
   // order is tried before a scene is left at risk, and one that saves a scene wins at any cost.
   while order_for_scenes(outlook, scenes_in_hand(proposal) + 1) is some(plan) {
-    better = search.polish(plan)
+    better = search.polish(draft_for(plan))
     if scenes_in_hand(better) <= scenes_in_hand(proposal) { panic("the new order saves no scene") }
     proposal = better
   }
 
-  proposal
+  // So it is before the favorite is given up, but only among the orders that keep as many scenes.
+  if proposal.has_favorite() { return proposal }
+  draft = draft_with_favorite(outlook, scenes_in_hand(proposal)) else return proposal
+  favored = search.polish(draft)
+  if merit(favored) <= merit(proposal) { panic("the new order doesn't save the favorite") }
+  favored
+}
+
+// Scenes come first, and then the favorite.
+fn merit(proposal: Proposal) -> (Int, Bool) { (scenes_in_hand(proposal), proposal.has_favorite()) }
+
+// A draft that keeps `count` scenes and has the favorite, if there's room in any of its lights.
+fn draft_with_favorite(outlook: Outlook, count: Int) -> Draft? {
+  scene = (try outlook.footage.favorite).scene
+  for light in scene.lights {
+    var draft = draft_for(order_for_favorite(outlook, light, count) else continue)
+
+    // If the scene is at risk, the order has none of its shots to tell its light by.
+    if light == :cloud and not draft.in_cloud.has(scene) { draft.in_cloud.push(scene) }
+    return draft
+  }
+
+  none
 }
 
 // Whether she has set up a shot that wasn't next, so that the old order is a poor place to start.
@@ -78,6 +100,8 @@ fn order_of(draft: Draft, outlook: Outlook) -> Order {
 fn proposal_for(order: Order, outlook: Outlook) -> Proposal {
   Proposal(outlook, draft_of(order.jobs, slots: order.slots(outlook)))
 }
+
+fn draft_for(plan: [Slot]) -> Draft { draft_of(plan.map(slot => slot.job), slots: plan) }
 
 // The draft has lunch wherever it fell in `slots`, so that it stays there after the next call.
 fn draft_of(jobs: [Job], slots: [Slot] = []) -> Draft {
@@ -142,13 +166,13 @@ fn Search.rescue(edit self, take order: Order) -> Order {
   @with_optional_shots(@improve(priorities_of(order, @outlook), tries: rough_search))
 }
 
-// Makes a good order of one that only has room, unless that would give up any of its scenes.
-fn Search.polish(edit self, plan: [Slot]) -> Proposal {
-  rough = Proposal(@outlook, draft_of(plan.map(slot => slot.job), slots: plan))
+// Makes a good order of one that only has room, unless that would give up a scene or the favorite.
+fn Search.polish(edit self, draft: Draft) -> Proposal {
+  rough = Proposal(@outlook, draft)
   priorities = priorities_of(order_of(rough.draft, @outlook), @outlook)
   order = @with_optional_shots(@improve(priorities, tries: rough_search))
   polished = proposal_for(order, @outlook)
-  if scenes_in_hand(polished) >= scenes_in_hand(rough) { polished } else { rough }
+  if merit(polished) >= merit(rough) { polished } else { rough }
 }
 
 // Puts each optional shot that's missing wherever it costs least.

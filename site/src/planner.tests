@@ -1,9 +1,13 @@
 import ./advice { scenes_in_hand }
 import ./day { Day }
 import ./fortune { Fortune, Weather }
-import ./helpers { before_lunch, favoring, good, has_room_for, only, outlook_at }
+import ./helpers {
+  before_lunch, favoring, good, has_room_for, has_room_for_favorite, only, outlook_at,
+  shows_favorite,
+}
 import ./hours { at }
-import ./script { Shot }
+import ./script { OptionalShot, Shot }
+import ./sky { Light }
 import ./timetable { timetable }
 
 fn Proposal.drops_an_essential(self) -> Bool { @drops.any(job => job.shot.is_essential()) }
@@ -195,4 +199,65 @@ test "however late the day starts, as many scenes are due as any order has room 
   }
 
   expect close_calls >= 10 and one_at_risk >= 10 and several_at_risk >= 10
+}
+
+test "the favorite gives way to an essential shot, even in another scene" {
+  // From the stove, there's time for 7C and then 7A or 3C, but not for all three.
+  takes = Scene.soup.essentials().map(shot => good(shot, :lamp))
+  outlook = Outlook { ..only([:soup, :watch], outlook_at(at(18, 50), takes: takes)), setup: :stove }
+  proposal = propose(favoring(:s3c, outlook), Draft { order: [:s3c] })
+  expect proposal.shots() == [:s7c, :s7a] and proposal.drops.any(job => job.shot == :s3c)
+}
+
+test "while a scene is at risk the favorite is dropped, though its time wouldn't help" {
+  outlook = favoring(:s7b, only([:arrival, :watch], outlook_at(at(14, 12))))
+  proposal = propose(outlook, Draft {})
+  expect proposal.drops_an_essential() and proposal.drops.any(job => job.shot == :s7b)
+  expect propose(only([:watch], outlook), proposal.draft).shots().has(:s7b)
+}
+
+test "a scene at risk is planned in the light in which the favorite is in the can" {
+  light = each(Light.sun, Light.cloud)
+  late = outlook_at(at(14, 5), takes: [good(:s2c, light)], changes: [at(14, 18)])
+  outlook = favoring(:s2c, only([:kite, :watch], late))
+  proposal = propose(outlook, Draft {})
+  expect proposal.drops_an_essential() and shows_favorite(proposal)
+
+  // The random search finds that by itself, so this asks the one that backs it up.
+  expect draft_with_favorite(outlook, 1)?.light_for(:kite, outlook) == light
+}
+
+test "however late the day starts, it has the favorite just when some order has room for it" {
+  set_time_limit(600s)
+  has_lunch = each(false, true)
+  favorites = Shot.all.filter_map(shot => OptionalShot.of(shot))
+  var dice = random.new(1), kept = 0, kept_at_risk = 0, crowded_out = 0
+  for seed in 0..12 {
+    for now in at(11, 20) + seed..at(13, 0) by 15 {
+      var day = Day(Fortune { weather: Weather.all[seed % 3], seed }, has_lunch: has_lunch)
+      favorite = favorites[dice.below(favorites.size)]
+      expect day.make(:wait(now)) and day.make(:make_favorite(favorite))
+      var outlook = Outlook.of(day)
+
+      // It may be in the can already, in either light, and she may have dropped it since.
+      if favorite.scene.lights.size > 1 and dice.chance(0.5) {
+        outlook.footage.takes.push(good(favorite, favorite.scene.lights[dice.below(2)]))
+        if dice.chance(0.5) { outlook.dropped.push(favorite) }
+      }
+
+      proposal = propose(outlook, Draft {})
+      due = scenes_in_hand(proposal)
+      has_room = has_room_for_favorite(due, outlook)
+      expect shows_favorite(proposal) == has_room and not has_room_for(due + 1, outlook)
+      expect (draft_with_favorite(outlook, due) is not none) == has_room
+      match (has_room, proposal.drops_an_essential()) {
+        (true, false) => kept += 1
+        (true, true) => kept_at_risk += 1
+        (false, false) => crowded_out += 1
+        else => {}
+      }
+    }
+  }
+
+  expect kept >= 20 and kept_at_risk >= 5 and crowded_out >= 2
 }

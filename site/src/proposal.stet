@@ -194,6 +194,13 @@ pub spec fn Proposal.keeps(self, scene: Scene) -> Bool {
     and not @drops.any(job => job.shot.scene == scene and job.shot.is_essential())
 }
 
+// Whether there's a favorite, and it's planned or in the can, in its scene's planned light.
+pub fn Proposal.has_favorite(self) -> Bool {
+  favorite = @outlook.footage.favorite else return false
+  light = @draft.light_for(favorite.scene, @outlook) else return false
+  @outlook.footage.has(favorite, light) or @slots.any(slot => slot.job.shot == favorite)
+}
+
 pub fn Proposal.lunch(self) -> Span? {
   // While lunch is owed, no shot ends over six hours after the crew call or after lunch.
   claim if @outlook.owes_lunch {
