@@ -3,7 +3,7 @@
 import ./advice { scenes_in_hand }
 import ./outlook { Outlook }
 import ./proposal { Draft, Proposal }
-import ./script { Scene, Setup, Shot }
+import ./script { Actor, Scene, Setup, Shot }
 import ./sky { Light }
 import ./timetable {
   Crew, Job, Slot, crew_after, is_full_length, is_workable, slot_before_lunch, slot_with_lunch_done,
@@ -139,6 +139,10 @@ fn Packing.order_after(edit self, done: [Slot], left: ShotSet) -> List<Slot>? {
     is_hopeless(@jobs, left, crew_after(done, @outlook), @outlook)
   }
 
+  // Pip leaves first, so most dead ends show in his shots alone, and those are quick to try.
+  urgent = left.among(pips_shots)
+  if urgent != left and @order_after(done, urgent) is none { return none }
+
   var choices = List<Slot>()
   for job in @jobs {
     if not left.has(job.shot) { continue }
@@ -172,6 +176,16 @@ fn Packing.order_after(edit self, done: [Slot], left: ShotSet) -> List<Slot>? {
 data ShotSet { bits: u32 }
 
 const every_shot = ShotSet { bits: u32.max_value() }
+const pips_shots = shots_with(:pip)
+
+fn shots_with(actor: Actor) -> ShotSet {
+  var shots = every_shot
+  for shot in Shot.all {
+    if not shot.cast.has(actor) { shots = shots.without(shot) }
+  }
+
+  shots
+}
 
 fn ShotSet.has(self, shot: Shot) -> Bool { (@bits & (1 << Int(shot))) != 0 }
 
@@ -179,4 +193,10 @@ fn ShotSet.without(self, shot: Shot) -> ShotSet {
   claim every other: Shot { result.has(other) == (@has(other) and other != shot) }
 
   ShotSet { bits: @bits & ~(1 << Int(shot)) }
+}
+
+fn ShotSet.among(self, others: ShotSet) -> ShotSet {
+  claim every shot: Shot { result.has(shot) == (@has(shot) and others.has(shot)) }
+
+  ShotSet { bits: @bits & others.bits }
 }
