@@ -18,8 +18,7 @@ const abandoned_shot = 60
 const overruled_call = 1_500
 const short_hold = 10
 
-// An essential shot or the favorite should have this many minutes of its light and its cast left
-// after its slot.
+// An essential shot should have this many minutes of its light and its cast left after its slot.
 const safe_margin = 60
 const minute_of_margin = 6
 
@@ -38,17 +37,17 @@ pub fn cost(outlook: Outlook, order: Order) -> Int {
   slots = order.slots(outlook)
   minutes = (slots.last()?.span.to else outlook.now) - outlook.now
   minutes
-    + slots.sum(slot => slot_cost(slot, outlook))
+    + slots.sum(slot => slot_cost(slot, outlook.forecast))
     + dropping_cost(order.jobs, slots)
     + leaving_cost(outlook, order.jobs, slots)
     + favorite_cost(outlook, order.jobs, slots)
 }
 
-fn slot_cost(slot: Slot, outlook: Outlook) -> Int {
+fn slot_cost(slot: Slot, sky: Sky) -> Int {
   rigging = slot.changeover?.minutes else 0
   squeeze = slot.job.shot.allowance() - slot.span.minutes()
-  if not outlook.is_priority(slot.job.shot) { return rigging + squeeze * squeezed_optional }
-  shortfall = max(0, safe_margin - margin(slot, outlook.forecast))
+  if not slot.job.shot.is_essential() { return rigging + squeeze * squeezed_optional }
+  shortfall = max(0, safe_margin - margin(slot, sky))
   rigging + squeeze * squeezed_essential + shortfall * minute_of_margin
 }
 

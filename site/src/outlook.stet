@@ -54,11 +54,6 @@ pub fn Outlook.back_from_lunch(self) -> Outlook {
   Outlook { ..self, now: @now + lunch_minutes, owes_lunch: false }
 }
 
-// The shots that the planner fights for. The other optional ones are fitted round them.
-pub fn Outlook.is_priority(self, shot: Shot) -> Bool {
-  shot.is_essential() or @footage.favorite == shot
-}
-
 pub fn Outlook.ready(self, actor: Actor) -> Int { @makeup.get(actor) else actor.due }
 
 // What the crew would have to do to shoot this next. It's none if they're already set.

@@ -112,11 +112,16 @@ fn draft_of(jobs: [Job], slots: [Slot] = []) -> Draft {
   }
 }
 
+// The other optional shots are fitted round these.
+fn is_priority(job: Job, outlook: Outlook) -> Bool {
+  job.shot.is_essential() or outlook.footage.favorite == job.shot
+}
+
 fn priorities_of(order: Order, outlook: Outlook) -> Order {
   Order {
-    jobs: order.jobs.filter(job => outlook.is_priority(job.shot)),
+    jobs: order.jobs.filter(job => is_priority(job, outlook)),
     lunch_place: order.lunch_place.map(
-      place => order.jobs[..place].count(job => outlook.is_priority(job.shot))
+      place => order.jobs[..place].count(job => is_priority(job, outlook))
     ),
   }
 }
@@ -142,7 +147,7 @@ fn Search.fresh_orders(edit self) -> List<Order> {
 fn skeleton(outlook: Outlook, in_cloud: [Scene]) -> Order {
   jobs = Draft { in_cloud }.jobs(outlook)
   called = jobs.filter(job => outlook.on_camera == job.shot)
-  others = jobs.filter(job => outlook.on_camera != job.shot and outlook.is_priority(job.shot))
+  others = jobs.filter(job => outlook.on_camera != job.shot and is_priority(job, outlook))
   by_urgency = others.sorted_by(job => (job.hours.overlap(job.light.hours).to, job.hours.from))
   Order { jobs: called + by_urgency }
 }
