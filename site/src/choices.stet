@@ -6,7 +6,7 @@ import ./outlook { Outlook }
 import ./packing { scenes_lost_to_lunch }
 import ./planner { propose }
 import ./proposal { Proposal }
-import ./script { Shot, changeover }
+import ./script { OptionalShot, Shot, changeover }
 import ./words
 
 const short_wait = 5
@@ -83,6 +83,14 @@ pub fn drop(chosen: Shot?, day: Day) -> Choice {
 
 pub fn restore(shot: Shot, day: Day) -> Choice {
   offer("Put it back", "Stop leaving {shot.slate()} out", :restore(shot), day)
+}
+
+pub fn favorite(shot: OptionalShot, day: Day) -> Choice {
+  if day.footage.favorite == shot {
+    return offer("Clear the favorite", "Treat it like any optional shot", :clear_favorite, day)
+  }
+
+  offer("Make it the favorite", "Other optional shots give way to it", :make_favorite(shot), day)
 }
 
 // Tries setting a shot up on paper. It goes by the forecast, so it gives nothing away.

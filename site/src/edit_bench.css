@@ -37,6 +37,7 @@ h3 span { color: var(--muted-foreground); }
 .tile.essential { background: #2b303d; font-weight: 700; }
 .tile.optional { border-style: dashed; }
 .tile:hover { filter: brightness(1.2); }
+.tile :global(.heart) { position: absolute; inset: 2px 2px auto auto; }
 .doubtful { border-color: var(--risk); color: var(--risk); }
 .gone { opacity: 0.5; text-decoration: line-through; }
 .exposed { border-width: 0; }

@@ -1,6 +1,7 @@
 // The editor's bench: which scenes could be cut together, and the shots that each one has so far.
 import ./advice { Standing, standing }
 import ./frame { Still }
+import ./heart { Heart }
 import ./hours { clock }
 import ./script { Scene, Shot }
 import ./session
@@ -53,9 +54,12 @@ table tone(verdict: Standing) -> Literal {
 view Tile(shot: Shot) {
   live state = status(shot, session.proposal)
 
+  // The label takes the place of all that's in the button, including the heart's own.
+  live note = if session.day.footage.favorite == shot { ", favorite" } else { "" }
+
   <button
     class="plain tile {shot.need.name} {look(@state)}"
-    aria-label="{shot.slate()}: {@state.description()}"
+    aria-label="{shot.slate()}: {@state.description()}{@note}"
     on.click={open_card(shot)}
   >
     if @state.clip() is some(clip) {
@@ -65,6 +69,7 @@ view Tile(shot: Shot) {
       </span>
     }
     <span class="slate">{shot.slate()}</span>
+    <Heart shot={shot}/>
   </button>
 }
 

@@ -1,8 +1,106 @@
 // Days with a favorite, played on the page from the crew call.
-import test_tabs { open_tab }
-import ./driver { shown }
+import test_tabs { BrowserTab, css, open_tab }
+import ./driver { shown, start_day, wait_until }
+import ./hours { at }
+import ./script { Shot }
 
 with test_tabs
+
+fn open(tab: BrowserTab, slate: Str) { tab.click(css(".tile[aria-label^='{slate}']")) }
+
+// Presses a button on a shot's card, which has to close it.
+fn decide(tab: BrowserTab, slate: Str, button: Str) {
+  open(tab, slate)
+  tab.click(css("dialog [aria-label='{button}']"))
+  expect tab.count(css("dialog")) == 0
+}
+
+fn due(tab: BrowserTab) -> Int { tab.count(css(".on-course")) }
+
+fn order(tab: BrowserTab) -> List<Text> { shown(tab, ".strip .slate") }
+
+fn drops(tab: BrowserTab) -> List<Text> { shown(tab, ".drops .slate") }
+
+// The strips that have a heart, and then the tiles, which a screen reader has to be told of too.
+fn hearts(tab: BrowserTab) -> (List<Text>, List<Text>) {
+  heart = "[role='img'][aria-label='favorite']"
+  tiles = shown(tab, ".tile:has({heart}) .slate")
+  expect shown(tab, ".tile[aria-label$=', favorite'] .slate") == tiles
+  (shown(tab, ".strip:has({heart}) .slate"), tiles)
+}
+
+test "a shot that was to be dropped is planned once it's the favorite, until another is chosen" {
+  set_time_limit(5m)
+  tab = start_day(:changeable, 1, true)
+  expect drops(tab).has("4A") and hearts(tab) == ([], [])
+  decide(tab, "4A", "Make it the favorite")
+  expect shown(tab, ".clock, .headline") == ["10:00", "4A is the director's favorite."]
+  expect hearts(tab) == (["4A"], ["4A"]) and due(tab) == 7
+
+  decide(tab, "2E", "Make it the favorite")
+  expect hearts(tab) == (["2E"], ["2E"])
+  before = tab.screen()
+  tab.reload()
+  expect tab.screen() == before and hearts(tab) == (["2E"], ["2E"])
+  tab.click("Undo")
+  expect hearts(tab) == (["4A"], ["4A"])
+  decide(tab, "4A", "Clear the favorite")
+  expect shown(tab, ".clock, .headline") == ["10:00", "There's no favorite now."]
+  expect hearts(tab) == ([], [])
+}
+
+fn favorite_buttons(tab: BrowserTab, slate: Str) -> List<Text> {
+  open(tab, slate)
+  titles = shown(tab, "dialog .call strong").filter(title => title.contains("favorite"))
+  tab.click("Close")
+  titles
+}
+
+test "only an optional shot's card offers the favorite, and only until the wrap" {
+  set_time_limit(5m)
+  tab = start_day(:fair, 1, true)
+  decide(tab, "4A", "Make it the favorite")
+  expect favorite_buttons(tab, "4B") == []
+  expect favorite_buttons(tab, "4A") == ["Clear the favorite"]
+  expect favorite_buttons(tab, "4C") == ["Make it the favorite"]
+  follow_to_the_wrap(tab)
+  for shot in Shot.all { expect favorite_buttons(tab, shot.slate()) == [] }
+}
+
+fn follow_to_the_wrap(tab: BrowserTab) {
+  while tab.count(css(".suggested")) == 1 { tab.click(css(".suggested")) }
+}
+
+test "the favorite is planned even when hardly any order has room for it" {
+  set_time_limit(10m)
+  tab = start_day(:fair, 1, true)
+  wait_until(tab, at(11, 50))
+  decide(tab, "4A", "Make it the favorite")
+  expect order(tab).has("4A") and due(tab) == 7
+}
+
+test "the favorite leaves the order while it's dropped or its scene is lost, and keeps its heart" {
+  set_time_limit(5m)
+  tab = start_day(:fair, 1, true)
+  decide(tab, "2E", "Make it the favorite")
+  decide(tab, "2A", "Drop the shot")
+  expect shown(tab, ".lost h3") == ["2 The kite"] and hearts(tab) == ([], ["2E"])
+  expect not order(tab).has("2E") and not drops(tab).has("2E")
+  decide(tab, "2A", "Put it back")
+  expect order(tab).has("2E")
+  decide(tab, "2E", "Drop the shot")
+  expect not order(tab).has("2E") and hearts(tab) == ([], ["2E"])
+  decide(tab, "2E", "Put it back")
+  expect hearts(tab) == (["2E"], ["2E"])
+}
+
+test "a day without lunch can have a favorite too" {
+  set_time_limit(5m)
+  tab = start_day(:fair, 1, false)
+  expect drops(tab).has("4A")
+  decide(tab, "4A", "Make it the favorite")
+  expect order(tab).has("4A") and due(tab) == 7
+}
 
 // This is what the page saved after two suggested calls, before there were favorites.
 const old_journal = `{"fortune":{"weather":"fair","seed":1},"has_lunch":true,"entries":[`
@@ -20,6 +118,7 @@ test "a day that was saved before there were favorites opens as it was" {
   tab.reload()
   expect shown(tab, ".clock, .headline")
     == ["10:08", "4C, take 1: no good, a gull stole the scene."]
-  expect shown(tab, ".strip .slate").join(" ")
+  expect hearts(tab) == ([], [])
+  expect order(tab).join(" ")
     == "4C 1D 1B 1C 2D 2A 2B 4D 3B 3A 5C 4E 4B 2E 5A 3D 7C 5D 6B 6A 6D 7A 7B 3C 5B"
 }

@@ -5,4 +5,5 @@ dl { display: grid; grid-template-columns: auto 1fr; gap: 0.25rem 1rem; margin: 
 dt { color: var(--muted-foreground); }
 dd { margin: 0; }
 .decisions { display: grid; grid-template-columns: 1fr 1fr; gap: 0.5rem; }
+.decisions > :global(:nth-child(3)) { grid-column: 1 / -1; }
 .what-if { margin: 0; color: var(--muted-foreground); }

@@ -5,7 +5,7 @@ import ./calls { CallButton }
 import ./choices
 import ./frame { Still }
 import ./hours { clock }
-import ./script { Shot }
+import ./script { OptionalShot, Shot }
 import ./session
 import ./status { status }
 import ./words
@@ -72,6 +72,11 @@ view Decisions(shot: Shot, on.made) {
     } else {
       <CallButton offered={choices.drop(shot, session.day)} on.made={on.made()}>
         <Icon name={icons.scissors}/>
+      </CallButton>
+    }
+    if OptionalShot.of(shot) is some(optional) {
+      <CallButton offered={choices.favorite(optional, session.day)} on.made={on.made()}>
+        <Icon name={icons.heart}/>
       </CallButton>
     }
   </div>

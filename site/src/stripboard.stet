@@ -1,6 +1,7 @@
 // The proposed order, as a board of paper strips that are colored by their light.
 import icons { Icon }
 import ./advice { Hold, Interval, hold_before, intervals_before, places_gained }
+import ./heart { Heart }
 import ./hours { Span, clock, duration }
 import ./script { Scene, Shot }
 import ./session
@@ -81,6 +82,7 @@ view Strip(slot: Slot) {
       <strong>{@shot.title}</strong>
       <small>"{words.cast(@shot)} · {slot.job.light.label} · {@shot.need.name}"</small>
     </span>
+    <Heart shot={@shot}/>
     if @is_reshoot { <span class="flag">"reshoot"</span> }
     if slot.span.minutes() < @shot.allowance() { <span class="flag">"tight"</span> }
     if @gain > 0 {
