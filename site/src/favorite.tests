@@ -1,6 +1,6 @@
 // Days with a favorite, played on the page from the crew call.
 import test_tabs { BrowserTab, css, open_tab }
-import ./driver { shown, start_day, wait_until }
+import ./driver { open_after, shown, start_day, wait_until }
 import ./hours { at }
 import ./script { Shot }
 
@@ -92,6 +92,53 @@ test "the favorite leaves the order while it's dropped or its scene is lost, and
   expect not order(tab).has("2E") and hearts(tab) == ([], ["2E"])
   decide(tab, "2E", "Put it back")
   expect hearts(tab) == (["2E"], ["2E"])
+}
+
+// Makes 7B the favorite on fair day 1, and gets it in the can.
+fn start_with_7b() -> BrowserTab {
+  tab = start_day(:fair, 1, true)
+  decide(tab, "7B", "Make it the favorite")
+  decide(tab, "7B", "Shoot this next")
+  tab.click("First take")
+  tab
+}
+
+test "a favorite that's in the can isn't planned again, and the report says it's in the cut" {
+  set_time_limit(5m)
+  tab = start_with_7b()
+  for slate in ["7A", "7C"] {
+    decide(tab, slate, "Shoot this next")
+    tab.click("First take")
+  }
+
+  tab.click("Another take")
+  expect shown(tab, ".clock") == ["11:07"] and shown(tab, ".complete h3") == ["7 First watch"]
+  expect not order(tab).has("7B") and hearts(tab) == ([], ["7B"])
+  follow_to_the_wrap(tab)
+  expect shown(tab, ".favorite") == ["The director's favorite, 7B, is in the cut."]
+}
+
+test "a favorite whose scene is lost isn't in the cut, and a new day has no favorite" {
+  set_time_limit(5m)
+  tab = start_with_7b()
+  decide(tab, "7A", "Drop the shot")
+  follow_to_the_wrap(tab)
+  expect shown(tab, ".favorite") == ["The director's favorite, 7B, isn't in the cut."]
+  tab.click("New day")
+  tab.click("Call the crew")
+  expect shown(tab, ".clock") == ["10:00"] and hearts(tab) == ([], [])
+}
+
+test "the report says nothing of a favorite that was cleared" {
+  set_time_limit(120s)
+  tab = open_after([:make_favorite(:s4a), :clear_favorite, :wrap])
+  expect tab.count(css(".outcome")) == 1 and shown(tab, ".favorite") == []
+}
+
+test "Help mentions the favorite" {
+  tab = open_tab("/")
+  tab.click("Help")
+  expect tab.is_visible("Fight for the director's favorite.")
 }
 
 test "a day without lunch can have a favorite too" {

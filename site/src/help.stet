@@ -36,6 +36,11 @@ pub view Help(on.close) {
       "In the edit, amber means proposed for dropping, and red that the light doesn't match. "
       "Choose any shot to see what calling it next would cost."
     </p>
+    <p>
+      <strong>"Fight for the director's favorite. "</strong>
+      "On an optional shot's card, make it the favorite, and it gets a heart. It's planned whenever "
+      "there's room, and other optional shots give way to it. Essential shots still come first."
+    </p>
     <shortcuts.Sheet commands={commands.available} class="keys"/>
     <footer><button class="primary" on.click={on.close()}>"Back to the set"</button></footer>
   </dialog.Dialog>

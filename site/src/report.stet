@@ -38,3 +38,10 @@ pub fn verdict(day: Day) -> Text {
 
   "{(Scene.all.size - complete).with_noun("scene", "scenes")} will need another day."
 }
+
+// It's none if there's no favorite.
+pub fn favorite_verdict(day: Day) -> Text? {
+  favorite = try day.footage.favorite
+  verb = if day.footage.film().any(clip => clip.shot == favorite) { "is" } else { "isn't" }
+  "The director's favorite, {favorite.slate()}, {verb} in the cut."
+}

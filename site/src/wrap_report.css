@@ -1,4 +1,5 @@
 .outcome { margin: 0.2rem 0 0; font-size: 1.45rem; font-weight: 500; outline: none; }
+.favorite { margin: 0; }
 dl { display: grid; grid-auto-columns: 1fr; grid-auto-flow: column; gap: 0.5rem; margin: 0; }
 dt { color: var(--muted-foreground); font-size: 0.82rem; }
 dd { margin: 0; }

@@ -3,7 +3,7 @@ import fields
 import extra/data_table
 import ./footage { Take }
 import ./hours { clock, duration }
-import ./report { activities, minutes_spent, verdict }
+import ./report { activities, favorite_verdict, minutes_spent, verdict }
 import ./script { Scene, Shot }
 import ./session
 import ./words
@@ -12,6 +12,7 @@ pub view WrapReport() {
   live film = session.day.footage.film()
 
   <h2 class="outcome" tabindex="-1" autofocus>{verdict(session.day)}</h2>
+  if favorite_verdict(session.day) is some(text) { <p class="favorite">{text}</p> }
   <dl class="scores">
     <div>
       <dt>"Scenes complete"</dt>
