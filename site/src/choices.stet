@@ -104,7 +104,9 @@ pub fn what_if(shot: Shot, proposal: Proposal) -> Text {
     none => "the proposal would leave it out"
   }
 
+  costs_favorite = proposal.has_favorite() and not then.has_favorite()
   "If you set it up now, {turn}."
     + " Scenes complete or due: {scenes_in_hand(proposal)} → {scenes_in_hand(then)}."
     + " Shots planned: {proposal.slots.size} → {then.slots.size}."
+    + if costs_favorite { " It would cost the favorite." } else { "" }
 }

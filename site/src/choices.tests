@@ -1,7 +1,8 @@
 import ./fortune { Fortune, Weather }
-import ./helpers { before_lunch, good, has_room_for, only, outlook_at }
+import ./helpers { before_lunch, favoring, good, has_room_for, only, outlook_at }
 import ./hours { at }
 import ./proposal { Draft }
+import ./script { Scene }
 
 test "lunch can cost several scenes" {
   // 1C and 2D are left, and both need Pip, who leaves at 14:30.
@@ -36,4 +37,18 @@ test "a what-if card counts lunch" {
   outlook = only([:logbook], outlook_at(at(15, 20)))
   expect what_if(:s5a, propose(outlook, Draft {})).contains("due: 1 → 1.")
   expect what_if(:s5a, propose(before_lunch(outlook), Draft {})).contains("due: 1 → 0.")
+}
+
+test "a what-if card counts the favorite" {
+  // After reframing for 3C at 19:08, there's just time to turn round for 7B instead.
+  takes = (Scene.soup.essentials() + Scene.watch.essentials()).map(shot => good(shot, :lamp))
+  plain = Outlook { ..only([:soup, :watch], outlook_at(at(19, 8), takes: takes)), setup: :stove }
+  expect what_if(:s3c, propose(plain, Draft {})).contains("it should roll at 19:12")
+  outlook = favoring(:s7b, plain)
+  expect what_if(:s3c, propose(outlook, Draft {}))
+    == "If you set it up now, the proposal would leave it out."
+      + " Scenes complete or due: 2 → 2. Shots planned: 1 → 1."
+  expect what_if(:s3c, propose(Outlook { ..outlook, now: at(19, 9) }, Draft {}))
+    == "If you set it up now, it should roll at 19:13."
+      + " Scenes complete or due: 2 → 2. Shots planned: 1 → 1. It would cost the favorite."
 }
