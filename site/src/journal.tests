@@ -3,10 +3,17 @@ import sha256
 import ./advice { next_call }
 import ./fortune { Weather }
 import ./hours { at }
+import ./script { OptionalShot }
 
 // Makes the suggested call until the wrap. No suggestion may be refused.
-fn play(fortune: Fortune, has_lunch: Bool, plan: fn(Journal) -> Proposal) -> Day {
+fn play(
+  fortune: Fortune,
+  has_lunch: Bool,
+  favorite: OptionalShot? = none,
+  plan: fn(Journal) -> Proposal,
+) -> Day {
   var journal = Journal { fortune, has_lunch }
+  if favorite is some(shot) { journal.record(:make_favorite(shot), plan(journal).draft) }
   while not journal.day().is_wrapped {
     proposal = plan(journal)
     expect journal.day().refusal(next_call(proposal)) is none
@@ -81,6 +88,16 @@ test "with lunch, the planner still makes most days, and gets most shots into th
   expect total.days_made * 135 >= 100 * fortunes.size
   expect total.shots_in_cut * 135 >= 3_240 * fortunes.size
   expect total.days_beaten * 135 <= fortunes.size
+}
+
+// With no favorite, 4A gets into the cut on one of these 45 days, and 19 scenes are lost. These
+// floors leave room for the planner's dice too.
+test "as the favorite, 4A gets into the cut on many days, and few more scenes are lost" {
+  set_time_limit(15m)
+  fortunes = Weather.all.flat_map(weather => survey_days(weather)[..15])
+  days = fortunes.map(fortune => play(fortune, true, favorite: :s4a, journal => journal.proposal()))
+  expect days.count(day => day.footage.film().any(clip => clip.shot == :s4a)) >= 22
+  expect days.sum(day => 7 - day.footage.complete_scenes()) <= 32
 }
 
 // A digest of every proposal and of the film, on a day that begins with a wait until `start`.

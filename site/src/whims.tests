@@ -4,15 +4,15 @@ import ./advice { Interval, intervals_before, next_call, places_gained, scenes_i
 import ./choices { choice, intents }
 import ./day { Call, Day }
 import ./fortune { Fortune, Weather }
-import ./helpers { has_room_for }
+import ./helpers { has_room_for, has_room_for_favorite, shows_favorite }
 import ./hours { Span, at, crew_call }
 import ./journal { Journal }
 import ./outlook { Outlook }
 import ./proposal { Draft, Proposal }
-import ./script { Scene, Shot }
+import ./script { OptionalShot, Scene, Shot }
 import ./words { plan_bulletins }
 
-type Whim = use_panel | dawdle | set_up | drop | restore | give_up | undo
+type Whim = use_panel | dawdle | set_up | drop | restore | give_up | favor | undo
 
 // A day takes about a hundred calls, so one that takes this many is going round in circles.
 const most_calls = 400
@@ -127,6 +127,8 @@ fn call_for(whim: Whim, day: Day, proposal: Proposal, edit dice: random.Rng) -> 
       at_risk = Scene.all.filter(scene => standing(scene, proposal) is :at_risk(_))
       :drop((try dice.choice(at_risk)).essentials())
     }
+    :favor if day.footage.favorite is not none and dice.chance(0.5) => :clear_favorite
+    :favor => :make_favorite(try dice.choice(Shot.all.filter_map(shot => OptionalShot.of(shot))))
     :undo => none
   }
 }
@@ -219,10 +221,12 @@ fn shots_before_lunch(proposal: Proposal) -> List<Shot>? {
   proposal.slots.filter(slot => slot.span.to <= lunch.from).map(slot => slot.job.shot)
 }
 
-// No order has room for one more scene. If none is at risk, no optional shot is dropped that could
-// simply be added at the end.
+// No order has room for one more scene, or for a favorite that's missing. If no scene is at risk,
+// no optional shot is dropped that could simply be added at the end.
 fn check_drops_are_needed(proposal: Proposal) {
   expect not has_room_for(scenes_in_hand(proposal) + 1, proposal.outlook)
+  expect shows_favorite(proposal)
+    or not has_room_for_favorite(scenes_in_hand(proposal), proposal.outlook)
   if proposal.drops.any(job => job.shot.is_essential()) { return }
 
   planned = proposal.slots.map(slot => slot.job.shot)
@@ -253,6 +257,10 @@ fn check_call(call: Call, before: Day, after: Day) {
       scene = shots[0].scene
       was_warned = choices.drop(shots[0], before).detail == "Loses scene {scene.number}"
       expect newly_lost == Scene.all.filter(it => it == scene and (was_warned or shots.size > 1))
+    }
+    :make_favorite(_) | :clear_favorite => {
+      expect after.now == before.now and after.footage.takes == before.footage.takes
+      expect after.dropped == before.dropped and newly_lost.is_empty()
     }
     else => expect after.dropped == before.dropped
   }
