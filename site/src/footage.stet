@@ -75,6 +75,13 @@ pub fn Footage.matching_light(self, scene: Scene) -> Light? {
     every light in scene.lights { not is_covered(self, scene, light) }
   }
 
+  // Where there's a choice, it's a light that has the favorite.
+  claim every light in scene.lights {
+    if @favorite is some(shot) and shot.scene == scene and @has(shot, light) {
+      not is_covered(self, scene, light) or (result is some(chosen) and @has(shot, chosen))
+    }
+  }
+
   lights = scene.lights.filter(light => scene.essentials().all(shot => @has(shot, light)))
   lights.max_by(light => {
     has_favorite = @favorite is some(shot) and shot.scene == scene and @has(shot, light)

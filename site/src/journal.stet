@@ -63,6 +63,15 @@ pub fn Journal.proposal(self) -> Proposal {
     }
   }
 
+  // If any of those orders keeps as many scenes and has the favorite, so does this one.
+  claim every draft: Draft {
+    if Proposal(result.outlook, draft) returns rival {
+      if rival.scenes_kept() >= result.scenes_kept() and rival.has_favorite() {
+        result.has_favorite()
+      }
+    }
+  }
+
   propose(Outlook.of(@day()), @previous_draft())
 }
 

@@ -16,37 +16,44 @@ part proofs/packing
 pub fn order_for_scenes(outlook: Outlook, count: Int) -> List<Slot>? {
   claim if result is none {
     every rival: Proposal {
-      if identical(rival.outlook, outlook) { scenes_in_hand(rival) < count }
+      if identical(rival.outlook, outlook) { rival.scenes_kept() < count }
     }
   }
 
-  add_scenes(outlook, [], Scene.all, count)
+  add_scenes(outlook, [], Scene.all, count, none)
 }
 
 // The same, but with the favorite's scene in `light`, and the favorite in the order unless it's
 // already in the can.
 pub fn order_for_favorite(outlook: Outlook, light: Light, count: Int) -> List<Slot>? {
+  claim if result is none {
+    every rival: Proposal {
+      if identical(rival.outlook, outlook) and rival.scenes_kept() == count {
+        not rival.has_favorite_in(light)
+      }
+    }
+  }
+
   favorite = try outlook.footage.favorite
   scene = favorite.scene
   draft = Draft { in_cloud: if light == :cloud { [scene] } else { [] } }
   if draft.light_for(scene, outlook) != light { return none }
 
-  var needed = draft.essential_jobs(scene, outlook)
-  is_in_the_can = outlook.footage.has(favorite, light)
-  if not is_in_the_can {
+  var jobs = draft.essential_jobs(scene, outlook)
+  if not outlook.footage.has(favorite, light) {
+    proof favorite_is_wanted(favorite, light, draft, outlook)
+
     // No optional shot is planned while a scene is at risk, even this one.
     if count < Scene.all.count(it => not outlook.is_lost(it)) { return none }
-    needed.push(try draft.job_for(favorite, outlook))
+    jobs.push(try draft.job_for(favorite, outlook))
   }
 
-  others = Scene.all.filter(it => it != scene)
-  if order_with_room(outlook, needed) is some(plan) {
-    if add_scenes(outlook, plan, others, count - 1) is some(found) { return found }
-  }
-
-  // A scene at risk has a planned light too, and that may as well be the favorite's.
-  if is_in_the_can { add_scenes(outlook, [], others, count) } else { none }
+  proof favorite_is_planned(favorite, light, draft, jobs, outlook)
+  add_scenes(outlook, [], Scene.all, count, Demand { scene, jobs })
 }
+
+// If this scene is kept, it has to be with these jobs.
+data Demand { scene: Scene, jobs: List<Job> }
 
 // How many fewer scenes would be complete or due if the crew broke for lunch now.
 pub fn scenes_lost_to_lunch(proposal: Proposal) -> Int {
@@ -67,36 +74,43 @@ pub fn scenes_lost_to_lunch(proposal: Proposal) -> Int {
 // Finds room for `count` of the scenes, as well as for `plan`, which fits by itself. Adding a
 // scene at a time is what keeps this quick: a few that clash are ruled out together with every
 // choice that has them, and each search starts from the last order that fitted.
-fn add_scenes(outlook: Outlook, plan: [Slot], scenes: [Scene], count: Int) -> List<Slot>? {
+fn add_scenes(
+  outlook: Outlook,
+  plan: [Slot],
+  scenes: [Scene],
+  count: Int,
+  demand: Demand?,
+) -> List<Slot>? {
   claim if result is none {
-    is_too_many(count, scenes, plan.map(slot => slot.job), outlook)
+    is_too_many(count, scenes, plan.map(slot => slot.job), demand, outlook)
   }
 
   if count <= 0 { return copy plan }
   spec order = plan.map(slot => slot.job)
   if count > scenes.count(scene => not outlook.is_lost(scene)) { return none }
-  ways = ways_to_finish(scenes[0], outlook)
+  ways = ways_to_finish(scenes[0], demand, outlook)
   for tried, needed in ways {
     invariant every way in ways[..tried] {
-      is_too_many(count - 1, scenes[1..], order + way, outlook)
+      is_too_many(count - 1, scenes[1..], order + way, demand, outlook)
     }
 
     longer = order_with_room(outlook, plan.map(slot => slot.job) + needed) else continue
-    if add_scenes(outlook, longer, scenes[1..], count - 1) is some(found) { return found }
+    if add_scenes(outlook, longer, scenes[1..], count - 1, demand) is some(found) { return found }
   }
 
-  add_scenes(outlook, plan, scenes[1..], count)
+  add_scenes(outlook, plan, scenes[1..], count, demand)
 }
 
 // The essential shots that a scene lacks, in each light that it could be planned in.
-fn ways_to_finish(scene: Scene, outlook: Outlook) -> List<List<Job>> {
+fn ways_to_finish(scene: Scene, demand: Demand?, outlook: Outlook) -> List<List<Job>> {
   claim every rival: Proposal {
-    if identical(rival.outlook, outlook) and rival.keeps(scene) {
+    if identical(rival.outlook, outlook) and rival.keeps(scene) and meets(rival, demand) {
       any needed in result { plans_all(rival.slots, needed) }
     }
   }
 
   if outlook.is_lost(scene) { return [] }
+  if demand is some(it) and it.scene == scene { return [it.jobs] }
   usual = Draft {}.essential_jobs(scene, outlook)
   in_cloud = Draft { in_cloud: [scene] }.essential_jobs(scene, outlook)
   proof kept_scene_is_planned(scene, Draft {}, usual, outlook)

@@ -8,6 +8,8 @@ import ./outlook { Outlook }
 import ./packing { order_for_favorite, order_for_scenes }
 import ./proposal { Draft, Proposal }
 import ./script { Scene }
+import ./sky { Light }
+import ./status { status }
 import ./timetable { Job, Slot }
 
 // A crew hates a new order, so the old one stands unless another saves at least this much.
@@ -35,6 +37,13 @@ pub fn propose(outlook: Outlook, previous: Draft) -> Proposal {
   // No more scenes are at risk than the day demands.
   claim every rival: Proposal {
     if identical(rival.outlook, outlook) { scenes_in_hand(rival) <= scenes_in_hand(result) }
+  }
+
+  // The favorite is only given up if no order that keeps as many scenes has room for it.
+  claim every rival: Proposal {
+    if identical(rival.outlook, outlook) and rival.scenes_kept() >= result.scenes_kept() {
+      result.has_favorite() or every light: Light { not rival.has_favorite_in(light) }
+    }
   }
 
   var search = Search {
@@ -70,11 +79,43 @@ pub fn propose(outlook: Outlook, previous: Draft) -> Proposal {
   favored
 }
 
+// The favorite is never given up for another optional shot. If any order at all could plan it, then
+// it's in the proposal's order too, or else the page shows it as in the can.
+pub proof fn favorite_is_never_crowded_out(outlook: Outlook, previous: Draft, rival: Proposal) {
+  require identical(rival.outlook, outlook)
+
+  claim if outlook.footage.favorite is some(favorite)
+      and propose(outlook, previous) returns proposal {
+    if any slot in rival.slots { slot.job.shot == favorite } {
+      (any slot in proposal.slots { slot.job.shot == favorite })
+        or status(favorite, proposal) is :in_the_can(_)
+    }
+  }
+
+  if outlook.footage.favorite is some(favorite) and propose(outlook, previous) returns proposal {
+    if rival.slots.first_where(slot => slot.job.shot == favorite) is some(slot) {
+      prove rival.has_favorite_in(slot.job.light)
+      prove every job in rival.drops { job.shot.need == :optional }
+      prove every scene: Scene { rival.keeps(scene) or not proposal.keeps(scene) }
+      prove rival.scenes_kept() >= proposal.scenes_kept()
+      prove proposal.has_favorite()
+    }
+  }
+}
+
 // Scenes come first, and then the favorite.
 fn merit(proposal: Proposal) -> (Int, Bool) { (scenes_in_hand(proposal), proposal.has_favorite()) }
 
 // A draft that keeps `count` scenes and has the favorite, if there's room in any of its lights.
 fn draft_with_favorite(outlook: Outlook, count: Int) -> Draft? {
+  claim if result is none {
+    every rival: Proposal {
+      if identical(rival.outlook, outlook) and rival.scenes_kept() == count {
+        every light: Light { not rival.has_favorite_in(light) }
+      }
+    }
+  }
+
   scene = (try outlook.footage.favorite).scene
   for light in scene.lights {
     var draft = draft_for(order_for_favorite(outlook, light, count) else continue)

@@ -194,11 +194,22 @@ pub spec fn Proposal.keeps(self, scene: Scene) -> Bool {
     and not @drops.any(job => job.shot.scene == scene and job.shot.is_essential())
 }
 
+pub spec fn Proposal.scenes_kept(self) -> Int { Scene.all.count(scene => @keeps(scene)) }
+
 // Whether there's a favorite, and it's planned or in the can, in its scene's planned light.
 pub fn Proposal.has_favorite(self) -> Bool {
+  claim result == any light: Light { @has_favorite_in(light) }
+
   favorite = @outlook.footage.favorite else return false
   light = @draft.light_for(favorite.scene, @outlook) else return false
   @outlook.footage.has(favorite, light) or @slots.any(slot => slot.job.shot == favorite)
+}
+
+pub spec fn Proposal.has_favorite_in(self, light: Light) -> Bool {
+  favorite = @outlook.footage.favorite else return false
+  is_planned = any slot in @slots { slot.job.shot == favorite and slot.job.light == light }
+  @draft.light_for(favorite.scene, @outlook) == light
+    and (is_planned or @outlook.footage.has(favorite, light))
 }
 
 pub fn Proposal.lunch(self) -> Span? {

@@ -1,13 +1,24 @@
 // Why the search misses nothing: whatever it rules out, no plan could have had.
 part of packing
 
-// No proposal that plans these jobs keeps `count` of the scenes.
-spec fn is_too_many(count: Int, scenes: [Scene], jobs: [Job], outlook: Outlook) -> Bool {
+// No proposal that plans these jobs, and meets any demand, keeps `count` of the scenes.
+spec fn is_too_many(
+  count: Int,
+  scenes: [Scene],
+  jobs: [Job],
+  demand: Demand?,
+  outlook: Outlook,
+) -> Bool {
   every rival: Proposal {
-    if identical(rival.outlook, outlook) and plans_all(rival.slots, jobs) {
+    if identical(rival.outlook, outlook) and plans_all(rival.slots, jobs) and meets(rival, demand) {
       scenes.count(scene => rival.keeps(scene)) < count
     }
   }
+}
+
+spec fn meets(rival: Proposal, demand: Demand?) -> Bool {
+  it = demand else return true
+  not rival.keeps(it.scene) or plans_all(rival.slots, it.jobs)
 }
 
 spec fn plans_all(plan: [Slot], jobs: [Job]) -> Bool {
@@ -64,6 +75,53 @@ proof fn kept_scene_is_planned(scene: Scene, draft: Draft, jobs: [Job], outlook:
     prove draft.light_for(scene, outlook) == rival.draft.light_for(scene, outlook)
     prove every job in jobs { rival.draft.job_for(job.shot, outlook) == job }
     prove every job in jobs { not rival.drops.has(job) }
+  }
+}
+
+// A proposal that has the favorite in this light plans what the draft would for its scene, unless
+// that scene is at risk. If it plans the favorite itself, no scene is.
+proof fn favorite_is_planned(
+  favorite: Shot,
+  light: Light,
+  draft: Draft,
+  jobs: [Job],
+  outlook: Outlook,
+) {
+  require outlook.footage.favorite == favorite and draft.light_for(favorite.scene, outlook) == light
+  require every job in jobs {
+    job.shot.scene == favorite.scene
+      and (job.shot.need == :essential or job.shot == favorite)
+      and draft.job_for(job.shot, outlook) == job
+  }
+
+  claim every rival: Proposal {
+    if identical(rival.outlook, outlook)
+        and rival.has_favorite_in(light)
+        and rival.keeps(favorite.scene) {
+      plans_all(rival.slots, jobs)
+    }
+  } by {
+    prove draft.light_for(favorite.scene, outlook) == rival.draft.light_for(favorite.scene, outlook)
+    prove every job in jobs { rival.draft.job_for(job.shot, outlook) == job }
+    prove every job in jobs { not rival.drops.has(job) }
+  }
+}
+
+// A favorite that isn't in the can has to be planned, and so it's wanted and no scene is at risk.
+proof fn favorite_is_wanted(favorite: Shot, light: Light, draft: Draft, outlook: Outlook) {
+  require outlook.footage.favorite == favorite and draft.light_for(favorite.scene, outlook) == light
+  require not outlook.footage.has(favorite, light)
+
+  claim every rival: Proposal {
+    if identical(rival.outlook, outlook) and rival.has_favorite_in(light) {
+      draft.job_for(favorite, outlook) is not none
+        and rival.scenes_kept() == Scene.all.count(it => not outlook.is_lost(it))
+    }
+  } by {
+    prove any slot in rival.slots { slot.job.shot == favorite }
+    prove rival.draft.job_for(favorite, outlook) is not none
+    prove every job in rival.drops { job.shot.need == :optional }
+    prove every scene: Scene { rival.keeps(scene) == not outlook.is_lost(scene) }
   }
 }
 
