@@ -261,3 +261,41 @@ test "however late the day starts, it has the favorite just when some order has 
 
   expect kept >= 20 and kept_at_risk >= 5 and crowded_out >= 2
 }
+
+test "whatever is in the can, the favorite costs no scene and is kept if there's room" {
+  set_time_limit(300s)
+  favorites = Shot.all.filter_map(shot => OptionalShot.of(shot))
+  var dice = random.new(2), saved = 0
+  for seed in 0..300 {
+    now = dice.between(at(12, 30), at(19, 20))
+    var plain = Outlook {
+      ..outlook_at(now),
+      forecast: Fortune { weather: Weather.all[seed % 3], seed }.forecast(now),
+      owes_lunch: now <= at(16, 0) and dice.chance(0.5),
+    }
+
+    for shot in Shot.all {
+      if dice.chance(0.05) { plain.dropped.push(shot) }
+      for light in shot.scene.lights {
+        chance = if shot.is_essential() { 0.55 } else { 0.25 }
+        if dice.chance(chance) { plain.footage.takes.push(good(shot, light)) }
+      }
+    }
+
+    outlook = favoring(favorites[dice.below(favorites.size)], plain)
+    before = propose(plain, Draft {})
+    proposal = propose(outlook, before.draft)
+    due = scenes_in_hand(proposal)
+    expect due == scenes_in_hand(before)
+    expect shows_favorite(proposal) == has_room_for_favorite(due, outlook)
+    if draft_with_favorite(outlook, due) is some(draft) {
+      expect merit(Proposal(outlook, draft)) == (due, true)
+    }
+
+    if shows_favorite(proposal) and not shows_favorite(Proposal(outlook, before.draft)) {
+      saved += 1
+    }
+  }
+
+  expect saved >= 5
+}
