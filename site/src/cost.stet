@@ -76,11 +76,14 @@ fn dropping_cost(jobs: [Job], slots: [Slot]) -> Int {
   total + unfinished.size * unfinished_scene
 }
 
-// A take of the favorite only counts in the light that the order has for the rest of its scene.
+// A take of the favorite only counts in the light that the order has for the rest of its scene. A
+// slot only counts if every essential shot has one too, since a Proposal would drop it otherwise.
 fn favorite_cost(outlook: Outlook, jobs: [Job], slots: [Slot]) -> Int {
   favorite = outlook.footage.favorite else return 0
   light = jobs.first_where(job => job.shot.scene == favorite.scene)?.light else return 0
   is_planned = slots.any(slot => slot.job.shot == favorite)
+    and slots.count(slot => slot.job.shot.is_essential())
+      == jobs.count(job => job.shot.is_essential())
   if is_planned or outlook.footage.has(favorite, light) { 0 } else { missing_favorite }
 }
 
