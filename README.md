@@ -50,15 +50,15 @@ with a heart on its tile and its strip, and its own card has **Clear the favorit
 says whether it's in the cut. A new day has none, and nor has one that was saved before there were
 favorites.
 
-- **It's planned or in the can, in its scene's planned light, whenever any order has room for that.**
-  Other optional shots give way, and the order, the lights and lunch all move for it. Room means the
-  same as it does for scenes, and the what-if cards count it too.
+- **It's planned or in the can, in its scene's planned light, whenever any order has room for
+  that.** Other optional shots give way, and the order, the lights and lunch all move for it. Room
+  means the same as it does for scenes, and the what-if cards count it too.
 - **It isn't planned while you've dropped it or its scene is lost,** but it stays the favorite.
 - **Choosing or clearing it never moves the clock or changes a take,** and a day on which you never
   choose one plays exactly as it did before.
 
-**No essential shot gives way to it.** The ticket says that "other shots give way", but the brief has
-optional shots always dropped before essential ones, and that comes first. So the favorite never
+**Essential shots still come first.** The ticket says that "other shots give way", but the brief
+has optional shots always dropped before essential ones, and that comes first. So the favorite never
 costs a scene that's due, and while a scene is at risk it's proposed for dropping like any optional
 shot.
 
@@ -132,6 +132,15 @@ site/src.
     timetable.stet, proposal.stet)
 11. **When lunch is said to cost some scenes, no order after it would lose fewer,** by the present
     forecast. That it never costs more than the button says is only tested. (packing.stet)
+12. **The favorite is kept whenever there's room.** After every call, if any order keeps as many
+    scenes and has the favorite planned or in the can, in its scene's planned light, then so does
+    the proposal. It's never given up for another optional shot: if any order could plan it at all,
+    it's planned or in the can. Rules 3, 4 and 8 hold for it as for any optional shot.
+    (journal.stet, planner.stet, packing.stet)
+13. **The favorite is in the cut** if its scene is complete in a light in which it has a good take.
+    (footage.stet)
+14. **Choosing or clearing the favorite changes nothing else on the day,** so it moves no clock and
+    alters no take. No other call changes the favorite. (day.stet)
 
 ## What's only tested
 
@@ -156,10 +165,16 @@ site/src.
   Without lunch, the script's order does better on none of those days. With lunch it may on one day in
   135, and today it does on one of the 405. With a true forecast, and shots that keep to their slots,
   the planner loses no scene on the 15 days that are tried, with lunch or without.
-- **That the search behind rule 8 comes back with an answer.** Its count of scenes is also compared
-  with a plain search, on days that start late and on days of odd calls. Where several choices keep
-  as many scenes, nothing says which scene gives way: that's up to the planner. How long a call
-  takes has only been measured by hand.
+- **That a planned favorite really gets shot.** On the ticket's 45 days with lunch, following the
+  suggestions gets 4A into the cut once. As the favorite it gets there on 28 (24 to 32 with other
+  dice, and the floor is 22). It uses up time that would have been spare when takes go wrong, so
+  those days lose 25 scenes and not 19 (21 to 30, and at most 32).
+- That a day with no favorite plays as it did before there were any. Six whole days are compared
+  with a record of their proposals.
+- **That the searches behind rules 8 and 12 come back with an answer.** Their answers are also
+  compared with a plain search, on days that start late and on days of odd calls. Where several
+  choices keep as many scenes, nothing says which scene gives way: that's up to the planner. How
+  long a call takes has only been measured by hand.
 - That the planner puts lunch where the crew would be waiting, that only calls which would end after
   16:00 are refused for lunch, and that only takes which would are cut short.
 - That no shot is planned twice, and that unless a scene is at risk, the planner drops no optional
@@ -172,21 +187,22 @@ site/src.
 - That replaying the journal gives the day that its calls made.
 - That the arrows on the strips, and the news of a new order or light, say just how the proposal
   differs from the one before.
-- Everything that the page shows and does, including saving, Undo, the what-if cards, the screening
-  and the day's report. That the page's own proposal keeps up with its day is a `tested claim` in
-  session.stet, which is tried after every event of the page tests.
+- Everything that the page shows and does, including saving, Undo, the what-if cards, the hearts,
+  the screening and the day's report. That the page's own proposal keeps up with its day is a
+  `tested claim` in session.stet, which is tried after every event of the page tests.
 
-Three rules are checked at run time: an outlook's camera stands where the shot on it needs it to, an
-outlook that owes lunch is no later than 16:00, and an order that was found to have room for another
-scene really does keep one more.
+Five rules are checked at run time: an outlook's camera stands where the shot on it needs it to, an
+outlook that owes lunch is no later than 16:00, a favorite is an optional shot, an order that was
+found to have room for another scene really does keep one more, and one that was found for the
+favorite really has it and keeps as many scenes.
 
 ## How it's put together
 
 The saved *journal* is a list of calls. Replaying it gives the *day*, and the *outlook* is the part
 of that which an assistant director could know. The *planner* searches at random for a good draft
 order, and then tries every order, light and place for lunch (packing.stet) for one more scene,
-until there's no room for another. A *proposal* keeps the other rules whatever the draft says.
-session.stet holds the state that the views draw.
+until there's no room for another. Then it does the same for a favorite that's missing. A *proposal*
+keeps the other rules whatever the draft says. session.stet holds the state that the views draw.
 
 The page uses Stet's look, icons, dialogs, tooltips, shortcuts, list keys and data table. It leaves
 these:

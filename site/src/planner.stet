@@ -71,7 +71,7 @@ pub fn propose(outlook: Outlook, previous: Draft) -> Proposal {
     proposal = better
   }
 
-  // So it is before the favorite is given up, but only among the orders that keep as many scenes.
+  // Every order that keeps as many scenes is tried before the favorite is given up, too.
   if proposal.has_favorite() { return proposal }
   draft = draft_with_favorite(outlook, scenes_in_hand(proposal)) else return proposal
   favored = search.polish(draft)
