@@ -124,6 +124,18 @@ test "the order that the ticket gives for changeable day 2 has room for every sc
   expect proposal.shots()[..19] == order and proposal.slots[7].lunch is not none
 }
 
+test "the order that the ticket gives for fair day 1 has room for the favorite at 11:50" {
+  var day = Day(Fortune { weather: :fair, seed: 1 }, has_lunch: true)
+  expect day.make(:wait(at(11, 50))) and day.make(:make_favorite(:s4a))
+  order: List<Shot> = [
+    :s2b, :s2d, :s2a, :s1c, :s1b, :s3b, :s3a, :s5c, :s4e, :s4a, :s4b, :s1d, :s5a, :s4d, :s6d, :s6b,
+    :s6a, :s3d, :s7c, :s7a,
+  ]
+
+  proposal = Proposal(Outlook.of(day), Draft { order, in_cloud: [:arrival], lunch_before: :s3a })
+  expect proposal.shots()[..20] == order and proposal.has_favorite()
+}
+
 type TimeOfDay = Int where 600 <= it <= 1170
 
 test "any draft plans a shot once, and completes the scenes that it keeps" (
