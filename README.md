@@ -85,8 +85,16 @@ The ticket left these open:
 
 ## The rules, and what's proved
 
-These are proved for every input, with lunch or without, for calls that return. The files are in
-site/src.
+These are proved for every day, with lunch or without, except where a rule says otherwise. The
+proofs don't rule out a call that hangs or stops with an error. The files are in site/src.
+
+A scene's *planned light* is the one that the proposal means to finish it in, or the one that it's
+cut in once it's complete. *Room* goes by the forecast, with two takes a shot where they fit, and
+with any lunch at any allowed time.
+
+**A rule about a proposal holds for that moment, and doesn't say how the day will end.** Takes go
+wrong, and the forecast moves whenever the clock does. So even a suggested call can put a scene at
+risk, or leave the favorite no room.
 
 1. **A scene is complete just when all its essential shots have a good take in the same light,** and
    that's a light which the script allows for it. A good take's light is the one that the day's sky
@@ -96,16 +104,17 @@ site/src.
 3. **A proposal that drops any essential shot keeps no optional one.** If it keeps an optional shot,
    then in each scene that isn't lost, every essential shot is in the can or planned, in one light.
    It never drops an essential shot that would fit, in its scene's planned light, at the end of the
-   order. Every missing shot that could still be had is planned or proposed for dropping, unless
-   you've dropped it or its scene is lost. (proposal.stet, timetable.stet)
+   order. Every missing shot that could still be had in that light is planned or proposed for
+   dropping, unless you've dropped it or its scene is lost. (proposal.stet, timetable.stet)
 4. **The plan leaves time for the work.** Each planned shot has room for a take in steady light, by
    the forecast, and for two unless its light or its cast goes first, or lunch is due. The crew has
    time to reframe, relight or move before each one, including the first. Nothing is planned after
    the wrap, outdoors after sunset, or once you've dropped it. (proposal.stet, timetable.stet)
-5. **The journal's proposal is for the day as it now stands:** its time, camera, footage, dropped
-   shots, forecast, makeup times and any lunch that's owed. Until the wrap, the suggested call is
-   never refused. It's only a wrap if no wanted shot has room in its scene's planned light, and it's
-   only to give up a scene if nothing is planned. (journal.stet, planner.stet, advice.stet)
+5. **The proposal is for the day as it now stands:** its time, camera, footage, dropped shots,
+   forecast, makeup times and any lunch that's owed. Until the wrap, the suggested call is never
+   refused. A wrap is only suggested once no shot that's still wanted has room in its scene's planned
+   light, and giving up a scene only once nothing is planned. (journal.stet, planner.stet,
+   advice.stet)
 6. **A complete scene's cut has every essential shot, all in one light.** It has the best take of
    each of the scene's shots that exists in that light, once, in the script's order. An unfinished
    scene has no cut. (footage.stet)
@@ -119,10 +128,9 @@ site/src.
    - A shot is *in the can* just when it has a good take in its scene's planned light. Failing
      that, it shows a good take in another light if it has one, even a light that the script forbids.
 8. **No more scenes are at risk than the day demands.** After every call, as many scenes are
-   complete or due as any order has room for, in any choice of lights. Room goes by the forecast,
-   with two takes a shot where they fit, and with any lunch at any allowed time. That holds whatever
-   the old order, the shot on camera or the weights in cost.stet. (journal.stet, planner.stet,
-   packing.stet)
+   complete or due as any order has room for, in any choice of lights. Only the number is proved.
+   Which scene gives way is up to the planner, and can change at any call. (journal.stet,
+   planner.stet, packing.stet)
 9. **On a day with lunch, the crew never works over six hours without a meal,** in any proposal or
    whatever you call. Lunch takes 30 minutes, at most once, and begins from 13:00 to 16:00. It's never
    refused in those hours until it's been taken or the day has wrapped. (day.stet, proposal.stet,
@@ -130,17 +138,21 @@ site/src.
 10. **Nothing is shot or set up during lunch,** on the day or in a proposal. Calling it changes
     nothing but the time, so rules 2 and 4 keep anyone from staying later. (day.stet,
     timetable.stet, proposal.stet)
-11. **When lunch is said to cost some scenes, no order after it would lose fewer,** by the present
-    forecast. That it never costs more than the button says is only tested. (packing.stet)
-12. **The favorite is kept whenever there's room.** After every call, if any order keeps as many
-    scenes and has the favorite planned or in the can, in its scene's planned light, then so does
-    the proposal. It's never given up for another optional shot: if any order could plan it at all,
-    it's planned or in the can. Rules 3, 4 and 8 hold for it as for any optional shot.
-    (journal.stet, planner.stet, packing.stet)
+11. **When lunch is said to cost some scenes, no order after it would lose fewer,** if the forecast
+    holds. That it would then cost no more than the button says is only tested. (packing.stet)
+12. **The favorite is planned or in the can whenever there's room,** in its scene's planned light,
+    and no proposal gives it up for another optional shot. Room here means an order that keeps as
+    many scenes, and by rule 3 none plans the favorite while a scene is at risk. (journal.stet,
+    planner.stet, packing.stet) Two parts of its rules aren't proved, and REVIEWS.md has a day on
+    which each fails:
+    - *That it never costs a scene that's due.* Only the number of scenes is proved to hold. Choosing
+      it can put a scene at risk in place of another, even its own.
+    - *That the lights move for it.* That's proved only until its scene is complete. After that only
+      one light is tried, even if the scene is complete in both sun and cloud.
 13. **The favorite is in the cut** if its scene is complete in a light in which it has a good take.
     (footage.stet)
-14. **Choosing or clearing the favorite changes nothing else on the day,** so it moves no clock and
-    alters no take. No other call changes the favorite. (day.stet)
+14. **Choosing or clearing the favorite moves no clock and alters no take,** though the proposal and
+    the cut may change. No other call changes the favorite. (day.stet)
 
 ## What's only tested
 
@@ -172,9 +184,8 @@ site/src.
 - That a day with no favorite plays as it did before there were any. Six whole days are compared
   with a record of their proposals.
 - **That the searches behind rules 8 and 12 come back with an answer.** Their answers are also
-  compared with a plain search, on days that start late and on days of odd calls. Where several
-  choices keep as many scenes, nothing says which scene gives way: that's up to the planner. How
-  long a call takes has only been measured by hand.
+  compared with a plain search, on days that start late and on days of odd calls. How long a call
+  takes has only been measured by hand.
 - That the planner puts lunch where the crew would be waiting, that only calls which would end after
   16:00 are refused for lunch, and that only takes which would are cut short.
 - That no shot is planned twice, and that unless a scene is at risk, the planner drops no optional
@@ -191,10 +202,14 @@ site/src.
   the screening and the day's report. That the page's own proposal keeps up with its day is a
   `tested claim` in session.stet, which is tried after every event of the page tests.
 
-Five rules are checked at run time: an outlook's camera stands where the shot on it needs it to, an
-outlook that owes lunch is no later than 16:00, a favorite is an optional shot, an order that was
-found to have room for another scene really does keep one more, and one that was found for the
-favorite really has it and keeps as many scenes.
+Five things are checked as the page runs, and a call that broke one would stop with an error. Rules 8
+and 12 rely on the last two.
+
+- A plan starts with the camera where the shot on it needs it.
+- No plan starts after 16:00 with lunch still owed.
+- A favorite is an optional shot.
+- An order that was found to have room for another scene really does keep one more.
+- An order that was found for the favorite really has it, and keeps as many scenes.
 
 ## How it's put together
 
