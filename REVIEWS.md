@@ -62,3 +62,55 @@ README.md names each of these, so I don't count them as bugs. All the days have 
 - **Should the favorite's scene be the last to give way?** Where several choices keep as many
   scenes, the planner may pick the favorite's scene as the one at risk, and that loses the favorite
   too.
+
+## 2027-01-08, a second look, at ca32f7a
+
+The code hasn't changed since the review above, so its two bugs are still open. I looked mostly at
+the built page in Chromium, and away from the favorite. I found one small bug.
+
+- **The proved rules, as the page shows them.** I played 219 whole days on the page, with up to 45%
+  odd calls. After each call a separate checker read the page, and tested complete and due scenes,
+  the actors' hours, each take's light, changeovers, lunch and optional shots going first. It also
+  added up the wrap report, and compared the page before a call and after its Undo. Nothing broke.
+- **The suggestions.** On 810 days through the rules, I read them for needless holds, wasted
+  set-ups and early wraps. No hold kept a planned shot from rolling on the spot, and a suggested
+  set-up was abandoned for another 33 times. On the page, a call took at most 0.3 s on 533 late
+  starts with a favorite.
+- **Saving.** Days saved by three earlier versions open and play to the wrap. Full storage gets a
+  notice, and saving resumes once there's room. "Let it run" in two tabs leaves just one running.
+- **The rest of the page.** The screening from start to end, sorting the camera report, double
+  clicks on a card, keys typed in dialogs, and short laptop windows were all fine.
+
+### Bugs
+
+**1. Worse takes replace a better cut of a complete scene, and its stars go down.**
+
+- *Input:* Changeable day 20, without lunch. Set each shot up by "Shoot this next", and wait by
+  "Wait 5 min". Set up 1D, wait until 11:24 and take it once. Take 1B twice and 1C once. It's 12:15,
+  and scene 1 "Cuts together in cloud", with 1B ★★★, 1C ★★ and 1D ★★★. Wait until 12:25, when
+  there's sun, and take 1C, 1B and 1D once each.
+- *Right answer:* the scene stays in cloud, with 8 stars. Those takes are still in the can, both
+  lights have the same three shots, and there's no favorite. Help says "better takes earn more
+  stars", and within one light a worse take never displaces a better one.
+- *What it did:* at 13:02 the scene "Cuts together in sun", with 1B ★★, 1C ★ and 1D ★★, each worse
+  than before. With nothing more shot, the report gives "Stars in the cut" as 5. Without the last
+  take it gives 8.
+- *Also seen* the other way round. On Changeable day 6, three ★★ takes in sun stay in the cut after
+  all three shots get ★★★ in cloud. It takes covering a scene twice, so it's rare.
+
+### For the owner to decide
+
+Both follow from README.md's line between a scene that's *at risk* and one that's *lost*, so I don't
+count them as bugs. Both days have lunch, and neither has a favorite.
+
+- **"Drop the shot" can cost a scene without its usual warning.** On Fair day 32, follow the
+  suggestions until 12:45. Scene 2 is due in cloud, and 2D is on camera for a reshoot, since its good
+  take is in sun. The button says "No more takes of 2D", where for other essential shots it says
+  "Loses scene 2". Pressing it puts the scene at risk, and it's lost at 14:08. Without the drop, all
+  seven scenes are completed. Such a drop was on offer on 10 of 270 days. The news does then say
+  "Scene 2 is at risk", and Undo takes it back.
+- **The suggestions spend time on a scene that has no room, ahead of scenes that are due.** On Fair
+  day 251, follow them until 15:02. Scene 4 is "At risk: no room for 4E", yet the next 28 minutes go
+  on holding for sun and shooting 4D, before the two shots that scene 5 needs of Voss. The day ends
+  with scenes 4, 5 and 7 lost. Pressing "Give up scene 4" at 15:02 loses only scene 4. Should a scene
+  at risk wait until the scenes that are due are safe?
