@@ -53,5 +53,21 @@ pub fn start_late(weather: Weather, number: Int, time: Int, has_lunch: Bool = fa
   tab
 }
 
+pub fn open(tab: BrowserTab, slate: Str) { tab.click(css(".tile[aria-label^='{slate}']")) }
+
+// Presses a button on a shot's card, which has to close it.
+pub fn decide(tab: BrowserTab, slate: Str, button: Str) {
+  open(tab, slate)
+  tab.click(css("dialog [aria-label='{button}']"))
+  expect tab.count(css("dialog")) == 0
+}
+
+// Sets a shot up from its card, waits until any time that's given, and rolls.
+pub fn shoot(tab: BrowserTab, slate: Str, from: Int? = none, takes: Int = 1) {
+  decide(tab, slate, "Shoot this next")
+  if from is some(time) { wait_until(tab, time) }
+  for _ in 0..takes { tab.click(css(".call[aria-label$=' take']")) }
+}
+
 // The small print on one of the calls.
 pub fn detail(tab: BrowserTab, title: Str) -> Text? { tab.attribute(title, "aria-description") }

@@ -1,19 +1,11 @@
 // Days with a favorite, played on the page from the crew call.
 import test_tabs { BrowserTab, css, open_tab }
-import ./driver { open_after, shown, start_day, wait_until }
+import ./driver { decide, open, open_after, shoot, shown, start_day, wait_until }
+import ./fortune { Weather }
 import ./hours { at }
 import ./script { Shot }
 
 with test_tabs
-
-fn open(tab: BrowserTab, slate: Str) { tab.click(css(".tile[aria-label^='{slate}']")) }
-
-// Presses a button on a shot's card, which has to close it.
-fn decide(tab: BrowserTab, slate: Str, button: Str) {
-  open(tab, slate)
-  tab.click(css("dialog [aria-label='{button}']"))
-  expect tab.count(css("dialog")) == 0
-}
 
 fn due(tab: BrowserTab) -> Int { tab.count(css(".on-course")) }
 
@@ -92,6 +84,41 @@ test "the favorite leaves the order while it's dropped or its scene is lost, and
   expect not order(tab).has("2E") and hearts(tab) == ([], ["2E"])
   decide(tab, "2E", "Put it back")
   expect hearts(tab) == (["2E"], ["2E"])
+}
+
+fn due_and_at_risk(tab: BrowserTab) -> (List<Text>, List<Text>) {
+  (shown(tab, ".on-course h3 span"), shown(tab, ".at-risk h3 span"))
+}
+
+test "choosing a favorite that's in the can doesn't give up its scene for another" {
+  set_time_limit(5m)
+  (weather, number, time) =
+    each((Weather.changeable, 4, at(12, 14)), (Weather.restless, 1, at(12, 4)))
+  tab = start_day(weather, number, true)
+  shoot(tab, "2C")
+  wait_until(tab, time)
+  scenes = due_and_at_risk(tab)
+  expect scenes == (["1", "2", "4", "5", "6", "7"], ["3"])
+  decide(tab, "2C", "Make it the favorite")
+  expect due_and_at_risk(tab) == scenes
+  decide(tab, "2C", "Clear the favorite")
+  expect due_and_at_risk(tab) == scenes
+}
+
+test "with two scenes at risk, choosing or replacing the favorite leaves the same two" {
+  set_time_limit(5m)
+  tab = open_tab("/")
+  shoot(tab, "1A")
+  wait_until(tab, at(13, 23))
+  scenes = due_and_at_risk(tab)
+  expect scenes == (["1", "4", "5", "6", "7"], ["2", "3"])
+  for slate in ["1A", "2C", "1A"] {
+    decide(tab, slate, "Make it the favorite")
+    expect due_and_at_risk(tab) == scenes
+  }
+
+  tab.reload()
+  expect due_and_at_risk(tab) == scenes
 }
 
 // Makes 7B the favorite on fair day 1, and gets it in the can.

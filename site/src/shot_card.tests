@@ -1,10 +1,8 @@
 import test_tabs { BrowserTab, css, open_tab }
-import ./driver { keep_only, open_after, shown }
+import ./driver { keep_only, open, open_after, shown }
 import ./hours { at }
 
 with test_tabs
-
-fn open(tab: BrowserTab, slate: Str) { tab.click(css(".tile[aria-label^='{slate}']")) }
 
 test "a card has the shot's status, its cast's hours and its takes" {
   tab = open_after([:set_up(:s7a), :roll, :roll])
