@@ -9,6 +9,7 @@ import ./hours { is_fed_in_time }
 import ./outlook { Outlook, describes }
 import ./planner { propose }
 import ./proposal { Draft, Proposal }
+import ./script { Scene }
 
 // `draft` is the order that stood when the call was made, which the next proposal starts from.
 pub data Entry { call: Call, draft: Draft }
@@ -73,6 +74,20 @@ pub fn Journal.proposal(self) -> Proposal {
   }
 
   propose(Outlook.of(@day()), @previous_draft())
+}
+
+// Choosing, replacing or clearing the favorite never changes which scenes are due or at risk.
+pub proof fn favorite_leaves_the_scenes(before: Journal, entry: Entry, after: Journal) {
+  require entry.call is :make_favorite(_) | :clear_favorite
+  require after.fortune == before.fortune and after.has_lunch == before.has_lunch
+  require after.entries == before.entries + [entry]
+
+  claim if before.proposal() returns was and after.proposal() returns now {
+    every scene: Scene {
+      was.keeps(scene) == now.keeps(scene)
+        and was.outlook.is_lost(scene) == now.outlook.is_lost(scene)
+    }
+  }
 }
 
 // A call that the day refuses isn't recorded, so that Undo always undoes something.

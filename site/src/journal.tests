@@ -1,9 +1,10 @@
 import codec
+import random
 import sha256
-import ./advice { next_call }
+import ./advice { next_call, standing }
 import ./fortune { Weather }
 import ./hours { at }
-import ./script { OptionalShot }
+import ./script { OptionalShot, Shot }
 
 // Makes the suggested call until the wrap. No suggestion may be refused.
 fn play(
@@ -98,6 +99,49 @@ test "as the favorite, 4A gets into the cut on many days, and few more scenes ar
   days = fortunes.map(fortune => play(fortune, true, favorite: :s4a, journal => journal.proposal()))
   expect days.count(day => day.footage.film().any(clip => clip.shot == :s4a)) >= 22
   expect days.sum(day => 7 - day.footage.complete_scenes()) <= 32
+}
+
+// The scenes that are due, and those that are at risk.
+fn due_and_at_risk(proposal: Proposal) -> (List<Scene>, List<Scene>) {
+  (
+    Scene.all.filter(scene => standing(scene, proposal) is :on_course(_, _)),
+    Scene.all.filter(scene => standing(scene, proposal) is :at_risk(_)),
+  )
+}
+
+test "on a day that's behind, the favorite never changes which scenes are due or at risk" {
+  set_time_limit(10m)
+  favorites = Shot.all.filter_map(shot => OptionalShot.of(shot))
+  var dice = random.new(1), close_calls = 0
+  for seed in 0..30 {
+    // She gets an outdoor shot in the can, and then falls behind.
+    var journal = Journal {
+      fortune: Fortune { weather: Weather.all[seed % 3], seed },
+      has_lunch: dice.chance(0.5),
+    }
+
+    shot = [Shot.s1a, :s2c, :s4c][dice.below(3)]
+    for call in [Call.set_up(shot), :roll, :wait(dice.between(at(12, 0), at(13, 30)))] {
+      journal.record(call, journal.proposal().draft)
+    }
+
+    // The day goes on with a favorite, so clearing it shows whether a later proposal swapped any.
+    for _ in 0..3 {
+      var proposal = journal.proposal()
+      scenes = due_and_at_risk(proposal)
+      if not scenes.1.is_empty() { close_calls += 1 }
+      other = favorites[dice.below(favorites.size)]
+      for call in [Call.clear_favorite, :make_favorite(other), :make_favorite(shot)] {
+        journal.record(call, proposal.draft)
+        proposal = journal.proposal()
+        expect due_and_at_risk(proposal) == scenes
+      }
+
+      journal.record(next_call(proposal), proposal.draft)
+    }
+  }
+
+  expect close_calls >= 30
 }
 
 // A digest of every proposal and of the film, on a day that begins with a wait until `start`.

@@ -54,6 +54,15 @@ pub fn Outlook.back_from_lunch(self) -> Outlook {
   Outlook { ..self, now: @now + lunch_minutes, owes_lunch: false }
 }
 
+pub fn Outlook.without_favorite(self) -> Outlook {
+  Outlook { ..self, footage: Footage { ..@footage, favorite: none } }
+}
+
+// The two differ in nothing but the favorite.
+pub spec fn Outlook.is_like(self, other: Outlook) -> Bool {
+  identical(@without_favorite(), other.without_favorite())
+}
+
 pub fn Outlook.ready(self, actor: Actor) -> Int { @makeup.get(actor) else actor.due }
 
 // What the crew would have to do to shoot this next. It's none if they're already set.

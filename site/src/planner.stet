@@ -79,6 +79,15 @@ pub fn propose(outlook: Outlook, previous: Draft) -> Proposal {
   favored
 }
 
+// No proposal swaps one scene for another for the favorite's sake.
+pub proof fn favorite_swaps_no_scene(one: Outlook, other: Outlook, previous: Draft) {
+  require one.is_like(other)
+
+  claim if propose(one, previous) returns a and propose(other, previous) returns b {
+    every scene: Scene { a.keeps(scene) == b.keeps(scene) }
+  }
+}
+
 // The favorite is never given up for another optional shot. If any order at all could plan it, then
 // it's in the proposal's order too, or else the page shows it as in the can.
 pub proof fn favorite_is_never_crowded_out(outlook: Outlook, previous: Draft, rival: Proposal) {
