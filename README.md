@@ -50,9 +50,12 @@ with a heart on its tile and its strip, and its own card has **Clear the favorit
 says whether it's in the cut. A new day has none, and nor has one that was saved before there were
 favorites.
 
-- **It's planned or in the can, in its scene's planned light, whenever any order has room for
-  that.** Other optional shots give way, and the order, the lights and lunch all move for it. Room
-  means the same as it does for scenes, and the what-if cards count it too.
+- **It never changes which scenes are due or at risk,** when you choose, replace or clear it, or in
+  any later proposal. The scenes are settled first, as if there were no favorite.
+- **It's planned or in the can, in its scene's planned light, whenever any order that keeps those
+  same scenes has room for that.** Other optional shots give way, and the order, the lights and
+  lunch all move for it. Room means the same as it does for scenes, and the what-if cards count it
+  too.
 - **It isn't planned while you've dropped it or its scene is lost,** but it stays the favorite.
 - **Choosing or clearing it never moves the clock or changes a take,** and a day on which you never
   choose one plays exactly as it did before.
@@ -68,6 +71,7 @@ The ticket left these open:
   both sun and cloud, and only one of them has the favorite, it's cut in that one.
 - Where several choices keep as many scenes, the favorite's scene may still be the one at risk.
 - A what-if card says so if the detour would cost the favorite.
+- Clearing it straight after choosing it brings back the proposal that you had.
 
 ## Where the brief was open
 
@@ -129,8 +133,8 @@ risk, or leave the favorite no room.
      that, it shows a good take in another light if it has one, even a light that the script forbids.
 8. **No more scenes are at risk than the day demands.** After every call, as many scenes are
    complete or due as any order has room for, in any choice of lights. Only the number is proved.
-   Which scene gives way is up to the planner, and can change at any call. (journal.stet,
-   planner.stet, packing.stet)
+   Which scene gives way is up to the planner, and can change at any call but the favorite's.
+   (journal.stet, planner.stet, packing.stet)
 9. **On a day with lunch, the crew never works over six hours without a meal,** in any proposal or
    whatever you call. Lunch takes 30 minutes, at most once, and begins from 13:00 to 16:00. It's never
    refused in those hours until it's been taken or the day has wrapped. (day.stet, proposal.stet,
@@ -141,18 +145,18 @@ risk, or leave the favorite no room.
 11. **When lunch is said to cost some scenes, no order after it would lose fewer,** if the forecast
     holds. That it would then cost no more than the button says is only tested. (packing.stet)
 12. **The favorite is planned or in the can whenever there's room,** in its scene's planned light,
-    and no proposal gives it up for another optional shot. Room here means an order that keeps as
-    many scenes, and by rule 3 none plans the favorite while a scene is at risk. (journal.stet,
-    planner.stet, packing.stet) Two parts of its rules aren't proved, and REVIEWS.md has a day on
-    which each fails:
-    - *That it never costs a scene that's due.* Only the number of scenes is proved to hold. Choosing
-      it can put a scene at risk in place of another, even its own.
-    - *That the lights move for it.* That's proved only until its scene is complete. After that only
-      one light is tried, even if the scene is complete in both sun and cloud.
+    and no proposal gives it up for another optional shot. Room here means an order that keeps the
+    same scenes, and by rule 3 none plans the favorite while a scene is at risk. (journal.stet,
+    planner.stet, packing.stet) That the lights move for it is proved only until its scene is
+    complete. After that only one light is tried, even if the scene is complete in both.
 13. **The favorite is in the cut** if its scene is complete in a light in which it has a good take.
     (footage.stet)
 14. **Choosing or clearing the favorite moves no clock and alters no take,** though the proposal and
     the cut may change. No other call changes the favorite. (day.stet)
+15. **The favorite never changes which scenes are due or at risk.** They're the same straight after
+    you choose, replace or clear it. Every proposal keeps just the scenes that it would keep with no
+    favorite, starting from the same order. This rule is checked on every call, and what's proved is
+    that no proposal gets past the check. (journal.stet, planner.stet)
 
 ## What's only tested
 
@@ -202,22 +206,24 @@ risk, or leave the favorite no room.
   the screening and the day's report. That the page's own proposal keeps up with its day is a
   `tested claim` in session.stet, which is tried after every event of the page tests.
 
-Five things are checked as the page runs, and a call that broke one would stop with an error. Rules 8
-and 12 rely on the last two.
+Six things are checked as the page runs, and a call that broke one would stop with an error. Rules 8,
+12 and 15 rely on the last three.
 
 - A plan starts with the camera where the shot on it needs it.
 - No plan starts after 16:00 with lunch still owed.
 - A favorite is an optional shot.
 - An order that was found to have room for another scene really does keep one more.
-- An order that was found for the favorite really has it, and keeps as many scenes.
+- An order that was found for the favorite really has it.
+- A proposal keeps just the scenes that were settled without the favorite.
 
 ## How it's put together
 
 The saved *journal* is a list of calls. Replaying it gives the *day*, and the *outlook* is the part
 of that which an assistant director could know. The *planner* searches at random for a good draft
 order, and then tries every order, light and place for lunch (packing.stet) for one more scene,
-until there's no room for another. Then it does the same for a favorite that's missing. A *proposal*
-keeps the other rules whatever the draft says. session.stet holds the state that the views draw.
+until there's no room for another. All that is done without the favorite. If the result lacks it,
+both searches run again, held to the same scenes. A *proposal* keeps the other rules whatever the
+draft says. session.stet holds the state that the views draw.
 
 The page uses Stet's look, icons, dialogs, tooltips, shortcuts, list keys and data table. It leaves
 these:

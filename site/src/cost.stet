@@ -33,12 +33,13 @@ pub fn Order.slots(self, outlook: Outlook) -> List<Slot> {
   timetable(outlook, @jobs, lunch_place: @lunch_place)
 }
 
-pub fn cost(outlook: Outlook, order: Order) -> Int {
+// A scene that's `settled` counts twice, so that it never pays to swap it for another.
+pub fn cost(outlook: Outlook, order: Order, settled: [Scene]) -> Int {
   slots = order.slots(outlook)
   minutes = (slots.last()?.span.to else outlook.now) - outlook.now
   minutes
     + slots.sum(slot => slot_cost(slot, outlook.forecast))
-    + dropping_cost(order.jobs, slots)
+    + dropping_cost(order.jobs, slots, settled)
     + leaving_cost(outlook, order.jobs, slots)
     + favorite_cost(outlook, order.jobs, slots)
 }
@@ -60,7 +61,7 @@ fn margin(slot: Slot, sky: Sky) -> Int {
 }
 
 // The slots are in the jobs' order, so one pass finds the jobs that were left out.
-fn dropping_cost(jobs: [Job], slots: [Slot]) -> Int {
+fn dropping_cost(jobs: [Job], slots: [Slot], settled: [Scene]) -> Int {
   var total = 0, next = 0, unfinished = List<Scene>()
   for job in jobs {
     if slots.get(next)?.job.shot == job.shot {
@@ -73,7 +74,7 @@ fn dropping_cost(jobs: [Job], slots: [Slot]) -> Int {
     }
   }
 
-  total + unfinished.size * unfinished_scene
+  total + (unfinished.size + unfinished.count(scene => settled.has(scene))) * unfinished_scene
 }
 
 // A take of the favorite only counts in the light that the order has for the rest of its scene. A

@@ -48,23 +48,21 @@ pub fn has_room_for(count: Int, outlook: Outlook) -> Bool {
   })
 }
 
-// Whether some order has room for `count` scenes, with the favorite planned or in the can in its
-// scene's light. It can only be planned if every scene that isn't lost is kept.
-pub fn has_room_for_favorite(count: Int, outlook: Outlook) -> Bool {
+// Whether some order has room for the scenes that are `kept`, with the favorite planned or in the
+// can in its scene's light. It can only be planned if every scene that isn't lost is kept.
+pub fn has_room_for_favorite(kept: [Scene], outlook: Outlook) -> Bool {
   favorite = outlook.footage.favorite else return false
   open = Scene.all.filter(scene => not outlook.is_lost(scene))
-  subsets(open).filter(kept => kept.size == count).any(kept => {
-    chosen = open.filter(scene => kept.has(scene) or scene == favorite.scene)
-    subsets(chosen.filter(scene => scene.lights.has(:cloud))).any(in_cloud => {
-      light = Draft { in_cloud }.light_for(favorite.scene, outlook) else return false
-      jobs = Draft { in_cloud }.jobs(outlook).filter(job => {
-        kept.has(job.shot.scene) and (job.shot.is_essential() or job.shot == favorite)
-      })
-
-      is_planned = jobs.any(job => job.shot == favorite)
-      (outlook.footage.has(favorite, light) or (is_planned and kept == open))
-        and has_an_order(outlook, jobs)
+  chosen = open.filter(scene => kept.has(scene) or scene == favorite.scene)
+  subsets(chosen.filter(scene => scene.lights.has(:cloud))).any(in_cloud => {
+    light = Draft { in_cloud }.light_for(favorite.scene, outlook) else return false
+    jobs = Draft { in_cloud }.jobs(outlook).filter(job => {
+      kept.has(job.shot.scene) and (job.shot.is_essential() or job.shot == favorite)
     })
+
+    is_planned = jobs.any(job => job.shot == favorite)
+    (outlook.footage.has(favorite, light) or (is_planned and kept == open))
+      and has_an_order(outlook, jobs)
   })
 }
 

@@ -11,7 +11,7 @@ import ./planner { propose }
 import ./proposal { Draft, Proposal }
 import ./script { Scene }
 
-// `draft` is the order that stood when the call was made, which the next proposal starts from.
+// `draft` is the order that stood when the call was made.
 pub data Entry { call: Call, draft: Draft }
 
 // Days that were saved before there was any lunch go on without it.
@@ -29,6 +29,13 @@ pub fn Journal.day_before_last_call(self) -> Day {
 }
 
 fn Journal.previous_draft(self) -> Draft { @entries.last()?.draft else Draft {} }
+
+// A proposal starts from the order that stood at the last call. Choosing or clearing the favorite
+// doesn't count, since a search that began from another order might keep other scenes.
+fn Journal.starting_draft(self) -> Draft {
+  @entries.last_where(entry => entry.call is not :make_favorite(_) | :clear_favorite)?.draft
+    else Draft {}
+}
 
 // The proposal that stood when the last call was made. It's none if there was nothing in it.
 pub fn Journal.previous_proposal(self) -> Proposal? {
@@ -64,16 +71,14 @@ pub fn Journal.proposal(self) -> Proposal {
     }
   }
 
-  // If any of those orders keeps as many scenes and has the favorite, so does this one.
+  // If any of those orders keeps the same scenes and has the favorite, so does this one.
   claim every draft: Draft {
     if Proposal(result.outlook, draft) returns rival {
-      if rival.scenes_kept() >= result.scenes_kept() and rival.has_favorite() {
-        result.has_favorite()
-      }
+      if rival.keeps_just(result.kept_scenes()) and rival.has_favorite() { result.has_favorite() }
     }
   }
 
-  propose(Outlook.of(@day()), @previous_draft())
+  propose(Outlook.of(@day()), @starting_draft())
 }
 
 // Choosing, replacing or clearing the favorite never changes which scenes are due or at risk.

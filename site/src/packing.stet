@@ -16,19 +16,19 @@ part proofs/packing
 pub fn order_for_scenes(outlook: Outlook, count: Int) -> List<Slot>? {
   claim if result is none {
     every rival: Proposal {
-      if identical(rival.outlook, outlook) { rival.scenes_kept() < count }
+      if rival.outlook.is_like(outlook) { rival.scenes_kept() < count }
     }
   }
 
   add_scenes(outlook, [], Scene.all, count, none)
 }
 
-// The same, but with the favorite's scene in `light`, and the favorite in the order unless it's
-// already in the can.
-pub fn order_for_favorite(outlook: Outlook, light: Light, count: Int) -> List<Slot>? {
+// The same for just these scenes, with the favorite's scene in `light`, and the favorite in the order
+// unless it's already in the can.
+pub fn order_for_favorite(outlook: Outlook, light: Light, scenes: [Scene]) -> List<Slot>? {
   claim if result is none {
     every rival: Proposal {
-      if identical(rival.outlook, outlook) and rival.scenes_kept() == count {
+      if identical(rival.outlook, outlook) and rival.keeps_just(scenes) {
         not rival.has_favorite_in(light)
       }
     }
@@ -44,12 +44,12 @@ pub fn order_for_favorite(outlook: Outlook, light: Light, count: Int) -> List<Sl
     proof favorite_is_wanted(favorite, light, draft, outlook)
 
     // No optional shot is planned while a scene is at risk, even this one.
-    if count < Scene.all.count(it => not outlook.is_lost(it)) { return none }
+    if Scene.all.any(it => not scenes.has(it) and not outlook.is_lost(it)) { return none }
     jobs.push(try draft.job_for(favorite, outlook))
   }
 
   proof favorite_is_planned(favorite, light, draft, jobs, outlook)
-  add_scenes(outlook, [], Scene.all, count, Demand { scene, jobs })
+  add_scenes(outlook, [], scenes, scenes.size, Demand { scene, jobs })
 }
 
 // If this scene is kept, it has to be with these jobs.
@@ -104,7 +104,7 @@ fn add_scenes(
 // The essential shots that a scene lacks, in each light that it could be planned in.
 fn ways_to_finish(scene: Scene, demand: Demand?, outlook: Outlook) -> List<List<Job>> {
   claim every rival: Proposal {
-    if identical(rival.outlook, outlook) and rival.keeps(scene) and meets(rival, demand) {
+    if rival.outlook.is_like(outlook) and rival.keeps(scene) and meets(rival, demand) {
       any needed in result { plans_all(rival.slots, needed) }
     }
   }

@@ -24,10 +24,22 @@ const first_tolerance = 150
 
 type Search {
   outlook: read Outlook,
+  // If it has been settled which scenes are to be kept, no other scene may take their place.
+  settled: [Scene],
   dice: random.Rng,
   // The jobs that there would be if every scene with a choice were played in sun, or in cloud.
   sunny: List<Job>,
   cloudy: List<Job>,
+}
+
+fn Search.new(outlook: Outlook, settled: [Scene]) -> Search {
+  Search {
+    outlook,
+    settled,
+    dice: random.new(outlook.now),
+    sunny: Draft {}.jobs(outlook),
+    cloudy: Draft { in_cloud: Scene.all }.jobs(outlook),
+  }
 }
 
 // The same outlook and previous draft always give the same proposal.
@@ -39,29 +51,30 @@ pub fn propose(outlook: Outlook, previous: Draft) -> Proposal {
     if identical(rival.outlook, outlook) { scenes_in_hand(rival) <= scenes_in_hand(result) }
   }
 
-  // The favorite is only given up if no order that keeps as many scenes has room for it.
+  // The favorite has no say in which they are.
+  claim result.keeps_just(with_most_scenes(outlook.without_favorite(), previous).kept_scenes())
+
+  // The favorite is only given up if no order that keeps the same scenes has room for it.
   claim every rival: Proposal {
-    if identical(rival.outlook, outlook) and rival.scenes_kept() >= result.scenes_kept() {
+    if identical(rival.outlook, outlook) and rival.keeps_just(result.kept_scenes()) {
       result.has_favorite() or every light: Light { not rival.has_favorite_in(light) }
     }
   }
 
-  var search = Search {
-    outlook,
-    dice: random.new(outlook.now),
-    sunny: Draft {}.jobs(outlook),
-    cloudy: Draft { in_cloud: Scene.all }.jobs(outlook),
+  plain = with_most_scenes(outlook.without_favorite(), previous)
+  proposal = with_favorite(plain, outlook, previous)
+  if not proposal.keeps_just(plain.kept_scenes()) { panic("the favorite has changed the scenes") }
+  proposal
+}
+
+fn with_most_scenes(outlook: Outlook, previous: Draft) -> Proposal {
+  claim identical(result.outlook, outlook)
+  claim every rival: Proposal {
+    if rival.outlook.is_like(outlook) { scenes_in_hand(rival) <= scenes_in_hand(result) }
   }
 
-  standing = search.rescue(order_of(previous, outlook))
-  var best = search.improve(standing)
-  is_in_trouble = cost(outlook, best) >= unfinished_scene
-  if previous.order.is_empty() or is_in_trouble or is_out_of_turn(outlook, standing.jobs) {
-    best = search.rescue(cheapest(outlook, [best] + search.fresh_orders()))
-  }
-
-  is_worthwhile = cost(outlook, best) + worthwhile_saving <= cost(outlook, standing)
-  var proposal = proposal_for(if is_worthwhile { best } else { standing }, outlook)
+  var search = Search(outlook, [])
+  var proposal = search.revise(previous)
 
   // The random search can miss a narrow way through, and only knows what `cost` tells it. So every
   // order is tried before a scene is left at risk, and one that saves a scene wins at any cost.
@@ -71,11 +84,31 @@ pub fn propose(outlook: Outlook, previous: Draft) -> Proposal {
     proposal = better
   }
 
-  // Every order that keeps as many scenes is tried before the favorite is given up, too.
-  if proposal.has_favorite() { return proposal }
-  draft = draft_with_favorite(outlook, scenes_in_hand(proposal)) else return proposal
+  proposal
+}
+
+// Makes room for the favorite among the scenes that `plain` keeps, which was planned without one.
+// That plan stands if it suits the favorite already, or if no order would.
+fn with_favorite(plain: Proposal, outlook: Outlook, previous: Draft) -> Proposal {
+  claim identical(result.outlook, outlook)
+  claim result.has_favorite() or every rival: Proposal {
+    if identical(rival.outlook, outlook) and rival.keeps_just(plain.kept_scenes()) {
+      every light: Light { not rival.has_favorite_in(light) }
+    }
+  }
+
+  // The favorite can change the light of a scene's cut, and with it the shots that are wanted.
+  unchanged = Proposal(outlook, plain.draft)
+  wants_the_same = plain.draft.jobs(outlook) == plain.draft.jobs(plain.outlook)
+  if unchanged.has_favorite() and wants_the_same { return unchanged }
+
+  scenes = plain.kept_scenes()
+  draft = draft_with_favorite(outlook, scenes) else return unchanged
+  var search = Search(outlook, scenes)
+  revised = search.revise(previous)
+  if revised.has_favorite() and revised.keeps_just(scenes) { return revised }
   favored = search.polish(draft)
-  if merit(favored) <= merit(proposal) { panic("the new order doesn't save the favorite") }
+  if not favored.has_favorite() { panic("the new order doesn't save the favorite") }
   favored
 }
 
@@ -106,7 +139,7 @@ pub proof fn favorite_is_never_crowded_out(outlook: Outlook, previous: Draft, ri
       prove rival.has_favorite_in(slot.job.light)
       prove every job in rival.drops { job.shot.need == :optional }
       prove every scene: Scene { rival.keeps(scene) or not proposal.keeps(scene) }
-      prove rival.scenes_kept() >= proposal.scenes_kept()
+      prove rival.keeps_just(proposal.kept_scenes())
       prove proposal.has_favorite()
     }
   }
@@ -115,11 +148,11 @@ pub proof fn favorite_is_never_crowded_out(outlook: Outlook, previous: Draft, ri
 // Scenes come first, and then the favorite.
 fn merit(proposal: Proposal) -> (Int, Bool) { (scenes_in_hand(proposal), proposal.has_favorite()) }
 
-// A draft that keeps `count` scenes and has the favorite, if there's room in any of its lights.
-fn draft_with_favorite(outlook: Outlook, count: Int) -> Draft? {
+// A draft that keeps these scenes and has the favorite, if there's room in any of its lights.
+fn draft_with_favorite(outlook: Outlook, scenes: [Scene]) -> Draft? {
   claim if result is none {
     every rival: Proposal {
-      if identical(rival.outlook, outlook) and rival.scenes_kept() == count {
+      if identical(rival.outlook, outlook) and rival.keeps_just(scenes) {
         every light: Light { not rival.has_favorite_in(light) }
       }
     }
@@ -127,7 +160,7 @@ fn draft_with_favorite(outlook: Outlook, count: Int) -> Draft? {
 
   scene = (try outlook.footage.favorite).scene
   for light in scene.lights {
-    var draft = draft_for(order_for_favorite(outlook, light, count) else continue)
+    var draft = draft_for(order_for_favorite(outlook, light, scenes) else continue)
 
     // If the scene is at risk, the order has none of its shots to tell its light by.
     if light == :cloud and not draft.in_cloud.has(scene) { draft.in_cloud.push(scene) }
@@ -180,6 +213,19 @@ fn is_in_cloud(scene: Scene, jobs: [Job]) -> Bool {
   jobs.any(job => job.shot.scene == scene and job.light == :cloud)
 }
 
+// The previous order, unless the random search finds one that's worth the change.
+fn Search.revise(edit self, previous: Draft) -> Proposal {
+  standing = @rescue(order_of(previous, @outlook))
+  var best = @improve(standing)
+  is_in_trouble = @cost(best) >= unfinished_scene
+  if previous.order.is_empty() or is_in_trouble or is_out_of_turn(@outlook, standing.jobs) {
+    best = @rescue(@cheapest([best] + @fresh_orders()))
+  }
+
+  is_worthwhile = @cost(best) + worthwhile_saving <= @cost(standing)
+  proposal_for(if is_worthwhile { best } else { standing }, @outlook)
+}
+
 // Plans just the essential shots and any favorite, for each choice of lights, and then fits the
 // other shots round the best few of those plans.
 fn Search.fresh_orders(edit self) -> List<Order> {
@@ -188,7 +234,7 @@ fn Search.fresh_orders(edit self) -> List<Order> {
     skeletons.push(@improve(skeleton(@outlook, in_cloud), tries: rough_search))
   }
 
-  skeletons.sort_by(order => cost(@outlook, order))
+  skeletons.sort_by(order => @cost(order))
   skeletons.truncate(3)
   skeletons.map(order => @improve(@with_optional_shots(order)))
 }
@@ -217,7 +263,7 @@ fn light_choices(outlook: Outlook) -> List<List<Scene>> {
 // If optional shots crowd out an essential one, a Proposal drops them all. This moves them out of
 // its way first, so that those which do no harm are kept.
 fn Search.rescue(edit self, take order: Order) -> Order {
-  if cost(@outlook, order) < unfinished_scene { return order }
+  if @cost(order) < unfinished_scene { return order }
   @with_optional_shots(@improve(priorities_of(order, @outlook), tries: rough_search))
 }
 
@@ -227,7 +273,11 @@ fn Search.polish(edit self, draft: Draft) -> Proposal {
   priorities = priorities_of(order_of(rough.draft, @outlook), @outlook)
   order = @with_optional_shots(@improve(priorities, tries: rough_search))
   polished = proposal_for(order, @outlook)
-  if merit(polished) >= merit(rough) { polished } else { rough }
+  if merit(polished) >= merit(rough) and @settled.all(scene => polished.keeps(scene)) {
+    polished
+  } else {
+    rough
+  }
 }
 
 // Puts each optional shot that's missing wherever it costs least.
@@ -236,7 +286,7 @@ fn Search.with_optional_shots(self, priorities: Order) -> Order {
   for job in draft_of(priorities.jobs).jobs(@outlook) {
     if order.jobs.has(job) { continue }
     orders = List.filled_by(order.jobs.size + 1, place => with_job(order, job, place))
-    order = cheapest(@outlook, orders)
+    order = @cheapest(orders)
   }
 
   order
@@ -249,18 +299,20 @@ fn with_job(order: Order, job: Job, place: Int) -> Order {
   }
 }
 
-fn cheapest(outlook: Outlook, orders: [Order]) -> Order {
-  orders.min_by(order => cost(outlook, order)) else panic("there are no orders to choose from")
+fn Search.cost(self, order: Order) -> Int { cost(@outlook, order, @settled) }
+
+fn Search.cheapest(self, orders: [Order]) -> Order {
+  orders.min_by(order => @cost(order)) else panic("there are no orders to choose from")
 }
 
 // Makes small random changes, and grows pickier about them as it goes.
 fn Search.improve(edit self, order: Order, tries: Int = full_search) -> Order {
   if order.jobs.is_empty() { return order }
-  var current = order, current_cost = cost(@outlook, order)
+  var current = order, current_cost = @cost(order)
   var best = order, best_cost = current_cost
   for tries_left in reverse 0..tries {
     candidate = @vary(current)
-    candidate_cost = cost(@outlook, candidate)
+    candidate_cost = @cost(candidate)
     if candidate_cost > current_cost + first_tolerance * tries_left / tries { continue }
     if candidate_cost < best_cost { (best, best_cost) = (candidate, candidate_cost) }
     (current, current_cost) = (candidate, candidate_cost)

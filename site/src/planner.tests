@@ -224,7 +224,7 @@ test "a scene at risk is planned in the light in which the favorite is in the ca
   expect proposal.drops_an_essential() and shows_favorite(proposal)
 
   // The random search finds that by itself, so this asks the one that backs it up.
-  expect draft_with_favorite(outlook, 1)?.light_for(:kite, outlook) == light
+  expect draft_with_favorite(outlook, [:watch])?.light_for(:kite, outlook) == light
 }
 
 test "however late the day starts, it has the favorite just when some order has room for it" {
@@ -246,9 +246,9 @@ test "however late the day starts, it has the favorite just when some order has 
       }
 
       proposal = propose(outlook, Draft {})
-      due = scenes_in_hand(proposal)
+      due = proposal.kept_scenes()
       has_room = has_room_for_favorite(due, outlook)
-      expect shows_favorite(proposal) == has_room and not has_room_for(due + 1, outlook)
+      expect shows_favorite(proposal) == has_room and not has_room_for(due.size + 1, outlook)
       expect (draft_with_favorite(outlook, due) is not none) == has_room
       match (has_room, proposal.drops_an_essential()) {
         (true, false) => kept += 1
@@ -285,11 +285,12 @@ test "whatever is in the can, the favorite costs no scene and is kept if there's
     outlook = favoring(favorites[dice.below(favorites.size)], plain)
     before = propose(plain, Draft {})
     proposal = propose(outlook, before.draft)
-    due = scenes_in_hand(proposal)
-    expect due == scenes_in_hand(before)
+    due = proposal.kept_scenes()
+    expect due.size == scenes_in_hand(before) and due == propose(plain, before.draft).kept_scenes()
     expect shows_favorite(proposal) == has_room_for_favorite(due, outlook)
     if draft_with_favorite(outlook, due) is some(draft) {
-      expect merit(Proposal(outlook, draft)) == (due, true)
+      expect Proposal(outlook, draft).kept_scenes() == due
+        and Proposal(outlook, draft).has_favorite()
     }
 
     if shows_favorite(proposal) and not shows_favorite(Proposal(outlook, before.draft)) {

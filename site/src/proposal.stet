@@ -189,12 +189,24 @@ pub fn Draft.essential_jobs(self, scene: Scene, outlook: Outlook) -> List<Job> {
 }
 
 // Whether the scene is complete, or will be if the plan holds.
-pub spec fn Proposal.keeps(self, scene: Scene) -> Bool {
+pub fn Proposal.keeps(self, scene: Scene) -> Bool {
   not @outlook.is_lost(scene)
     and not @drops.any(job => job.shot.scene == scene and job.shot.is_essential())
 }
 
 pub spec fn Proposal.scenes_kept(self) -> Int { Scene.all.count(scene => @keeps(scene)) }
+
+pub fn Proposal.kept_scenes(self) -> List<Scene> {
+  claim @keeps_just(result)
+
+  Scene.all.filter(scene => @keeps(scene))
+}
+
+pub fn Proposal.keeps_just(self, scenes: [Scene]) -> Bool {
+  claim result == every scene: Scene { @keeps(scene) == scenes.has(scene) }
+
+  Scene.all.all(scene => @keeps(scene) == scenes.has(scene))
+}
 
 // Whether there's a favorite, and it's planned or in the can, in its scene's planned light.
 pub fn Proposal.has_favorite(self) -> Bool {

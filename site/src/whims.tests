@@ -226,7 +226,7 @@ fn shots_before_lunch(proposal: Proposal) -> List<Shot>? {
 fn check_drops_are_needed(proposal: Proposal) {
   expect not has_room_for(scenes_in_hand(proposal) + 1, proposal.outlook)
   expect shows_favorite(proposal)
-    or not has_room_for_favorite(scenes_in_hand(proposal), proposal.outlook)
+    or not has_room_for_favorite(proposal.kept_scenes(), proposal.outlook)
   if proposal.drops.any(job => job.shot.is_essential()) { return }
 
   planned = proposal.slots.map(slot => slot.job.shot)

@@ -10,7 +10,7 @@ spec fn is_too_many(
   outlook: Outlook,
 ) -> Bool {
   every rival: Proposal {
-    if identical(rival.outlook, outlook) and plans_all(rival.slots, jobs) and meets(rival, demand) {
+    if rival.outlook.is_like(outlook) and plans_all(rival.slots, jobs) and meets(rival, demand) {
       scenes.count(scene => rival.keeps(scene)) < count
     }
   }
@@ -68,12 +68,11 @@ proof fn kept_scene_is_planned(scene: Scene, draft: Draft, jobs: [Job], outlook:
 
   claim every rival: Proposal {
     is_same_light = rival.draft.in_cloud.has(scene) == draft.in_cloud.has(scene)
-    if identical(rival.outlook, outlook) and rival.keeps(scene) and is_same_light {
+    if rival.outlook.is_like(outlook) and rival.keeps(scene) and is_same_light {
       plans_all(rival.slots, jobs)
     }
   } by {
-    prove draft.light_for(scene, outlook) == rival.draft.light_for(scene, outlook)
-    prove every job in jobs { rival.draft.job_for(job.shot, outlook) == job }
+    prove every job in jobs { rival.draft.job_for(job.shot, rival.outlook) == job }
     prove every job in jobs { not rival.drops.has(job) }
   }
 }
@@ -115,13 +114,12 @@ proof fn favorite_is_wanted(favorite: Shot, light: Light, draft: Draft, outlook:
   claim every rival: Proposal {
     if identical(rival.outlook, outlook) and rival.has_favorite_in(light) {
       draft.job_for(favorite, outlook) is not none
-        and rival.scenes_kept() == Scene.all.count(it => not outlook.is_lost(it))
+        and every scene: Scene { rival.keeps(scene) or outlook.is_lost(scene) }
     }
   } by {
     prove any slot in rival.slots { slot.job.shot == favorite }
     prove rival.draft.job_for(favorite, outlook) is not none
     prove every job in rival.drops { job.shot.need == :optional }
-    prove every scene: Scene { rival.keeps(scene) == not outlook.is_lost(scene) }
   }
 }
 
