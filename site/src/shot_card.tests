@@ -1,5 +1,5 @@
 import test_tabs { BrowserTab, css, open_tab }
-import ./driver { keep_only, open, open_after, shown }
+import ./driver { detail, keep_only, open, open_after, shown, start_day }
 import ./hours { at }
 
 with test_tabs
@@ -44,6 +44,26 @@ test "a dropped shot can be put back, and its scene comes back with it" {
   expect tab.is_disabled("Shoot this next")
   tab.click("Put it back")
   expect tab.count(css(".on-course")) == 7
+}
+
+fn drop_warning(tab: BrowserTab, slate: Str) -> Text? {
+  open(tab, slate)
+  warning = tab.attribute(css("dialog [aria-label='Drop the shot']"), "aria-description")
+  tab.click("Close")
+  warning
+}
+
+test "dropping a reshoot that its scene needs warns that it costs a scene" {
+  set_time_limit(5m)
+  tab = start_day(:fair, 32, true)
+  while shown(tab, ".clock") != ["12:45"] { tab.click(css(".suggested")) }
+  expect tab.count(css(".complete, .on-course")) == 7
+  expect detail(tab, "Drop the shot") == "Costs 1 scene"
+  expect drop_warning(tab, "2D") == "Costs 1 scene" and drop_warning(tab, "2B") == "Loses scene 2"
+  expect drop_warning(tab, "2A") == "No more takes of 2A"
+  expect drop_warning(tab, "2C") == "No more takes of 2C"
+  tab.click("Drop the shot")
+  expect shown(tab, ".headline") == ["Dropped 2D."] and tab.count(css(".complete, .on-course")) == 6
 }
 
 test "a shot can't be called after its actor has left" {
