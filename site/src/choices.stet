@@ -5,7 +5,7 @@ import ./hours { clock, lunch_minutes }
 import ./outlook { Outlook }
 import ./packing { scenes_lost_to_lunch }
 import ./planner { propose }
-import ./proposal { Proposal }
+import ./proposal { Draft, Proposal }
 import ./script { OptionalShot, Shot, changeover }
 import ./words
 
@@ -79,6 +79,23 @@ pub fn drop(chosen: Shot?, day: Day) -> Choice {
   }
 
   offer(title, detail, :drop([shot]), day)
+}
+
+// No drop leaves fewer scenes complete or due unless its button said so, and "Costs 1 scene" is no
+// false alarm. It doesn't matter which orders the two proposals start from.
+pub proof fn drop_says_its_cost(shot: Shot, day: Day, first: Draft, second: Draft) {
+  claim if propose(Outlook.of(day), first) returns before
+      and propose(Outlook.of(day.after(:drop([shot]))), second) returns after
+      and drop(shot, day) returns button
+      and button.call is not none {
+    if after.outlook.is_lost(shot.scene) and not before.outlook.is_lost(shot.scene) {
+      button.detail == "Loses scene {shot.scene.number}"
+    } else if scenes_in_hand(after) < scenes_in_hand(before) {
+      button.detail == "Costs 1 scene"
+    } else {
+      button.detail == "No more takes of {shot.slate()}"
+    }
+  }
 }
 
 pub fn restore(shot: Shot, day: Day) -> Choice {

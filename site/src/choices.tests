@@ -1,7 +1,8 @@
+import random
+import ./advice { standing }
 import ./fortune { Fortune, Weather }
 import ./helpers { before_lunch, favoring, good, has_room_for, only, outlook_at }
 import ./hours { at }
-import ./proposal { Draft }
 import ./script { Scene }
 
 test "lunch can cost several scenes" {
@@ -30,6 +31,44 @@ test "what lunch is said to cost is what a plain search finds" {
   }
 
   expect free >= 10 and costly >= 10
+}
+
+test "what any drop is said to cost is what a plain search finds" {
+  set_time_limit(300s)
+  outdoors = [Scene.arrival, :kite, :notice].flat_map(scene => scene.essentials())
+  var dice = random.new(1), costly = 0, made_up = 0
+  for seed in 0..60 {
+    // She rolls outdoors in whatever light there is, so that some shots need a reshoot.
+    var day = Day(Fortune { weather: Weather.all[seed % 3], seed }, has_lunch: dice.chance(0.5))
+    stop = dice.between(at(12, 0), at(15, 30))
+    while day.now < stop {
+      shot = outdoors[dice.below(outdoors.size)]
+      for call in [Call.set_up(shot), :roll, :wait(day.now + 20)] { day = day.after(call) }
+    }
+
+    proposal = propose(Outlook.of(day), Draft {})
+    due = scenes_in_hand(proposal)
+    for shot in Shot.all.filter(shot => day.footage.take_count(shot) > 0) {
+      after = Outlook.of(day.after(:drop([shot])))
+      detail = drop(shot, day).detail
+      if after.is_lost(shot.scene) and not proposal.outlook.is_lost(shot.scene) {
+        expect detail == "Loses scene {shot.scene.number}"
+      } else if has_room_for(due, after) {
+        expect detail == "No more takes of {shot.slate()}"
+        if scenes_in_hand(Proposal(after, proposal.draft)) < due { made_up += 1 }
+      } else {
+        expect detail == "Costs 1 scene" and has_room_for(due - 1, after)
+        costly += 1
+      }
+    }
+
+    // "Give up scene" has no warning, since it's only offered for a scene that's at risk.
+    for scene in Scene.all.filter(scene => standing(scene, proposal) is :at_risk(_)) {
+      expect has_room_for(due, Outlook.of(day.after(:drop(scene.essentials()))))
+    }
+  }
+
+  expect costly >= 10 and made_up >= 5
 }
 
 test "a what-if card counts lunch" {

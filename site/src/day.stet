@@ -152,6 +152,13 @@ pub fn Day.make(edit self, call: Call) -> Bool {
   true
 }
 
+// How the day would stand if this call were made.
+pub fn Day.after(self, call: Call) -> Day {
+  var day = self
+  _ = day.make(call)
+  day
+}
+
 spec fn with_favorite(day: Day, favorite: OptionalShot?) -> Day {
   Day { ..day, footage: Footage { ..day.footage, favorite } }
 }
