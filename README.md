@@ -73,6 +73,12 @@ The ticket left these open:
 - A what-if card says so if the detour would cost the favorite.
 - Clearing it straight after choosing it brings back the proposal that you had.
 
+## Dropping a shot
+
+**Drop the shot**, on the panel and on a card, says "Loses scene 2" if the drop would lose the scene
+at once. Failing that, it says "Costs 1 scene" just when fewer scenes would be complete or due
+straight after it. A drop that puts one scene at risk and makes room for another costs none.
+
 ## Where the brief was open
 
 - **Is a shot that can no longer be made "proposed for dropping"?** Here it isn't. A scene is *lost*
@@ -157,6 +163,9 @@ risk, or leave the favorite no room.
     you choose, replace or clear it. Every proposal keeps just the scenes that it would keep with no
     favorite, starting from the same order. This rule is checked on every call, and what's proved is
     that no proposal gets past the check. (journal.stet, planner.stet)
+16. **"Drop the shot" leaves fewer scenes complete or due only if it said so,** and each of its two
+    warnings shows just when it's true. That such a drop never costs two scenes, and that
+    **Give up scene** costs none, are only tested. (choices.stet)
 
 ## What's only tested
 

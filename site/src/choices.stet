@@ -22,7 +22,7 @@ pub fn choice(intent: Intent, day: Day, proposal: Proposal) -> Choice {
   match intent {
     :roll => roll(day)
     :move_on => set_up("Move on", shot_to_move_on_to(proposal), day)
-    :drop => drop(day.on_camera, day)
+    :drop => drop(day.on_camera, day, proposal)
     :change_location => {
       title = if day.setup.is_indoors { "Go back outside" } else { "Retreat indoors" }
       set_up(title, shot_through_the_door(proposal), day)
@@ -66,14 +66,14 @@ pub fn set_up(title: Str, next: Shot?, day: Day) -> Choice {
   offer(title, "{shot.slate()}, ready in {minutes} min", :set_up(shot), day)
 }
 
-pub fn drop(chosen: Shot?, day: Day) -> Choice {
+pub fn drop(chosen: Shot?, day: Day, proposal: Proposal) -> Choice {
   title = "Drop the shot"
   shot = chosen else return Choice { title, detail: words.refusal(:no_shot) }
-  outlook = Outlook.of(day)
-  without = Outlook { ..outlook, dropped: outlook.dropped + [shot] }
-  is_costly = without.is_lost(shot.scene) and not outlook.is_lost(shot.scene)
-  detail = if is_costly {
+  after = Outlook.of(day.after(:drop([shot])))
+  detail = if after.is_lost(shot.scene) and not proposal.outlook.is_lost(shot.scene) {
     "Loses scene {shot.scene.number}"
+  } else if has_fewer_scenes(after, proposal) {
+    "Costs 1 scene"
   } else {
     "No more takes of {shot.slate()}"
   }
@@ -81,12 +81,20 @@ pub fn drop(chosen: Shot?, day: Day) -> Choice {
   offer(title, detail, :drop([shot]), day)
 }
 
+// Whether fewer scenes would be complete or due than the proposal has. Its own order usually shows
+// that they wouldn't, which saves a search.
+fn has_fewer_scenes(outlook: Outlook, proposal: Proposal) -> Bool {
+  due = scenes_in_hand(proposal)
+  scenes_in_hand(Proposal(outlook, proposal.draft)) < due
+    and scenes_in_hand(propose(outlook.without_favorite(), proposal.draft)) < due
+}
+
 // No drop leaves fewer scenes complete or due unless its button said so, and "Costs 1 scene" is no
 // false alarm. It doesn't matter which orders the two proposals start from.
 pub proof fn drop_says_its_cost(shot: Shot, day: Day, first: Draft, second: Draft) {
   claim if propose(Outlook.of(day), first) returns before
       and propose(Outlook.of(day.after(:drop([shot]))), second) returns after
-      and drop(shot, day) returns button
+      and drop(shot, day, before) returns button
       and button.call is not none {
     if after.outlook.is_lost(shot.scene) and not before.outlook.is_lost(shot.scene) {
       button.detail == "Loses scene {shot.scene.number}"

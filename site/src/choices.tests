@@ -37,7 +37,7 @@ test "what any drop is said to cost is what a plain search finds" {
   set_time_limit(300s)
   outdoors = [Scene.arrival, :kite, :notice].flat_map(scene => scene.essentials())
   var dice = random.new(1), costly = 0, made_up = 0
-  for seed in 0..60 {
+  for seed in 0..150 {
     // She rolls outdoors in whatever light there is, so that some shots need a reshoot.
     var day = Day(Fortune { weather: Weather.all[seed % 3], seed }, has_lunch: dice.chance(0.5))
     stop = dice.between(at(12, 0), at(15, 30))
@@ -50,7 +50,7 @@ test "what any drop is said to cost is what a plain search finds" {
     due = scenes_in_hand(proposal)
     for shot in Shot.all.filter(shot => day.footage.take_count(shot) > 0) {
       after = Outlook.of(day.after(:drop([shot])))
-      detail = drop(shot, day).detail
+      detail = drop(shot, day, proposal).detail
       if after.is_lost(shot.scene) and not proposal.outlook.is_lost(shot.scene) {
         expect detail == "Loses scene {shot.scene.number}"
       } else if has_room_for(due, after) {

@@ -48,7 +48,7 @@ pub fn propose(outlook: Outlook, previous: Draft) -> Proposal {
 
   // No more scenes are at risk than the day demands.
   claim every rival: Proposal {
-    if identical(rival.outlook, outlook) { scenes_in_hand(rival) <= scenes_in_hand(result) }
+    if rival.outlook.is_like(outlook) { scenes_in_hand(rival) <= scenes_in_hand(result) }
   }
 
   // The favorite has no say in which they are.

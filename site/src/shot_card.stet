@@ -70,7 +70,7 @@ view Decisions(shot: Shot, on.made) {
         <Icon name={icons.undo_2}/>
       </CallButton>
     } else {
-      <CallButton offered={choices.drop(shot, session.day)} on.made={on.made()}>
+      <CallButton offered={choices.drop(shot, session.day, session.proposal)} on.made={on.made()}>
         <Icon name={icons.scissors}/>
       </CallButton>
     }

@@ -110,7 +110,7 @@ fn play(
 
     if before.refusal(call) is none { last_shown = proposal }
     journal.record(call, proposal.draft)
-    check_call(call, before, journal.day())
+    check_call(call, proposal, before, journal.day())
   }
 
   panic("the day never wrapped")
@@ -234,7 +234,7 @@ fn check_drops_are_needed(proposal: Proposal) {
     == proposal.slots
 }
 
-fn check_call(call: Call, before: Day, after: Day) {
+fn check_call(call: Call, proposal: Proposal, before: Day, after: Day) {
   (was, current) = (Outlook.of(before), Outlook.of(after))
   for scene in Scene.all {
     if before.footage.is_complete(scene) { expect after.footage.is_complete(scene) }
@@ -255,7 +255,7 @@ fn check_call(call: Call, before: Day, after: Day) {
 
       // Giving up a scene loses just that one, and a single shot loses one only after a warning.
       scene = shots[0].scene
-      was_warned = choices.drop(shots[0], before).detail == "Loses scene {scene.number}"
+      was_warned = choices.drop(shots[0], before, proposal).detail == "Loses scene {scene.number}"
       expect newly_lost == Scene.all.filter(it => it == scene and (was_warned or shots.size > 1))
     }
     :make_favorite(_) | :clear_favorite => {
