@@ -1,5 +1,5 @@
 import test_tabs { BrowserTab, css, open_tab }
-import ./driver { keep_only, open_after, shown, start_late }
+import ./driver { decide, keep_only, open_after, shoot, shown, start_day, start_late, wait_until }
 import ./fortune { Weather }
 import ./hours { at }
 
@@ -36,6 +36,52 @@ test "every essential shot isn't enough until their light matches" {
     == "1D: Shot in sun, but the scene is in cloud"
   expect tab.count(css(".tile .lit-by-cloud")) == 2
     and tab.count(css(".mismatched .lit-by-sun")) == 1
+}
+
+// Scene 1's verdict, and the marks on those of its tiles that have a good take.
+fn first_scene(tab: BrowserTab) -> List<Text> {
+  shown(tab, ".scene:first-child .verdict, .scene:first-child .mark")
+}
+
+// Covers scene 1 with 8 stars in cloud, and then with 5 in sun.
+fn cover_twice() -> BrowserTab {
+  tab = start_day(:changeable, 20, false)
+  shoot(tab, "1D", from: at(11, 24))
+  shoot(tab, "1B", takes: 2)
+  shoot(tab, "1C")
+  expect first_scene(tab) == ["✓ Cuts together in cloud", "★★★", "★★", "★★★"]
+  wait_until(tab, at(12, 25))
+  tab.click("Another take")
+  expect shown(tab, ".headline")[0].starts_with("1C, take 2: ★☆☆ in sun.")
+  for slate in ["1B", "1D"] {
+    shoot(tab, slate)
+    expect shown(tab, ".headline")[0].contains(": ★★☆ in sun.")
+  }
+
+  expect shown(tab, ".clock") == ["13:02"]
+  tab
+}
+
+test "worse takes don't replace a better cut, but as many stars with more shots do" {
+  set_time_limit(5m)
+  tab = cover_twice()
+  expect first_scene(tab) == ["✓ Cuts together in cloud", "★★★", "★★", "★★★"]
+  expect tab.count(css(".scene:first-child .tile .lit-by-cloud")) == 3
+  shoot(tab, "1A", from: at(14, 31))
+  expect first_scene(tab) == ["✓ Cuts together in sun", "★★★", "★★", "★", "★★"]
+}
+
+test "more shots don't replace a cut that has more stars, unless one is the favorite" {
+  set_time_limit(5m)
+  tab = cover_twice()
+  shoot(tab, "1C", takes: 2)
+  shoot(tab, "1A", from: at(14, 32))
+  in_cloud = first_scene(tab)
+  expect in_cloud == ["✓ Cuts together in cloud", "sun", "★★★", "★★★", "★★★"]
+  decide(tab, "1A", "Make it the favorite")
+  expect first_scene(tab) == ["✓ Cuts together in sun", "★★★", "★★", "★", "★★"]
+  decide(tab, "1A", "Clear the favorite")
+  expect first_scene(tab) == in_cloud
 }
 
 test "the sunset scene goes from at risk to lost" {
