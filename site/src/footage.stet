@@ -149,3 +149,15 @@ pub fn Footage.cut(self, scene: Scene) -> List<Clip> {
 }
 
 pub fn Footage.film(self) -> List<Clip> { Scene.all.flat_map(scene => @cut(scene)) }
+
+pub fn Footage.stars(self) -> Int { @film().sum(clip => clip.stars) }
+
+pub fn Footage.is_favorite_in_cut(self) -> Bool { @film().any(clip => @favorite == clip.shot) }
+
+// No take lowers the stars in the cut, unless it gets the favorite into the cut.
+pub proof fn no_take_lowers_the_stars(before: Footage, latest: Take, after: Footage) {
+  require after.takes == before.takes + [latest] and after.favorite == before.favorite
+
+  claim after.stars() >= before.stars()
+    or (after.is_favorite_in_cut() and not before.is_favorite_in_cut())
+}

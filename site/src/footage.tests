@@ -1,3 +1,4 @@
+import random
 import ./helpers { good }
 
 test "a scene is complete without its optional shots, but not without an essential one" {
@@ -60,4 +61,43 @@ test "a scene that was covered twice is cut with the favorite, and not with anot
 test "a favorite that would jar stays out of the cut" {
   takes = Scene.notice.essentials().map(shot => good(shot, :sun)) + [good(:s4a, :cloud)]
   expect Footage { takes, favorite: :s4a }.film().map(clip => clip.shot) == [:s4b, :s4d, :s4e]
+}
+
+// The best stars of each of scene 4's shots that has a good take in this light.
+fn marks(takes: [Take], light: Light) -> List<(Shot, Int)> {
+  Scene.notice.shots().filter_map(shot => {
+    stars = try [3, 2, 1].first_where(it => takes.has(good(shot, light, stars: it)))
+    (shot, stars)
+  })
+}
+
+test "however a scene is covered twice, the favorite, then stars, then shots, then sun decide" {
+  shots = Scene.notice.shots()
+  var dice = random.new(1), decided_by = List.filled(4, 0)
+  for _ in 0..1_000 {
+    var footage = Footage { favorite: if dice.chance(0.5) { :s4a } else { :s7b } }
+    for _ in 0..20 {
+      before = copy footage
+      light = if dice.chance(0.5) { Light.sun } else { :cloud }
+      footage.takes.push(good(shots[dice.below(shots.size)], light, stars: dice.between(1, 3)))
+      expect footage.stars() >= before.stars()
+        or (footage.is_favorite_in_cut() and not before.is_favorite_in_cut())
+    }
+
+    (sun, cloud) = (marks(footage.takes, :sun), marks(footage.takes, :cloud))
+    if [sun, cloud].any(cut => cut.count(it => it.0.is_essential()) < 3) { continue }
+    leads_for_sun = [
+      sun.count(it => footage.favorite == it.0) - cloud.count(it => footage.favorite == it.0),
+      sun.sum(it => it.1) - cloud.sum(it => it.1),
+      sun.size - cloud.size,
+      1,
+    ]
+
+    rule = leads_for_sun.find_where(lead => lead != 0) else panic("sun always breaks the tie")
+    decided_by[rule] += 1
+    expect footage.film().map(clip => (clip.shot, Int(clip.stars)))
+      == if leads_for_sun[rule] > 0 { sun } else { cloud }
+  }
+
+  expect decided_by.all(count => count >= 5)
 }

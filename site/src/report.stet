@@ -42,6 +42,6 @@ pub fn verdict(day: Day) -> Text {
 // It's none if there's no favorite.
 pub fn favorite_verdict(day: Day) -> Text? {
   favorite = try day.footage.favorite
-  verb = if day.footage.film().any(clip => clip.shot == favorite) { "is" } else { "isn't" }
+  verb = if day.footage.is_favorite_in_cut() { "is" } else { "isn't" }
   "The director's favorite, {favorite.slate()}, {verb} in the cut."
 }

@@ -20,7 +20,7 @@ pub view WrapReport() {
     </div>
     <div><dt>"Shots in the cut"</dt><dd>"{@film.size} of {Shot.all.size}"</dd></div>
     <div>
-      <dt>"Stars in the cut"</dt><dd>"{@film.sum(clip => clip.stars)} of {3 * Shot.all.size}"</dd>
+      <dt>"Stars in the cut"</dt><dd>"{session.day.footage.stars()} of {3 * Shot.all.size}"</dd>
     </div>
   </dl>
   <div class="shares" aria-hidden="true">
