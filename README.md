@@ -67,8 +67,7 @@ shot.
 
 The ticket left these open:
 
-- A complete scene isn't shot again in another light for the favorite's sake. If it's complete in
-  both sun and cloud, and only one of them has the favorite, it's cut in that one.
+- A complete scene isn't shot again in another light for the favorite's sake.
 - Where several choices keep as many scenes, the favorite's scene may still be the one at risk.
 - A what-if card says so if the detour would cost the favorite.
 - Clearing it straight after choosing it brings back the proposal that you had.
@@ -78,6 +77,11 @@ The ticket left these open:
 **Drop the shot**, on the panel and on a card, says "Loses scene 2" if the drop would lose the scene
 at once. Failing that, it says "Costs 1 scene" just when fewer scenes would be complete or due
 straight after it. A drop that puts one scene at risk and makes room for another costs none.
+
+## A scene that's complete in both sun and cloud
+
+If only one light has the favorite, the scene is cut in that one. Otherwise it's cut in the light
+whose cut has more stars in all. A tie goes to the one with more shots, and then to sun.
 
 ## Where the brief was open
 
@@ -166,6 +170,8 @@ risk, or leave the favorite no room.
 16. **"Drop the shot" leaves fewer scenes complete or due only if it said so,** and each of its two
     warnings shows just when it's true. That such a drop never costs two scenes, and that
     **Give up scene** costs none, are only tested. (choices.stet)
+17. **No take lowers the stars in the cut, unless it gets the favorite into the cut.** How a tie
+    between two lights is broken is only tested. (footage.stet)
 
 ## What's only tested
 

@@ -85,8 +85,13 @@ pub fn Footage.matching_light(self, scene: Scene) -> Light? {
   lights = scene.lights.filter(light => scene.essentials().all(shot => @has(shot, light)))
   lights.max_by(light => {
     has_favorite = @favorite is some(shot) and shot.scene == scene and @has(shot, light)
-    (has_favorite, scene.shots().count(shot => @has(shot, light)))
+    clips = @clips(scene, light)
+    (has_favorite, clips.sum(clip => clip.stars), clips.size, light == :sun)
   })
+}
+
+fn Footage.clips(self, scene: Scene, light: Light) -> List<Clip> {
+  scene.shots().filter_map(shot => @best(shot, light))
 }
 
 pub fn Footage.is_complete(self, scene: Scene) -> Bool {
@@ -145,7 +150,7 @@ pub fn Footage.cut(self, scene: Scene) -> List<Clip> {
   }
 
   light = @matching_light(scene) else return []
-  scene.shots().filter_map(shot => @best(shot, light))
+  @clips(scene, light)
 }
 
 pub fn Footage.film(self) -> List<Clip> { Scene.all.flat_map(scene => @cut(scene)) }
