@@ -69,5 +69,10 @@ pub fn shoot(tab: BrowserTab, slate: Str, from: Int? = none, takes: Int = 1) {
   for _ in 0..takes { tab.click(css(".call[aria-label$=' take']")) }
 }
 
+// Scene 1's verdict, and the marks on those of its tiles that have a good take.
+pub fn first_scene(tab: BrowserTab) -> List<Text> {
+  shown(tab, ".scene:first-child .verdict, .scene:first-child .mark")
+}
+
 // The small print on one of the calls.
 pub fn detail(tab: BrowserTab, title: Str) -> Text? { tab.attribute(title, "aria-description") }

@@ -1,5 +1,5 @@
 import test_tabs { BrowserTab, css, open_tab }
-import ./driver { decide, keep_only, open_after, shoot, shown, start_day, start_late, wait_until }
+import ./driver { decide, first_scene, keep_only, open_after, shoot, shown, start_day, start_late, wait_until }
 import ./fortune { Weather }
 import ./hours { at }
 
@@ -36,11 +36,6 @@ test "every essential shot isn't enough until their light matches" {
     == "1D: Shot in sun, but the scene is in cloud"
   expect tab.count(css(".tile .lit-by-cloud")) == 2
     and tab.count(css(".mismatched .lit-by-sun")) == 1
-}
-
-// Scene 1's verdict, and the marks on those of its tiles that have a good take.
-fn first_scene(tab: BrowserTab) -> List<Text> {
-  shown(tab, ".scene:first-child .verdict, .scene:first-child .mark")
 }
 
 // Covers scene 1 with 8 stars in cloud, and then with 5 in sun.

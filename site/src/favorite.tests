@@ -1,6 +1,6 @@
 // Days with a favorite, played on the page from the crew call.
 import test_tabs { BrowserTab, css, open_tab }
-import ./driver { decide, open, open_after, shoot, shown, start_day, wait_until }
+import ./driver { decide, first_scene, open, open_after, shoot, shown, start_day, wait_until }
 import ./fortune { Weather }
 import ./hours { at }
 import ./script { Shot }
@@ -143,6 +143,28 @@ test "a favorite that's in the can isn't planned again, and the report says it's
   expect not order(tab).has("7B") and hearts(tab) == ([], ["7B"])
   follow_to_the_wrap(tab)
   expect shown(tab, ".favorite") == ["The director's favorite, 7B, is in the cut."]
+}
+
+test "the favorite is planned in the light that its scene isn't cut in, if it's complete in both" {
+  set_time_limit(5m)
+  tab = start_day(:changeable, 1, false)
+  shoot(tab, "1D", from: at(10, 14))
+  shoot(tab, "1B", from: at(10, 49), takes: 2)
+  shoot(tab, "1C")
+  wait_until(tab, at(11, 21))
+  for slate in ["1B", "1C", "1D"] { shoot(tab, slate) }
+  in_sun = first_scene(tab)
+  expect in_sun[0] == "✓ Cuts together in sun" and in_sun[1..].join("").char_count() == 7
+
+  wait_until(tab, at(16, 46))
+  decide(tab, "1A", "Make it the favorite")
+  expect shown(tab, ".strip.light-cloud .slate") == ["1A"] and first_scene(tab) == in_sun
+  tab.reload()
+  expect shown(tab, ".strip.light-cloud .slate") == ["1A"] and first_scene(tab) == in_sun
+  shoot(tab, "1A")
+  expect first_scene(tab)[0] == "✓ Cuts together in cloud"
+  follow_to_the_wrap(tab)
+  expect shown(tab, ".favorite") == ["The director's favorite, 1A, is in the cut."]
 }
 
 test "a favorite whose scene is lost isn't in the cut, and a new day has no favorite" {
