@@ -49,20 +49,29 @@ pub fn has_room_for(count: Int, outlook: Outlook) -> Bool {
 }
 
 // Whether some order has room for the scenes that are `kept`, with the favorite planned or in the
-// can in its scene's light. It can only be planned if every scene that isn't lost is kept.
+// can in its scene's light. If that scene is complete, any light that it's complete in will do. The
+// favorite can only be planned if every scene that isn't lost is kept.
 pub fn has_room_for_favorite(kept: [Scene], outlook: Outlook) -> Bool {
   favorite = outlook.footage.favorite else return false
+  complete_in = favorite.scene.lights.filter(light => {
+    favorite.scene.essentials().all(shot => outlook.footage.has(shot, light))
+  })
+
   open = Scene.all.filter(scene => not outlook.is_lost(scene))
+  can_be_planned = kept == open and not outlook.dropped.has(favorite)
   chosen = open.filter(scene => kept.has(scene) or scene == favorite.scene)
   subsets(chosen.filter(scene => scene.lights.has(:cloud))).any(in_cloud => {
-    light = Draft { in_cloud }.light_for(favorite.scene, outlook) else return false
+    planned_light = Draft { in_cloud }.light_for(favorite.scene, outlook) else return false
+    lights = if complete_in.is_empty() { [planned_light] } else { complete_in }
     jobs = Draft { in_cloud }.jobs(outlook).filter(job => {
-      kept.has(job.shot.scene) and (job.shot.is_essential() or job.shot == favorite)
+      kept.has(job.shot.scene) and job.shot.is_essential()
     })
 
-    is_planned = jobs.any(job => job.shot == favorite)
-    (outlook.footage.has(favorite, light) or (is_planned and kept == open))
-      and has_an_order(outlook, jobs)
+    lights.any(light => {
+      if outlook.footage.has(favorite, light) { return has_an_order(outlook, jobs) }
+      job = Job { shot: favorite, light, hours: outlook.hours_for(favorite) }
+      can_be_planned and has_an_order(outlook, jobs + [job])
+    })
   })
 }
 

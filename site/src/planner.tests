@@ -300,3 +300,57 @@ test "whatever is in the can, the favorite costs no scene and is kept if there's
 
   expect saved >= 5
 }
+
+test "if its scene is complete in both lights, the favorite is planned when either has room" {
+  set_time_limit(300s)
+  favorites: List<OptionalShot> = [:s1a, :s2c, :s2e, :s4a, :s4c]
+  var dice = random.new(3), in_other_light = 0, in_same_light = 0, crowded_out = 0
+  for seed in 0..200 {
+    favorite = favorites[dice.below(favorites.size)]
+    now = dice.between(at(14, 30), at(17, 15))
+    var outlook = Outlook {
+      ..favoring(favorite, outlook_at(now)),
+      forecast: Fortune { weather: Weather.all[seed % 3], seed }.forecast(now),
+      owes_lunch: now <= at(16, 0) and dice.chance(0.5),
+    }
+
+    for shot in Shot.all.filter(shot => shot != favorite) {
+      is_needed = shot.scene == favorite.scene and shot.is_essential()
+      for light in shot.scene.lights {
+        if is_needed or dice.chance(0.5) {
+          outlook.footage.takes.push(good(shot, light, stars: dice.between(1, 3)))
+        }
+      }
+    }
+
+    proposal = propose(outlook, Draft {})
+    expect shows_favorite(proposal) == has_room_for_favorite(proposal.kept_scenes(), outlook)
+
+    // The tiles go on showing the cut, and none of its essential shots is wanted again.
+    cut = outlook.footage.cut(favorite.scene)
+    expect favorite.scene.shots().filter_map(shot => {
+      :in_the_can(clip) = status(shot, proposal) else return none
+      clip
+    }) == cut
+
+    jobs = (proposal.slots.map(slot => slot.job) + proposal.drops).filter(
+      job => job.shot.scene == favorite.scene
+    )
+    expect jobs.all(job => not job.shot.is_essential())
+
+    // The scene's other shots only leave the light of its cut to go with the favorite.
+    light = proposal.slot_for(favorite)?.job.light else cut[0].light
+    expect jobs.all(job => job.light == light)
+    if not shows_favorite(proposal) {
+      crowded_out += 1
+    } else if light == cut[0].light {
+      in_same_light += 1
+    } else {
+      in_other_light += 1
+      expect order_for_favorite(outlook, cut[0].light, proposal.kept_scenes()) is none
+      expect propose(outlook, proposal.draft).slot_for(favorite)?.job.light == light
+    }
+  }
+
+  expect in_other_light >= 10 and in_same_light >= 10 and crowded_out >= 10
+}

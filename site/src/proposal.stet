@@ -1,5 +1,6 @@
 // A plan for the rest of the day. The planner may suggest any draft at all, and the proposal that's
 // made from it still keeps the brief's rules.
+import ./footage { is_covered }
 import ./hours { Span, is_fed_in_time, is_proper_lunch, sunset, wrap }
 import ./outlook { Outlook, can_roll }
 import ./script { Scene, Shot }
@@ -133,6 +134,15 @@ pub fn Draft.light_for(self, scene: Scene, outlook: Outlook) -> Light? {
   if outlook.footage.matching_light(scene) is some(light) { return light }
   open = outlook.open_lights(scene)
   if @in_cloud.has(scene) and open.has(:cloud) { :cloud } else { open.first() }
+}
+
+// The planner's claims only cover what some draft could plan. For a favorite that isn't in the cut,
+// that includes every light in which its scene is complete.
+pub proof fn favorite_has_every_complete_light(outlook: Outlook, favorite: Shot, light: Light) {
+  require outlook.footage.favorite == favorite and not outlook.footage.is_favorite_in_cut()
+  require favorite.scene.lights.has(light) and is_covered(outlook.footage, favorite.scene, light)
+
+  claim any draft: Draft { draft.light_for(favorite.scene, outlook) == light }
 }
 
 // A shot is wanted if its scene isn't lost, lacks it in the scene's light, and could still get it.
