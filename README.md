@@ -56,6 +56,9 @@ favorites.
   same scenes has room for that.** Other optional shots give way, and the order, the lights and
   lunch all move for it. Room means the same as it does for scenes, and the what-if cards count it
   too.
+- **If its scene is complete, any light that it's complete in will do,** unless the favorite is
+  already in the cut. The cut itself changes only once there's a good take. A complete scene's
+  essential shots aren't shot again for the favorite.
 - **It isn't planned while you've dropped it or its scene is lost,** but it stays the favorite.
 - **Choosing or clearing it never moves the clock or changes a take,** and a day on which you never
   choose one plays exactly as it did before.
@@ -67,7 +70,9 @@ shot.
 
 The ticket left these open:
 
-- A complete scene isn't shot again in another light for the favorite's sake.
+- If it's planned in the light that its scene isn't cut in, the scene's other optional shots are
+  wanted in that light too, even one that's in the present cut. It only moves to that light when
+  the cut's own has no room.
 - Where several choices keep as many scenes, the favorite's scene may still be the one at risk.
 - A what-if card says so if the detour would cost the favorite.
 - Clearing it straight after choosing it brings back the proposal that you had.
@@ -102,9 +107,10 @@ whose cut has more stars in all. A tie goes to the one with more shots, and then
 These are proved for every day, with lunch or without, except where a rule says otherwise. The
 proofs don't rule out a call that hangs or stops with an error. The files are in site/src.
 
-A scene's *planned light* is the one that the proposal means to finish it in, or the one that it's
-cut in once it's complete. *Room* goes by the forecast, with two takes a shot where they fit, and
-with any lunch at any allowed time.
+A scene's *planned light* is the one that the proposal means to finish it in. Once it's complete,
+that's the light of its cut, unless the favorite is planned in the other light that it's complete
+in. *Room* goes by the forecast, with two takes a shot where they fit, and with any lunch at any
+allowed time.
 
 **A rule about a proposal holds for that moment, and doesn't say how the day will end.** Takes go
 wrong, and the forecast moves whenever the clock does. So even a suggested call can put a scene at
@@ -139,8 +145,9 @@ risk, or leave the favorite no room.
      scene's planned light, and each is proposed for dropping.
    - *Lost:* just when the scene is lost as described above. It names just the essential shots that
      are missing and out of reach in one of the scene's lights.
-   - A shot is *in the can* just when it has a good take in its scene's planned light. Failing
-     that, it shows a good take in another light if it has one, even a light that the script forbids.
+   - A shot is *in the can* just when it has a good take in the light of its scene's cut, or in the
+     planned light until there's a cut. Failing that, it shows a good take in another light if it
+     has one, even a light that the script forbids.
 8. **No more scenes are at risk than the day demands.** After every call, as many scenes are
    complete or due as any order has room for, in any choice of lights. Only the number is proved.
    Which scene gives way is up to the planner, and can change at any call but the favorite's.
@@ -156,9 +163,9 @@ risk, or leave the favorite no room.
     holds. That it would then cost no more than the button says is only tested. (packing.stet)
 12. **The favorite is planned or in the can whenever there's room,** in its scene's planned light,
     and no proposal gives it up for another optional shot. Room here means an order that keeps the
-    same scenes, and by rule 3 none plans the favorite while a scene is at risk. (journal.stet,
-    planner.stet, packing.stet) That the lights move for it is proved only until its scene is
-    complete. After that only one light is tried, even if the scene is complete in both.
+    same scenes, and by rule 3 none plans the favorite while a scene is at risk. Unless it's in the cut,
+    that counts every light in which its scene is complete. No essential shot of a complete scene is
+    ever planned. (journal.stet, planner.stet, packing.stet, proposal.stet)
 13. **The favorite is in the cut** if its scene is complete in a light in which it has a good take.
     (footage.stet)
 14. **Choosing or clearing the favorite moves no clock and alters no take,** though the proposal and
@@ -200,6 +207,8 @@ risk, or leave the favorite no room.
   suggestions gets 4A into the cut once. As the favorite it gets there on 28 (24 to 32 with other
   dice, and the floor is 22). It uses up time that would have been spare when takes go wrong, so
   those days lose 25 scenes and not 19 (21 to 30, and at most 32).
+- That a complete scene's planned light only leaves that of its cut when the favorite is planned
+  there, and has no room in the cut's.
 - That a day with no favorite plays as it did before there were any. Six whole days are compared
   with a record of their proposals.
 - **That the searches behind rules 8 and 12 come back with an answer.** Their answers are also

@@ -1,6 +1,8 @@
 // Days with a favorite, played on the page from the crew call.
 import test_tabs { BrowserTab, css, open_tab }
-import ./driver { decide, first_scene, open, open_after, shoot, shown, start_day, wait_until }
+import ./driver {
+  decide, first_scene, keep_only, open, open_after, shoot, shown, start_day, wait_until,
+}
 import ./fortune { Weather }
 import ./hours { at }
 import ./script { Shot }
@@ -165,6 +167,41 @@ test "the favorite is planned in the light that its scene isn't cut in, if it's 
   expect first_scene(tab)[0] == "✓ Cuts together in cloud"
   follow_to_the_wrap(tab)
   expect shown(tab, ".favorite") == ["The director's favorite, 1A, is in the cut."]
+}
+
+test "another optional shot that's in the cut is a reshoot if the favorite needs the other light" {
+  set_time_limit(120s)
+
+  // Scene 4 is covered in sun, and then in cloud with 4C as well. The cloud clears at 16:12.
+  tab = open_after([
+    keep_only([:notice]),
+    :set_up(:s4e),
+    :wait(at(13, 48)),
+    :roll,
+    :roll,
+    :set_up(:s4d),
+    :roll,
+    :roll,
+    :set_up(:s4b),
+    :roll,
+    :wait(at(15, 3)),
+    :roll,
+    :set_up(:s4c),
+    :roll,
+    :roll,
+    :set_up(:s4d),
+    :roll,
+    :set_up(:s4e),
+    :roll,
+    :wait(at(16, 12)),
+  ])
+  expect order(tab) == [] and drops(tab) == ["4A"]
+  decide(tab, "4A", "Make it the favorite")
+  expect shown(tab, ".strip.light-sun .slate") == ["4A", "4C"]
+  expect shown(tab, ".strip .flag") == ["reshoot"]
+  expect shown(tab, ".complete .verdict") == ["✓ Cuts together in cloud"]
+  expect tab.attribute(css(".tile[aria-label^='4C']"), "aria-label")
+    == "4C: In the can, ★★★ in cloud"
 }
 
 test "a favorite whose scene is lost isn't in the cut, and a new day has no favorite" {

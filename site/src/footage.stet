@@ -82,12 +82,20 @@ pub fn Footage.matching_light(self, scene: Scene) -> Light? {
     }
   }
 
-  lights = scene.lights.filter(light => scene.essentials().all(shot => @has(shot, light)))
-  lights.max_by(light => {
+  @complete_lights(scene).max_by(light => {
     has_favorite = @favorite is some(shot) and shot.scene == scene and @has(shot, light)
     clips = @clips(scene, light)
     (has_favorite, clips.sum(clip => clip.stars), clips.size, light == :sun)
   })
+}
+
+pub fn Footage.complete_lights(self, scene: Scene) -> List<Light> {
+  scene.lights.filter(light => scene.essentials().all(shot => @has(shot, light)))
+}
+
+// Whether the favorite is one of this scene's shots, and has no good take in this light.
+pub fn Footage.lacks_favorite(self, scene: Scene, light: Light) -> Bool {
+  @favorite is some(shot) and shot.scene == scene and not @has(shot, light)
 }
 
 fn Footage.clips(self, scene: Scene, light: Light) -> List<Clip> {

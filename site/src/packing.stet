@@ -36,7 +36,7 @@ pub fn order_for_favorite(outlook: Outlook, light: Light, scenes: [Scene]) -> Li
 
   favorite = try outlook.footage.favorite
   scene = favorite.scene
-  draft = Draft { in_cloud: if light == :cloud { [scene] } else { [] } }
+  draft = Draft { in_cloud: if light == :cloud { [scene] } else { [] }, favorite_light: light }
   if draft.light_for(scene, outlook) != light { return none }
 
   var jobs = draft.essential_jobs(scene, outlook)

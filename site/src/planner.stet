@@ -79,7 +79,7 @@ fn with_most_scenes(outlook: Outlook, previous: Draft) -> Proposal {
   // The random search can miss a narrow way through, and only knows what `cost` tells it. So every
   // order is tried before a scene is left at risk, and one that saves a scene wins at any cost.
   while order_for_scenes(outlook, scenes_in_hand(proposal) + 1) is some(plan) {
-    better = search.polish(draft_for(plan))
+    better = search.polish(draft_for(plan, outlook))
     if scenes_in_hand(better) <= scenes_in_hand(proposal) { panic("the new order saves no scene") }
     proposal = better
   }
@@ -159,8 +159,10 @@ fn draft_with_favorite(outlook: Outlook, scenes: [Scene]) -> Draft? {
   }
 
   scene = (try outlook.footage.favorite).scene
-  for light in scene.lights {
-    var draft = draft_for(order_for_favorite(outlook, light, scenes) else continue)
+
+  // The light of the cut comes first, since the other may have fewer stars.
+  for light in scene.lights.sorted_by(it => outlook.footage.matching_light(scene) != it) {
+    var draft = draft_for(order_for_favorite(outlook, light, scenes) else continue, outlook)
 
     // If the scene is at risk, the order has none of its shots to tell its light by.
     if light == :cloud and not draft.in_cloud.has(scene) { draft.in_cloud.push(scene) }
@@ -181,17 +183,20 @@ fn order_of(draft: Draft, outlook: Outlook) -> Order {
 }
 
 fn proposal_for(order: Order, outlook: Outlook) -> Proposal {
-  Proposal(outlook, draft_of(order.jobs, slots: order.slots(outlook)))
+  Proposal(outlook, draft_of(order.jobs, outlook, slots: order.slots(outlook)))
 }
 
-fn draft_for(plan: [Slot]) -> Draft { draft_of(plan.map(slot => slot.job), slots: plan) }
+fn draft_for(plan: [Slot], outlook: Outlook) -> Draft {
+  draft_of(plan.map(slot => slot.job), outlook, slots: plan)
+}
 
 // The draft has lunch wherever it fell in `slots`, so that it stays there after the next call.
-fn draft_of(jobs: [Job], slots: [Slot] = []) -> Draft {
+fn draft_of(jobs: [Job], outlook: Outlook, slots: [Slot] = []) -> Draft {
   Draft {
     order: jobs.map(job => job.shot),
     in_cloud: Scene.all.filter(scene => is_in_cloud(scene, jobs)),
     lunch_before: slots.first_where(slot => slot.lunch is not none)?.job.shot,
+    favorite_light: jobs.first_where(job => outlook.footage.favorite == job.shot)?.light,
   }
 }
 
@@ -283,7 +288,7 @@ fn Search.polish(edit self, draft: Draft) -> Proposal {
 // Puts each optional shot that's missing wherever it costs least.
 fn Search.with_optional_shots(self, priorities: Order) -> Order {
   var order = copy priorities
-  for job in draft_of(priorities.jobs).jobs(@outlook) {
+  for job in draft_of(priorities.jobs, @outlook).jobs(@outlook) {
     if order.jobs.has(job) { continue }
     orders = List.filled_by(order.jobs.size + 1, place => with_job(order, job, place))
     order = @cheapest(orders)

@@ -12,7 +12,13 @@ import ./timetable {
 
 // An order to try, and the scenes to play in cloud if there's still a choice. Shots that it leaves
 // out come last, in the script's order. Unless it says where any lunch goes, that's left late.
-pub data Draft { order: List<Shot> = [], in_cloud: List<Scene> = [], lunch_before: Shot? = none }
+pub data Draft {
+  order: List<Shot> = [],
+  in_cloud: List<Scene> = [],
+  lunch_before: Shot? = none,
+  // The light to try for the favorite, if its scene is complete in more than one.
+  favorite_light: Light? = none,
+}
 
 pub type Proposal {
   pub readonly outlook: Outlook,
@@ -53,6 +59,10 @@ pub type Proposal {
   // A scene is never planned in two lights.
   claim every slot in @slots {
     @draft.light_for(slot.job.shot.scene, @outlook) == slot.job.light
+  }
+  // No essential shot is planned for a scene that's complete, even for the favorite's sake.
+  claim every slot in @slots {
+    slot.job.shot.need == :optional or not @outlook.footage.is_complete(slot.job.shot.scene)
   }
   // No shot is forgotten: each one that's wanted is either planned or proposed for dropping.
   claim every shot: Shot {
@@ -121,8 +131,14 @@ pub fn Draft.light_for(self, scene: Scene, outlook: Outlook) -> Light? {
   claim (result is none) == outlook.is_lost(scene)
   claim if result is some(light) { scene.lights.has(light) }
 
-  // A complete scene stays in the light that it's cut in.
-  claim if outlook.footage.matching_light(scene) is some(light) { result == light }
+  // A complete scene stays in the light that it's cut in, unless that cut lacks the favorite. Even
+  // then it has all its essential shots, so none of them is shot again.
+  claim if outlook.footage.matching_light(scene) is some(cut) {
+    result is some(light)
+      and is_covered(outlook.footage, scene, light)
+      and (light == cut or outlook.footage.lacks_favorite(scene, cut))
+  }
+
   claim if result is some(light) {
     every shot: Shot {
       if shot.scene == scene and shot.need == :essential {
@@ -131,7 +147,13 @@ pub fn Draft.light_for(self, scene: Scene, outlook: Outlook) -> Light? {
     }
   }
 
-  if outlook.footage.matching_light(scene) is some(light) { return light }
+  footage = outlook.footage
+  if footage.matching_light(scene) is some(cut) {
+    light = @favorite_light else return cut
+    can_switch = footage.lacks_favorite(scene, cut) and footage.complete_lights(scene).has(light)
+    return if can_switch { light } else { cut }
+  }
+
   open = outlook.open_lights(scene)
   if @in_cloud.has(scene) and open.has(:cloud) { :cloud } else { open.first() }
 }
@@ -142,7 +164,7 @@ pub proof fn favorite_has_every_complete_light(outlook: Outlook, favorite: Shot,
   require outlook.footage.favorite == favorite and not outlook.footage.is_favorite_in_cut()
   require favorite.scene.lights.has(light) and is_covered(outlook.footage, favorite.scene, light)
 
-  claim any draft: Draft { draft.light_for(favorite.scene, outlook) == light }
+  claim Draft { favorite_light: light }.light_for(favorite.scene, outlook) == light
 }
 
 // A shot is wanted if its scene isn't lost, lacks it in the scene's light, and could still get it.

@@ -70,7 +70,7 @@ view LunchStrip(lunch: Span) {
 view Strip(slot: Slot) {
   live shot = slot.job.shot
   live gain = places_gained(@shot, session.proposal, session.previous_proposal)
-  live is_reshoot = status(@shot, session.proposal) is :mismatched(_, _)
+  live is_reshoot = status(@shot, session.proposal).clip() is not none
 
   <button
     class="plain strip light-{slot.job.light.name} {@shot.need.name}"
