@@ -1,7 +1,7 @@
 // Days with a favorite, played on the page from the crew call.
 import test_tabs { BrowserTab, css, open_tab }
 import ./driver {
-  decide, first_scene, keep_only, open, open_after, shoot, shown, start_day, wait_until,
+  decide, detail, first_scene, keep_only, open, open_after, shoot, shown, start_day, wait_until,
 }
 import ./fortune { Weather }
 import ./hours { at }
@@ -225,6 +225,17 @@ test "Help mentions the favorite" {
   tab = open_tab("/")
   tab.click("Help")
   expect tab.is_visible("Fight for the director's favorite.")
+}
+
+test "the card and Help say that a favorite is a gamble" {
+  set_time_limit(120s)
+  tab = start_day(:changeable, 2, true)
+  open(tab, "4A")
+  expect detail(tab, "Make it the favorite") == "Optional shots and spare time give way to it"
+  tab.click("Close")
+  tab.click("Help")
+  expect tab.has_text(css("dialog"), "A favorite leaves less time to spare, which can cost a scene")
+  expect tab.has_text(css("dialog"), "a scene is more easily lost when takes go wrong")
 }
 
 test "a day without lunch can have a favorite too" {
