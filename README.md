@@ -68,6 +68,9 @@ has optional shots always dropped before essential ones, and that comes first. S
 costs a scene that's due, and while a scene is at risk it's proposed for dropping like any optional
 shot.
 
+**It's still a gamble,** as its button and Help say. With less time to spare, a scene is more easily
+lost when takes go wrong.
+
 The ticket left these open:
 
 - If it's planned in the light that its scene isn't cut in, the scene's other optional shots are

@@ -39,7 +39,9 @@ pub view Help(on.close) {
     <p>
       <strong>"Fight for the director's favorite. "</strong>
       "On an optional shot's card, make it the favorite, and it gets a heart. It's planned whenever "
-      "there's room, and other optional shots give way to it. Essential shots still come first."
+      "there's room, and other optional shots give way to it. Essential shots still come first, "
+      "but it's a gamble. A favorite leaves less time to spare, which can cost a scene: without that "
+      "time, a scene is more easily lost when takes go wrong."
     </p>
     <shortcuts.Sheet commands={commands.available} class="keys"/>
     <footer><button class="primary" on.click={on.close()}>"Back to the set"</button></footer>
