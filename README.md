@@ -180,8 +180,9 @@ risk, or leave the favorite no room.
 16. **"Drop the shot" leaves fewer scenes complete or due only if it said so,** and each of its two
     warnings shows just when it's true. That such a drop never costs two scenes, and that
     **Give up scene** costs none, are only tested. (choices.stet)
-17. **No take lowers the stars in the cut, unless it gets the favorite into the cut.** How a tie
-    between two lights is broken is only tested. (footage.stet)
+17. **No take lowers the stars in the cut, unless it gets the favorite into the cut.** A scene is cut
+    in a light that has the most stars, unless only the other has the favorite. How a tie is broken
+    is only tested. (footage.stet)
 
 ## What's only tested
 

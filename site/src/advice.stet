@@ -197,6 +197,12 @@ pub fn scenes_in_hand(proposal: Proposal) -> Int {
   Scene.all.count(scene => standing(scene, proposal) is :complete(_) | :on_course(_, _))
 }
 
+pub fn kept_scenes(proposal: Proposal) -> List<Scene> {
+  claim proposal.keeps_just(result)
+
+  Scene.all.filter(scene => standing(scene, proposal) is :complete(_) | :on_course(_, _))
+}
+
 // The missing shots, in whichever light the scene came closest to being complete.
 fn out_of_reach(scene: Scene, outlook: Outlook) -> List<Shot> {
   claim if outlook.is_lost(scene) { is_lost_without(result, scene, outlook) }

@@ -115,7 +115,12 @@ pub fn favorite(shot: OptionalShot, day: Day) -> Choice {
     return offer("Clear the favorite", "Treat it like any optional shot", :clear_favorite, day)
   }
 
-  offer("Make it the favorite", "Optional shots and spare time give way to it", :make_favorite(shot), day)
+  offer(
+    "Make it the favorite",
+    "Optional shots and spare time give way to it",
+    :make_favorite(shot),
+    day,
+  )
 }
 
 // Tries setting a shot up on paper. It goes by the forecast, so it gives nothing away.

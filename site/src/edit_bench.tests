@@ -1,5 +1,7 @@
 import test_tabs { BrowserTab, css, open_tab }
-import ./driver { decide, first_scene, keep_only, open_after, shoot, shown, start_day, start_late, wait_until }
+import ./driver {
+  decide, first_scene, keep_only, open_after, shoot, shown, start_day, start_late, wait_until,
+}
 import ./fortune { Weather }
 import ./hours { at }
 

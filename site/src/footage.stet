@@ -3,6 +3,8 @@ import ./hours { Span }
 import ./script { OptionalShot, Scene, Shot }
 import ./sky { Light }
 
+part proofs/footage
+
 pub type Stars = Int where 1 <= it <= 3
 
 pub table Mishap | label: Str {
@@ -82,6 +84,14 @@ pub fn Footage.matching_light(self, scene: Scene) -> Light? {
     }
   }
 
+  // Apart from that, it's a light that has the most stars.
+  claim every light in scene.lights {
+    if result is some(chosen) and is_covered(self, scene, light) {
+      stars_in(self, scene, light) <= stars_in(self, scene, chosen)
+        or (@lacks_favorite(scene, light) and not @lacks_favorite(scene, chosen))
+    }
+  }
+
   @complete_lights(scene).max_by(light => {
     has_favorite = @favorite is some(shot) and shot.scene == scene and @has(shot, light)
     clips = @clips(scene, light)
@@ -99,7 +109,20 @@ pub fn Footage.lacks_favorite(self, scene: Scene, light: Light) -> Bool {
 }
 
 fn Footage.clips(self, scene: Scene, light: Light) -> List<Clip> {
-  scene.shots().filter_map(shot => @best(shot, light))
+  claim result.sum(clip => clip.stars) == stars_in(self, scene, light)
+
+  prove every shot: Shot {
+    (@best(shot, light)?.stars else 0) == best_stars(self, shot, light)
+  }
+
+  shots = scene.shots()
+  prove shots.sum(shot => best_stars(self, shot, light)) == stars_in(self, scene, light)
+  prove every n in 0..=shots.size {
+    shots[..n].filter_map(shot => @best(shot, light)).sum(clip => clip.stars)
+      == shots[..n].sum(shot => best_stars(self, shot, light))
+  }
+
+  shots.filter_map(shot => @best(shot, light))
 }
 
 pub fn Footage.is_complete(self, scene: Scene) -> Bool {
@@ -137,6 +160,8 @@ pub fn Footage.cut(self, scene: Scene) -> List<Clip> {
     result.is_empty()
   }
 
+  claim every clip in result { is_covered(self, scene, clip.light) }
+
   // It has the best take of each of the scene's shots that matches, once, in the script's order.
   claim every clip in result {
     clip.shot.scene == scene and scene.lights.has(clip.light) and is_best(self, clip)
@@ -161,11 +186,28 @@ pub fn Footage.cut(self, scene: Scene) -> List<Clip> {
   @clips(scene, light)
 }
 
-pub fn Footage.film(self) -> List<Clip> { Scene.all.flat_map(scene => @cut(scene)) }
+pub fn Footage.film(self) -> List<Clip> {
+  claim every clip in result {
+    is_covered(self, clip.shot.scene, clip.light)
+      and clip.shot.scene.lights.has(clip.light)
+      and @has(clip.shot, clip.light)
+  }
+
+  claim result.sum(clip => clip.stars) == Scene.all.sum(scene => stars_in_cut(self, scene))
+
+  Scene.all.flat_map(scene => @cut(scene))
+}
 
 pub fn Footage.stars(self) -> Int { @film().sum(clip => clip.stars) }
 
-pub fn Footage.is_favorite_in_cut(self) -> Bool { @film().any(clip => @favorite == clip.shot) }
+pub fn Footage.is_favorite_in_cut(self) -> Bool {
+  claim result
+    == (@favorite is some(shot) and any light in shot.scene.lights {
+      is_covered(self, shot.scene, light) and @has(shot, light)
+    })
+
+  @film().any(clip => @favorite == clip.shot)
+}
 
 // No take lowers the stars in the cut, unless it gets the favorite into the cut.
 pub proof fn no_take_lowers_the_stars(before: Footage, latest: Take, after: Footage) {
@@ -173,4 +215,10 @@ pub proof fn no_take_lowers_the_stars(before: Footage, latest: Take, after: Foot
 
   claim after.stars() >= before.stars()
     or (after.is_favorite_in_cut() and not before.is_favorite_in_cut())
+
+  if not after.is_favorite_in_cut() or before.is_favorite_in_cut() {
+    prove every scene: Scene { stars_in_cut(before, scene) <= stars_in_cut(after, scene) } by {
+      scene_keeps_its_stars(before, latest, after, scene)
+    }
+  }
 }

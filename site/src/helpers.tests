@@ -63,9 +63,8 @@ pub fn has_room_for_favorite(kept: [Scene], outlook: Outlook) -> Bool {
   subsets(chosen.filter(scene => scene.lights.has(:cloud))).any(in_cloud => {
     planned_light = Draft { in_cloud }.light_for(favorite.scene, outlook) else return false
     lights = if complete_in.is_empty() { [planned_light] } else { complete_in }
-    jobs = Draft { in_cloud }.jobs(outlook).filter(job => {
-      kept.has(job.shot.scene) and job.shot.is_essential()
-    })
+    jobs = Draft { in_cloud }.jobs(outlook)
+      .filter(job => { kept.has(job.shot.scene) and job.shot.is_essential() })
 
     lights.any(light => {
       if outlook.footage.has(favorite, light) { return has_an_order(outlook, jobs) }

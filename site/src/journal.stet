@@ -2,12 +2,12 @@
 // else is worked out from this, so it's all that has to be saved, and Undo only has to forget the
 // last entry.
 import json { Json }
-import ./advice { next_call, scenes_in_hand, suggestion_is_allowed }
+import ./advice { next_call, suggestion_is_allowed }
 import ./day { Call, Day }
 import ./fortune { Fortune }
 import ./hours { is_fed_in_time }
 import ./outlook { Outlook, describes }
-import ./planner { propose }
+import ./planner { favorite_swaps_no_scene, propose }
 import ./proposal { Draft, Proposal }
 import ./script { Scene }
 
@@ -66,15 +66,13 @@ pub fn Journal.proposal(self) -> Proposal {
   // No other order, in any choice of lights and with lunch at any time, would have more scenes
   // complete or due.
   claim every draft: Draft {
-    if Proposal(result.outlook, draft) returns rival {
-      scenes_in_hand(rival) <= scenes_in_hand(result)
-    }
+    if Proposal(result.outlook, draft) returns rival { rival.scenes_kept() <= result.scenes_kept() }
   }
 
   // If any of those orders keeps the same scenes and has the favorite, so does this one.
   claim every draft: Draft {
     if Proposal(result.outlook, draft) returns rival {
-      if rival.keeps_just(result.kept_scenes()) and rival.has_favorite() { result.has_favorite() }
+      if rival.keeps_the_same_as(result) and rival.has_favorite() { result.has_favorite() }
     }
   }
 
@@ -93,6 +91,31 @@ pub proof fn favorite_leaves_the_scenes(before: Journal, entry: Entry, after: Jo
         and was.outlook.is_lost(scene) == now.outlook.is_lost(scene)
     }
   }
+
+  proof maps_go_by_entries()
+  proof replays_one_more(before, entry, after)
+  prove after.starting_draft() == before.starting_draft()
+
+  if before.proposal() returns was and after.proposal() returns now {
+    spec day = before.day()
+    spec later = after.day()
+    prove later.fortune == day.fortune
+      and later.now == day.now
+      and later.footage.takes == day.footage.takes
+    prove identical(later.fortune, day.fortune)
+    prove identical(was.outlook, Outlook.of(day)) and identical(now.outlook, Outlook.of(later))
+    prove identical(was.outlook.forecast, now.outlook.forecast)
+    prove identical(was.outlook.makeup, now.outlook.makeup)
+    prove was.outlook.is_like(now.outlook)
+    proof favorite_swaps_no_scene(was.outlook, now.outlook, before.starting_draft())
+  }
+}
+
+proof fn replays_one_more(before: Journal, entry: Entry, after: Journal) {
+  require after.fortune == before.fortune and after.has_lunch == before.has_lunch
+  require after.entries == before.entries + [entry]
+
+  claim if after.day() returns day { identical(day, before.day().after(entry.call)) }
 }
 
 // A call that the day refuses isn't recorded, so that Undo always undoes something.

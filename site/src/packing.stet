@@ -23,8 +23,8 @@ pub fn order_for_scenes(outlook: Outlook, count: Int) -> List<Slot>? {
   add_scenes(outlook, [], Scene.all, count, none)
 }
 
-// The same for just these scenes, with the favorite's scene in `light`, and the favorite in the order
-// unless it's already in the can.
+// The same for just these scenes, with the favorite's scene in `light`, and the favorite in the
+// order unless it's already in the can.
 pub fn order_for_favorite(outlook: Outlook, light: Light, scenes: [Scene]) -> List<Slot>? {
   claim if result is none {
     every rival: Proposal {
@@ -49,6 +49,14 @@ pub fn order_for_favorite(outlook: Outlook, light: Light, scenes: [Scene]) -> Li
   }
 
   proof favorite_is_planned(favorite, light, draft, jobs, outlook)
+  prove every rival: Proposal {
+    if rival.keeps_just(scenes) { scenes.count(it => rival.keeps(it)) == scenes.size }
+  }
+
+  prove every rival: Proposal {
+    if identical(rival.outlook, outlook) { rival.outlook.is_like(outlook) }
+  }
+
   add_scenes(outlook, [], scenes, scenes.size, Demand { scene, jobs })
 }
 
@@ -94,6 +102,7 @@ fn add_scenes(
       is_too_many(count - 1, scenes[1..], order + way, demand, outlook)
     }
 
+    proof workable_with_any_favorite(outlook)
     longer = order_with_room(outlook, plan.map(slot => slot.job) + needed) else continue
     if add_scenes(outlook, longer, scenes[1..], count - 1, demand) is some(found) { return found }
   }

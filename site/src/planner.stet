@@ -2,7 +2,7 @@
 // keeps the rules whatever its draft says, and packing.stet finds any scene or favorite that it
 // could have kept.
 import random
-import ./advice { scenes_in_hand }
+import ./advice { kept_scenes, scenes_in_hand }
 import ./cost { Order, cost, unfinished_scene }
 import ./outlook { Outlook }
 import ./packing { order_for_favorite, order_for_scenes }
@@ -48,29 +48,31 @@ pub fn propose(outlook: Outlook, previous: Draft) -> Proposal {
 
   // No more scenes are at risk than the day demands.
   claim every rival: Proposal {
-    if rival.outlook.is_like(outlook) { scenes_in_hand(rival) <= scenes_in_hand(result) }
+    if rival.outlook.is_like(outlook) { rival.scenes_kept() <= result.scenes_kept() }
   }
 
   // The favorite has no say in which they are.
-  claim result.keeps_just(with_most_scenes(outlook.without_favorite(), previous).kept_scenes())
+  claim result.keeps_the_same_as(with_most_scenes(outlook.without_favorite(), previous))
 
   // The favorite is only given up if no order that keeps the same scenes has room for it.
   claim every rival: Proposal {
-    if identical(rival.outlook, outlook) and rival.keeps_just(result.kept_scenes()) {
+    if identical(rival.outlook, outlook) and rival.keeps_the_same_as(result) {
       result.has_favorite() or every light: Light { not rival.has_favorite_in(light) }
     }
   }
 
   plain = with_most_scenes(outlook.without_favorite(), previous)
   proposal = with_favorite(plain, outlook, previous)
-  if not proposal.keeps_just(plain.kept_scenes()) { panic("the favorite has changed the scenes") }
+  if kept_scenes(proposal) != kept_scenes(plain) { panic("the favorite has changed the scenes") }
+  prove proposal.keeps_the_same_as(plain)
+  prove proposal.scenes_kept() == plain.scenes_kept()
   proposal
 }
 
 fn with_most_scenes(outlook: Outlook, previous: Draft) -> Proposal {
   claim identical(result.outlook, outlook)
   claim every rival: Proposal {
-    if rival.outlook.is_like(outlook) { scenes_in_hand(rival) <= scenes_in_hand(result) }
+    if rival.outlook.is_like(outlook) { rival.scenes_kept() <= result.scenes_kept() }
   }
 
   var search = Search(outlook, [])
@@ -92,7 +94,7 @@ fn with_most_scenes(outlook: Outlook, previous: Draft) -> Proposal {
 fn with_favorite(plain: Proposal, outlook: Outlook, previous: Draft) -> Proposal {
   claim identical(result.outlook, outlook)
   claim result.has_favorite() or every rival: Proposal {
-    if identical(rival.outlook, outlook) and rival.keeps_just(plain.kept_scenes()) {
+    if identical(rival.outlook, outlook) and rival.keeps_the_same_as(plain) {
       every light: Light { not rival.has_favorite_in(light) }
     }
   }
@@ -102,11 +104,11 @@ fn with_favorite(plain: Proposal, outlook: Outlook, previous: Draft) -> Proposal
   wants_the_same = plain.draft.jobs(outlook) == plain.draft.jobs(plain.outlook)
   if unchanged.has_favorite() and wants_the_same { return unchanged }
 
-  scenes = plain.kept_scenes()
+  scenes = kept_scenes(plain)
   draft = draft_with_favorite(outlook, scenes) else return unchanged
   var search = Search(outlook, scenes)
   revised = search.revise(previous)
-  if revised.has_favorite() and revised.keeps_just(scenes) { return revised }
+  if revised.has_favorite() and kept_scenes(revised) == scenes { return revised }
   favored = search.polish(draft)
   if not favored.has_favorite() { panic("the new order doesn't save the favorite") }
   favored
@@ -117,7 +119,7 @@ pub proof fn favorite_swaps_no_scene(one: Outlook, other: Outlook, previous: Dra
   require one.is_like(other)
 
   claim if propose(one, previous) returns a and propose(other, previous) returns b {
-    every scene: Scene { a.keeps(scene) == b.keeps(scene) }
+    a.keeps_the_same_as(b)
   }
 }
 
@@ -139,10 +141,21 @@ pub proof fn favorite_is_never_crowded_out(outlook: Outlook, previous: Draft, ri
       prove rival.has_favorite_in(slot.job.light)
       prove every job in rival.drops { job.shot.need == :optional }
       prove every scene: Scene { rival.keeps(scene) or not proposal.keeps(scene) }
-      prove rival.keeps_just(proposal.kept_scenes())
+      prove rival.scenes_kept() <= proposal.scenes_kept()
+      proof keeps_no_others(rival, proposal)
       prove proposal.has_favorite()
     }
   }
+}
+
+// A rival that keeps all of the proposal's scenes, and no more in number, keeps just those.
+proof fn keeps_no_others(rival: Proposal, proposal: Proposal) {
+  require every scene: Scene { rival.keeps(scene) or not proposal.keeps(scene) }
+  require rival.scenes_kept() <= proposal.scenes_kept()
+
+  claim rival.keeps_the_same_as(proposal)
+
+  prove Scene.all.count(scene => rival.keeps(scene) and not proposal.keeps(scene)) == 0
 }
 
 // Scenes come first, and then the favorite.
@@ -278,11 +291,8 @@ fn Search.polish(edit self, draft: Draft) -> Proposal {
   priorities = priorities_of(order_of(rough.draft, @outlook), @outlook)
   order = @with_optional_shots(@improve(priorities, tries: rough_search))
   polished = proposal_for(order, @outlook)
-  if merit(polished) >= merit(rough) and @settled.all(scene => polished.keeps(scene)) {
-    polished
-  } else {
-    rough
-  }
+  has_settled = @settled.all(scene => kept_scenes(polished).has(scene))
+  if has_settled and merit(polished) >= merit(rough) { polished } else { rough }
 }
 
 // Puts each optional shot that's missing wherever it costs least.

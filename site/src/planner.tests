@@ -246,7 +246,7 @@ test "however late the day starts, it has the favorite just when some order has 
       }
 
       proposal = propose(outlook, Draft {})
-      due = proposal.kept_scenes()
+      due = kept_scenes(proposal)
       has_room = has_room_for_favorite(due, outlook)
       expect shows_favorite(proposal) == has_room and not has_room_for(due.size + 1, outlook)
       expect (draft_with_favorite(outlook, due) is not none) == has_room
@@ -285,11 +285,11 @@ test "whatever is in the can, the favorite costs no scene and is kept if there's
     outlook = favoring(favorites[dice.below(favorites.size)], plain)
     before = propose(plain, Draft {})
     proposal = propose(outlook, before.draft)
-    due = proposal.kept_scenes()
-    expect due.size == scenes_in_hand(before) and due == propose(plain, before.draft).kept_scenes()
+    due = kept_scenes(proposal)
+    expect due.size == scenes_in_hand(before) and due == kept_scenes(propose(plain, before.draft))
     expect shows_favorite(proposal) == has_room_for_favorite(due, outlook)
     if draft_with_favorite(outlook, due) is some(draft) {
-      expect Proposal(outlook, draft).kept_scenes() == due
+      expect kept_scenes(Proposal(outlook, draft)) == due
         and Proposal(outlook, draft).has_favorite()
     }
 
@@ -324,7 +324,7 @@ test "if its scene is complete in both lights, the favorite is planned when eith
     }
 
     proposal = propose(outlook, Draft {})
-    expect shows_favorite(proposal) == has_room_for_favorite(proposal.kept_scenes(), outlook)
+    expect shows_favorite(proposal) == has_room_for_favorite(kept_scenes(proposal), outlook)
 
     // The tiles go on showing the cut, and none of its essential shots is wanted again.
     cut = outlook.footage.cut(favorite.scene)
@@ -347,7 +347,7 @@ test "if its scene is complete in both lights, the favorite is planned when eith
       in_same_light += 1
     } else {
       in_other_light += 1
-      expect order_for_favorite(outlook, cut[0].light, proposal.kept_scenes()) is none
+      expect order_for_favorite(outlook, cut[0].light, kept_scenes(proposal)) is none
       expect propose(outlook, proposal.draft).slot_for(favorite)?.job.light == light
     }
   }

@@ -165,6 +165,12 @@ pub proof fn favorite_has_every_complete_light(outlook: Outlook, favorite: Shot,
   require favorite.scene.lights.has(light) and is_covered(outlook.footage, favorite.scene, light)
 
   claim Draft { favorite_light: light }.light_for(favorite.scene, outlook) == light
+
+  footage = outlook.footage
+  prove footage.complete_lights(favorite.scene).has(light)
+  if footage.matching_light(favorite.scene) is some(cut) {
+    prove footage.lacks_favorite(favorite.scene, cut)
+  }
 }
 
 // A shot is wanted if its scene isn't lost, lacks it in the scene's light, and could still get it.
@@ -221,23 +227,19 @@ pub fn Draft.essential_jobs(self, scene: Scene, outlook: Outlook) -> List<Job> {
 }
 
 // Whether the scene is complete, or will be if the plan holds.
-pub fn Proposal.keeps(self, scene: Scene) -> Bool {
+pub spec fn Proposal.keeps(self, scene: Scene) -> Bool {
   not @outlook.is_lost(scene)
     and not @drops.any(job => job.shot.scene == scene and job.shot.is_essential())
 }
 
 pub spec fn Proposal.scenes_kept(self) -> Int { Scene.all.count(scene => @keeps(scene)) }
 
-pub fn Proposal.kept_scenes(self) -> List<Scene> {
-  claim @keeps_just(result)
-
-  Scene.all.filter(scene => @keeps(scene))
+pub spec fn Proposal.keeps_just(self, scenes: [Scene]) -> Bool {
+  every scene: Scene { @keeps(scene) == scenes.has(scene) }
 }
 
-pub fn Proposal.keeps_just(self, scenes: [Scene]) -> Bool {
-  claim result == every scene: Scene { @keeps(scene) == scenes.has(scene) }
-
-  Scene.all.all(scene => @keeps(scene) == scenes.has(scene))
+pub spec fn Proposal.keeps_the_same_as(self, other: Proposal) -> Bool {
+  every scene: Scene { @keeps(scene) == other.keeps(scene) }
 }
 
 // Whether there's a favorite, and it's planned or in the can, in its scene's planned light.

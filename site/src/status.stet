@@ -20,7 +20,8 @@ pub fn status(shot: Shot, proposal: Proposal) -> Status {
   // A shot is shown as in the can just when it has a good take in its scene's light. Once the scene
   // is complete that's the light of its cut, whatever is planned for the favorite.
   spec footage = proposal.outlook.footage
-  spec scene_light = footage.matching_light(shot.scene) else proposal.draft.light_for(shot.scene, proposal.outlook)
+  spec scene_light =
+    footage.matching_light(shot.scene) else proposal.draft.light_for(shot.scene, proposal.outlook)
   claim (result is :in_the_can(_)) == (scene_light is some(it) and footage.has(shot, it))
   claim if result is :in_the_can(clip) {
     clip.shot == shot and scene_light == clip.light and is_best(footage, clip)
@@ -36,7 +37,8 @@ pub fn status(shot: Shot, proposal: Proposal) -> Status {
   // She can roll in any light, but a take in one that the script allows comes first.
   lights = shot.scene.lights + Light.all
   any_clip = lights.filter_map(light => outlook.footage.best(shot, light)).first()
-  light = outlook.footage.matching_light(shot.scene) else proposal.draft.light_for(shot.scene, outlook)
+  light =
+    outlook.footage.matching_light(shot.scene) else proposal.draft.light_for(shot.scene, outlook)
   if any_clip is some(clip) {
     wanted = light else return :orphaned(clip)
     return :in_the_can(outlook.footage.best(shot, wanted) else return :mismatched(clip, wanted))

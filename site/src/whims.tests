@@ -1,6 +1,8 @@
 // Whole days on which she often ignores the suggestion, and makes any call that the page offers.
 import random
-import ./advice { Interval, intervals_before, next_call, places_gained, scenes_in_hand, standing }
+import ./advice {
+  Interval, intervals_before, kept_scenes, next_call, places_gained, scenes_in_hand, standing,
+}
 import ./choices { choice, intents }
 import ./day { Call, Day }
 import ./fortune { Fortune, Weather }
@@ -226,7 +228,7 @@ fn shots_before_lunch(proposal: Proposal) -> List<Shot>? {
 fn check_drops_are_needed(proposal: Proposal) {
   expect not has_room_for(scenes_in_hand(proposal) + 1, proposal.outlook)
   expect shows_favorite(proposal)
-    or not has_room_for_favorite(proposal.kept_scenes(), proposal.outlook)
+    or not has_room_for_favorite(kept_scenes(proposal), proposal.outlook)
   if proposal.drops.any(job => job.shot.is_essential()) { return }
 
   planned = proposal.slots.map(slot => slot.job.shot)

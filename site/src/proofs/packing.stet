@@ -16,6 +16,13 @@ spec fn is_too_many(
   }
 }
 
+// The favorite makes no difference to the times that a plan could have.
+proof fn workable_with_any_favorite(outlook: Outlook) {
+  claim every rival: Proposal {
+    if rival.outlook.is_like(outlook) { is_workable(rival.slots, outlook) }
+  }
+}
+
 spec fn meets(rival: Proposal, demand: Demand?) -> Bool {
   it = demand else return true
   not rival.keeps(it.scene) or plans_all(rival.slots, it.jobs)
