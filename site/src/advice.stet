@@ -138,6 +138,8 @@ pub fn standing(scene: Scene, proposal: Proposal) -> Standing {
   // The claims say nothing of a call that panics, so this shows that the next line doesn't.
   prove scene.lights.has(planned_light) and not is_covered(footage, scene, planned_light)
   prove any shot in scene.essentials() { not footage.has(shot, planned_light) }
+
+  // The shot that it lacks is planned, so there's a last one.
   prove any slot in proposal.slots { scene.essentials().has(slot.job.shot) }
   last = proposal.slots.last_where(slot => scene.essentials().has(slot.job.shot))
     else panic("an unfinished scene has no essential shot in the proposal")

@@ -109,6 +109,17 @@ pub fn Footage.lacks_favorite(self, scene: Scene, light: Light) -> Bool {
 }
 
 fn Footage.clips(self, scene: Scene, light: Light) -> List<Clip> {
+  claim every clip in result {
+    clip.shot.scene == scene and clip.light == light and is_best(self, clip)
+  }
+
+  claim every shot: Shot {
+    if shot.scene == scene and @has(shot, light) {
+      any clip in result { clip.shot == shot }
+    }
+  }
+
+  claim every i in 1..result.size { Int(result[i - 1].shot) < Int(result[i].shot) }
   claim result.sum(clip => clip.stars) == stars_in(self, scene, light)
 
   prove every shot: Shot {

@@ -140,8 +140,6 @@ pub proof fn favorite_is_never_crowded_out(outlook: Outlook, previous: Draft, ri
     if rival.slots.first_where(slot => slot.job.shot == favorite) is some(slot) {
       prove rival.has_favorite_in(slot.job.light)
       prove every job in rival.drops { job.shot.need == :optional }
-      prove every scene: Scene { rival.keeps(scene) or not proposal.keeps(scene) }
-      prove rival.scenes_kept() <= proposal.scenes_kept()
       proof keeps_no_others(rival, proposal)
       prove proposal.has_favorite()
     }

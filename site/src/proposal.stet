@@ -168,9 +168,6 @@ pub proof fn favorite_has_every_complete_light(outlook: Outlook, favorite: Shot,
 
   footage = outlook.footage
   prove footage.complete_lights(favorite.scene).has(light)
-  if footage.matching_light(favorite.scene) is some(cut) {
-    prove footage.lacks_favorite(favorite.scene, cut)
-  }
 }
 
 // A shot is wanted if its scene isn't lost, lacks it in the scene's light, and could still get it.

@@ -28,14 +28,8 @@ proof fn scene_keeps_its_stars(before: Footage, latest: Take, after: Footage, sc
 
   claim before.cut(scene).sum(clip => clip.stars) <= after.cut(scene).sum(clip => clip.stars)
 
-  prove every it in before.takes { after.takes.has(it) }
-
   if before.matching_light(scene) is some(was) {
     prove is_covered(after, scene, was)
-    prove every shot: Shot {
-      best_stars(before, shot, was) <= best_stars(after, shot, was)
-    }
-
     prove stars_in(before, scene, was) <= stars_in(after, scene, was)
     if after.matching_light(scene) is some(now) {
       prove after.lacks_favorite(scene, now) or not after.lacks_favorite(scene, was)
