@@ -107,7 +107,7 @@ fn with_favorite(plain: Proposal, outlook: Outlook, previous: Draft) -> Proposal
   scenes = kept_scenes(plain)
   draft = draft_with_favorite(outlook, scenes) else return unchanged
   var search = Search(outlook, scenes)
-  revised = search.revise(previous)
+  revised = search.revise(Draft { ..previous, favorite_light: draft.favorite_light })
   if revised.has_favorite() and kept_scenes(revised) == scenes { return revised }
   favored = search.polish(draft)
   if not favored.has_favorite() { panic("the new order doesn't save the favorite") }

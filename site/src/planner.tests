@@ -341,6 +341,13 @@ test "if its scene is complete in both lights, the favorite is planned when eith
     // The scene's other shots only leave the light of its cut to go with the favorite.
     light = proposal.slot_for(favorite)?.job.light else cut[0].light
     expect jobs.all(job => job.light == light)
+
+    // That doesn't depend on the light that the previous order had for this favorite, or another.
+    for favorite_light in favorite.scene.lights {
+      again = propose(outlook, Draft { ..proposal.draft, favorite_light })
+      expect again.draft.light_for(favorite.scene, outlook) == light
+    }
+
     if not shows_favorite(proposal) {
       crowded_out += 1
     } else if light == cut[0].light {
