@@ -78,7 +78,7 @@ The ticket left these open:
   the cut's own has no room.
 - Where several choices keep as many scenes, the favorite's scene may still be the one at risk.
 - A what-if card says so if the detour would cost the favorite.
-- Clearing it straight after choosing it brings back the proposal that you had.
+- Choosing one and clearing it straight away leaves the proposal as it would be with none.
 
 ## Dropping a shot
 
@@ -104,6 +104,11 @@ whose cut has more stars in all. A tie goes to the one with more shots, and then
 - **What matches?** Sun, cloud, golden light and lamplight each match only themselves. A daytime
   scene may be all in sun or all in cloud, scene 6 needs golden light, and a take during which the
   light changes is no good.
+
+## A limit of the suggestions
+
+They may still try for a scene that's at risk, even ahead of one that's due. That came up on 14 of
+the owner's 240 days. Giving the scene up at once did better on one of those, and worse on one.
 
 ## The rules, and what's proved
 
@@ -208,9 +213,9 @@ risk, or leave the favorite no room.
   135, and today it does on one of the 405. With a true forecast, and shots that keep to their slots,
   the planner loses no scene on the 15 days that are tried, with lunch or without.
 - **That a planned favorite really gets shot.** On the ticket's 45 days with lunch, following the
-  suggestions gets 4A into the cut once. As the favorite it gets there on 28 (24 to 32 with other
+  suggestions gets 4A into the cut once. As the favorite it gets there on 26 (26 to 30 with other
   dice, and the floor is 22). It uses up time that would have been spare when takes go wrong, so
-  those days lose 25 scenes and not 19 (21 to 30, and at most 32).
+  those days lose 24 scenes and not 19 (18 to 27, and at most 32).
 - That a complete scene's planned light only leaves that of its cut when the favorite is planned
   there, and has no room in the cut's.
 - That a day with no favorite plays as it did before there were any. Six whole days are compared
