@@ -1,5 +1,5 @@
 import test_tabs { css, open_tab, wait }
-import ./driver { detail, keep_only, open_after, shown }
+import ./driver { detail, keep_only, open_after, shoot, shown, start_day, wait_until }
 import ./hours { at }
 
 with test_tabs
@@ -12,6 +12,32 @@ test "a spoiled take is followed by another" {
   tab.click("Another take")
   expect shown(tab, ".headline") == ["4C, take 2: ★★★ in sun."]
   expect shown(tab, ".clock") == ["10:12"]
+}
+
+test "a cloud spoils a take, and the news follows the sky until the golden hour" {
+  set_time_limit(10m)
+  tab = start_day(:changeable, 2, false)
+  shoot(tab, "1A", from: at(10, 39))
+  expect shown(tab, ".clock, .headline")
+    == ["10:47", "1A, take 1: no good, the light changed mid-take. It ran 4 min over."]
+  expect shown(tab, ".bulletin").has("Cloud has come over")
+  wait_until(tab, at(11, 27))
+  expect shown(tab, ".bulletin").has("The sun is out")
+  wait_until(tab, at(17, 22))
+  expect shown(tab, ".bulletin").has("The golden hour has begun")
+}
+
+test "a take may run until its actor's finishing time, and is cut short if it needs longer" {
+  set_time_limit(10m)
+  (number, headline) = each(
+    (1, "1C, take 1: no good, it was cut short at finishing time. It ran 1 min over."),
+    (2, "1C, take 1: ★★☆ in sun. It ran 1 min over."),
+  )
+
+  tab = start_day(:changeable, number, false)
+  shoot(tab, "1C", from: at(14, 24))
+  expect shown(tab, ".clock, .headline") == ["14:30", headline]
+  expect shown(tab, ".bulletin").has("Pip has left")
 }
 
 test "she can't roll on an actor who is in makeup, and is told to hold" {

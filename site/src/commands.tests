@@ -1,4 +1,4 @@
-import test_tabs
+import test_tabs { open_tab, wait }
 import ./driver { keep_only, open_after, shown }
 import ./hours { at }
 
@@ -18,6 +18,19 @@ test "the day can be run from the keyboard" {
     tab.press(key)
     expect shown(tab, ".headline") == [headline]
   }
+}
+
+test "I goes indoors, and P lets the day run until it's pressed again" {
+  set_time_limit(120s)
+  tab = open_tab("/")
+  tab.press("i")
+  expect shown(tab, ".headline") == ["Lit and ready for 7A, after 18 min."]
+  tab.press("p")
+  expect shown(tab, ".clock, .headline, .run strong")
+    == ["10:25", "7A, take 1: ★☆☆ in lamplight.", "Take over"]
+  tab.press("p")
+  wait(5s)
+  expect shown(tab, ".clock, .run strong") == ["10:25", "Let it run"]
 }
 
 test "keys make no calls while the help is open" {

@@ -76,3 +76,11 @@ pub fn first_scene(tab: BrowserTab) -> List<Text> {
 
 // The small print on one of the calls.
 pub fn detail(tab: BrowserTab, title: Str) -> Text? { tab.attribute(title, "aria-description") }
+
+// The small print on one of the buttons of a shot's card, which is then closed.
+pub fn detail_on_card(tab: BrowserTab, slate: Str, button: Str) -> Text? {
+  open(tab, slate)
+  text = tab.attribute(css("dialog [aria-label='{button}']"), "aria-description")
+  tab.click("Close")
+  text
+}

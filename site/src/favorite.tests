@@ -73,6 +73,30 @@ test "the favorite is planned even when hardly any order has room for it" {
   expect order(tab).has("4A") and due(tab) == 7
 }
 
+test "a little later no order has room, so the favorite keeps its heart and gives way" {
+  set_time_limit(10m)
+  tab = start_day(:fair, 1, true)
+  wait_until(tab, at(11, 55))
+  decide(tab, "4A", "Make it the favorite")
+  expect due(tab) == 7 and drops(tab).has("4A") and hearts(tab) == ([], ["4A"])
+}
+
+// Each strip's time, shot and light, with lunch among them, and then the shots that would be
+// dropped.
+fn board(tab: BrowserTab) -> List<Text> {
+  shown(tab, ".strip .start, .strip .slate, .strip small, .drops .slate")
+}
+
+test "choosing a favorite and clearing it straight away leaves the board as it was" {
+  set_time_limit(5m)
+  tab = start_day(:fair, 1, true)
+  first = board(tab)
+  decide(tab, "4A", "Make it the favorite")
+  expect order(tab).has("4A") and board(tab) != first
+  decide(tab, "4A", "Clear the favorite")
+  expect board(tab) == first
+}
+
 test "the favorite leaves the order while it's dropped or its scene is lost, and keeps its heart" {
   set_time_limit(5m)
   tab = start_day(:fair, 1, true)

@@ -1,5 +1,5 @@
 import test_tabs { BrowserTab, css, open_tab }
-import ./driver { detail, keep_only, open, open_after, shown, start_day }
+import ./driver { detail, detail_on_card, keep_only, open, open_after, shown, start_day }
 import ./hours { at }
 
 with test_tabs
@@ -35,6 +35,19 @@ test "the card says what a detour would cost, and it does cost that" {
   expect tab.count(css(".on-course")) == 1
 }
 
+test "the card says if a shot would be put off though it was set up, and then it is" {
+  set_time_limit(120s)
+  tab = open_tab("/")
+  open(tab, "6A")
+  expect shown(tab, ".what-if")[0]
+    == "If you set it up now, the proposal would still put it off until 17:36."
+      + " Scenes complete or due: 7 → 7. Shots planned: 25 → 23."
+  tab.click("Shoot this next")
+  slates = shown(tab, ".strip .slate")
+  place = slates.find("6A") else panic("6A isn't in the order")
+  expect slates.size == 23 and shown(tab, ".strip:has(.slate) .start")[place] == "17:36"
+}
+
 test "a dropped shot can be put back, and its scene comes back with it" {
   tab = open_tab("/")
   open(tab, "2B")
@@ -42,15 +55,14 @@ test "a dropped shot can be put back, and its scene comes back with it" {
   expect shown(tab, ".lost .verdict") == ["Lost without 2B"]
   open(tab, "2B")
   expect tab.is_disabled("Shoot this next")
+  expect detail(tab, "Shoot this next") == "The shot was dropped"
+  expect detail(tab, "Put it back") == "Stop leaving 2B out"
   tab.click("Put it back")
-  expect tab.count(css(".on-course")) == 7
+  expect shown(tab, ".headline") == ["Put 2B back."] and tab.count(css(".on-course")) == 7
 }
 
 fn drop_warning(tab: BrowserTab, slate: Str) -> Text? {
-  open(tab, slate)
-  warning = tab.attribute(css("dialog [aria-label='Drop the shot']"), "aria-description")
-  tab.click("Close")
-  warning
+  detail_on_card(tab, slate, "Drop the shot")
 }
 
 test "dropping a reshoot that its scene needs warns that it costs a scene" {

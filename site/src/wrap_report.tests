@@ -1,5 +1,5 @@
 import test_tabs { css, open_tab }
-import ./driver { keep_only, open_after, shown }
+import ./driver { detail_on_card, keep_only, open_after, shown, start_late, wait_until }
 import ./hours { at }
 
 with test_tabs
@@ -49,10 +49,25 @@ test "a day with no takes has a report too" {
   expect tab.is_visible("The camera never rolled.")
 }
 
+// README.md gives this day as its example.
 test "the first day can be made just by following the proposals" {
   set_time_limit(120s)
   tab = open_tab("/")
+  expect shown(tab, ".suggested strong") == ["Set up 1D, Nora at the gate"]
   while tab.count(css(".suggested")) == 1 { tab.click(css(".suggested")) }
+  expect shown(tab, ".clock, .scores dd") == ["19:05", "7 of 7", "26 of 30", "52 of 90"]
   expect shown(tab, ".outcome") == ["You made the day. Every scene cuts together."]
   expect tab.count(css(".scene.complete")) == 7
+}
+
+test "a day that's waited away runs out of daylight and then of time, and has nothing to cut" {
+  set_time_limit(10m)
+  tab = start_late(:changeable, 2, at(18, 25))
+  expect detail_on_card(tab, "1A", "Shoot this next") == "Not enough daylight"
+  wait_until(tab, at(19, 10))
+  expect detail_on_card(tab, "7B", "Shoot this next") == "Not enough of the day left"
+  expect shown(tab, ".suggested strong") == ["That's a wrap"]
+  tab.click(css(".suggested"))
+  expect shown(tab, ".outcome") == ["The editor has nothing to cut. There's always tomorrow."]
+  expect shown(tab, ".spent-on-waiting dd") == ["9 h 10 min"]
 }
