@@ -1,3 +1,4 @@
+import random
 import ./advice { scenes_in_hand }
 import ./day { Day }
 import ./fortune { Fortune, Weather }
@@ -8,7 +9,7 @@ import ./helpers {
 import ./hours { at }
 import ./script { OptionalShot, Shot }
 import ./sky { Light }
-import ./timetable { timetable }
+import ./timetable { Job, timetable }
 
 fn Proposal.drops_an_essential(self) -> Bool { @drops.any(job => job.shot.is_essential()) }
 
