@@ -1,4 +1,4 @@
-// How the planner weighs one order against another. A minute of the crew's time costs 1.
+// How the search weighs one order against another. A minute of the crew's time costs 1.
 import ./hours { Span }
 import ./outlook { Outlook }
 import ./script { Scene }
@@ -26,6 +26,9 @@ const minute_of_margin = 6
 const squeezed_essential = 80
 const squeezed_optional = 8
 
+// What a search is for. The scenes are settled first, and only then is the favorite fitted in.
+pub type Goal = most_scenes | favorite_among(settled: List<Scene>)
+
 // The jobs in turn, and how many of them come before any lunch, as a timetable takes them.
 pub data Order { jobs: List<Job>, lunch_place: Int? = none }
 
@@ -33,13 +36,12 @@ pub fn Order.slots(self, outlook: Outlook) -> List<Slot> {
   timetable(outlook, @jobs, lunch_place: @lunch_place)
 }
 
-// A scene that's `settled` counts twice, so that it never pays to swap it for another.
-pub fn cost(outlook: Outlook, order: Order, settled: [Scene]) -> Int {
+pub fn cost(outlook: Outlook, order: Order, goal: Goal) -> Int {
   slots = order.slots(outlook)
   minutes = (slots.last()?.span.to else outlook.now) - outlook.now
   minutes
     + slots.sum(slot => slot_cost(slot, outlook.forecast))
-    + dropping_cost(order.jobs, slots, settled)
+    + dropping_cost(order.jobs, slots, goal)
     + leaving_cost(outlook, order.jobs, slots)
     + favorite_cost(outlook, order.jobs, slots)
 }
@@ -61,7 +63,7 @@ fn margin(slot: Slot, sky: Sky) -> Int {
 }
 
 // The slots are in the jobs' order, so one pass finds the jobs that were left out.
-fn dropping_cost(jobs: [Job], slots: [Slot], settled: [Scene]) -> Int {
+fn dropping_cost(jobs: [Job], slots: [Slot], goal: Goal) -> Int {
   var total = 0, next = 0, unfinished = List<Scene>()
   for job in jobs {
     if slots.get(next)?.job.shot == job.shot {
@@ -74,7 +76,9 @@ fn dropping_cost(jobs: [Job], slots: [Slot], settled: [Scene]) -> Int {
     }
   }
 
-  total + (unfinished.size + unfinished.count(scene => settled.has(scene))) * unfinished_scene
+  // A settled scene counts twice, so that it never pays to swap it for another.
+  swapped = unfinished.count(scene => goal is :favorite_among(settled) and settled.has(scene))
+  total + (unfinished.size + swapped) * unfinished_scene
 }
 
 // A take of the favorite only counts in the light that the order has for the rest of its scene. A

@@ -6,7 +6,7 @@ import ./outlook { Outlook }
 import ./packing { order_for_favorite, order_for_scenes }
 import ./proposal { Draft, Proposal }
 import ./script { Scene }
-import ./search { Search, draft_for }
+import ./search { Search, draft_for, fits_favorite_among }
 import ./sky { Light }
 import ./status { status }
 
@@ -45,7 +45,7 @@ fn with_most_scenes(outlook: Outlook, previous: Draft) -> Proposal {
     if rival.outlook.is_like(outlook) { rival.scenes_kept() <= result.scenes_kept() }
   }
 
-  var search = Search(outlook, [])
+  var search = Search(outlook, :most_scenes)
   var proposal = search.revise(previous)
 
   // The random search can miss a narrow way through, and only knows what `cost` tells it. So every
@@ -74,11 +74,11 @@ fn with_favorite(plain: Proposal, outlook: Outlook, previous: Draft) -> Proposal
   wants_the_same = plain.draft.jobs(outlook) == plain.draft.jobs(plain.outlook)
   if unchanged.has_favorite() and wants_the_same { return unchanged }
 
-  scenes = kept_scenes(plain)
-  draft = draft_with_favorite(outlook, scenes) else return unchanged
-  var search = Search(outlook, scenes)
+  settled = kept_scenes(plain)
+  draft = draft_with_favorite(outlook, settled) else return unchanged
+  var search = Search(outlook, :favorite_among(settled))
   revised = search.revise(Draft { ..previous, favorite_light: draft.favorite_light })
-  if revised.has_favorite() and kept_scenes(revised) == scenes { return revised }
+  if fits_favorite_among(settled, revised) { return revised }
   favored = search.polish(draft)
   if not favored.has_favorite() { panic("the new order doesn't save the favorite") }
   favored

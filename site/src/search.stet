@@ -2,7 +2,7 @@
 // rules whatever its draft says, and the planner finds any scene or favorite that it misses.
 import random
 import ./advice { kept_scenes, scenes_in_hand }
-import ./cost { Order, cost, unfinished_scene }
+import ./cost { Goal, Order, cost, unfinished_scene }
 import ./outlook { Outlook }
 import ./proposal { Draft, Proposal }
 import ./script { Scene }
@@ -20,18 +20,17 @@ const first_tolerance = 150
 
 pub type Search {
   outlook: read Outlook,
-  // If it has been settled which scenes are to be kept, no other scene may take their place.
-  settled: [Scene],
+  goal: Goal,
   dice: random.Rng,
   // The jobs that there would be if every scene with a choice were played in sun, or in cloud.
   sunny: List<Job>,
   cloudy: List<Job>,
 }
 
-pub fn Search.new(outlook: Outlook, settled: [Scene]) -> Search {
+pub fn Search.new(outlook: Outlook, goal: Goal) -> Search {
   Search {
     outlook,
-    settled,
+    goal,
     dice: random.new(outlook.now),
     sunny: Draft {}.jobs(outlook),
     cloudy: Draft { in_cloud: Scene.all }.jobs(outlook),
@@ -51,18 +50,24 @@ pub fn Search.revise(edit self, previous: Draft) -> Proposal {
   proposal_for(if is_worthwhile { best } else { standing }, @outlook)
 }
 
-// Makes a good order of one that only has room, unless that would give up a scene or the favorite.
+// Makes a good order of one that only has room, unless that would fall short of the goal.
 pub fn Search.polish(edit self, draft: Draft) -> Proposal {
   rough = Proposal(@outlook, draft)
   priorities = priorities_of(order_of(rough.draft, @outlook), @outlook)
   order = @with_optional_shots(@improve(priorities, tries: rough_search))
   polished = proposal_for(order, @outlook)
-  has_settled = @settled.all(scene => kept_scenes(polished).has(scene))
-  if has_settled and merit(polished) >= merit(rough) { polished } else { rough }
+  meets_goal = match @goal {
+    :most_scenes => scenes_in_hand(polished) >= scenes_in_hand(rough)
+    :favorite_among(settled) => fits_favorite_among(settled, polished)
+  }
+
+  if meets_goal { polished } else { rough }
 }
 
-// Scenes come first, and then the favorite.
-fn merit(proposal: Proposal) -> (Int, Bool) { (scenes_in_hand(proposal), proposal.has_favorite()) }
+// Whether the proposal keeps just the settled scenes, and the favorite as well.
+pub fn fits_favorite_among(settled: [Scene], proposal: Proposal) -> Bool {
+  proposal.has_favorite() and kept_scenes(proposal) == settled
+}
 
 // Whether she has set up a shot that wasn't next, so that the old order is a poor place to start.
 fn is_out_of_turn(outlook: Outlook, jobs: [Job]) -> Bool {
@@ -129,7 +134,7 @@ fn with_job(order: Order, job: Job, place: Int) -> Order {
   }
 }
 
-fn Search.cost(self, order: Order) -> Int { cost(@outlook, order, @settled) }
+fn Search.cost(self, order: Order) -> Int { cost(@outlook, order, @goal) }
 
 fn Search.cheapest(self, orders: [Order]) -> Order {
   orders.min_by(order => @cost(order)) else panic("there are no orders to choose from")
