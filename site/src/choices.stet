@@ -1,5 +1,5 @@
 // The calls that are always on the panel, and what each of them would do just now.
-import ./advice { scenes_in_hand, shot_through_the_door, shot_to_move_on_to }
+import ./advice { shot_through_the_door, shot_to_move_on_to }
 import ./day { Call, Day }
 import ./hours { clock, lunch_minutes }
 import ./outlook { Outlook }
@@ -7,6 +7,7 @@ import ./packing { scenes_lost_to_lunch }
 import ./planner { propose }
 import ./proposal { Draft, Proposal }
 import ./script { OptionalShot, Shot, changeover }
+import ./standing { scenes_in_hand }
 import ./words
 
 const short_wait = 5

@@ -1,9 +1,9 @@
 import random
-import ./advice { standing }
 import ./fortune { Fortune, Weather }
 import ./helpers { before_lunch, favoring, good, has_room_for, only, outlook_at }
 import ./hours { at }
 import ./script { Scene }
+import ./standing { standing }
 
 test "lunch can cost several scenes" {
   // 1C and 2D are left, and both need Pip, who leaves at 14:30.

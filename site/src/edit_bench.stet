@@ -1,11 +1,11 @@
 // The editor's bench: which scenes could be cut together, and the shots that each one has so far.
-import ./advice { Standing, standing }
 import ./frame { Still }
 import ./heart { Heart }
 import ./hours { clock }
 import ./script { Scene, Shot }
 import ./session
 import ./shot_card { open_card }
+import ./standing { Standing, standing }
 import ./status { Status, status }
 import ./words
 

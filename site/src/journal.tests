@@ -1,10 +1,10 @@
 import codec
 import random
 import sha256
-import ./advice { next_call, standing }
 import ./fortune { Weather }
 import ./hours { at }
 import ./script { OptionalShot, Shot }
+import ./standing { standing }
 
 // Makes the suggested call until the wrap. No suggestion may be refused.
 fn play(

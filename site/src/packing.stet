@@ -1,10 +1,10 @@
 // Finds an order that has room for a number of scenes, or for the favorite as well, if there's any.
 // It doesn't look for a good one.
-import ./advice { scenes_in_hand }
 import ./outlook { Outlook }
 import ./proposal { Draft, Proposal }
 import ./script { Actor, Scene, Setup, Shot }
 import ./sky { Light }
+import ./standing { scenes_in_hand }
 import ./timetable {
   Crew, Job, Slot, crew_after, is_full_length, is_workable, slot_before_lunch, slot_with_lunch_done,
 }

@@ -1,13 +1,13 @@
 // Makes the proposal: first it keeps as many scenes as it can, and then it fits the favorite in
 // among them. At each stage search.stet looks for a good order, and packing.stet makes sure that
 // nothing is given up which some order has room for.
-import ./advice { kept_scenes, scenes_in_hand }
 import ./outlook { Outlook }
 import ./packing { order_for_favorite, order_for_scenes }
 import ./proposal { Draft, Proposal }
 import ./script { Scene }
 import ./search { Search, draft_for, fits_favorite_among }
 import ./sky { Light }
+import ./standing { kept_scenes, scenes_in_hand }
 import ./status { status }
 
 part proofs/planner

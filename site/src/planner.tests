@@ -1,5 +1,4 @@
 import random
-import ./advice { scenes_in_hand }
 import ./day { Day }
 import ./fortune { Fortune, Weather }
 import ./helpers {

@@ -1,11 +1,11 @@
 // A random search for a good order. It needs no proof: it only writes a Draft, a Proposal keeps the
 // rules whatever its draft says, and the planner finds any scene or favorite that it misses.
 import random
-import ./advice { kept_scenes, scenes_in_hand }
 import ./cost { Goal, Order, cost, unfinished_scene }
 import ./outlook { Outlook }
 import ./proposal { Draft, Proposal }
 import ./script { Scene }
+import ./standing { kept_scenes, scenes_in_hand }
 import ./timetable { Job, Slot }
 
 // A crew hates a new order, so the old one stands unless another saves at least this much.

@@ -1,12 +1,13 @@
 // The proposed order, as a board of paper strips that are colored by their light.
 import icons { Icon }
-import ./advice { Hold, Interval, hold_before, intervals_before, places_gained }
+import ./advice { Hold, hold_before }
 import ./heart { Heart }
 import ./hours { Span, clock, duration }
 import ./script { Scene, Shot }
 import ./session
 import ./shot_card { open_card }
 import ./status { status }
+import ./strips { Interval, intervals_before, places_gained }
 import ./timetable { Slot }
 import ./words
 

@@ -1,8 +1,6 @@
 // Whole days on which she often ignores the suggestion, and makes any call that the page offers.
 import random
-import ./advice {
-  Interval, intervals_before, kept_scenes, next_call, places_gained, scenes_in_hand, standing,
-}
+import ./advice { next_call }
 import ./choices { choice, intents }
 import ./day { Call, Day }
 import ./fortune { Fortune, Weather }
@@ -12,6 +10,8 @@ import ./journal { Journal }
 import ./outlook { Outlook }
 import ./proposal { Draft, Proposal }
 import ./script { OptionalShot, Scene, Shot }
+import ./standing { kept_scenes, scenes_in_hand, standing }
+import ./strips { Interval, intervals_before, places_gained }
 import ./words { plan_bulletins }
 
 type Whim = use_panel | dawdle | set_up | drop | restore | give_up | favor | undo

@@ -1,11 +1,12 @@
 // How the page puts calls, refusals and news into words.
-import ./advice { Hold, hold_before, next_call, scene_to_give_up, standing }
+import ./advice { Hold, hold_before, next_call, scene_to_give_up }
 import ./day { Call, Day, Refusal }
 import ./footage { Outcome, Stars }
 import ./hours { clock, duration, earliest_lunch, latest_lunch }
 import ./outlook { Outlook }
 import ./proposal { Proposal }
 import ./script { Actor, Changeover, Scene, Shot }
+import ./standing { standing }
 
 pub data Wording { title: Text, detail: Text }
 
