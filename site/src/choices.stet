@@ -7,7 +7,7 @@ import ./packing { scenes_lost_to_lunch }
 import ./planner { propose }
 import ./proposal { Draft, Proposal }
 import ./script { OptionalShot, Shot, changeover }
-import ./standing { scenes_in_hand }
+import ./standing { kept_scenes }
 import ./words
 
 const short_wait = 5
@@ -85,9 +85,9 @@ pub fn drop(chosen: Shot?, day: Day, proposal: Proposal) -> Choice {
 // Whether fewer scenes would be complete or due than the proposal has. Its own order usually shows
 // that they wouldn't, which saves a search.
 fn has_fewer_scenes(outlook: Outlook, proposal: Proposal) -> Bool {
-  due = scenes_in_hand(proposal)
-  scenes_in_hand(Proposal(outlook, proposal.draft)) < due
-    and scenes_in_hand(propose(outlook.without_favorite(), proposal.draft)) < due
+  kept = kept_scenes(proposal).size
+  kept_scenes(Proposal(outlook, proposal.draft)).size < kept
+    and kept_scenes(propose(outlook.without_favorite(), proposal.draft)).size < kept
 }
 
 // No drop leaves fewer scenes complete or due unless its button said so, and "Costs 1 scene" is no
@@ -99,7 +99,7 @@ pub proof fn drop_says_its_cost(shot: Shot, day: Day, first: Draft, second: Draf
       and button.call is not none {
     if after.outlook.is_lost(shot.scene) and not before.outlook.is_lost(shot.scene) {
       button.detail == "Loses scene {shot.scene.number}"
-    } else if scenes_in_hand(after) < scenes_in_hand(before) {
+    } else if after.kept_count() < before.kept_count() {
       button.detail == "Costs 1 scene"
     } else {
       button.detail == "No more takes of {shot.slate()}"
@@ -137,7 +137,7 @@ pub fn what_if(shot: Shot, proposal: Proposal) -> Text {
 
   costs_favorite = proposal.has_favorite() and not then.has_favorite()
   "If you set it up now, {turn}."
-    + " Scenes complete or due: {scenes_in_hand(proposal)} → {scenes_in_hand(then)}."
+    + " Scenes complete or due: {kept_scenes(proposal).size} → {kept_scenes(then).size}."
     + " Shots planned: {proposal.slots.size} → {then.slots.size}."
     + if costs_favorite { " It would cost the favorite." } else { "" }
 }

@@ -23,7 +23,7 @@ test "what lunch is said to cost is what a plain search finds" {
       expect day.make(:wait(now))
       proposal = propose(Outlook.of(day), Draft {})
       lost = scenes_lost_to_lunch(proposal)
-      kept = scenes_in_hand(proposal) - lost
+      kept = kept_scenes(proposal).size - lost
       fed = Outlook { ..Outlook.of(day), now: now + 30, owes_lunch: false }
       expect has_room_for(kept, fed) and not has_room_for(kept + 1, fed)
       if lost == 0 { free += 1 } else { costly += 1 }
@@ -47,24 +47,24 @@ test "what any drop is said to cost is what a plain search finds" {
     }
 
     proposal = propose(Outlook.of(day), Draft {})
-    due = scenes_in_hand(proposal)
+    kept = kept_scenes(proposal).size
     for shot in Shot.all.filter(shot => day.footage.take_count(shot) > 0) {
       after = Outlook.of(day.after(:drop([shot])))
       detail = drop(shot, day, proposal).detail
       if after.is_lost(shot.scene) and not proposal.outlook.is_lost(shot.scene) {
         expect detail == "Loses scene {shot.scene.number}"
-      } else if has_room_for(due, after) {
+      } else if has_room_for(kept, after) {
         expect detail == "No more takes of {shot.slate()}"
-        if scenes_in_hand(Proposal(after, proposal.draft)) < due { made_up += 1 }
+        if kept_scenes(Proposal(after, proposal.draft)).size < kept { made_up += 1 }
       } else {
-        expect detail == "Costs 1 scene" and has_room_for(due - 1, after)
+        expect detail == "Costs 1 scene" and has_room_for(kept - 1, after)
         costly += 1
       }
     }
 
     // "Give up scene" has no warning, since it's only offered for a scene that's at risk.
     for scene in Scene.all.filter(scene => standing(scene, proposal) is :at_risk(_)) {
-      expect has_room_for(due, Outlook.of(day.after(:drop(scene.essentials()))))
+      expect has_room_for(kept, Outlook.of(day.after(:drop(scene.essentials()))))
     }
   }
 

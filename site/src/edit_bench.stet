@@ -38,17 +38,17 @@ view SceneRow(scene: Scene) {
 fn describe(verdict: Standing) -> Text {
   match verdict {
     :complete(light) => "✓ Cuts together in {light.label}"
-    :on_course(light, done_at) => "Due by {clock(done_at)}, in {light.label}"
+    :due(light, done_at) => "Due by {clock(done_at)}, in {light.label}"
     :at_risk(shots) => "At risk: no room for {words.slates(shots)}"
     :lost(shots) => "Lost without {words.slates(shots)}"
   }
 }
 
 table tone(verdict: Standing) -> Literal {
-  :complete(_)     => "complete"
-  :on_course(_, _) => "on-course"
-  :at_risk(_)      => "at-risk"
-  :lost(_)         => "lost"
+  :complete(_) => "complete"
+  :due(_, _)   => "on-course"
+  :at_risk(_)  => "at-risk"
+  :lost(_)     => "lost"
 }
 
 view Tile(shot: Shot) {

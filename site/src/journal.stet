@@ -66,7 +66,7 @@ pub fn Journal.proposal(self) -> Proposal {
   // No other order, in any choice of lights and with lunch at any time, would have more scenes
   // complete or due.
   claim every draft: Draft {
-    if Proposal(result.outlook, draft) returns rival { rival.scenes_kept() <= result.scenes_kept() }
+    if Proposal(result.outlook, draft) returns rival { rival.kept_count() <= result.kept_count() }
   }
 
   // If any of those orders keeps the same scenes and has the favorite, so does this one.

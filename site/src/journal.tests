@@ -104,7 +104,7 @@ test "as the favorite, 4A gets into the cut on many days, and few more scenes ar
 // The scenes that are due, and those that are at risk.
 fn due_and_at_risk(proposal: Proposal) -> (List<Scene>, List<Scene>) {
   (
-    Scene.all.filter(scene => standing(scene, proposal) is :on_course(_, _)),
+    Scene.all.filter(scene => standing(scene, proposal) is :due(_, _)),
     Scene.all.filter(scene => standing(scene, proposal) is :at_risk(_)),
   )
 }

@@ -4,7 +4,7 @@ import ./outlook { Outlook }
 import ./proposal { Draft, Proposal }
 import ./script { Actor, Scene, Setup, Shot }
 import ./sky { Light }
-import ./standing { scenes_in_hand }
+import ./standing { kept_scenes }
 import ./timetable {
   Crew, Job, Slot, crew_after, is_full_length, is_workable, slot_before_lunch, slot_with_lunch_done,
 }
@@ -16,7 +16,7 @@ part proofs/packing
 pub fn order_for_scenes(outlook: Outlook, count: Int) -> List<Slot>? {
   claim if result is none {
     every rival: Proposal {
-      if rival.outlook.is_like(outlook) { rival.scenes_kept() < count }
+      if rival.outlook.is_like(outlook) { rival.kept_count() < count }
     }
   }
 
@@ -68,14 +68,15 @@ pub fn scenes_lost_to_lunch(proposal: Proposal) -> Int {
   // If it says that scenes would be lost, no order after lunch would lose fewer.
   claim result == 0 or every rival: Proposal {
     if identical(rival.outlook, proposal.outlook.back_from_lunch()) {
-      scenes_in_hand(rival) <= scenes_in_hand(proposal) - result
+      rival.kept_count() <= proposal.kept_count() - result
     }
   }
 
   fed = proposal.outlook.back_from_lunch()
-  (due, in_same_order) = (scenes_in_hand(proposal), scenes_in_hand(Proposal(fed, proposal.draft)))
+  kept = kept_scenes(proposal).size
+  in_same_order = kept_scenes(Proposal(fed, proposal.draft)).size
   var lost = 0
-  while due - lost > in_same_order and order_for_scenes(fed, due - lost) is none { lost += 1 }
+  while kept - lost > in_same_order and order_for_scenes(fed, kept - lost) is none { lost += 1 }
   lost
 }
 

@@ -7,7 +7,7 @@ import ./proposal { Draft, Proposal }
 import ./script { Scene }
 import ./search { Search, draft_for, fits_favorite_among }
 import ./sky { Light }
-import ./standing { kept_scenes, scenes_in_hand }
+import ./standing { kept_scenes }
 import ./status { status }
 
 part proofs/planner
@@ -18,7 +18,7 @@ pub fn propose(outlook: Outlook, previous: Draft) -> Proposal {
 
   // No more scenes are at risk than the day demands.
   claim every rival: Proposal {
-    if rival.outlook.is_like(outlook) { rival.scenes_kept() <= result.scenes_kept() }
+    if rival.outlook.is_like(outlook) { rival.kept_count() <= result.kept_count() }
   }
 
   // The favorite has no say in which they are.
@@ -35,14 +35,14 @@ pub fn propose(outlook: Outlook, previous: Draft) -> Proposal {
   proposal = with_favorite(plain, outlook, previous)
   if kept_scenes(proposal) != kept_scenes(plain) { panic("the favorite has changed the scenes") }
   prove proposal.keeps_the_same_as(plain)
-  prove proposal.scenes_kept() == plain.scenes_kept()
+  prove proposal.kept_count() == plain.kept_count()
   proposal
 }
 
 fn with_most_scenes(outlook: Outlook, previous: Draft) -> Proposal {
   claim identical(result.outlook, outlook)
   claim every rival: Proposal {
-    if rival.outlook.is_like(outlook) { rival.scenes_kept() <= result.scenes_kept() }
+    if rival.outlook.is_like(outlook) { rival.kept_count() <= result.kept_count() }
   }
 
   var search = Search(outlook, :most_scenes)
@@ -50,9 +50,12 @@ fn with_most_scenes(outlook: Outlook, previous: Draft) -> Proposal {
 
   // The random search can miss a narrow way through, and only knows what `cost` tells it. So every
   // order is tried before a scene is left at risk, and one that saves a scene wins at any cost.
-  while order_for_scenes(outlook, scenes_in_hand(proposal) + 1) is some(plan) {
+  while order_for_scenes(outlook, kept_scenes(proposal).size + 1) is some(plan) {
     better = search.polish(draft_for(plan, outlook))
-    if scenes_in_hand(better) <= scenes_in_hand(proposal) { panic("the new order saves no scene") }
+    if kept_scenes(better).size <= kept_scenes(proposal).size {
+      panic("the new order saves no scene")
+    }
+
     proposal = better
   }
 

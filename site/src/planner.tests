@@ -188,9 +188,9 @@ test "however late the day starts, as many scenes are due as any order has room 
       if has_lunch and now > at(16, 0) { expect day.make(:wait(at(15, 0))) and day.make(:lunch) }
       expect day.make(:wait(now))
       outlook = Outlook.of(day)
-      due = scenes_in_hand(propose(outlook, Draft {}))
-      expect has_room_for(due, outlook) and not has_room_for(due + 1, outlook)
-      match Scene.all.count(scene => not outlook.is_lost(scene)) - due {
+      kept = kept_scenes(propose(outlook, Draft {})).size
+      expect has_room_for(kept, outlook) and not has_room_for(kept + 1, outlook)
+      match Scene.all.count(scene => not outlook.is_lost(scene)) - kept {
         0 => if at(11, 30) <= now < at(14, 0) { close_calls += 1 }
         1 => one_at_risk += 1
         else => several_at_risk += 1
@@ -231,7 +231,7 @@ test "however late the day starts, it has the favorite just when some order has 
   set_time_limit(600s)
   has_lunch = each(false, true)
   favorites = Shot.all.filter_map(shot => OptionalShot.of(shot))
-  var dice = random.new(1), kept = 0, kept_at_risk = 0, crowded_out = 0
+  var dice = random.new(1), with_room = 0, with_room_at_risk = 0, crowded_out = 0
   for seed in 0..12 {
     for now in at(11, 20) + seed..at(13, 0) by 15 {
       var day = Day(Fortune { weather: Weather.all[seed % 3], seed }, has_lunch: has_lunch)
@@ -246,20 +246,20 @@ test "however late the day starts, it has the favorite just when some order has 
       }
 
       proposal = propose(outlook, Draft {})
-      due = kept_scenes(proposal)
-      has_room = has_room_for_favorite(due, outlook)
-      expect shows_favorite(proposal) == has_room and not has_room_for(due.size + 1, outlook)
-      expect (draft_with_favorite(outlook, due) is not none) == has_room
+      kept = kept_scenes(proposal)
+      has_room = has_room_for_favorite(kept, outlook)
+      expect shows_favorite(proposal) == has_room and not has_room_for(kept.size + 1, outlook)
+      expect (draft_with_favorite(outlook, kept) is not none) == has_room
       match (has_room, proposal.drops_an_essential()) {
-        (true, false) => kept += 1
-        (true, true) => kept_at_risk += 1
+        (true, false) => with_room += 1
+        (true, true) => with_room_at_risk += 1
         (false, false) => crowded_out += 1
         else => {}
       }
     }
   }
 
-  expect kept >= 20 and kept_at_risk >= 5 and crowded_out >= 2
+  expect with_room >= 20 and with_room_at_risk >= 5 and crowded_out >= 2
 }
 
 test "whatever is in the can, the favorite costs no scene and is kept if there's room" {
@@ -285,11 +285,12 @@ test "whatever is in the can, the favorite costs no scene and is kept if there's
     outlook = favoring(favorites[dice.below(favorites.size)], plain)
     before = propose(plain, Draft {})
     proposal = propose(outlook, before.draft)
-    due = kept_scenes(proposal)
-    expect due.size == scenes_in_hand(before) and due == kept_scenes(propose(plain, before.draft))
-    expect shows_favorite(proposal) == has_room_for_favorite(due, outlook)
-    if draft_with_favorite(outlook, due) is some(draft) {
-      expect kept_scenes(Proposal(outlook, draft)) == due
+    kept = kept_scenes(proposal)
+    expect kept.size == kept_scenes(before).size
+      and kept == kept_scenes(propose(plain, before.draft))
+    expect shows_favorite(proposal) == has_room_for_favorite(kept, outlook)
+    if draft_with_favorite(outlook, kept) is some(draft) {
+      expect kept_scenes(Proposal(outlook, draft)) == kept
         and Proposal(outlook, draft).has_favorite()
     }
 

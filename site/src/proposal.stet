@@ -223,13 +223,14 @@ pub fn Draft.essential_jobs(self, scene: Scene, outlook: Outlook) -> List<Job> {
   scene.essentials().filter_map(shot => @job_for(shot, outlook))
 }
 
-// Whether the scene is complete, or will be if the plan holds.
+// Whether the scene is complete, or will be if the plan holds. The claims go by this, and the code
+// by `kept_scenes` in standing.stet, which is proved to agree with it.
 pub spec fn Proposal.keeps(self, scene: Scene) -> Bool {
   not @outlook.is_lost(scene)
     and not @drops.any(job => job.shot.scene == scene and job.shot.is_essential())
 }
 
-pub spec fn Proposal.scenes_kept(self) -> Int { Scene.all.count(scene => @keeps(scene)) }
+pub spec fn Proposal.kept_count(self) -> Int { Scene.all.count(scene => @keeps(scene)) }
 
 pub spec fn Proposal.keeps_just(self, scenes: [Scene]) -> Bool {
   every scene: Scene { @keeps(scene) == scenes.has(scene) }

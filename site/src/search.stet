@@ -5,7 +5,7 @@ import ./cost { Goal, Order, cost, unfinished_scene }
 import ./outlook { Outlook }
 import ./proposal { Draft, Proposal }
 import ./script { Scene }
-import ./standing { kept_scenes, scenes_in_hand }
+import ./standing { kept_scenes }
 import ./timetable { Job, Slot }
 
 // A crew hates a new order, so the old one stands unless another saves at least this much.
@@ -57,7 +57,7 @@ pub fn Search.polish(edit self, draft: Draft) -> Proposal {
   order = @with_optional_shots(@improve(priorities, tries: rough_search))
   polished = proposal_for(order, @outlook)
   meets_goal = match @goal {
-    :most_scenes => scenes_in_hand(polished) >= scenes_in_hand(rough)
+    :most_scenes => kept_scenes(polished).size >= kept_scenes(rough).size
     :favorite_among(settled) => fits_favorite_among(settled, polished)
   }
 

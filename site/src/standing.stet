@@ -7,7 +7,7 @@ import ./sky { Light }
 
 pub type Standing =
   | complete(Light)
-  | on_course(light: Light, done_at: Int)
+  | due(light: Light, done_at: Int)
   | at_risk(List<Shot>)
   | lost(List<Shot>)
 
@@ -18,12 +18,12 @@ pub fn standing(scene: Scene, proposal: Proposal) -> Standing {
   spec footage = proposal.outlook.footage
   claim (result is :complete(_)) == any light in scene.lights { is_covered(footage, scene, light) }
   claim (result is :lost(_)) == proposal.outlook.is_lost(scene)
-  claim (result is :complete(_) | :on_course(_, _)) == proposal.keeps(scene)
+  claim (result is :complete(_) | :due(_, _)) == proposal.keeps(scene)
   claim if result is :complete(light) {
     scene.lights.has(light) and is_covered(footage, scene, light)
   }
 
-  claim if result is :on_course(light, done_at) { is_due_by(done_at, light, scene, proposal) }
+  claim if result is :due(light, done_at) { is_due_by(done_at, light, scene, proposal) }
   claim if result is :at_risk(shots) { has_no_room_for(shots, scene, proposal) }
   claim if result is :lost(shots) { is_lost_without(shots, scene, proposal.outlook) }
 
@@ -54,7 +54,7 @@ pub fn standing(scene: Scene, proposal: Proposal) -> Standing {
     }
   }
 
-  :on_course(last.job.light, last.span.to)
+  :due(last.job.light, last.span.to)
 }
 
 // If the plan holds, the scene will have every essential shot in `light` at `time`, which is when
@@ -98,16 +98,12 @@ spec fn are_the_gaps(shots: [Shot], scene: Scene, light: Light, outlook: Outlook
   }
 }
 
-pub fn scenes_in_hand(proposal: Proposal) -> Int {
-  claim result == Scene.all.count(scene => proposal.keeps(scene))
-
-  Scene.all.count(scene => standing(scene, proposal) is :complete(_) | :on_course(_, _))
-}
-
+// A proposal keeps the scenes that are complete or due.
 pub fn kept_scenes(proposal: Proposal) -> List<Scene> {
   claim proposal.keeps_just(result)
+  claim result.size == proposal.kept_count()
 
-  Scene.all.filter(scene => standing(scene, proposal) is :complete(_) | :on_course(_, _))
+  Scene.all.filter(scene => standing(scene, proposal) is :complete(_) | :due(_, _))
 }
 
 // The missing shots, in whichever light the scene came closest to being complete.

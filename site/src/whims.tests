@@ -10,7 +10,7 @@ import ./journal { Journal }
 import ./outlook { Outlook }
 import ./proposal { Draft, Proposal }
 import ./script { OptionalShot, Scene, Shot }
-import ./standing { kept_scenes, scenes_in_hand, standing }
+import ./standing { kept_scenes, standing }
 import ./strips { Interval, intervals_before, places_gained }
 import ./words { plan_bulletins }
 
@@ -211,7 +211,7 @@ fn check_news(shown: Proposal, proposal: Proposal, journal: Journal) {
 
   expect news.any(text => text.starts_with("Lunch moves")) == has_moved
   for scene in Scene.all {
-    :on_course(light, _) = standing(scene, proposal) else continue
+    :due(light, _) = standing(scene, proposal) else continue
     jobs = shown.slots.map(slot => slot.job) + shown.drops
     has_switched = jobs.any(job => job.shot.scene == scene and job.light != light)
     expect news.has("Scene {scene.number} switches to {light.label}") == has_switched
@@ -226,7 +226,7 @@ fn shots_before_lunch(proposal: Proposal) -> List<Shot>? {
 // No order has room for one more scene, or for a favorite that's missing. If no scene is at risk,
 // no optional shot is dropped that could simply be added at the end.
 fn check_drops_are_needed(proposal: Proposal) {
-  expect not has_room_for(scenes_in_hand(proposal) + 1, proposal.outlook)
+  expect not has_room_for(kept_scenes(proposal).size + 1, proposal.outlook)
   expect shows_favorite(proposal)
     or not has_room_for_favorite(kept_scenes(proposal), proposal.outlook)
   if proposal.drops.any(job => job.shot.is_essential()) { return }

@@ -151,7 +151,7 @@ fn plan_news(scene: Scene, proposal: Proposal, previous: Proposal) -> Bulletin? 
   old_light = previous.draft.light_for(scene, previous.outlook)
   match standing(scene, proposal) {
     :at_risk(_) => Bulletin { text: "Scene {scene.number} is at risk", tone: :bad }
-    :on_course(light, _) if old_light is some(was) and was != light => {
+    :due(light, _) if old_light is some(was) and was != light => {
       Bulletin { text: "Scene {scene.number} switches to {light.label}" }
     }
     else => none

@@ -36,7 +36,7 @@ pub proof fn favorite_is_never_crowded_out(outlook: Outlook, previous: Draft, ri
 // A rival that keeps all of the proposal's scenes, and no more in number, keeps just those.
 proof fn keeps_no_others(rival: Proposal, proposal: Proposal) {
   require every scene: Scene { rival.keeps(scene) or not proposal.keeps(scene) }
-  require rival.scenes_kept() <= proposal.scenes_kept()
+  require rival.kept_count() <= proposal.kept_count()
 
   claim rival.keeps_the_same_as(proposal)
 
