@@ -135,7 +135,7 @@ pub fn what_if(shot: Shot, proposal: Proposal) -> Text {
     none => "the proposal would leave it out"
   }
 
-  costs_favorite = proposal.has_favorite() and not then.has_favorite()
+  costs_favorite = proposal.keeps_favorite() and not then.keeps_favorite()
   "If you set it up now, {turn}."
     + " Scenes complete or due: {kept_scenes(proposal).size} → {kept_scenes(then).size}."
     + " Shots planned: {proposal.slots.size} → {then.slots.size}."

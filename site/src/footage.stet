@@ -70,8 +70,9 @@ pub spec fn is_best(footage: Footage, clip: Clip) -> Bool {
     }
 }
 
-// The light in which a scene can be edited together. The scene is complete if there is one.
-pub fn Footage.matching_light(self, scene: Scene) -> Light? {
+// The light of the scene's cut, going by what's in the can now. It's none until the scene is
+// complete.
+pub fn Footage.cut_light(self, scene: Scene) -> Light? {
   claim if result is some(light) { scene.lights.has(light) and is_covered(self, scene, light) }
   claim if result is none {
     every light in scene.lights { not is_covered(self, scene, light) }
@@ -88,14 +89,14 @@ pub fn Footage.matching_light(self, scene: Scene) -> Light? {
   claim every light in scene.lights {
     if result is some(chosen) and is_covered(self, scene, light) {
       stars_in(self, scene, light) <= stars_in(self, scene, chosen)
-        or (@lacks_favorite(scene, light) and not @lacks_favorite(scene, chosen))
+        or (@leaves_out_favorite(scene, light) and not @leaves_out_favorite(scene, chosen))
     }
   }
 
   @complete_lights(scene).max_by(light => {
-    has_favorite = @favorite is some(shot) and shot.scene == scene and @has(shot, light)
     clips = @clips(scene, light)
-    (has_favorite, clips.sum(clip => clip.stars), clips.size, light == :sun)
+    stars = clips.sum(clip => clip.stars)
+    (not @leaves_out_favorite(scene, light), stars, clips.size, light == :sun)
   })
 }
 
@@ -103,8 +104,14 @@ pub fn Footage.complete_lights(self, scene: Scene) -> List<Light> {
   scene.lights.filter(light => scene.essentials().all(shot => @has(shot, light)))
 }
 
-// Whether the favorite is one of this scene's shots, and has no good take in this light.
-pub fn Footage.lacks_favorite(self, scene: Scene, light: Light) -> Bool {
+// Whether cutting the scene in this light would leave out the favorite, which is one of its shots.
+pub fn Footage.leaves_out_favorite(self, scene: Scene, light: Light) -> Bool {
+  // Other claims go by this as well as the code, so it's spelled out from the takes themselves.
+  claim result
+    == (@favorite is some(shot) and shot.scene == scene and not any it in @takes {
+      it.shot == shot and it.outcome is :usable(taken_in, _) and taken_in == light
+    })
+
   @favorite is some(shot) and shot.scene == scene and not @has(shot, light)
 }
 
@@ -139,7 +146,7 @@ fn Footage.clips(self, scene: Scene, light: Light) -> List<Clip> {
 pub fn Footage.is_complete(self, scene: Scene) -> Bool {
   claim result == any light in scene.lights { is_covered(self, scene, light) }
 
-  @matching_light(scene) is not none
+  @cut_light(scene) is not none
 }
 
 pub fn Footage.complete_scenes(self) -> Int { Scene.all.count(scene => @is_complete(scene)) }
@@ -193,7 +200,7 @@ pub fn Footage.cut(self, scene: Scene) -> List<Clip> {
     }
   }
 
-  light = @matching_light(scene) else return []
+  light = @cut_light(scene) else return []
   @clips(scene, light)
 }
 

@@ -3,16 +3,16 @@ import ./helpers { good }
 
 test "a scene is complete without its optional shots, but not without an essential one" {
   var footage = Footage { takes: [good(:s1a, :sun), good(:s1b, :sun), good(:s1c, :sun)] }
-  expect footage.matching_light(:arrival) is none
+  expect footage.cut_light(:arrival) is none
   footage.takes[0] = good(:s1d, :sun)
-  expect footage.matching_light(:arrival) == :sun
+  expect footage.cut_light(:arrival) == :sun
 }
 
 test "shots in different light don't make a scene until the odd one is shot again" {
   var footage = Footage { takes: [good(:s1b, :cloud), good(:s1c, :sun), good(:s1d, :cloud)] }
-  expect footage.matching_light(:arrival) is none and footage.film().is_empty()
+  expect footage.cut_light(:arrival) is none and footage.film().is_empty()
   footage.takes.push(good(:s1c, :cloud))
-  expect footage.matching_light(:arrival) == :cloud
+  expect footage.cut_light(:arrival) == :cloud
 }
 
 test "a spoiled take doesn't count" {
@@ -20,12 +20,12 @@ test "a spoiled take doesn't count" {
     takes: [good(:s7a, :lamp), Take { ..good(:s7c, :lamp), outcome: :spoiled(:boom) }],
   }
 
-  expect footage.matching_light(:watch) is none
+  expect footage.cut_light(:watch) is none
 }
 
 test "the sunset scene can't be made at noon" {
   footage = Footage { takes: Scene.handover.shots().map(shot => good(shot, :sun)) }
-  expect footage.matching_light(:handover) is none
+  expect footage.cut_light(:handover) is none
 }
 
 test "the cut has the best matching takes in the script's order, and no optional shot that jars" {
@@ -46,7 +46,7 @@ test "the cut has the best matching takes in the script's order, and no optional
 test "a scene that was covered twice is cut in the light that has more of its shots" {
   for light in [Light.sun, Light.cloud] {
     twice = Scene.arrival.essentials().flat_map(shot => [good(shot, :sun), good(shot, :cloud)])
-    expect Footage { takes: twice + [good(:s1a, light)] }.matching_light(:arrival) == light
+    expect Footage { takes: twice + [good(:s1a, light)] }.cut_light(:arrival) == light
   }
 }
 
@@ -54,7 +54,7 @@ test "a scene that was covered twice is cut with the favorite, and not with anot
   (favorite, light) = each((Shot.s4a, Light.sun), (Shot.s4c, Light.cloud))
   twice = Scene.notice.essentials().flat_map(shot => [good(shot, :sun), good(shot, :cloud)])
   footage = Footage { takes: twice + [good(:s4a, :sun), good(:s4c, :cloud)], favorite }
-  expect footage.matching_light(:notice) == light
+  expect footage.cut_light(:notice) == light
   expect footage.film().any(clip => clip.shot == favorite)
 }
 

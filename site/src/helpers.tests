@@ -61,7 +61,7 @@ pub fn has_room_for_favorite(kept: [Scene], outlook: Outlook) -> Bool {
   can_be_planned = kept == open and not outlook.dropped.has(favorite)
   chosen = open.filter(scene => kept.has(scene) or scene == favorite.scene)
   subsets(chosen.filter(scene => scene.lights.has(:cloud))).any(in_cloud => {
-    planned_light = Draft { in_cloud }.light_for(favorite.scene, outlook) else return false
+    planned_light = Draft { in_cloud }.planned_light(favorite.scene, outlook) else return false
     lights = if complete_in.is_empty() { [planned_light] } else { complete_in }
     jobs = Draft { in_cloud }.jobs(outlook)
       .filter(job => { kept.has(job.shot.scene) and job.shot.is_essential() })

@@ -72,7 +72,7 @@ pub fn Journal.proposal(self) -> Proposal {
   // If any of those orders keeps the same scenes and has the favorite, so does this one.
   claim every draft: Draft {
     if Proposal(result.outlook, draft) returns rival {
-      if rival.keeps_the_same_as(result) and rival.has_favorite() { result.has_favorite() }
+      if rival.keeps_the_same_as(result) and rival.keeps_favorite() { result.keeps_favorite() }
     }
   }
 

@@ -29,7 +29,7 @@ pub fn order_for_favorite(outlook: Outlook, light: Light, scenes: [Scene]) -> Li
   claim if result is none {
     every rival: Proposal {
       if identical(rival.outlook, outlook) and rival.keeps_just(scenes) {
-        not rival.has_favorite_in(light)
+        not rival.keeps_favorite_in(light)
       }
     }
   }
@@ -37,7 +37,7 @@ pub fn order_for_favorite(outlook: Outlook, light: Light, scenes: [Scene]) -> Li
   favorite = try outlook.footage.favorite
   scene = favorite.scene
   draft = Draft { in_cloud: if light == :cloud { [scene] } else { [] }, favorite_light: light }
-  if draft.light_for(scene, outlook) != light { return none }
+  if draft.planned_light(scene, outlook) != light { return none }
 
   var jobs = draft.essential_jobs(scene, outlook)
   if not outlook.footage.has(favorite, light) {

@@ -27,7 +27,7 @@ pub fn propose(outlook: Outlook, previous: Draft) -> Proposal {
   // The favorite is only given up if no order that keeps the same scenes has room for it.
   claim every rival: Proposal {
     if identical(rival.outlook, outlook) and rival.keeps_the_same_as(result) {
-      result.has_favorite() or every light: Light { not rival.has_favorite_in(light) }
+      result.keeps_favorite() or every light: Light { not rival.keeps_favorite_in(light) }
     }
   }
 
@@ -66,16 +66,16 @@ fn with_most_scenes(outlook: Outlook, previous: Draft) -> Proposal {
 // That plan stands if it suits the favorite already, or if no order would.
 fn with_favorite(plain: Proposal, outlook: Outlook, previous: Draft) -> Proposal {
   claim identical(result.outlook, outlook)
-  claim result.has_favorite() or every rival: Proposal {
+  claim result.keeps_favorite() or every rival: Proposal {
     if identical(rival.outlook, outlook) and rival.keeps_the_same_as(plain) {
-      every light: Light { not rival.has_favorite_in(light) }
+      every light: Light { not rival.keeps_favorite_in(light) }
     }
   }
 
   // The favorite can change the light of a scene's cut, and with it the shots that are wanted.
   unchanged = Proposal(outlook, plain.draft)
   wants_the_same = plain.draft.jobs(outlook) == plain.draft.jobs(plain.outlook)
-  if unchanged.has_favorite() and wants_the_same { return unchanged }
+  if unchanged.keeps_favorite() and wants_the_same { return unchanged }
 
   settled = kept_scenes(plain)
   draft = draft_with_favorite(outlook, settled) else return unchanged
@@ -83,7 +83,7 @@ fn with_favorite(plain: Proposal, outlook: Outlook, previous: Draft) -> Proposal
   revised = search.revise(Draft { ..previous, favorite_light: draft.favorite_light })
   if fits_favorite_among(settled, revised) { return revised }
   favored = search.polish(draft)
-  if not favored.has_favorite() { panic("the new order doesn't save the favorite") }
+  if not favored.keeps_favorite() { panic("the new order doesn't save the favorite") }
   favored
 }
 
@@ -92,7 +92,7 @@ fn draft_with_favorite(outlook: Outlook, scenes: [Scene]) -> Draft? {
   claim if result is none {
     every rival: Proposal {
       if identical(rival.outlook, outlook) and rival.keeps_just(scenes) {
-        every light: Light { not rival.has_favorite_in(light) }
+        every light: Light { not rival.keeps_favorite_in(light) }
       }
     }
   }
@@ -100,7 +100,7 @@ fn draft_with_favorite(outlook: Outlook, scenes: [Scene]) -> Draft? {
   scene = (try outlook.footage.favorite).scene
 
   // The light of the cut comes first, since the other may have fewer stars.
-  for light in scene.lights.sorted_by(it => outlook.footage.matching_light(scene) != it) {
+  for light in scene.lights.sorted_by(it => outlook.footage.cut_light(scene) != it) {
     var draft = draft_for(order_for_favorite(outlook, light, scenes) else continue, outlook)
 
     // If the scene is at risk, the order has none of its shots to tell its light by.

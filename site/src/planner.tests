@@ -224,7 +224,7 @@ test "a scene at risk is planned in the light in which the favorite is in the ca
   expect proposal.drops_an_essential() and shows_favorite(proposal)
 
   // The random search finds that by itself, so this asks the one that backs it up.
-  expect draft_with_favorite(outlook, [:watch])?.light_for(:kite, outlook) == light
+  expect draft_with_favorite(outlook, [:watch])?.planned_light(:kite, outlook) == light
 }
 
 test "however late the day starts, it has the favorite just when some order has room for it" {
@@ -291,7 +291,7 @@ test "whatever is in the can, the favorite costs no scene and is kept if there's
     expect shows_favorite(proposal) == has_room_for_favorite(kept, outlook)
     if draft_with_favorite(outlook, kept) is some(draft) {
       expect kept_scenes(Proposal(outlook, draft)) == kept
-        and Proposal(outlook, draft).has_favorite()
+        and Proposal(outlook, draft).keeps_favorite()
     }
 
     if shows_favorite(proposal) and not shows_favorite(Proposal(outlook, before.draft)) {
@@ -346,7 +346,7 @@ test "if its scene is complete in both lights, the favorite is planned when eith
     // That doesn't depend on the light that the previous order had for this favorite, or another.
     for favorite_light in favorite.scene.lights {
       again = propose(outlook, Draft { ..proposal.draft, favorite_light })
-      expect again.draft.light_for(favorite.scene, outlook) == light
+      expect again.draft.planned_light(favorite.scene, outlook) == light
     }
 
     if not shows_favorite(proposal) {

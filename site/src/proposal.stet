@@ -58,7 +58,7 @@ pub type Proposal {
   }
   // A scene is never planned in two lights.
   claim every slot in @slots {
-    @draft.light_for(slot.job.shot.scene, @outlook) == slot.job.light
+    @draft.planned_light(slot.job.shot.scene, @outlook) == slot.job.light
   }
   // No essential shot is planned for a scene that's complete, even for the favorite's sake.
   claim every slot in @slots {
@@ -108,7 +108,7 @@ pub fn Proposal.new(outlook: Outlook, draft: Draft) -> Proposal {
 
 // No time goes on an optional shot unless the plan completes every scene that isn't lost.
 pub proof fn essentials_come_first(outlook: Outlook, draft: Draft, shot: Shot, light: Light) {
-  require shot.need == :essential and draft.light_for(shot.scene, outlook) == light
+  require shot.need == :essential and draft.planned_light(shot.scene, outlook) == light
 
   spec slots = Proposal(outlook, draft).slots
   claim if any slot in slots { slot.job.shot.need == :optional } {
@@ -126,17 +126,18 @@ fn left_out(jobs: [Job], slots: [Slot]) -> List<Job> {
   jobs.filter(job => not slots.any(slot => slot.job.shot == job.shot))
 }
 
-// The light that a scene is to be finished in. It's none if the scene is lost.
-pub fn Draft.light_for(self, scene: Scene, outlook: Outlook) -> Light? {
+// The light that a scene's shots are planned in. It's none if the scene is lost. Once the scene is
+// complete this is its `cut_light`, unless the draft tries for the favorite in the other light.
+pub fn Draft.planned_light(self, scene: Scene, outlook: Outlook) -> Light? {
   claim (result is none) == outlook.is_lost(scene)
   claim if result is some(light) { scene.lights.has(light) }
 
-  // A complete scene stays in the light that it's cut in, unless that cut lacks the favorite. Even
-  // then it has all its essential shots, so none of them is shot again.
-  claim if outlook.footage.matching_light(scene) is some(cut) {
+  // A complete scene stays in the light that it's cut in, unless that leaves out the favorite.
+  // Even then it has all its essential shots, so none of them is shot again.
+  claim if outlook.footage.cut_light(scene) is some(cut) {
     result is some(light)
       and is_covered(outlook.footage, scene, light)
-      and (light == cut or outlook.footage.lacks_favorite(scene, cut))
+      and (light == cut or outlook.footage.leaves_out_favorite(scene, cut))
   }
 
   claim if result is some(light) {
@@ -148,9 +149,10 @@ pub fn Draft.light_for(self, scene: Scene, outlook: Outlook) -> Light? {
   }
 
   footage = outlook.footage
-  if footage.matching_light(scene) is some(cut) {
+  if footage.cut_light(scene) is some(cut) {
     light = @favorite_light else return cut
-    can_switch = footage.lacks_favorite(scene, cut) and footage.complete_lights(scene).has(light)
+    can_switch =
+      footage.leaves_out_favorite(scene, cut) and footage.complete_lights(scene).has(light)
     return if can_switch { light } else { cut }
   }
 
@@ -164,7 +166,7 @@ pub proof fn favorite_has_every_complete_light(outlook: Outlook, favorite: Shot,
   require outlook.footage.favorite == favorite and not outlook.footage.is_favorite_in_cut()
   require favorite.scene.lights.has(light) and is_covered(outlook.footage, favorite.scene, light)
 
-  claim Draft { favorite_light: light }.light_for(favorite.scene, outlook) == light
+  claim Draft { favorite_light: light }.planned_light(favorite.scene, outlook) == light
 
   footage = outlook.footage
   prove footage.complete_lights(favorite.scene).has(light)
@@ -174,7 +176,7 @@ pub proof fn favorite_has_every_complete_light(outlook: Outlook, favorite: Shot,
 pub fn Draft.job_for(self, shot: Shot, outlook: Outlook) -> Job? {
   claim if result is some(job) {
     job.shot == shot
-      and @light_for(shot.scene, outlook) == job.light
+      and @planned_light(shot.scene, outlook) == job.light
       and not outlook.dropped.has(shot)
       and job.light.hours.to <= lights_out(shot)
       and every actor in shot.cast {
@@ -183,7 +185,7 @@ pub fn Draft.job_for(self, shot: Shot, outlook: Outlook) -> Job? {
   }
 
   // A shot that's missing is never passed over, and nor is any time at which it could roll.
-  claim if @light_for(shot.scene, outlook) is some(light) {
+  claim if @planned_light(shot.scene, outlook) is some(light) {
     outlook.footage.has(shot, light) or outlook.dropped.has(shot) or every start: Int {
       if can_roll(outlook, shot, light, start) {
         result is some(job) and job.hours.from <= start and start + shot.minutes <= job.hours.to
@@ -191,7 +193,7 @@ pub fn Draft.job_for(self, shot: Shot, outlook: Outlook) -> Job? {
     }
   }
 
-  light = try @light_for(shot.scene, outlook)
+  light = try @planned_light(shot.scene, outlook)
   if outlook.footage.has(shot, light) or not outlook.is_within_reach(shot, light) { return none }
   Job { shot, light, hours: outlook.hours_for(shot) }
 }
@@ -240,19 +242,20 @@ pub spec fn Proposal.keeps_the_same_as(self, other: Proposal) -> Bool {
   every scene: Scene { @keeps(scene) == other.keeps(scene) }
 }
 
-// Whether there's a favorite, and it's planned or in the can, in its scene's planned light.
-pub fn Proposal.has_favorite(self) -> Bool {
-  claim result == any light: Light { @has_favorite_in(light) }
+// Whether the favorite is in the can or planned, in its scene's planned light. It's false if
+// there's none.
+pub fn Proposal.keeps_favorite(self) -> Bool {
+  claim result == any light: Light { @keeps_favorite_in(light) }
 
   favorite = @outlook.footage.favorite else return false
-  light = @draft.light_for(favorite.scene, @outlook) else return false
+  light = @draft.planned_light(favorite.scene, @outlook) else return false
   @outlook.footage.has(favorite, light) or @slots.any(slot => slot.job.shot == favorite)
 }
 
-pub spec fn Proposal.has_favorite_in(self, light: Light) -> Bool {
+pub spec fn Proposal.keeps_favorite_in(self, light: Light) -> Bool {
   favorite = @outlook.footage.favorite else return false
   is_planned = any slot in @slots { slot.job.shot == favorite and slot.job.light == light }
-  @draft.light_for(favorite.scene, @outlook) == light
+  @draft.planned_light(favorite.scene, @outlook) == light
     and (is_planned or @outlook.footage.has(favorite, light))
 }
 

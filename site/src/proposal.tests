@@ -133,7 +133,7 @@ test "the order that the ticket gives for fair day 1 has room for the favorite a
   ]
 
   proposal = Proposal(Outlook.of(day), Draft { order, in_cloud: [:arrival], lunch_before: :s3a })
-  expect proposal.shots()[..20] == order and proposal.has_favorite()
+  expect proposal.shots()[..20] == order and proposal.keeps_favorite()
 }
 
 type TimeOfDay = Int where 600 <= it <= 1170
@@ -157,6 +157,6 @@ test "any draft plans a shot once, and completes the scenes that it keeps" (
   for slot in proposal.slots { footage.takes.push(good(slot.job.shot, slot.job.light)) }
   for scene in Scene.all {
     is_given_up = proposal.drops.any(job => job.shot.scene == scene and job.shot.is_essential())
-    expect (footage.matching_light(scene) is none) == (is_given_up or outlook.is_lost(scene))
+    expect (footage.cut_light(scene) is none) == (is_given_up or outlook.is_lost(scene))
   }
 }

@@ -66,7 +66,7 @@ pub fn Search.polish(edit self, draft: Draft) -> Proposal {
 
 // Whether the proposal keeps just the settled scenes, and the favorite as well.
 pub fn fits_favorite_among(settled: [Scene], proposal: Proposal) -> Bool {
-  proposal.has_favorite() and kept_scenes(proposal) == settled
+  proposal.keeps_favorite() and kept_scenes(proposal) == settled
 }
 
 // Whether she has set up a shot that wasn't next, so that the old order is a poor place to start.
@@ -100,7 +100,7 @@ fn skeleton(outlook: Outlook, in_cloud: [Scene]) -> Order {
 fn light_choices(outlook: Outlook) -> List<List<Scene>> {
   var choices: List<List<Scene>> = [[]]
   for scene in Scene.all {
-    if outlook.footage.matching_light(scene) is none and outlook.open_lights(scene).size > 1 {
+    if not outlook.footage.is_complete(scene) and outlook.open_lights(scene).size > 1 {
       choices += choices.map(choice => choice + [scene])
     }
   }

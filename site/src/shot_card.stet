@@ -23,7 +23,7 @@ pub view OpenCard() {
 
 view Card(shot: Shot, on.close) {
   live state = status(shot, session.proposal)
-  live planned_light = session.proposal.draft.light_for(shot.scene, session.proposal.outlook)
+  live planned_light = session.proposal.draft.planned_light(shot.scene, session.proposal.outlook)
   live light = @state.clip()?.light else @planned_light else shot.scene.lights[0]
 
   <dialog.Dialog class="shot-card" aria-label="Shot {shot.slate()}" on.close={on.close()}>

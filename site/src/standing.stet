@@ -28,14 +28,14 @@ pub fn standing(scene: Scene, proposal: Proposal) -> Standing {
   claim if result is :lost(shots) { is_lost_without(shots, scene, proposal.outlook) }
 
   outlook = proposal.outlook
-  if outlook.footage.matching_light(scene) is some(light) { return :complete(light) }
+  if outlook.footage.cut_light(scene) is some(light) { return :complete(light) }
   if outlook.is_lost(scene) { return :lost(out_of_reach(scene, outlook)) }
   left_out = scene.essentials().filter(shot => proposal.drops.any(job => job.shot == shot))
   if not left_out.is_empty() { return :at_risk(left_out) }
 
   // The scene isn't lost, so it has a light, and each essential shot that it lacks is planned.
   prove every job in proposal.drops { not scene.essentials().has(job.shot) }
-  spec planned_light = proposal.draft.light_for(scene, outlook) else :lamp
+  spec planned_light = proposal.draft.planned_light(scene, outlook) else :lamp
   prove every shot in scene.essentials() {
     footage.has(shot, planned_light) or any slot in proposal.slots { slot.job.shot == shot }
   }
@@ -74,7 +74,7 @@ spec fn is_due_by(time: Int, light: Light, scene: Scene, proposal: Proposal) -> 
 // These are just the essential shots that are neither in the can, in the scene's planned light, nor
 // in the plan. There's at least one, and each is proposed for dropping.
 spec fn has_no_room_for(shots: [Shot], scene: Scene, proposal: Proposal) -> Bool {
-  light = proposal.draft.light_for(scene, proposal.outlook) else return false
+  light = proposal.draft.planned_light(scene, proposal.outlook) else return false
   not shots.is_empty()
     and (every shot in shots {
       any job in proposal.drops { job.shot == shot }

@@ -21,7 +21,7 @@ pub fn status(shot: Shot, proposal: Proposal) -> Status {
   // is complete that's the light of its cut, whatever is planned for the favorite.
   spec footage = proposal.outlook.footage
   spec scene_light =
-    footage.matching_light(shot.scene) else proposal.draft.light_for(shot.scene, proposal.outlook)
+    footage.cut_light(shot.scene) else proposal.draft.planned_light(shot.scene, proposal.outlook)
   claim (result is :in_the_can(_)) == (scene_light is some(it) and footage.has(shot, it))
   claim if result is :in_the_can(clip) {
     clip.shot == shot and scene_light == clip.light and is_best(footage, clip)
@@ -38,7 +38,7 @@ pub fn status(shot: Shot, proposal: Proposal) -> Status {
   lights = shot.scene.lights + Light.all
   any_clip = lights.filter_map(light => outlook.footage.best(shot, light)).first()
   light =
-    outlook.footage.matching_light(shot.scene) else proposal.draft.light_for(shot.scene, outlook)
+    outlook.footage.cut_light(shot.scene) else proposal.draft.planned_light(shot.scene, outlook)
   if any_clip is some(clip) {
     wanted = light else return :orphaned(clip)
     return :in_the_can(outlook.footage.best(shot, wanted) else return :mismatched(clip, wanted))

@@ -148,7 +148,7 @@ fn has_lunch_moved(proposal: Proposal, previous: Proposal) -> Bool {
 }
 
 fn plan_news(scene: Scene, proposal: Proposal, previous: Proposal) -> Bulletin? {
-  old_light = previous.draft.light_for(scene, previous.outlook)
+  old_light = previous.draft.planned_light(scene, previous.outlook)
   match standing(scene, proposal) {
     :at_risk(_) => Bulletin { text: "Scene {scene.number} is at risk", tone: :bad }
     :due(light, _) if old_light is some(was) and was != light => {

@@ -28,11 +28,11 @@ proof fn scene_keeps_its_stars(before: Footage, latest: Take, after: Footage, sc
 
   claim before.cut(scene).sum(clip => clip.stars) <= after.cut(scene).sum(clip => clip.stars)
 
-  if before.matching_light(scene) is some(was) {
+  if before.cut_light(scene) is some(was) {
     prove is_covered(after, scene, was)
     prove stars_in(before, scene, was) <= stars_in(after, scene, was)
-    if after.matching_light(scene) is some(now) {
-      prove after.lacks_favorite(scene, now) or not after.lacks_favorite(scene, was)
+    if after.cut_light(scene) is some(now) {
+      prove after.leaves_out_favorite(scene, now) or not after.leaves_out_favorite(scene, was)
       prove stars_in(after, scene, was) <= stars_in(after, scene, now)
     }
   }

@@ -93,7 +93,8 @@ proof fn favorite_is_planned(
   jobs: [Job],
   outlook: Outlook,
 ) {
-  require outlook.footage.favorite == favorite and draft.light_for(favorite.scene, outlook) == light
+  require outlook.footage.favorite == favorite
+    and draft.planned_light(favorite.scene, outlook) == light
   require every job in jobs {
     job.shot.scene == favorite.scene
       and (job.shot.need == :essential or job.shot == favorite)
@@ -102,12 +103,13 @@ proof fn favorite_is_planned(
 
   claim every rival: Proposal {
     if identical(rival.outlook, outlook)
-        and rival.has_favorite_in(light)
+        and rival.keeps_favorite_in(light)
         and rival.keeps(favorite.scene) {
       plans_all(rival.slots, jobs)
     }
   } by {
-    prove draft.light_for(favorite.scene, outlook) == rival.draft.light_for(favorite.scene, outlook)
+    prove draft.planned_light(favorite.scene, outlook)
+      == rival.draft.planned_light(favorite.scene, outlook)
     prove every job in jobs { rival.draft.job_for(job.shot, outlook) == job }
     prove every job in jobs { not rival.drops.has(job) }
   }
@@ -115,11 +117,12 @@ proof fn favorite_is_planned(
 
 // A favorite that isn't in the can has to be planned, and so it's wanted and no scene is at risk.
 proof fn favorite_is_wanted(favorite: Shot, light: Light, draft: Draft, outlook: Outlook) {
-  require outlook.footage.favorite == favorite and draft.light_for(favorite.scene, outlook) == light
+  require outlook.footage.favorite == favorite
+    and draft.planned_light(favorite.scene, outlook) == light
   require not outlook.footage.has(favorite, light)
 
   claim every rival: Proposal {
-    if identical(rival.outlook, outlook) and rival.has_favorite_in(light) {
+    if identical(rival.outlook, outlook) and rival.keeps_favorite_in(light) {
       draft.job_for(favorite, outlook) is not none
         and every scene: Scene { rival.keeps(scene) or outlook.is_lost(scene) }
     }

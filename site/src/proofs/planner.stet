@@ -25,10 +25,10 @@ pub proof fn favorite_is_never_crowded_out(outlook: Outlook, previous: Draft, ri
 
   if outlook.footage.favorite is some(favorite) and propose(outlook, previous) returns proposal {
     if rival.slots.first_where(slot => slot.job.shot == favorite) is some(slot) {
-      prove rival.has_favorite_in(slot.job.light)
+      prove rival.keeps_favorite_in(slot.job.light)
       prove every job in rival.drops { job.shot.need == :optional }
       proof keeps_no_others(rival, proposal)
-      prove proposal.has_favorite()
+      prove proposal.keeps_favorite()
     }
   }
 }
