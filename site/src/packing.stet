@@ -11,21 +11,22 @@ import ./timetable {
 
 part proofs/packing
 
-// The essential shots that would leave `count` scenes complete, in an order that has room for them
-// and for any lunch.
-pub fn order_for_scenes(outlook: Outlook, count: Int) -> List<Slot>? {
+// A draft that has room for the essential shots which would leave `count` scenes complete, and for
+// any lunch.
+pub fn draft_for_scenes(outlook: Outlook, count: Int) -> Draft? {
   claim if result is none {
     every rival: Proposal {
       if rival.outlook.is_like(outlook) { rival.kept_count() < count }
     }
   }
 
-  add_scenes(outlook, [], Scene.all, count, none)
+  plan = try add_scenes(outlook, [], Scene.all, count, none)
+  Draft {}.with_order(plan.map(slot => slot.job), outlook, slots: plan)
 }
 
 // The same for just these scenes, with the favorite's scene in `light`, and the favorite in the
 // order unless it's already in the can.
-pub fn order_for_favorite(outlook: Outlook, light: Light, scenes: [Scene]) -> List<Slot>? {
+pub fn draft_for_favorite_in(light: Light, outlook: Outlook, scenes: [Scene]) -> Draft? {
   claim if result is none {
     every rival: Proposal {
       if identical(rival.outlook, outlook) and rival.keeps_just(scenes) {
@@ -57,7 +58,8 @@ pub fn order_for_favorite(outlook: Outlook, light: Light, scenes: [Scene]) -> Li
     if identical(rival.outlook, outlook) { rival.outlook.is_like(outlook) }
   }
 
-  add_scenes(outlook, [], scenes, scenes.size, Demand { scene, jobs })
+  plan = try add_scenes(outlook, [], scenes, scenes.size, Demand { scene, jobs })
+  draft.with_order(plan.map(slot => slot.job), outlook, slots: plan)
 }
 
 // If this scene is kept, it has to be with these jobs.
@@ -76,7 +78,7 @@ pub fn scenes_lost_to_lunch(proposal: Proposal) -> Int {
   kept = kept_scenes(proposal).size
   in_same_order = kept_scenes(Proposal(fed, proposal.draft)).size
   var lost = 0
-  while kept - lost > in_same_order and order_for_scenes(fed, kept - lost) is none { lost += 1 }
+  while kept - lost > in_same_order and draft_for_scenes(fed, kept - lost) is none { lost += 1 }
   lost
 }
 

@@ -2,10 +2,10 @@
 // among them. At each stage search.stet looks for a good order, and packing.stet makes sure that
 // nothing is given up which some order has room for.
 import ./outlook { Outlook }
-import ./packing { order_for_favorite, order_for_scenes }
+import ./packing { draft_for_favorite_in, draft_for_scenes }
 import ./proposal { Draft, Proposal }
 import ./script { Scene }
-import ./search { Search, draft_for, fits_favorite_among }
+import ./search { Search, fits_favorite_among }
 import ./sky { Light }
 import ./standing { kept_scenes }
 import ./status { status }
@@ -50,8 +50,8 @@ fn with_most_scenes(outlook: Outlook, previous: Draft) -> Proposal {
 
   // The random search can miss a narrow way through, and only knows what `cost` tells it. So every
   // order is tried before a scene is left at risk, and one that saves a scene wins at any cost.
-  while order_for_scenes(outlook, kept_scenes(proposal).size + 1) is some(plan) {
-    better = search.polish(draft_for(plan, outlook))
+  while draft_for_scenes(outlook, kept_scenes(proposal).size + 1) is some(draft) {
+    better = search.polish(draft)
     if kept_scenes(better).size <= kept_scenes(proposal).size {
       panic("the new order saves no scene")
     }
@@ -78,7 +78,7 @@ fn with_favorite(plain: Proposal, outlook: Outlook, previous: Draft) -> Proposal
   if unchanged.keeps_favorite() and wants_the_same { return unchanged }
 
   settled = kept_scenes(plain)
-  draft = draft_with_favorite(outlook, settled) else return unchanged
+  draft = draft_for_favorite(outlook, settled) else return unchanged
   var search = Search(outlook, :favorite_among(settled))
   revised = search.revise(Draft { ..previous, favorite_light: draft.favorite_light })
   if fits_favorite_among(settled, revised) { return revised }
@@ -87,8 +87,8 @@ fn with_favorite(plain: Proposal, outlook: Outlook, previous: Draft) -> Proposal
   favored
 }
 
-// A draft that keeps these scenes and has the favorite, if there's room in any of its lights.
-fn draft_with_favorite(outlook: Outlook, scenes: [Scene]) -> Draft? {
+// A draft that keeps these scenes and the favorite, if there's room in any of its lights.
+fn draft_for_favorite(outlook: Outlook, scenes: [Scene]) -> Draft? {
   claim if result is none {
     every rival: Proposal {
       if identical(rival.outlook, outlook) and rival.keeps_just(scenes) {
@@ -101,11 +101,7 @@ fn draft_with_favorite(outlook: Outlook, scenes: [Scene]) -> Draft? {
 
   // The light of the cut comes first, since the other may have fewer stars.
   for light in scene.lights.sorted_by(it => outlook.footage.cut_light(scene) != it) {
-    var draft = draft_for(order_for_favorite(outlook, light, scenes) else continue, outlook)
-
-    // If the scene is at risk, the order has none of its shots to tell its light by.
-    if light == :cloud and not draft.in_cloud.has(scene) { draft.in_cloud.push(scene) }
-    return draft
+    if draft_for_favorite_in(light, outlook, scenes) is some(draft) { return draft }
   }
 
   none

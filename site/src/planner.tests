@@ -224,7 +224,7 @@ test "a scene at risk is planned in the light in which the favorite is in the ca
   expect proposal.drops_an_essential() and shows_favorite(proposal)
 
   // The random search finds that by itself, so this asks the one that backs it up.
-  expect draft_with_favorite(outlook, [:watch])?.planned_light(:kite, outlook) == light
+  expect draft_for_favorite(outlook, [:watch])?.planned_light(:kite, outlook) == light
 }
 
 test "however late the day starts, it has the favorite just when some order has room for it" {
@@ -249,7 +249,7 @@ test "however late the day starts, it has the favorite just when some order has 
       kept = kept_scenes(proposal)
       has_room = has_room_for_favorite(kept, outlook)
       expect shows_favorite(proposal) == has_room and not has_room_for(kept.size + 1, outlook)
-      expect (draft_with_favorite(outlook, kept) is not none) == has_room
+      expect (draft_for_favorite(outlook, kept) is not none) == has_room
       match (has_room, proposal.drops_an_essential()) {
         (true, false) => with_room += 1
         (true, true) => with_room_at_risk += 1
@@ -289,7 +289,7 @@ test "whatever is in the can, the favorite costs no scene and is kept if there's
     expect kept.size == kept_scenes(before).size
       and kept == kept_scenes(propose(plain, before.draft))
     expect shows_favorite(proposal) == has_room_for_favorite(kept, outlook)
-    if draft_with_favorite(outlook, kept) is some(draft) {
+    if draft_for_favorite(outlook, kept) is some(draft) {
       expect kept_scenes(Proposal(outlook, draft)) == kept
         and Proposal(outlook, draft).keeps_favorite()
     }
@@ -355,7 +355,7 @@ test "if its scene is complete in both lights, the favorite is planned when eith
       in_same_light += 1
     } else {
       in_other_light += 1
-      expect order_for_favorite(outlook, cut[0].light, kept_scenes(proposal)) is none
+      expect draft_for_favorite_in(cut[0].light, outlook, kept_scenes(proposal)) is none
       expect propose(outlook, proposal.draft).slot_for(favorite)?.job.light == light
     }
   }

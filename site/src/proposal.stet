@@ -208,6 +208,23 @@ pub fn Draft.jobs(self, outlook: Outlook) -> List<Job> {
   wanted.sorted_by(job => @place_of(job.shot))
 }
 
+// The draft for these jobs, in their order and their lights. A scene that has none of them stays in
+// sun or cloud as it was. Lunch is wherever it fell in `slots`, so it stays there after the next
+// call.
+pub fn Draft.with_order(self, jobs: [Job], outlook: Outlook, slots: [Slot] = []) -> Draft {
+  still_in_cloud = @in_cloud.filter(scene => not jobs.any(job => job.shot.scene == scene))
+  Draft {
+    order: jobs.map(job => job.shot),
+    in_cloud: Scene.all.filter(scene => is_in_cloud(scene, jobs)) + still_in_cloud,
+    lunch_before: slots.first_where(slot => slot.lunch is not none)?.job.shot,
+    favorite_light: jobs.first_where(job => outlook.footage.favorite == job.shot)?.light,
+  }
+}
+
+pub fn is_in_cloud(scene: Scene, jobs: [Job]) -> Bool {
+  jobs.any(job => job.shot.scene == scene and job.light == :cloud)
+}
+
 fn Draft.place_of(self, shot: Shot) -> Int { @order.find(shot) else @order.size }
 
 // How many of these jobs the draft has before lunch. Lunch keeps its place even if the shot that

@@ -3,10 +3,10 @@
 import random
 import ./cost { Goal, Order, cost, unfinished_scene }
 import ./outlook { Outlook }
-import ./proposal { Draft, Proposal }
+import ./proposal { Draft, Proposal, is_in_cloud }
 import ./script { Scene }
 import ./standing { kept_scenes }
-import ./timetable { Job, Slot }
+import ./timetable { Job }
 
 // A crew hates a new order, so the old one stands unless another saves at least this much.
 const worthwhile_saving = 15
@@ -118,7 +118,7 @@ fn Search.rescue(edit self, take order: Order) -> Order {
 // Puts each optional shot that's missing wherever it costs least.
 fn Search.with_optional_shots(self, priorities: Order) -> Order {
   var order = copy priorities
-  for job in draft_of(priorities.jobs, @outlook).jobs(@outlook) {
+  for job in Draft {}.with_order(priorities.jobs, @outlook).jobs(@outlook) {
     if order.jobs.has(job) { continue }
     orders = List.filled_by(order.jobs.size + 1, place => with_job(order, job, place))
     order = @cheapest(orders)
@@ -203,21 +203,7 @@ fn order_of(draft: Draft, outlook: Outlook) -> Order {
 }
 
 fn proposal_for(order: Order, outlook: Outlook) -> Proposal {
-  Proposal(outlook, draft_of(order.jobs, outlook, slots: order.slots(outlook)))
-}
-
-pub fn draft_for(plan: [Slot], outlook: Outlook) -> Draft {
-  draft_of(plan.map(slot => slot.job), outlook, slots: plan)
-}
-
-// The draft has lunch wherever it fell in `slots`, so that it stays there after the next call.
-fn draft_of(jobs: [Job], outlook: Outlook, slots: [Slot] = []) -> Draft {
-  Draft {
-    order: jobs.map(job => job.shot),
-    in_cloud: Scene.all.filter(scene => is_in_cloud(scene, jobs)),
-    lunch_before: slots.first_where(slot => slot.lunch is not none)?.job.shot,
-    favorite_light: jobs.first_where(job => outlook.footage.favorite == job.shot)?.light,
-  }
+  Proposal(outlook, Draft {}.with_order(order.jobs, outlook, slots: order.slots(outlook)))
 }
 
 // The other optional shots are fitted round these.
@@ -232,8 +218,4 @@ fn priorities_of(order: Order, outlook: Outlook) -> Order {
       place => order.jobs[..place].count(job => is_priority(job, outlook))
     ),
   }
-}
-
-fn is_in_cloud(scene: Scene, jobs: [Job]) -> Bool {
-  jobs.any(job => job.shot.scene == scene and job.light == :cloud)
 }
