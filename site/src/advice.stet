@@ -1,13 +1,44 @@
 // What a proposal means for the next call.
 import ./day { Call, Day }
-import ./hours { latest_lunch }
+import ./hours { Span, latest_lunch }
 import ./outlook { Outlook, describes }
 import ./proposal { Proposal }
-import ./script { Actor, Scene, Shot }
+import ./script { Actor, Changeover, Scene, Shot }
 import ./sky { Light }
-import ./timetable { Slot, fits_after, timetable }
+import ./timetable { Job, Slot, fits_after, timetable }
 
 pub type Hold = for_makeup(Actor) | for_light(Light) | for_lunch
+
+// The suggested call, with all that's needed to put it into words.
+pub type Advice =
+  | set_up(shot: Shot, work: Changeover)
+  | hold(reason: Hold, until: Int)
+  | lunch(Span)
+  | roll(Job)
+  | give_up(Scene)
+  | wrap
+
+pub fn advise(proposal: Proposal) -> Advice {
+  slot = proposal.slots.first() else {
+    scene = scene_to_give_up(proposal) else return :wrap
+    return :give_up(scene)
+  }
+
+  now = proposal.outlook.now
+  start = slot.lunch?.from else slot.span.from
+
+  // A changeover that wouldn't be over by lunch comes after it.
+  if slot.changeover is some(work) and now + work.minutes <= start {
+    return :set_up(slot.job.shot, work)
+  }
+
+  match slot.lunch {
+    some(_) if start > now => :hold(:for_lunch, start)
+    some(lunch) => :lunch(lunch)
+    none if start > now => :hold(hold_before(slot, proposal.outlook), start)
+    none => :roll(slot.job)
+  }
+}
 
 pub fn next_call(proposal: Proposal) -> Call {
   // The day is only wrapped once no shot that's wanted has room.
@@ -22,23 +53,19 @@ pub fn next_call(proposal: Proposal) -> Call {
   // It only suggests giving up a scene when there's nothing that it could shoot first.
   claim if result is :drop(_) { proposal.slots.is_empty() }
 
-  slot = proposal.slots.first() else {
-    scene = scene_to_give_up(proposal) else return :wrap
-    return :drop(scene.essentials())
+  match advise(proposal) {
+    :set_up(shot, _) => :set_up(shot)
+    :hold(_, until) => :wait(until)
+    :lunch(_) => :lunch
+    :roll(_) => :roll
+    :give_up(scene) => :drop(scene.essentials())
+    :wrap => :wrap
   }
-
-  now = proposal.outlook.now
-  start = slot.lunch?.from else slot.span.from
-
-  // A changeover that wouldn't be over by lunch comes after it.
-  if slot.changeover is some(work) and now + work.minutes <= start { return :set_up(slot.job.shot) }
-  if start > now { return :wait(start) }
-  if slot.lunch is none { :roll } else { :lunch }
 }
 
 // A scene at risk keeps the optional shots off the board, even once it has no shot of its own
 // there.
-pub fn scene_to_give_up(proposal: Proposal) -> Scene? {
+fn scene_to_give_up(proposal: Proposal) -> Scene? {
   proposal.drops.first_where(job => job.shot.is_essential())?.shot.scene
 }
 

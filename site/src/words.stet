@@ -1,5 +1,5 @@
 // How the page puts calls, refusals and news into words.
-import ./advice { Hold, hold_before, next_call, scene_to_give_up }
+import ./advice { Hold, advise }
 import ./day { Call, Day, Refusal }
 import ./footage { Outcome, Stars }
 import ./hours { clock, duration, earliest_lunch, latest_lunch }
@@ -57,37 +57,30 @@ pub fn refusal(reason: Refusal) -> Text {
 }
 
 pub fn suggestion(proposal: Proposal) -> Wording {
-  slot = proposal.slots.first() else {
-    scene = scene_to_give_up(proposal)
-      else return Wording { title: "That's a wrap", detail: "Nothing more fits today" }
-    return Wording {
-      title: "Give up scene {scene.number}",
-      detail: "The forecast leaves it no room",
+  outlook = proposal.outlook
+  match advise(proposal) {
+    :set_up(shot, changeover) => Wording {
+      title: "Set up {shot.slate()}, {shot.title}",
+      detail: work(changeover),
     }
-  }
-
-  (shot, outlook) = (slot.job.shot, proposal.outlook)
-  if slot.lunch is some(lunch) and next_call(proposal) == :lunch {
-    return Wording {
+    :hold(reason, until) => Wording {
+      title: "Hold {hold(reason)}",
+      detail: "Expected at {clock(until)}, in {duration(until - outlook.now)}",
+    }
+    :lunch(lunch) => Wording {
       title: "Call lunch",
       detail: "{duration(lunch.minutes())}, back at {clock(lunch.to)}",
     }
-  }
-
-  if slot.changeover is some(changeover) {
-    return Wording { title: "Set up {shot.slate()}, {shot.title}", detail: work(changeover) }
-  }
-
-  if next_call(proposal) is :wait(until) {
-    title = "Hold {hold(if slot.lunch is none { hold_before(slot, outlook) } else { :for_lunch })}"
-    return Wording {
-      title,
-      detail: "Expected at {clock(until)}, in {duration(until - outlook.now)}",
+    :roll(job) => Wording {
+      title: "Roll {job.shot.slate()}, take {outlook.footage.take_count(job.shot) + 1}",
+      detail: "About {job.shot.minutes} min, in {job.light.label}",
     }
+    :give_up(scene) => Wording {
+      title: "Give up scene {scene.number}",
+      detail: "The forecast leaves it no room",
+    }
+    :wrap => Wording { title: "That's a wrap", detail: "Nothing more fits today" }
   }
-
-  title = "Roll {shot.slate()}, take {outlook.footage.take_count(shot) + 1}"
-  Wording { title, detail: "About {shot.minutes} min, in {slot.job.light.label}" }
 }
 
 // What came of a call, given the day before and after it.
