@@ -2,8 +2,8 @@
 import ./advice { shot_through_the_door, shot_to_move_on_to }
 import ./day { Call, Day }
 import ./hours { clock, lunch_minutes }
+import ./losses { lost_to_drop, scenes_lost_to_lunch }
 import ./outlook { Outlook }
-import ./packing { scenes_lost_to_lunch }
 import ./planner { propose }
 import ./proposal { Draft, Proposal }
 import ./script { OptionalShot, Shot, changeover }
@@ -48,16 +48,13 @@ fn roll(day: Day) -> Choice {
 }
 
 fn lunch(day: Day, proposal: Proposal) -> Choice {
-  title = "Break for lunch"
-  if day.refusal(:lunch) is some(reason) { return Choice { title, detail: words.refusal(reason) } }
-  lost = scenes_lost_to_lunch(proposal)
-  detail = if lost > 0 {
-    "Costs {lost.with_noun("scene", "scenes")}"
-  } else {
-    "Until {clock(day.now + lunch_minutes)}"
-  }
+  usual = offer("Break for lunch", "Until {clock(day.now + lunch_minutes)}", :lunch, day)
 
-  Choice { title, detail, call: :lunch }
+  // It takes a search to find the cost, so that's left until lunch can be called.
+  if usual.call is none { return usual }
+  lost = scenes_lost_to_lunch(proposal)
+  if lost == 0 { return usual }
+  Choice { ..usual, detail: "Costs {lost.with_noun("scene", "scenes")}" }
 }
 
 pub fn set_up(title: Str, next: Shot?, day: Day) -> Choice {
@@ -70,24 +67,13 @@ pub fn set_up(title: Str, next: Shot?, day: Day) -> Choice {
 pub fn drop(chosen: Shot?, day: Day, proposal: Proposal) -> Choice {
   title = "Drop the shot"
   shot = chosen else return Choice { title, detail: words.refusal(:no_shot) }
-  after = Outlook.of(day.after(:drop([shot])))
-  detail = if after.is_lost(shot.scene) and not proposal.outlook.is_lost(shot.scene) {
-    "Loses scene {shot.scene.number}"
-  } else if has_fewer_scenes(after, proposal) {
-    "Costs 1 scene"
-  } else {
-    "No more takes of {shot.slate()}"
+  detail = match lost_to_drop(shot, day, proposal) {
+    :own_scene => "Loses scene {shot.scene.number}"
+    :one_scene => "Costs 1 scene"
+    :nothing => "No more takes of {shot.slate()}"
   }
 
   offer(title, detail, :drop([shot]), day)
-}
-
-// Whether fewer scenes would be complete or due than the proposal has. Its own order usually shows
-// that they wouldn't, which saves a search.
-fn has_fewer_scenes(outlook: Outlook, proposal: Proposal) -> Bool {
-  kept = kept_scenes(proposal).size
-  kept_scenes(Proposal(outlook, proposal.draft)).size < kept
-    and kept_scenes(propose(outlook.without_favorite(), proposal.draft)).size < kept
 }
 
 // No drop leaves fewer scenes complete or due unless its button said so, and "Costs 1 scene" is no

@@ -4,7 +4,6 @@ import ./outlook { Outlook }
 import ./proposal { Draft, Proposal }
 import ./script { Actor, Scene, Setup, Shot }
 import ./sky { Light }
-import ./standing { kept_scenes }
 import ./timetable {
   Crew, Job, Slot, crew_after, is_full_length, is_workable, slot_before_lunch, slot_with_lunch_done,
 }
@@ -64,23 +63,6 @@ pub fn draft_for_favorite_in(light: Light, outlook: Outlook, scenes: [Scene]) ->
 
 // If this scene is kept, it has to be with these jobs.
 data Demand { scene: Scene, jobs: List<Job> }
-
-// How many fewer scenes would be complete or due if the crew broke for lunch now.
-pub fn scenes_lost_to_lunch(proposal: Proposal) -> Int {
-  // If it says that scenes would be lost, no order after lunch would lose fewer.
-  claim result == 0 or every rival: Proposal {
-    if identical(rival.outlook, proposal.outlook.back_from_lunch()) {
-      rival.kept_count() <= proposal.kept_count() - result
-    }
-  }
-
-  fed = proposal.outlook.back_from_lunch()
-  kept = kept_scenes(proposal).size
-  in_same_order = kept_scenes(Proposal(fed, proposal.draft)).size
-  var lost = 0
-  while kept - lost > in_same_order and draft_for_scenes(fed, kept - lost) is none { lost += 1 }
-  lost
-}
 
 // Finds room for `count` of the scenes, as well as for `plan`, which fits by itself. Adding a
 // scene at a time is what keeps this quick: a few that clash are ruled out together with every
