@@ -20,7 +20,7 @@ view Page() {
 
   <main
     class="desk dark"
-    on.keydown={if @listener.press(event, commands.available) is some(order) { carry_out(order) }}
+    on.keydown={if @listener.press(event, commands.available) is some(it) { carry_out(it) }}
   >
     <Masthead/>
     <Timeline/>

@@ -5,9 +5,9 @@ import ./choices { Intent, choice, intents }
 import ./session
 
 pub type Overlay = help | new_day
-pub type Order = follow_proposal | call(Intent) | run_by_itself | undo | open(Overlay)
+pub type Instruction = follow_proposal | call(Intent) | run_by_itself | undo | open(Overlay)
 
-const all: List<Command<Order>> = [
+const all: List<Command<Instruction>> = [
   Command { id: :follow_proposal, label: "Make the suggested call", keys: "n" },
   Command { id: :call(:roll), label: "Roll a take", keys: "t" },
   Command { id: :call(:move_on), label: "Move on", keys: "m" },
@@ -29,8 +29,8 @@ pub var overlay: Overlay? = none
 
 pub fn close_overlay() { @overlay = none }
 
-pub fn carry_out(order: Order) {
-  match order {
+pub fn carry_out(instruction: Instruction) {
+  match instruction {
     :follow_proposal => session.make(next_call(session.proposal))
     :call(intent) => {
       if choice(intent, session.day, session.proposal).call is some(call) { session.make(call) }
