@@ -103,7 +103,9 @@ pub fn kept_scenes(proposal: Proposal) -> List<Scene> {
   claim proposal.keeps_just(result)
   claim result.size == proposal.kept_count()
 
-  Scene.all.filter(scene => standing(scene, proposal) is :complete(_) | :due(_, _))
+  kept = Scene.all.filter(scene => standing(scene, proposal) is :complete(_) | :due(_, _))
+  prove kept == Scene.all.filter(scene => proposal.keeps(scene))
+  kept
 }
 
 // The missing shots, in whichever light the scene came closest to being complete.
