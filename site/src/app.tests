@@ -1,6 +1,6 @@
 import test_tabs { css, open_tab, wait }
 import ./day { Call }
-import ./driver { keep_only, open_after, shown }
+import ./driver { keep_only, open_after, open_saved, shown }
 import ./hours { at }
 
 with test_tabs
@@ -44,9 +44,7 @@ test "a call in another tab stops the one that's running, and both get the new p
 }
 
 test "a saved day that can't be read gives a fresh one" {
-  tab = open_tab("/")
-  tab.store(:local, "journal", "[1, 2")
-  tab.reload()
+  tab = open_saved("[1, 2")
   tab.click("Wait 5 min")
   expect shown(tab, ".clock") == ["10:05"]
 }

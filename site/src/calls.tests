@@ -1,5 +1,5 @@
 import test_tabs { css, open_tab, wait }
-import ./driver { detail, keep_only, open_after, shoot, shown, start_day, wait_until }
+import ./driver { detail, due, keep_only, open_after, shoot, shown, start_day, wait_until }
 import ./hours { at }
 
 with test_tabs
@@ -129,7 +129,7 @@ test "the button counts the scenes that lunch would cost" {
     [keep_only([:arrival, :soup]), :set_up(:s3a), :wait(at(13, 10))],
     has_lunch: true,
   )
-  expect tab.count(css(".on-course")) == 2 and detail(tab, "Break for lunch") == "Costs 1 scene"
+  expect due(tab).size == 2 and detail(tab, "Break for lunch") == "Costs 1 scene"
 }
 
 test "a day that runs by itself holds for lunch, calls it, and goes on" {

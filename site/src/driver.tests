@@ -14,9 +14,13 @@ pub fn open_after(calls: [Call], has_lunch: Bool = false) -> BrowserTab {
   var journal = Journal { fortune: Fortune { weather: :changeable, seed: 2 }, has_lunch }
   for call in calls { journal.record(call, Draft {}) }
   expect journal.entries.size == calls.size
+  open_saved(json.encode(journal))
+}
 
+// Opens the page as if it had saved this text.
+pub fn open_saved(saved: Str) -> BrowserTab {
   tab = open_tab("/")
-  tab.store(:local, "journal", json.encode(journal))
+  tab.store(:local, "journal", saved)
   tab.reload()
   tab
 }
@@ -53,6 +57,11 @@ pub fn start_late(weather: Weather, number: Int, time: Int, has_lunch: Bool = fa
   tab
 }
 
+// Makes the suggested call until the day is over.
+pub fn follow_to_the_wrap(tab: BrowserTab) {
+  while tab.count(css(".suggested")) == 1 { tab.click(css(".suggested")) }
+}
+
 pub fn open(tab: BrowserTab, slate: Str) { tab.click(css(".tile[aria-label^='{slate}']")) }
 
 // Presses a button on a shot's card, which has to close it.
@@ -67,6 +76,16 @@ pub fn shoot(tab: BrowserTab, slate: Str, from: Int? = none, takes: Int = 1) {
   decide(tab, slate, "Shoot this next")
   if from is some(time) { wait_until(tab, time) }
   for _ in 0..takes { tab.click(css(".call[aria-label$=' take']")) }
+}
+
+// The numbers of the scenes that the edit shows as due.
+pub fn due(tab: BrowserTab) -> List<Text> { shown(tab, ".on-course h3 span") }
+
+pub fn at_risk(tab: BrowserTab) -> List<Text> { shown(tab, ".at-risk h3 span") }
+
+// What a screen reader is told of a shot's tile.
+pub fn tile_label(tab: BrowserTab, slate: Str) -> Text? {
+  tab.attribute(css(".tile[aria-label^='{slate}']"), "aria-label")
 }
 
 // Scene 1's verdict, and the marks on those of its tiles that have a good take.

@@ -1,6 +1,7 @@
 import test_tabs { BrowserTab, css, open_tab }
 import ./driver {
-  decide, first_scene, keep_only, open_after, shoot, shown, start_day, start_late, wait_until,
+  at_risk, decide, due, first_scene, keep_only, open_after, shoot, shown, start_day, start_late,
+  tile_label, wait_until,
 }
 import ./fortune { Weather }
 import ./hours { at }
@@ -12,7 +13,7 @@ fn verdict(tab: BrowserTab, scene: Scene) -> Text { shown(tab, ".verdict")[scene
 test "in the morning nothing is complete, and every scene is due" {
   tab = open_tab("/")
   expect shown(tab, ".edit-total") == ["0 of 7 scenes complete"]
-  expect tab.count(css(".on-course")) == 7 and tab.count(css(".tile")) == 30
+  expect due(tab).size == 7 and tab.count(css(".tile")) == 30
 }
 
 test "a scene becomes complete with the good take of its last essential shot" {
@@ -93,51 +94,46 @@ test "the sunset scene goes from at risk to lost" {
 test "no scene is at risk while some order has room for them all" {
   tab = open_after([:wait(at(11, 30))])
   expect shown(tab, ".at-risk .verdict") == []
-  expect tab.count(css(".on-course")) == 7
-}
-
-fn due_and_at_risk(tab: BrowserTab) -> (Int, Int) {
-  (tab.count(css(".on-course")), tab.count(css(".at-risk")))
+  expect due(tab).size == 7
 }
 
 test "after a late start, no more scenes are at risk than the day demands" {
   set_time_limit(300s)
-  (weather, number, time, due) = each(
+  (weather, number, time, due_count) = each(
     (Weather.restless, 32, at(13, 45), 5),
     (Weather.changeable, 4, at(12, 45), 6),
     (Weather.fair, 1, at(12, 45), 6),
     (Weather.changeable, 2, at(11, 30), 7),
   )
 
-  expect due_and_at_risk(start_late(weather, number, time)) == (due, 7 - due)
+  tab = start_late(weather, number, time)
+  expect due(tab).size == due_count and at_risk(tab).size == 7 - due_count
 }
 
 test "if one scene has to give way, she's offered just that one, even after Undo or a reload" {
   set_time_limit(300s)
   tab = start_late(:fair, 24, at(12, 45))
-  expect due_and_at_risk(tab) == (6, 1)
+  expect due(tab).size == 6 and at_risk(tab).size == 1
   expect shown(tab, ".drops .optional")
     == ["1A", "2C", "2E", "3C", "4A", "4C", "5B", "5D", "6C", "6E", "7B"]
   expect shown(tab, "button").count(label => label.starts_with("Give up scene")) == 1
 
-  tab.click(css(".tile[aria-label^='2A']"))
-  tab.click(css("dialog [aria-label='Drop the shot']"))
-  expect verdict(tab, :kite) == "Lost without 2A" and due_and_at_risk(tab) == (6, 0)
+  decide(tab, "2A", "Drop the shot")
+  expect verdict(tab, :kite) == "Lost without 2A"
+  expect due(tab).size == 6 and at_risk(tab).size == 0
   tab.click("Undo")
-  expect due_and_at_risk(tab) == (6, 1)
+  expect due(tab).size == 6 and at_risk(tab).size == 1
   tab.reload()
-  expect due_and_at_risk(tab) == (6, 1)
+  expect due(tab).size == 6 and at_risk(tab).size == 1
 }
 
 test "a good take in a light that the script doesn't allow is shown as one that doesn't match" {
   early = open_after([keep_only([:handover]), :set_up(:s6a), :wait(at(12, 0)), :roll])
   expect shown(early, ".headline")[0].starts_with("6A, take 1: ★☆☆ in sun.")
-  expect early.attribute(css(".tile[aria-label^='6A']"), "aria-label")
-    == "6A: Shot in sun, but the scene is in golden light"
+  expect tile_label(early, "6A") == "6A: Shot in sun, but the scene is in golden light"
   expect shown(early, ".strip .flag").has("reshoot")
   early.close()
 
   late = open_after([:set_up(:s1a), :wait(at(17, 25)), :roll])
-  expect late.attribute(css(".tile[aria-label^='1A']"), "aria-label")
-    == "1A: Shot in golden light, but its scene is lost"
+  expect tile_label(late, "1A") == "1A: Shot in golden light, but its scene is lost"
 }

@@ -1,15 +1,14 @@
 // Days with a favorite, played on the page from the crew call.
 import test_tabs { BrowserTab, css, open_tab }
 import ./driver {
-  decide, detail, first_scene, keep_only, open, open_after, shoot, shown, start_day, wait_until,
+  at_risk, decide, detail, due, first_scene, follow_to_the_wrap, keep_only, open, open_after,
+  open_saved, shoot, shown, start_day, tile_label, wait_until,
 }
 import ./fortune { Weather }
 import ./hours { at }
 import ./script { Shot }
 
 with test_tabs
-
-fn due(tab: BrowserTab) -> Int { tab.count(css(".on-course")) }
 
 fn order(tab: BrowserTab) -> List<Text> { shown(tab, ".strip .slate") }
 
@@ -29,7 +28,7 @@ test "a shot that was to be dropped is planned once it's the favorite, until ano
   expect drops(tab).has("4A") and hearts(tab) == ([], [])
   decide(tab, "4A", "Make it the favorite")
   expect shown(tab, ".clock, .headline") == ["10:00", "4A is the director's favorite."]
-  expect hearts(tab) == (["4A"], ["4A"]) and due(tab) == 7
+  expect hearts(tab) == (["4A"], ["4A"]) and due(tab).size == 7
 
   decide(tab, "2E", "Make it the favorite")
   expect hearts(tab) == (["2E"], ["2E"])
@@ -61,16 +60,12 @@ test "only an optional shot's card offers the favorite, and only until the wrap"
   for shot in Shot.all { expect favorite_buttons(tab, shot.slate()) == [] }
 }
 
-fn follow_to_the_wrap(tab: BrowserTab) {
-  while tab.count(css(".suggested")) == 1 { tab.click(css(".suggested")) }
-}
-
 test "the favorite is planned even when hardly any order has room for it" {
   set_time_limit(10m)
   tab = start_day(:fair, 1, true)
   wait_until(tab, at(11, 50))
   decide(tab, "4A", "Make it the favorite")
-  expect order(tab).has("4A") and due(tab) == 7
+  expect order(tab).has("4A") and due(tab).size == 7
 }
 
 test "a little later no order has room, so the favorite keeps its heart and gives way" {
@@ -78,7 +73,7 @@ test "a little later no order has room, so the favorite keeps its heart and give
   tab = start_day(:fair, 1, true)
   wait_until(tab, at(11, 55))
   decide(tab, "4A", "Make it the favorite")
-  expect due(tab) == 7 and drops(tab).has("4A") and hearts(tab) == ([], ["4A"])
+  expect due(tab).size == 7 and drops(tab).has("4A") and hearts(tab) == ([], ["4A"])
 }
 
 // Each strip's time, shot and light, with lunch among them, and then the shots that would be
@@ -112,9 +107,7 @@ test "the favorite leaves the order while it's dropped or its scene is lost, and
   expect hearts(tab) == (["2E"], ["2E"])
 }
 
-fn due_and_at_risk(tab: BrowserTab) -> (List<Text>, List<Text>) {
-  (shown(tab, ".on-course h3 span"), shown(tab, ".at-risk h3 span"))
-}
+fn due_and_at_risk(tab: BrowserTab) -> (List<Text>, List<Text>) { (due(tab), at_risk(tab)) }
 
 test "choosing a favorite that's in the can doesn't give up its scene for another" {
   set_time_limit(5m)
@@ -151,20 +144,15 @@ test "with two scenes at risk, choosing or replacing the favorite leaves the sam
 fn start_with_7b() -> BrowserTab {
   tab = start_day(:fair, 1, true)
   decide(tab, "7B", "Make it the favorite")
-  decide(tab, "7B", "Shoot this next")
-  tab.click("First take")
+  shoot(tab, "7B")
   tab
 }
 
 test "a favorite that's in the can isn't planned again, and the report says it's in the cut" {
   set_time_limit(5m)
   tab = start_with_7b()
-  for slate in ["7A", "7C"] {
-    decide(tab, slate, "Shoot this next")
-    tab.click("First take")
-  }
-
-  tab.click("Another take")
+  shoot(tab, "7A")
+  shoot(tab, "7C", takes: 2)
   expect shown(tab, ".clock") == ["11:07"] and shown(tab, ".complete h3") == ["7 First watch"]
   expect not order(tab).has("7B") and hearts(tab) == ([], ["7B"])
   follow_to_the_wrap(tab)
@@ -224,8 +212,7 @@ test "another optional shot that's in the cut is a reshoot if the favorite needs
   expect shown(tab, ".strip.light-sun .slate") == ["4A", "4C"]
   expect shown(tab, ".strip .flag") == ["reshoot"]
   expect shown(tab, ".complete .verdict") == ["✓ Cuts together in cloud"]
-  expect tab.attribute(css(".tile[aria-label^='4C']"), "aria-label")
-    == "4C: In the can, ★★★ in cloud"
+  expect tile_label(tab, "4C") == "4C: In the can, ★★★ in cloud"
 }
 
 test "a favorite whose scene is lost isn't in the cut, and a new day has no favorite" {
@@ -267,7 +254,7 @@ test "a day without lunch can have a favorite too" {
   tab = start_day(:fair, 1, false)
   expect drops(tab).has("4A")
   decide(tab, "4A", "Make it the favorite")
-  expect order(tab).has("4A") and due(tab) == 7
+  expect order(tab).has("4A") and due(tab).size == 7
 }
 
 // This is what the page saved after two suggested calls, before there were favorites.
@@ -281,9 +268,7 @@ const old_journal = `{"fortune":{"weather":"fair","seed":1},"has_lunch":true,"en
 
 test "a day that was saved before there were favorites opens as it was" {
   set_time_limit(120s)
-  tab = open_tab("/")
-  tab.store(:local, "journal", old_journal)
-  tab.reload()
+  tab = open_saved(old_journal)
   expect shown(tab, ".clock, .headline")
     == ["10:08", "4C, take 1: no good, a gull stole the scene."]
   expect hearts(tab) == ([], [])

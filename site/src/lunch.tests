@@ -1,11 +1,11 @@
 // Days with lunch, played on the page from the crew call.
 import test_tabs { BrowserTab, css, open_tab, role }
-import ./driver { detail, shown, start_day, wait_until }
+import ./driver {
+  at_risk, detail, due, follow_to_the_wrap, open_saved, shoot, shown, start_day, wait_until,
+}
 import ./hours { at, clock, crew_call }
 
 with test_tabs
-
-fn due(tab: BrowserTab) -> Int { tab.count(css(".on-course")) }
 
 fn lunch_strips(tab: BrowserTab) -> List<Text> { shown(tab, ".strip.lunch .start") }
 
@@ -30,46 +30,46 @@ test "lunch takes room from a day that starts late" {
   set_time_limit(10m)
   tab = start_day(:fair, 1, true)
   [start] = lunch_strips(tab) else panic("the order doesn't have one lunch")
-  expect due(tab) == 7 and at(13, 0) <= minutes(start) <= at(16, 0)
+  expect due(tab).size == 7 and at(13, 0) <= minutes(start) <= at(16, 0)
   wait_until(tab, at(12, 0))
-  expect due(tab) == 6 and tab.count(css(".at-risk")) == 1
+  expect due(tab).size == 6 and at_risk(tab).size == 1
   wait_until(tab, at(12, 55))
   expect tab.is_disabled("Break for lunch") and detail(tab, "Break for lunch") == "Not before 13:00"
   tab.close()
 
   plain = start_day(:fair, 1, false)
   wait_until(plain, at(12, 0))
-  expect due(plain) == 7
+  expect due(plain).size == 7
 }
 
 test "lunch at the wrong moment costs a scene, and can be undone" {
   set_time_limit(10m)
   tab = start_day(:changeable, 2, true)
   wait_until(tab, at(12, 0))
-  expect due(tab) == 7
+  expect due(tab).size == 7
   wait_until(tab, at(13, 0))
-  expect due(tab) == 6 and detail(tab, "Break for lunch") == "Costs 1 scene"
+  expect due(tab).size == 6 and detail(tab, "Break for lunch") == "Costs 1 scene"
 
   tab.click("Break for lunch")
-  expect shown(tab, ".clock") == ["13:30"] and due(tab) == 5 and lunch_strips(tab) == []
+  expect shown(tab, ".clock") == ["13:30"] and due(tab).size == 5 and lunch_strips(tab) == []
   expect tab.is_disabled("Break for lunch")
     and detail(tab, "Break for lunch") == "Lunch was at 13:00"
   before = tab.screen()
   tab.reload()
   expect tab.screen() == before
   tab.click("Undo")
-  expect shown(tab, ".clock") == ["13:00"] and due(tab) == 6 and lunch_strips(tab).size == 1
+  expect shown(tab, ".clock") == ["13:00"] and due(tab).size == 6 and lunch_strips(tab).size == 1
 }
 
 test "a lunch that costs nothing is taken with L, and the report adds up" {
   set_time_limit(10m)
   tab = start_day(:fair, 1, true)
   wait_until(tab, at(14, 30))
-  expect due(tab) == 4 and detail(tab, "Break for lunch") == "Until 15:00"
+  expect due(tab).size == 4 and detail(tab, "Break for lunch") == "Until 15:00"
   tab.press("l")
-  expect shown(tab, ".clock") == ["15:00"] and due(tab) == 4
+  expect shown(tab, ".clock") == ["15:00"] and due(tab).size == 4
 
-  while tab.count(css(".suggested")) == 1 { tab.click(css(".suggested")) }
+  follow_to_the_wrap(tab)
   spent = shown(tab, ".spent dd")
   expect spent.size == 5 and shown(tab, ".spent-on-lunch dd") == ["30 min"]
   expect shown(tab, ".clock") == [clock(crew_call + spent.sum(it => minutes(it)))]
@@ -91,13 +91,10 @@ test "putting lunch off to the last minute loses a scene, and then stops the clo
   expect shown(tab, ".on-course h3") == ["6 The key", "7 First watch"]
 }
 
-// Sets up 7A on a fair day, waits until 15:53, and rolls.
+// A smooth take of 7A, on this fair day, would end at 16:00 exactly.
 fn roll_at_the_last_minute(day: Int, has_lunch: Bool) -> BrowserTab {
   tab = start_day(:fair, day, has_lunch)
-  tab.click(css(".tile[aria-label^='7A']"))
-  tab.click("Shoot this next")
-  wait_until(tab, at(15, 53))
-  tab.click("First take")
+  shoot(tab, "7A", from: at(15, 53))
   tab
 }
 
@@ -133,9 +130,7 @@ const old_journal = `{"fortune":{"weather":"fair","seed":3},"entries":[`
 
 test "a day that was saved before there was lunch goes on without it" {
   set_time_limit(120s)
-  tab = open_tab("/")
-  tab.store(:local, "journal", old_journal)
-  tab.reload()
+  tab = open_saved(old_journal)
   expect shown(tab, ".clock") == ["16:30"]
   expect tab.count(role(:img, "7A: ★★★ in lamplight, 15:53 to 16:01")) == 1
   expect not tab.screen().lower_ascii().contains("lunch") and not tab.is_disabled("Wait 5 min")

@@ -1,5 +1,5 @@
 import test_tabs
-import ./driver { open_after, shown }
+import ./driver { due, open_after, shown }
 
 with test_tabs
 
@@ -33,7 +33,7 @@ test "any day number can be played, and survives a reload" {
     tab.click("Call the crew")
     tab.reload()
     expect shown(tab, "hgroup p") == ["The Last Keeper · Day {number} · Changeable"]
-    expect shown(tab, ".on-course").size == 7
+    expect due(tab).size == 7
   }
 }
 

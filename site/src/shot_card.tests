@@ -1,5 +1,7 @@
 import test_tabs { BrowserTab, css, open_tab }
-import ./driver { detail, detail_on_card, keep_only, open, open_after, shown, start_day }
+import ./driver {
+  decide, detail, detail_on_card, due, keep_only, open, open_after, shown, start_day,
+}
 import ./hours { at }
 
 with test_tabs
@@ -32,7 +34,7 @@ test "the card says what a detour would cost, and it does cost that" {
   open(tab, "7A")
   expect shown(tab, ".what-if")[0].contains("Scenes complete or due: 2 → 1.")
   tab.click("Shoot this next")
-  expect tab.count(css(".on-course")) == 1
+  expect due(tab).size == 1
 }
 
 test "the card says if a shot would be put off though it was set up, and then it is" {
@@ -50,15 +52,14 @@ test "the card says if a shot would be put off though it was set up, and then it
 
 test "a dropped shot can be put back, and its scene comes back with it" {
   tab = open_tab("/")
-  open(tab, "2B")
-  tab.click(css("dialog [aria-label='Drop the shot']"))
+  decide(tab, "2B", "Drop the shot")
   expect shown(tab, ".lost .verdict") == ["Lost without 2B"]
   open(tab, "2B")
   expect tab.is_disabled("Shoot this next")
   expect detail(tab, "Shoot this next") == "The shot was dropped"
   expect detail(tab, "Put it back") == "Stop leaving 2B out"
   tab.click("Put it back")
-  expect shown(tab, ".headline") == ["Put 2B back."] and tab.count(css(".on-course")) == 7
+  expect shown(tab, ".headline") == ["Put 2B back."] and due(tab).size == 7
 }
 
 fn drop_warning(tab: BrowserTab, slate: Str) -> Text? {

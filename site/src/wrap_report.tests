@@ -1,5 +1,7 @@
 import test_tabs { css, open_tab }
-import ./driver { detail_on_card, keep_only, open_after, shown, start_late, wait_until }
+import ./driver {
+  detail_on_card, follow_to_the_wrap, keep_only, open_after, shown, start_late, wait_until,
+}
 import ./hours { at }
 
 with test_tabs
@@ -54,7 +56,7 @@ test "the first day can be made just by following the proposals" {
   set_time_limit(120s)
   tab = open_tab("/")
   expect shown(tab, ".suggested strong") == ["Set up 1D, Nora at the gate"]
-  while tab.count(css(".suggested")) == 1 { tab.click(css(".suggested")) }
+  follow_to_the_wrap(tab)
   expect shown(tab, ".clock, .scores dd") == ["19:05", "7 of 7", "26 of 30", "52 of 90"]
   expect shown(tab, ".outcome") == ["You made the day. Every scene cuts together."]
   expect tab.count(css(".scene.complete")) == 7
