@@ -1,7 +1,8 @@
 import random
-import ./fortune { Fortune, Weather }
-import ./helpers { before_lunch, favoring, good, has_room_for, only, outlook_at }
+import ./fortune { Fortune }
+import ./helpers { before_lunch, favoring, fortune_for, good, only, outlook_at }
 import ./hours { at }
+import ./plain_search { has_room_for }
 import ./script { Scene }
 import ./standing { standing }
 
@@ -20,7 +21,7 @@ test "what any drop is said to cost is what a plain search finds" {
   var dice = random.new(1), costly = 0, made_up = 0
   for seed in 0..150 {
     // She rolls outdoors in whatever light there is, so that some shots need a reshoot.
-    var day = Day(Fortune { weather: Weather.all[seed % 3], seed }, has_lunch: dice.chance(0.5))
+    var day = Day(fortune_for(seed), has_lunch: dice.chance(0.5))
     stop = dice.between(at(12, 0), at(15, 30))
     while day.now < stop {
       shot = outdoors[dice.below(outdoors.size)]

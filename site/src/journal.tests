@@ -2,6 +2,7 @@ import codec
 import random
 import sha256
 import ./fortune { Weather }
+import ./helpers { fortune_for, optional_shots }
 import ./hours { at }
 import ./script { OptionalShot, Shot }
 import ./standing { standing }
@@ -111,12 +112,11 @@ fn due_and_at_risk(proposal: Proposal) -> (List<Scene>, List<Scene>) {
 
 test "on a day that's behind, the favorite never changes which scenes are due or at risk" {
   set_time_limit(10m)
-  favorites = Shot.all.filter_map(shot => OptionalShot.of(shot))
   var dice = random.new(1), close_calls = 0
   for seed in 0..30 {
     // She gets an outdoor shot in the can, and then falls behind.
     var journal = Journal {
-      fortune: Fortune { weather: Weather.all[seed % 3], seed },
+      fortune: fortune_for(seed),
       has_lunch: dice.chance(0.5),
     }
 
@@ -130,7 +130,7 @@ test "on a day that's behind, the favorite never changes which scenes are due or
       var proposal = journal.proposal()
       scenes = due_and_at_risk(proposal)
       if not scenes.1.is_empty() { close_calls += 1 }
-      other = favorites[dice.below(favorites.size)]
+      other = optional_shots[dice.below(optional_shots.size)]
       for call in [Call.clear_favorite, :make_favorite(other), :make_favorite(shot)] {
         journal.record(call, proposal.draft)
         proposal = journal.proposal()

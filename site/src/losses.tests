@@ -1,6 +1,6 @@
-import ./fortune { Fortune, Weather }
-import ./helpers { has_room_for }
+import ./helpers { fortune_for }
 import ./hours { at }
+import ./plain_search { has_room_for }
 import ./proposal { Draft }
 
 test "what lunch is said to cost is what a plain search finds" {
@@ -8,7 +8,7 @@ test "what lunch is said to cost is what a plain search finds" {
   var free = 0, costly = 0
   for seed in 0..6 {
     for now in at(13, 0) + seed..=at(16, 0) by 20 {
-      var day = Day(Fortune { weather: Weather.all[seed % 3], seed }, has_lunch: true)
+      var day = Day(fortune_for(seed), has_lunch: true)
       expect day.make(:wait(now))
       proposal = propose(Outlook.of(day), Draft {})
       lost = scenes_lost_to_lunch(proposal)

@@ -2,10 +2,10 @@ import random
 import ./day { Day }
 import ./fortune { Fortune, Weather }
 import ./helpers {
-  before_lunch, favoring, good, has_room_for, has_room_for_favorite, only, outlook_at,
-  shows_favorite,
+  before_lunch, favoring, fortune_for, good, only, optional_shots, outlook_at, shows_favorite,
 }
 import ./hours { at }
+import ./plain_search { has_room_for, has_room_for_favorite }
 import ./script { OptionalShot, Shot }
 import ./sky { Light }
 import ./timetable { Job, timetable }
@@ -123,7 +123,7 @@ test "with no bad luck, replanning after each shot never loses a scene" {
   has_lunch = each(false, true)
   for seed in 500..515 {
     // The forecast comes true, and each shot takes all of its slot.
-    fortune = Fortune { weather: Weather.all[seed % 3], seed }
+    fortune = fortune_for(seed)
     var outlook = Outlook.of(Day(fortune, has_lunch: has_lunch))
     var proposal = propose(outlook, Draft {})
     while proposal.slots.first() is some(slot) {
@@ -184,7 +184,7 @@ test "however late the day starts, as many scenes are due as any order has room 
   var close_calls = 0, one_at_risk = 0, several_at_risk = 0
   for seed in 0..9 {
     for now in at(11, 0) + seed..at(17, 0) by 30 {
-      var day = Day(Fortune { weather: Weather.all[seed % 3], seed }, has_lunch: has_lunch)
+      var day = Day(fortune_for(seed), has_lunch: has_lunch)
       if has_lunch and now > at(16, 0) { expect day.make(:wait(at(15, 0))) and day.make(:lunch) }
       expect day.make(:wait(now))
       outlook = Outlook.of(day)
@@ -230,12 +230,11 @@ test "a scene at risk is planned in the light in which the favorite is in the ca
 test "however late the day starts, it has the favorite just when some order has room for it" {
   set_time_limit(600s)
   has_lunch = each(false, true)
-  favorites = Shot.all.filter_map(shot => OptionalShot.of(shot))
   var dice = random.new(1), with_room = 0, with_room_at_risk = 0, crowded_out = 0
   for seed in 0..12 {
     for now in at(11, 20) + seed..at(13, 0) by 15 {
-      var day = Day(Fortune { weather: Weather.all[seed % 3], seed }, has_lunch: has_lunch)
-      favorite = favorites[dice.below(favorites.size)]
+      var day = Day(fortune_for(seed), has_lunch: has_lunch)
+      favorite = optional_shots[dice.below(optional_shots.size)]
       expect day.make(:wait(now)) and day.make(:make_favorite(favorite))
       var outlook = Outlook.of(day)
 
@@ -264,13 +263,12 @@ test "however late the day starts, it has the favorite just when some order has 
 
 test "whatever is in the can, the favorite costs no scene and is kept if there's room" {
   set_time_limit(300s)
-  favorites = Shot.all.filter_map(shot => OptionalShot.of(shot))
   var dice = random.new(2), saved = 0
   for seed in 0..300 {
     now = dice.between(at(12, 30), at(19, 20))
     var plain = Outlook {
       ..outlook_at(now),
-      forecast: Fortune { weather: Weather.all[seed % 3], seed }.forecast(now),
+      forecast: fortune_for(seed).forecast(now),
       owes_lunch: now <= at(16, 0) and dice.chance(0.5),
     }
 
@@ -282,7 +280,7 @@ test "whatever is in the can, the favorite costs no scene and is kept if there's
       }
     }
 
-    outlook = favoring(favorites[dice.below(favorites.size)], plain)
+    outlook = favoring(optional_shots[dice.below(optional_shots.size)], plain)
     before = propose(plain, Draft {})
     proposal = propose(outlook, before.draft)
     kept = kept_scenes(proposal)
@@ -311,7 +309,7 @@ test "if its scene is complete in both lights, the favorite is planned when eith
     now = dice.between(at(14, 30), at(17, 15))
     var outlook = Outlook {
       ..favoring(favorite, outlook_at(now)),
-      forecast: Fortune { weather: Weather.all[seed % 3], seed }.forecast(now),
+      forecast: fortune_for(seed).forecast(now),
       owes_lunch: now <= at(16, 0) and dice.chance(0.5),
     }
 

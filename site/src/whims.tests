@@ -3,13 +3,14 @@ import random
 import ./advice { next_call }
 import ./choices { choice, intents }
 import ./day { Call, Day }
-import ./fortune { Fortune, Weather }
-import ./helpers { has_room_for, has_room_for_favorite, shows_favorite }
+import ./fortune { Fortune }
+import ./helpers { fortune_for, optional_shots, shows_favorite }
 import ./hours { Span, at, crew_call }
 import ./journal { Journal }
 import ./outlook { Outlook }
+import ./plain_search { has_room_for, has_room_for_favorite }
 import ./proposal { Draft, Proposal }
-import ./script { OptionalShot, Scene, Shot }
+import ./script { Scene, Shot }
 import ./standing { kept_scenes, standing }
 import ./strips { Interval, intervals_before, places_gained }
 import ./words { plan_bulletins }
@@ -37,7 +38,7 @@ test "odd calls keep the rules, with the planner's order" {
   has_lunch = each(false, true)
   var made = Set<Whim>()
   for seed in 100..109 {
-    play(Fortune { weather: Weather.all[seed % 3], seed }, has_lunch, edit made, journal => {
+    play(fortune_for(seed), has_lunch, edit made, journal => {
       proposal = journal.proposal()
       check_drops_are_needed(proposal)
       proposal
@@ -52,7 +53,7 @@ test "odd calls keep the rules on a day that's already behind" {
   has_lunch = each(false, true)
   var made = Set<Whim>(), several_at_risk = 0
   for seed in 200..218 {
-    fortune = Fortune { weather: Weather.all[seed % 3], seed }
+    fortune = fortune_for(seed)
     play(fortune, has_lunch, edit made, start: at(12, 15) + 5 * (seed - 200), journal => {
       proposal = journal.proposal()
       check_drops_are_needed(proposal)
@@ -130,7 +131,7 @@ fn call_for(whim: Whim, day: Day, proposal: Proposal, edit dice: random.Rng) -> 
       :drop((try dice.choice(at_risk)).essentials())
     }
     :favor if day.footage.favorite is not none and dice.chance(0.5) => :clear_favorite
-    :favor => :make_favorite(try dice.choice(Shot.all.filter_map(shot => OptionalShot.of(shot))))
+    :favor => :make_favorite(try dice.choice(optional_shots))
     :undo => none
   }
 }
