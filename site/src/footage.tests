@@ -43,11 +43,18 @@ test "the cut has the best matching takes in the script's order, and no optional
   expect footage.film().map(clip => "{clip.shot.slate()} {clip.stars}") == ["1B 2", "1C 3", "1D 1"]
 }
 
-test "a scene that was covered twice is cut in the light that has more of its shots" {
+test "a scene that was covered twice is cut in the light that has more stars" {
   for light in [Light.sun, Light.cloud] {
     twice = Scene.arrival.essentials().flat_map(shot => [good(shot, :sun), good(shot, :cloud)])
     expect Footage { takes: twice + [good(:s1a, light)] }.cut_light(:arrival) == light
   }
+}
+
+test "if both lights have as many stars, a scene is cut in the one that has more of its shots" {
+  (more, fewer) = each((Light.sun, Light.cloud), (Light.cloud, Light.sun))
+  twice = Scene.arrival.essentials().flat_map(shot => [good(shot, :sun), good(shot, :cloud)])
+  takes = twice + [good(:s1a, more, stars: 1), good(:s1b, fewer, stars: 3)]
+  expect Footage { takes }.cut_light(:arrival) == more
 }
 
 test "a scene that was covered twice is cut with the favorite, and not with another optional shot" {

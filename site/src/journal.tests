@@ -3,18 +3,21 @@ import random
 import sha256
 import ./fortune { Weather }
 import ./helpers { fortune_for, optional_shots }
-import ./hours { at }
+import ./hours { at, crew_call }
 import ./script { OptionalShot, Shot }
 import ./standing { standing }
 
-// Makes the suggested call until the wrap. No suggestion may be refused.
+// Waits until `start`, and then makes the suggested call until the wrap. No suggestion may be
+// refused.
 fn play(
   fortune: Fortune,
   has_lunch: Bool,
+  start: Int = crew_call,
   favorite: OptionalShot? = none,
   plan: fn(Journal) -> Proposal,
 ) -> Day {
   var journal = Journal { fortune, has_lunch }
+  journal.record(:wait(start), Draft {})
   if favorite is some(shot) { journal.record(:make_favorite(shot), plan(journal).draft) }
   while not journal.day().is_wrapped {
     proposal = plan(journal)
@@ -115,10 +118,7 @@ test "on a day that's behind, the favorite never changes which scenes are due or
   var dice = random.new(1), close_calls = 0
   for seed in 0..30 {
     // She gets an outdoor shot in the can, and then falls behind.
-    var journal = Journal {
-      fortune: fortune_for(seed),
-      has_lunch: dice.chance(0.5),
-    }
+    var journal = Journal { fortune: fortune_for(seed), has_lunch: dice.chance(0.5) }
 
     shot = [Shot.s1a, :s2c, :s4c][dice.below(3)]
     for call in [Call.set_up(shot), :roll, :wait(dice.between(at(12, 0), at(13, 30)))] {
@@ -146,19 +146,18 @@ test "on a day that's behind, the favorite never changes which scenes are due or
 
 // A digest of every proposal and of the film, on a day that begins with a wait until `start`.
 fn fingerprint(fortune: Fortune, has_lunch: Bool, start: Int) -> Text {
-  var journal = Journal { fortune, has_lunch }, record = ""
-  journal.record(:wait(start), Draft {})
-  while not journal.day().is_wrapped {
+  var record = ""
+  day = play(fortune, has_lunch, start: start, journal => {
     proposal = journal.proposal()
     for slot in proposal.slots {
       record.add("{slot.job.shot.name} {slot.job.light.name} {slot.span.from} ")
     }
 
     record.add("{proposal.lunch()?.from else 0} {journal.day().now}\n")
-    journal.record(next_call(proposal), proposal.draft)
-  }
+    proposal
+  })
 
-  for clip in journal.day().footage.film() { record.add("{clip.shot.name} {clip.stars} ") }
+  for clip in day.footage.film() { record.add("{clip.shot.name} {clip.stars} ") }
   codec.hex(sha256.sha256(record))[..8]
 }
 

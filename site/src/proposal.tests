@@ -112,7 +112,7 @@ test "lunch waits for a shot that would have no room after it" {
   expect proposal.lunch_time() == "14:24" and proposal.drops.is_empty()
 }
 
-test "the order that the ticket gives for changeable day 2 has room for every scene at noon" {
+test "on changeable day 2 with lunch, a known order has room for every scene at noon" {
   var day = Day(Fortune { weather: :changeable, seed: 2 }, has_lunch: true)
   expect day.make(:wait(at(12, 0)))
   order: List<Shot> = [
@@ -124,7 +124,7 @@ test "the order that the ticket gives for changeable day 2 has room for every sc
   expect proposal.shots()[..19] == order and proposal.slots[7].lunch is not none
 }
 
-test "the order that the ticket gives for fair day 1 has room for the favorite at 11:50" {
+test "on fair day 1 with lunch, a known order has room for the favorite at 11:50" {
   var day = Day(Fortune { weather: :fair, seed: 1 }, has_lunch: true)
   expect day.make(:wait(at(11, 50))) and day.make(:make_favorite(:s4a))
   order: List<Shot> = [
