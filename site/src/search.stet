@@ -39,15 +39,15 @@ pub fn Search.new(outlook: Outlook, goal: Goal) -> Search {
 
 // The previous order, unless the random search finds one that's worth the change.
 pub fn Search.revise(edit self, previous: Draft) -> Proposal {
-  standing = @rescue(order_of(previous, @outlook))
-  var best = @improve(standing)
+  old_order = @rescue(order_of(previous, @outlook))
+  var best = @improve(old_order)
   is_in_trouble = @cost(best) >= unfinished_scene
-  if previous.order.is_empty() or is_in_trouble or is_out_of_turn(@outlook, standing.jobs) {
+  if previous.order.is_empty() or is_in_trouble or is_out_of_turn(@outlook, old_order.jobs) {
     best = @rescue(@cheapest([best] + @fresh_orders()))
   }
 
-  is_worthwhile = @cost(best) + worthwhile_saving <= @cost(standing)
-  proposal_for(if is_worthwhile { best } else { standing }, @outlook)
+  is_worthwhile = @cost(best) + worthwhile_saving <= @cost(old_order)
+  proposal_for(if is_worthwhile { best } else { old_order }, @outlook)
 }
 
 // Makes a good order of one that only has room, unless that would fall short of the goal.
